@@ -1,0 +1,161 @@
+// Takes the GPS's artifacts out of a track: jumps, pauses and jitter. It also finds the gaps.
+import ./plane { Point, distance }
+
+// A fix on flat ground. `seconds` counts from the start of the walk.
+pub data Sample { seconds: F64, point: Point }
+
+// Two fixes can be this far apart from noise alone, in meters.
+const noise = 8.0
+
+// In meters a second. Nobody walks a boundary faster.
+const top_speed = 3.0
+
+const longest_jump_seconds = 60.0
+
+// Drops the fixes between a leap away from the track and the leap back.
+pub fn without_jumps(samples: [Sample]) -> List<Sample> {
+  var kept = List<Sample>(), at = 0
+  while at < samples.size {
+    kept.push(samples[at])
+    at += jump_size(samples[at..]) + 1
+  }
+
+  kept
+}
+
+fn is_leap(from: Sample, to: Sample) -> Bool {
+  distance(from.point, to.point) > noise + top_speed * (to.seconds - from.seconds)
+}
+
+// Returns how many fixes after the first are a jump. A leap that's never undone isn't one, since
+// either side of it could be the true track.
+fn jump_size(samples: [Sample]) -> Size {
+  if samples.size < 2 or not is_leap(samples[0], samples[1]) { return 0 }
+
+  var offset = samples[1].point.minus(samples[0].point)
+  for at in 2..samples.size {
+    if samples[at - 1].seconds - samples[1].seconds > longest_jump_seconds { break }
+    moved = offset.plus(samples[at].point.minus(samples[at - 1].point))
+    is_undone = moved.length() <= offset.length() / 2
+    if is_undone and not is_leap(samples[0], samples[at]) { return at - 1 }
+    if is_leap(samples[at - 1], samples[at]) { offset = moved }
+  }
+
+  0
+}
+
+pub fn is_gap(from: Point, to: Point, max_gap: F64) -> Bool { distance(from, to) > max_gap }
+
+// Part of a track with no gap in it. Only within one is it safe to assume where the agent went
+// between two fixes.
+pub type Stretch { pub readonly samples: List<Sample>, max_gap: F64 }
+  claim @samples.size > 0
+  claim every i in 1..@samples.size {
+    not is_gap(@samples[i - 1].point, @samples[i].point, @max_gap)
+  }
+
+pub fn split_at_gaps(samples: [Sample], max_gap: F64) -> List<Stretch> {
+  claim every stretch in result { identical(stretch.max_gap, max_gap) }
+  claim identical(result.flat_map(stretch => stretch.samples), samples)
+
+  var stretches = List<Stretch>(), start = 0
+  while start < samples.size {
+    invariant identical(stretches.flat_map(stretch => stretch.samples), samples[..start])
+
+    stretch = first_stretch(samples[start..], max_gap)
+    start += stretch.samples.size
+    stretches.push(stretch)
+  }
+
+  stretches
+}
+
+fn first_stretch(samples: [Sample], max_gap: F64) -> Stretch {
+  require not samples.is_empty()
+
+  var end = 1
+  while end < samples.size and not is_gap(samples[end - 1].point, samples[end].point, max_gap) {
+    end += 1
+  }
+
+  Stretch { samples: samples[..end], max_gap }
+}
+
+// Returns the line that the agent walked, as points at most `spacing` apart. It begins and ends on
+// the stretch's own first and last fixes, so that a gap beside it keeps its size.
+pub fn Stretch.path(self, spacing: F64) -> List<Point> {
+  var path: List<Point> = [@samples[0].point]
+  for point in smoothed(without_pauses(@samples)) + [@samples[@samples.size - 1].point] {
+    start = path[path.size - 1]
+    steps = (distance(start, point) / spacing).ceil().to_int() else panic("the earth is finite")
+    for step in 1..steps {
+      path.push(plane.between(start, point, F64(step) / F64(steps)))
+    }
+
+    if steps > 0 { path.push(point) }
+  }
+
+  path
+}
+
+// An agent who stays within this many meters of one place for this long is standing still.
+const pause_radius = 8.0
+const shortest_pause_seconds = 45.0
+
+// Replaces the scribble of each pause by its center.
+fn without_pauses(samples: [Sample]) -> List<Sample> {
+  var kept = List<Sample>(), at = 0
+  while at < samples.size {
+    huddle = first_huddle(samples[at..])
+    if huddle[huddle.size - 1].seconds - huddle[0].seconds < shortest_pause_seconds {
+      // A pause may still begin in the second half.
+      passed = huddle[..huddle.size.ceil_div(2)]
+      kept.extend(passed)
+      at += passed.size
+      continue
+    }
+
+    center = center_of(huddle)
+    arrival = huddle.find_where(sample => distance(sample.point, center) <= pause_radius)
+      else panic("a huddle's last fix is near its center")
+    kept.extend(huddle[..arrival])
+
+    // The pause's first fixes may have been passed over with an earlier huddle.
+    while kept.last() is some(last) and distance(last.point, center) <= pause_radius {
+      kept.truncate(kept.size - 1)
+    }
+
+    kept.push(Sample { seconds: huddle[huddle.size / 2].seconds, point: center })
+    at += huddle.size
+  }
+
+  kept
+}
+
+// Returns the leading fixes that each stay near the center of those before them.
+fn first_huddle(samples: [Sample]) -> [Sample] {
+  var center = samples[0].point, size = 1
+  while size < samples.size and distance(samples[size].point, center) <= pause_radius {
+    center = plane.between(center, samples[size].point, 1 / F64(size + 1))
+    size += 1
+  }
+
+  samples[..size]
+}
+
+fn center_of(samples: [Sample]) -> Point { plane.mean(samples.map(sample => sample.point)) }
+
+const smoothing_seconds = 2.0
+
+// Averages each fix with up to two on either side, if they're close enough in time that doing so
+// hardly rounds a corner.
+fn smoothed(samples: [Sample]) -> List<Point> {
+  List.filled_by(samples.size, at => {
+    var reach = min(2, min(at, samples.size - 1 - at))
+    while samples[at + reach].seconds - samples[at - reach].seconds > 2 * smoothing_seconds {
+      reach -= 1
+    }
+
+    center_of(samples[at - reach..at + reach + 1])
+  })
+}
