@@ -13,3 +13,24 @@ pub fn rectangle(west: F64, south: F64, width: F64, height: F64) -> List<Point> 
 pub fn l_shape() -> List<Point> {
   points([(0, 0), (80, 0), (80, 40), (40, 40), (40, 80), (0, 80)])
 }
+
+// Joins the waypoints with points a meter apart, or a little less.
+pub fn path_through(waypoints: [Point]) -> List<Point> {
+  var path = copy waypoints[..1]
+  for i in 1..waypoints.size {
+    (from, to) = (waypoints[i - 1], waypoints[i])
+    steps = plane.distance(from, to).ceil().to_int() else panic("a test's walk is short")
+    for step in 1..=steps { path.push(plane.between(from, to, F64(step) / F64(steps))) }
+  }
+
+  path
+}
+
+// Goes around the ring, and ends where it began.
+pub fn laps(ring: [Point], count: Int) -> List<Point> {
+  List.filled_by(ring.size * count + 1, i => ring[i % ring.size])
+}
+
+pub fn is_within_percent(actual: F64, expected: F64, percent: F64) -> Bool {
+  (actual - expected).abs() <= expected * percent / 100
+}

@@ -1,0 +1,113 @@
+// Finds the loops in a walked path.
+//
+// The path is followed like a trail of string. Whenever it comes back to the string, the loop that
+// it made is cut out, and the trail goes on from there. So each lap is a loop of its own, and a
+// stretch that's walked out and back is wound up as loops with next to no area.
+import ./plane { Point, Segment, distance }
+
+// Two places that are this many meters apart are the same place, as far as a phone can tell.
+pub const touching = 3.0
+
+// In meters. Anything narrower could be one path that was walked both ways.
+pub const min_width = 6.0
+
+// The path's points have to be closer than `touching`, or a crossing could slip between them.
+pub const path_spacing = 2.0
+
+pub data Extent { area: F64, perimeter: F64 }
+
+// Returns the short side of a rectangle with this area and perimeter.
+pub fn Extent.width(self) -> F64 {
+  square_side = @perimeter / 4
+  square_side - max(square_side * square_side - @area, 0).sqrt()
+}
+
+// `is_open` is true if the walk only came near its earlier track, and didn't touch it.
+pub data Loop { ring: List<Point>, is_open: Bool }
+
+pub fn Loop.extent(self) -> Extent {
+  Extent { area: plane.area(@ring), perimeter: plane.perimeter(@ring) }
+}
+
+// Where the path was recorded its steps are short, so this is the widest part that wasn't.
+pub fn Loop.longest_side(self) -> Segment {
+  plane.sides(@ring).max_by(side => side.length()) else panic("a loop has sides")
+}
+
+// A line of points, with running totals that measure any part of it at once.
+pub type Trail { pub readonly marks: List<Mark> = [] }
+pub data Mark { point: Point, walked: F64, swept: F64 }
+
+pub fn Trail.of(points: [Point]) -> Trail {
+  var trail = Trail {}
+  for point in points { trail.push(point) }
+  trail
+}
+
+fn Trail.push(edit self, point: Point) {
+  last = @marks.last() else Mark { point, walked: 0, swept: 0 }
+  walked = last.walked + distance(last.point, point)
+  @marks.push(Mark { point, walked, swept: last.swept + last.point.cross(point) / 2 })
+}
+
+// Measures the ring that follows the trail from `first` to `last`, and goes straight back.
+pub fn Trail.extent(self, first: Size, last: Size) -> Extent {
+  (from, to) = (@marks[first], @marks[last])
+  Extent {
+    area: (to.swept - from.swept + to.point.cross(from.point) / 2).abs(),
+    perimeter: to.walked - from.walked + distance(from.point, to.point),
+  }
+}
+
+fn Trail.points_from(self, first: Size) -> List<Point> { @marks[first..].map(mark => mark.point) }
+
+// Returns the loops of at least `min_area`, in the order that they ended. Beside each loop that the
+// path closes, and after the last, it gives the one that the path came nearest to closing.
+pub fn find_loops(path: [Point], min_area: F64) -> List<Loop> {
+  var loops = List<Loop>(), trail = Trail {}, nearest: NearLoop? = none
+  for point in path {
+    touched = trail.marks.find_where(mark => distance(mark.point, point) <= touching)
+    trail.push(point)
+    if touched is some(first) {
+      if trail.extent(first, trail.marks.size - 1).area >= min_area {
+        loops.push(Loop { ring: trail.points_from(first), is_open: false })
+        if nearest.take() is some(near) { loops.push(Loop { ring: near.ring, is_open: true }) }
+      }
+
+      trail.marks.truncate(first + 1)
+      trail.push(point)
+    }
+
+    if trail.near_loop(min_area, score_to_beat: nearest?.score else 0) is some(better) {
+      nearest = better
+    }
+  }
+
+  if nearest is some(near) { loops.push(Loop { ring: near.ring, is_open: true }) }
+  loops
+}
+
+data NearLoop { ring: List<Point>, score: F64 }
+
+// A loop scores by its area against its opening. The 10 m keep noise in a small opening from
+// outweighing a difference in area.
+fn score(area: F64, opening: F64) -> F64 { area / ((opening + 10) * (opening + 10)) }
+
+// Returns the best loop that a straight line from the end of the trail would close.
+fn Trail.near_loop(self, min_area: F64, score_to_beat: F64) -> NearLoop? {
+  last = @marks.size - 1
+  var best: Size? = none, best_score = score_to_beat
+  for first in 0..last {
+    extent = @extent(first, last)
+    this_score = score(extent.area, distance(@marks[first].point, @marks[last].point))
+    if this_score > best_score and extent.area >= min_area and extent.width() >= min_width {
+      (best, best_score) = (first, this_score)
+    }
+  }
+
+  // A line that crosses the trail would join two turns of a spiral, and count their area twice.
+  ring = @points_from(try best)
+  opening = Segment { start: @marks[last].point, end: ring[0] }
+  if plane.sides(ring).any(side => side.crosses(opening)) { return none }
+  NearLoop { ring, score: best_score }
+}
