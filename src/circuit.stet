@@ -1,0 +1,108 @@
+// Chooses the loop of a walk that goes around the field, or says why none can be trusted.
+import ./cleaning { Sample, is_gap }
+import ./loops { Loop }
+import ./necks
+import ./plane { Point, Segment }
+
+// One lap of a field.
+pub type Circuit { pub readonly ring: List<Point>, pub readonly max_gap: F64 }
+  claim has_no_gap(@ring, @max_gap)
+
+spec fn has_no_gap(ring: [Point], max_gap: F64) -> Bool {
+  ring.size >= 3
+    and not is_gap(ring[ring.size - 1], ring[0], max_gap)
+    and every i in 1..ring.size { not is_gap(ring[i - 1], ring[i], max_gap) }
+}
+
+fn Circuit.of(ring: [Point], max_gap: F64) -> Circuit? {
+  claim if result is some(circuit) { identical(circuit.max_gap, max_gap) }
+
+  if ring.size < 3 or is_gap(ring[ring.size - 1], ring[0], max_gap) { return none }
+  for i in 1..ring.size {
+    if is_gap(ring[i - 1], ring[i], max_gap) { return none }
+  }
+
+  Circuit { ring, max_gap }
+}
+
+// The segments are the parts of the boundary that weren't recorded.
+pub type Fault = no_circuit | gap(Segment) | missing_side(Segment) | too_narrow | two_circuits
+
+// `loops` is all the ground that the walk went around.
+pub data NoCircuit { fault: Fault, loops: List<Loop> }
+
+// The samples have to be in order of time. Distances are in meters, and areas in square meters.
+pub fn find_circuit(samples: [Sample], max_gap: F64, min_area: F64) -> Circuit {
+  claim if succeeds { identical(result.max_gap, max_gap) }
+
+  paths = cleaning.split_at_gaps(samples, max_gap).map(stretch => stretch.path(loops.path_spacing))
+
+  // These may reach across gaps. That's only to see what the walk was meant to enclose.
+  all_loops = trimmed_loops(paths.flat_map(path => path), max_gap, min_area)
+
+  // Following each stretch alone finds a lap that begins just after a gap.
+  laps = if paths.size == 1 {
+    all_loops
+  } else {
+    paths.flat_map(path => trimmed_loops(path, max_gap, min_area))
+  }
+
+  candidates = laps.filter(lap => not lap.is_open) + all_loops.filter(found => found.is_open)
+  chosen = candidates.first_where(found => fault_in(found, max_gap, min_area) is none) else {
+    largest = all_loops.max_by(found => found.extent().area)
+    fault = if largest is some(found) { fault_in(found, max_gap, min_area) } else { none }
+    fail NoCircuit { fault: fault else :no_circuit, loops: all_loops }
+  }
+
+  if all_loops.first_where(other => is_rival(other, chosen, max_gap)) is some(rival) {
+    fail NoCircuit { fault: gap_in(rival, max_gap) else :two_circuits, loops: all_loops }
+  }
+
+  Circuit.of(chosen.ring, max_gap) else panic("a loop with no fault has no gap")
+}
+
+fn trimmed_loops(path: [Point], max_gap: F64, min_area: F64) -> List<Loop> {
+  var found = loops.find_loops(path, min_area)
+  for edit each_loop in found {
+    // Trimming a pinched loop could take away the field and leave the other part.
+    if not necks.is_pinched(each_loop.ring, min_area) {
+      each_loop.ring = necks.without_spurs(each_loop.ring, max_gap)
+    }
+  }
+
+  found.filter(trimmed => trimmed.extent().area >= min_area)
+}
+
+fn fault_in(found: Loop, max_gap: F64, min_area: F64) -> Fault? {
+  if gap_in(found, max_gap) is some(fault) { return fault }
+  width = found.extent().width()
+  if width < loops.min_width { return :too_narrow }
+
+  // On a strip, even a short line can stand for a whole side, and the strip may go on beyond it.
+  opening = found.longest_side()
+  if found.is_open and opening.length() > max(0.75 * width, necks.drift) {
+    return :missing_side(opening)
+  }
+
+  if necks.is_pinched(found.ring, min_area) { :two_circuits } else { none }
+}
+
+fn gap_in(found: Loop, max_gap: F64) -> Fault? {
+  side = plane.sides(found.ring).filter(side => is_gap(side.start, side.end, max_gap))
+  :gap(try side.max_by(gap => gap.length()))
+}
+
+// Tests whether another loop takes in so much more ground that it might be the real boundary. A
+// second lap doesn't, and nor does a shortcut across the field or a path that's walked both ways.
+fn is_rival(other: Loop, chosen: Loop, max_gap: F64) -> Bool {
+  extent = other.extent()
+  if extent.width() <= min(necks.drift, chosen.extent().width() / 2) { return false }
+
+  // A lap that has drifted sticks out along about half of its length.
+  var explained = extent.perimeter / 2 * (necks.drift / 2)
+
+  // Any winding path encloses something, if its ends are joined by a long enough line.
+  opening = plane.distance(other.ring[other.ring.size - 1], other.ring[0])
+  if other.is_open and opening > max_gap { explained += 2 * opening * opening }
+  extent.area - plane.shared_area(other.ring, chosen.ring) > explained
+}

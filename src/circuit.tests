@@ -1,0 +1,91 @@
+import ./phone { record, with_hole, with_noise }
+import ./shapes { is_within_percent, l_shape, laps, points, rectangle }
+
+fn area_of(samples: [Sample]) -> F64 { plane.area(find_circuit(samples, 15, 200).ring) }
+
+fn square(count: Int) -> List<Point> { laps(rectangle(0, 0, 50, 50), count) }
+
+test "the field is found, whatever is walked before and after it" {
+  road = points([(-90, -40), (-30, -50)])
+  around_a_neighbor = points([(-20, -70), (-70, -70), (-70, -10), (-10, -10)])
+  before = each(points([]), road, around_a_neighbor)
+  after = each(
+    points([]),
+    before.reversed(),
+    square(1),
+    square(1).reversed(),
+    points([(50, 0), (50, 50), (120, 90)]),
+    points([(50, 0), (50, 50), (0, 0)]),
+  )
+
+  expect is_within_percent(area_of(record(before + square(1) + after)), 2500, 2)
+}
+
+test "a gap is closed up to the allowed distance, and no further" {
+  lap = record(square(1))
+  expect is_within_percent(area_of(with_hole(lap, 70, 14)), 2500, 2)
+  expect area_of(with_hole(lap, 70, 15)) fails NoCircuit { fault: :gap(_), .. }
+  expect is_within_percent(area_of(lap[..lap.size - 14]), 2500, 2)
+  expect area_of(lap[..lap.size - 16]) fails NoCircuit { fault: :gap(_), .. }
+}
+
+test "a gap doesn't matter on the way from the road, or where another lap covers it" {
+  from_road = record(points([(-100, 0)]) + square(1))
+  lap_and_a_half = record(square(1) + points([(50, 0), (50, 50)]))
+  samples = each(with_hole(from_road, 20, 40), with_hole(lap_and_a_half, 10, 30))
+  expect is_within_percent(area_of(samples), 2500, 2)
+}
+
+test "a strip with a gap isn't cut short by closing it across its width" {
+  strip = record(laps(rectangle(0, 0, 150, 12), 1))
+  expect area_of(with_hole(strip, 220, 50)) fails NoCircuit { fault: :gap(_), .. }
+  expect area_of(strip[50..]) fails NoCircuit { fault: :missing_side(_), .. }
+}
+
+test "a loop around a house doesn't stand in for a field that has a gap" {
+  house = points([(0, 0), (100, 0), (100, -20), (120, -20), (120, 0), (100, 0)])
+  walk = record(house + points([(100, 100), (0, 100), (0, 0)]))
+  expect area_of(with_hole(walk, 300, 40)) fails NoCircuit { fault: :gap(_), .. }
+  expect area_of(walk[..walk.size - 40]) fails NoCircuit { fault: :gap(_), .. }
+}
+
+test "a walk around two pieces of ground is refused" {
+  figure_eight = points([(0, 0), (80, 60), (80, 0), (0, 60), (0, 0)])
+  two_fields = square(1) + laps(rectangle(-70, -70, 40, 40), 1)
+  expect area_of(record(each(figure_eight, two_fields))) fails NoCircuit {
+    fault: :two_circuits,
+    ..,
+  }
+}
+
+test "a walk that encloses next to nothing is refused" {
+  samples = each(
+    List<Sample>(),
+    record(points([(0, 0)])),
+    record(points([(0, 0), (200, 0), (0, 0)])),
+    record(laps(rectangle(0, 0, 10, 10), 3)),
+  )
+
+  expect area_of(samples) fails NoCircuit { fault: :no_circuit, .. }
+  expect area_of(record(laps(rectangle(0, 0, 200, 5), 1))) fails NoCircuit {
+    fault: :too_narrow,
+    ..,
+  }
+}
+
+type Laps = Int where 1 <= it <= 3
+
+test "more laps never add area" (seed: u16, count: Laps) {
+  road = points([(-60, -40)])
+  samples = with_noise(record(road + laps(l_shape(), count) + road), seed, 1)
+  expect is_within_percent(area_of(samples), 4800, 15)
+}
+
+type HoleStart = Int where 0 <= it <= 260
+type HoleSize = Int where 28 <= it <= 60
+
+// Even where such a hole cuts a corner, its ends are over 19 m apart before the noise.
+test "a lap with a long hole in it is never used" (seed: u16, at: HoleStart, size: HoleSize) {
+  samples = with_noise(with_hole(record(laps(l_shape(), 1)), at, size), seed, 0.5)
+  expect area_of(samples) fails NoCircuit { fault: :gap(_), .. }
+}

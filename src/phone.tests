@@ -1,0 +1,33 @@
+// A simulated agent with a phone.
+import random
+import ./cleaning { Sample }
+import ./plane { Point }
+import ./shapes { path_through }
+
+// Records a walk through the waypoints, at a meter and a fix each second.
+pub fn record(waypoints: [Point]) -> List<Sample> { record_path(path_through(waypoints)) }
+
+pub fn record_path(path: [Point]) -> List<Sample> {
+  List.filled_by(path.size, at => Sample { seconds: F64(at), point: path[at] })
+}
+
+// Adds a GPS's errors: a slow drift with this standard deviation, and jitter of a third as much.
+pub fn with_noise(samples: [Sample], seed: Int, meters: F64) -> List<Sample> {
+  var rng = random.new(seed), drift = normal(edit rng, meters), noisy = List<Sample>()
+  for sample in samples {
+    drift = drift.times(0.99).plus(normal(edit rng, meters * 0.14))
+    point = sample.point.plus(drift).plus(normal(edit rng, meters / 3))
+    noisy.push(Sample { ..sample, point })
+  }
+
+  noisy
+}
+
+fn normal(edit rng: random.Rng, deviation: F64) -> Point {
+  Point { x: rng.normal(), y: rng.normal() }.times(deviation)
+}
+
+// The signal is lost for `size` fixes.
+pub fn with_hole(samples: [Sample], at: Size, size: Size) -> List<Sample> {
+  samples[..at] + samples[at + size..]
+}
