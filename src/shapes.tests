@@ -1,4 +1,5 @@
 // Shapes that the tests of several modules use.
+import ./earth { Position, Projection }
 import ./plane { Point }
 
 pub fn points(pairs: [(F64, F64)]) -> List<Point> { pairs.map(((x, y)) => Point { x, y }) }
@@ -33,4 +34,9 @@ pub fn laps(ring: [Point], count: Int) -> List<Point> {
 
 pub fn is_within_percent(actual: F64, expected: F64, percent: F64) -> Bool {
   (actual - expected).abs() <= expected * percent / 100
+}
+
+// A flat map of some farmland near Nakuru.
+pub fn nakuru() -> Projection {
+  Projection.around([Position { longitude: 360_700_000, latitude: -3_000_000 }])
 }

@@ -1,0 +1,128 @@
+// Turns a circuit into an outline with few corners.
+import ./earth { Projection }
+import ./outline { CornerLimit, Outline }
+import ./plane { Point, Segment, distance }
+
+// Keeps the corners that it takes to stay within `tolerance` meters of the ring, up to the limit.
+// The outline runs counterclockwise, as GeoJSON asks. Returns none if the ring is too tangled.
+pub fn simplify(
+  ring: [Point],
+  projection: Projection,
+  limit: CornerLimit,
+  tolerance: F64,
+) -> Outline? {
+  claim if result is some(simple) { simple.limit == limit }
+
+  sides = fewest_sides(ring, limit, tolerance)
+  to_outline(fitted_corners(sides), projection, limit)
+    else to_outline(sides.map(side => side.points[0]), projection, limit)
+}
+
+// Returns how far either ring's points get from the other ring, in meters.
+pub fn greatest_shift(first: [Point], second: [Point]) -> F64 {
+  max(farthest_from(plane.sides(first), second), farthest_from(plane.sides(second), first))
+}
+
+fn farthest_from(lines: [Segment], points: [Point]) -> F64 {
+  var farthest = 0.0
+  for point in points {
+    var nearest = F64.infinity()
+    for line in lines { nearest = min(nearest, line.distance_to(point)) }
+    farthest = max(farthest, nearest)
+  }
+
+  farthest
+}
+
+fn to_outline(corners: [Point], projection: Projection, limit: CornerLimit) -> Outline? {
+  positions = try projection.positions(corners)
+  Outline.of(if plane.signed_area(corners) > 0 { positions } else { positions.reversed() }, limit)
+}
+
+// The part of the ring that one straight side stands for, including both of its ends.
+data Side { points: List<Point> }
+
+fn Side.chord(self) -> Segment {
+  Segment { start: @points[0], end: @points[@points.size - 1] }
+}
+
+fn Side.error(self) -> F64 { farthest_from([@chord()], @points) }
+
+fn joined(sides: [Side], at: Size) -> Side {
+  Side { points: sides[at].points + sides[(at + 1) % sides.size].points[1..] }
+}
+
+// Joins neighboring sides, starting where that moves the boundary least.
+fn fewest_sides(ring: [Point], limit: CornerLimit, tolerance: F64) -> List<Side> {
+  var sides = plane.sides(ring).map(side => Side { points: [side.start, side.end] })
+  var errors = List.filled_by(sides.size, at => joined(sides, at).error())
+  while sides.size > 3 {
+    at = best_join(sides, errors) else break
+    if sides.size <= limit and errors[at] > tolerance { break }
+
+    next = (at + 1) % sides.size
+    sides[at] = joined(sides, at)
+    sides.remove(next)
+    errors.remove(next)
+
+    merged = min(at, sides.size - 1)
+    for changed in [merged, (merged - 1).floor_mod(sides.size)] {
+      errors[changed] = joined(sides, changed).error()
+    }
+  }
+
+  sides
+}
+
+// Returns the join with the least error, among those whose new side wouldn't cross another.
+fn best_join(sides: [Side], errors: [F64]) -> Size? {
+  var untried = copy errors
+  loop {
+    at = try untried.find_min_by(error => error)
+    if not untried[at].is_finite() { return none }
+    chord = joined(sides, at).chord()
+    if not sides.any(side => side.chord().crosses(chord)) { return at }
+    untried[at] = F64.infinity()
+  }
+}
+
+// People and phones round corners off, so chords between points of the ring would make every field
+// too small. This puts each corner where the lines that best fit its two sides meet.
+fn fitted_corners(sides: [Side]) -> List<Point> {
+  List.filled_by(sides.size, at => fitted_corner(sides[(at - 1).floor_mod(sides.size)], sides[at]))
+}
+
+fn fitted_corner(before: Side, after: Side) -> Point {
+  (first, second, corner) = (best_line(before.points), best_line(after.points), after.points[0])
+
+  // Lines that are nearly parallel may meet far from anywhere that was walked.
+  reach = 2 * max(before.error(), after.error()) + 1
+  if first.meeting(second) is some(meeting) and distance(meeting, corner) <= reach {
+    return meeting
+  }
+
+  plane.mean([first.nearest_to(corner), second.nearest_to(corner)])
+}
+
+// `direction` has a length of 1.
+data Line { center: Point, direction: Point }
+
+// Returns the line with the least sum of squared distances to the points.
+fn best_line(points: [Point]) -> Line {
+  center = plane.mean(points)
+  offsets = points.map(point => point.minus(center))
+  angle = offsets.sum(p => 2 * p.x * p.y).atan2(offsets.sum(p => p.x * p.x - p.y * p.y)) / 2
+  Line { center, direction: Point { x: angle.cos(), y: angle.sin() } }
+}
+
+fn Line.at(self, along: F64) -> Point { @center.plus(@direction.times(along)) }
+fn Line.nearest_to(self, point: Point) -> Point { @at(point.minus(@center).dot(@direction)) }
+
+fn Line.meeting(self, other: Line) -> Point? {
+  sine = @direction.cross(other.direction)
+  if sine == 0 {
+    none
+  } else {
+    @at(other.center.minus(@center).cross(other.direction) / sine)
+  }
+}
