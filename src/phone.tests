@@ -2,7 +2,9 @@
 import random
 import ./cleaning { Sample }
 import ./plane { Point }
-import ./shapes { path_through }
+import ./shapes { nakuru, path_through }
+import ./survey { Rules }
+import ./tracks { Fix, Walk, WalkId }
 
 // Records a walk through the waypoints, at a meter and a fix each second.
 pub fn record(waypoints: [Point]) -> List<Sample> { record_path(path_through(waypoints)) }
@@ -30,4 +32,23 @@ fn normal(edit rng: random.Rng, deviation: F64) -> Point {
 // The signal is lost for `size` fixes.
 pub fn with_hole(samples: [Sample], at: Size, size: Size) -> List<Sample> {
   samples[..at] + samples[at + size..]
+}
+
+// A walk near Nakuru, on this day of 2026.
+pub fn walk_of(farmer: Str, name: Str, day: Int, samples: [Sample]) -> Walk {
+  started = Moment.from_seconds(1_767_254_400 + (day - 1) * 86_400)
+  fixes = samples.map(sample => Fix {
+    time: started + Duration.from_ms((sample.seconds * 1000).to_int() else panic("it's finite")),
+    position: nakuru().position(sample.point) else panic("a test's walk is near Nakuru"),
+  })
+
+  Walk { id: WalkId { farmer, name }, started, fixes }
+}
+
+pub const usual_rules = Rules {
+  max_corners: 12,
+  max_gap: 15,
+  tolerance: 3,
+  min_area: 200,
+  max_accuracy: 20,
 }

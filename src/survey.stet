@@ -1,0 +1,104 @@
+// Takes one walk from its fixes to an outline, or to the reason that it has none.
+import ./circuit { NoCircuit }
+import ./cleaning { Sample }
+import ./earth { Position, Projection }
+import ./outline { CornerLimit, Outline }
+import ./plane { Segment }
+import ./simplify
+import ./tracks { Fix, Walk, WalkId }
+
+// Distances are in meters, and areas in square meters.
+pub data Rules {
+  max_corners: CornerLimit,
+  max_gap: F64,
+  tolerance: F64,
+  min_area: F64,
+  max_accuracy: F64,
+}
+
+// `walked_area` is the circuit's area before it was simplified, and `shift` is the farthest that
+// simplifying moved its boundary.
+pub data Survey {
+  walk: WalkId,
+  started: Moment,
+  outline: Outline,
+  walked_area: F64,
+  shift: F64,
+  is_rough: Bool,
+  dropped_fixes: Int,
+}
+
+pub table Reason | advice: Str {
+  no_signal      | "There are no usable fixes. Wait for a good signal before starting."
+  no_circuit     | "The track doesn't go around a field. Walk the whole boundary."
+  gap            | "Part of the boundary wasn't recorded. Walk all of it, back to the start."
+  missing_side   | "One side of the field wasn't walked. Walk all of it, back to the start."
+  too_narrow     | "The field is too narrow to measure with a phone."
+  two_circuits   | "The track goes around two different areas. Record just the one boundary."
+  tangled        | "The track is too tangled to outline. Walk the boundary once, steadily."
+}
+
+// A part of the boundary that wasn't recorded.
+pub data Hole { meters: F64, middle: Position }
+
+pub data Rejection { walk: WalkId, started: Moment, reason: Reason, hole: Hole? = none }
+
+pub type Outcome = surveyed(Survey) | rejected(Rejection)
+
+pub fn survey_walk(walk: Walk, rules: Rules) -> Outcome {
+  claim match result {
+    :surveyed(survey) => survey.walk == walk.id and survey.outline.corners.size <= rules.max_corners
+    :rejected(rejection) => rejection.walk == walk.id
+  }
+
+  fixes = walk.fixes.filter(fix => is_accurate(fix, rules))
+  if fixes.is_empty() { return :rejected(rejection_of(walk, :no_signal)) }
+
+  projection = Projection.around(fixes.map(fix => fix.position))
+  samples = cleaning.without_jumps(fixes.map(fix => Sample {
+    seconds: (fix.time - walk.started).float_seconds(),
+    point: projection.point(fix.position),
+  }))
+
+  lap = circuit.find_circuit(samples, rules.max_gap, rules.min_area) catch failure {
+    return :rejected(explain(walk, failure, projection))
+  }
+
+  simple = simplify.simplify(lap.ring, projection, rules.max_corners, rules.tolerance)
+    else return :rejected(rejection_of(walk, :tangled))
+  shift = simplify.greatest_shift(lap.ring, projection.points(simple.corners))
+
+  :surveyed(Survey {
+    walk: walk.id,
+    started: walk.started,
+    outline: simple,
+    walked_area: plane.area(lap.ring),
+    shift,
+    is_rough: shift > 2 * rules.tolerance,
+    dropped_fixes: walk.fixes.size - samples.size,
+  })
+}
+
+fn is_accurate(fix: Fix, rules: Rules) -> Bool {
+  if fix.accuracy is some(meters) { meters <= rules.max_accuracy } else { true }
+}
+
+fn rejection_of(walk: Walk, reason: Reason, hole: Hole? = none) -> Rejection {
+  Rejection { walk: walk.id, started: walk.started, reason, hole }
+}
+
+fn explain(walk: Walk, failure: NoCircuit, projection: Projection) -> Rejection {
+  match failure.fault {
+    :no_circuit => rejection_of(walk, :no_circuit)
+    :gap(side) => rejection_of(walk, :gap, hole_at(side, projection))
+    :missing_side(side) => rejection_of(walk, :missing_side, hole_at(side, projection))
+    :too_narrow => rejection_of(walk, :too_narrow)
+    :two_circuits => rejection_of(walk, :two_circuits)
+  }
+}
+
+fn hole_at(side: Segment, projection: Projection) -> Hole {
+  middle = projection.position(plane.mean([side.start, side.end]))
+    else panic("a place between two fixes is on the earth")
+  Hole { meters: side.length(), middle }
+}
