@@ -2,8 +2,8 @@
 import random
 import ./cleaning { Sample }
 import ./plane { Point }
-import ./shapes { nakuru, path_through }
-import ./survey { Rules }
+import ./shapes { laps, nakuru, path_through }
+import ./survey { Rules, Survey }
 import ./tracks { Fix, Walk, WalkId }
 
 // Records a walk through the waypoints, at a meter and a fix each second.
@@ -51,4 +51,13 @@ pub const usual_rules = Rules {
   tolerance: 3,
   min_area: 200,
   max_accuracy: 20,
+}
+
+// The survey of a flawless walk around these corners. The walk is named after its day.
+pub fn survey_of(farmer: Str, day: Int, corners: [Point]) -> Survey {
+  :surveyed(found) = survey.survey_walk(
+    walk_of(farmer, "{day}", day, record(laps(corners, 1))),
+    usual_rules,
+  ) else panic("a flawless walk is accepted")
+  found
 }

@@ -1,0 +1,59 @@
+// Recognizes repeat surveys of one field.
+import ./earth
+import ./survey { Survey }
+
+// The surveys are oldest first. A farmer's fields are numbered in the order they were first walked.
+pub type Field { pub readonly farmer: Text, number: Int, pub readonly surveys: List<Survey> }
+  claim @surveys.size > 0
+
+  // Fields of different farmers are never merged.
+  claim every survey in @surveys { survey.walk.farmer == @farmer }
+
+pub fn Field.id(self) -> Text { "{@farmer}-{@number}" }
+
+// This is the survey whose outline is exported.
+pub fn Field.latest(self) -> read Survey { @surveys[@surveys.size - 1] }
+
+pub fn Field.previous(self) -> read Survey? { @surveys.get(@surveys.size - 2) }
+
+// Two surveys are of one field if they share more than this much of the larger one. It's over a
+// half, so that neither half of a field that has been split is taken for the whole.
+const same_field_share = 0.6
+
+// The surveys have to be oldest first.
+pub fn gather(surveys: [Survey]) -> List<Field> {
+  claim result.sum(field => field.surveys.size) == surveys.size
+  claim every survey in surveys { result.any(field => holds(field, survey)) }
+
+  var fields = List<Field>(), by_farmer = Map<Text, List<Size>>()
+  for survey in surveys {
+    edit own = by_farmer.get_or_insert(survey.walk.farmer, [])
+    if best_match(fields, own, survey) is some(at) {
+      fields[at].add(survey)
+    } else {
+      own.push(fields.size)
+      fields.push(Field { farmer: survey.walk.farmer, number: own.size, surveys: [survey] })
+    }
+  }
+
+  fields
+}
+
+spec fn holds(field: Field, survey: Survey) -> Bool {
+  field.surveys.any(held => held.walk == survey.walk)
+}
+
+fn Field.add(edit self, survey: Survey) {
+  require survey.walk.farmer == @farmer
+
+  @surveys.push(survey)
+}
+
+fn best_match(fields: [Field], candidates: [Size], survey: Survey) -> Size? {
+  best = try candidates.max_by(at => likeness(fields[at].latest(), survey))
+  if likeness(fields[best].latest(), survey) > same_field_share { best } else { none }
+}
+
+fn likeness(a: Survey, b: Survey) -> F64 {
+  earth.shared_area(a.outline.corners, b.outline.corners) / max(a.outline.area(), b.outline.area())
+}
