@@ -24,7 +24,8 @@ pub fn without_spurs(take ring: List<Point>, max_gap: F64) -> List<Point> {
   var rest = ring
   while necks(rest, min(drift, max_gap)).max_by(neck => neck.thinness(rest)) is some(spur)
       and spur.thinness(rest) > 0 {
-    rest = copy (rest + rest)[spur.last..spur.first + rest.size + 1]
+    body_size = spur.first + rest.size + 1 - spur.last
+    rest = List.filled_by(body_size, at => rest[(spur.last + at) % rest.size])
   }
 
   rest

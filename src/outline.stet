@@ -54,7 +54,7 @@ fn is_clear_side(corners: [Position], i: Size) -> Bool {
   true
 }
 
-data Side { start: Position, end: Position }
+pub data Side { start: Position, end: Position }
 
 fn next(corners: [Position], i: Size) -> Size {
   if i + 1 < corners.size { i + 1 } else { 0 }
@@ -100,7 +100,7 @@ spec fn meet_at(a: Side, b: Side, s: Int, t: Int, n: Int) -> Bool {
 // n times the number that's s/n of the way from `first` to `last`.
 spec fn blend(first: Int, last: Int, s: Int, n: Int) -> Int { (n - s) * first + s * last }
 
-proof fn sides_that_meet_are_not_apart(a: Side, b: Side, s: Int, t: Int, n: Int) {
+pub proof fn sides_that_meet_are_not_apart(a: Side, b: Side, s: Int, t: Int, n: Int) {
   require meet_at(a, b, s, t, n)
   claim not are_apart(a, b)
 
@@ -112,7 +112,7 @@ proof fn sides_that_meet_are_not_apart(a: Side, b: Side, s: Int, t: Int, n: Int)
   blend_is_between(b.start.latitude, b.end.latitude, t, n)
 }
 
-proof fn neighbors_meet_only_at_their_corner(a: Side, b: Side, s: Int, t: Int, n: Int) {
+pub proof fn neighbors_meet_only_at_their_corner(a: Side, b: Side, s: Int, t: Int, n: Int) {
   require a.end == b.start, a.turn_to(b.end) != 0, meet_at(a, b, s, t, n)
   claim t == 0
 
