@@ -6,6 +6,7 @@ import io
 import system
 import ./batch { Results }
 import ./geojson
+import ./lists
 import ./outline { CornerLimit }
 import ./survey { Rules }
 import ./tracks { Tracks, Walk }
@@ -64,12 +65,19 @@ fn read_walks(files: [cli.File]) -> List<Walk> {
   collected.into_walks()
 }
 
+// The outlines are saved last, so that new ones never stand beside an old list of overlaps.
 table Output | file_name: Str {
+  surveys    | "surveys.csv"
+  overlaps   | "overlaps.csv"
+  walk_again | "walk-again.csv"
   outlines   | "fields.geojson"
 }
 
 fn Output.contents(self, results: Results) -> Text {
   match self {
+    :surveys => lists.surveys(results)
+    :overlaps => lists.overlaps(results)
+    :walk_again => lists.walk_again(results)
     :outlines => geojson.feature_collection(results)
   }
 }

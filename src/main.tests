@@ -1,9 +1,11 @@
 // These tests run the real main on a simulated machine.
+import csv
 import server/scenarios { CommandResult, check_concurrent, read_file, run_command, write_file }
 import ./figures
 import ./phone { record, walk_of, with_hole }
 import ./plane { Point }
 import ./shapes { laps, rectangle }
+import ./survey { Reason }
 
 fn csv_of(walks: [Walk]) -> Text {
   var text = "farmer,walk,time,lat,lon\n"
@@ -59,6 +61,35 @@ test "the outlines are written as GeoJSON, with a summary" with scenarios {
 }
 
 const village_geojson: Str = embed "../test/expected/fields.geojson"
+
+// Returns a list's rows, without the header or any quotes.
+fn rows_of(name: Str) -> List<Text> {
+  rows = csv.rows(output(name), ',')
+  expect rows.all(row => row.size == rows[0].size)
+  rows[1..].map(row => row.join(","))
+}
+
+test "the lists have each survey, overlap and plot to walk again" with scenarios {
+  with_village(() => {
+    expect run_command("in.csv --out out").exit_code == 0
+    expect rows_of("surveys.csv") == [
+      "amina-1,amina,w1,2026-01-01T08:00:00Z,no,1994.9,1991.0,-0.2,,4,0.9,no,0",
+      "amina-1,amina,w3,2026-01-03T08:00:00Z,yes,2194.8,2190.4,-0.2,10.0,4,0.9,no,0",
+      "otieno-1,otieno,w2,2026-01-02T08:00:00Z,yes,1594.3,1591.2,-0.2,,4,0.7,no,0",
+    ]
+    expect rows_of("overlaps.csv") == ["amina-1,amina,otieno-1,otieno,no,193.8,8.8,12.2"]
+    expect rows_of("walk-again.csv")
+      == ["wanjiru,w4,2026-01-04T08:00:00Z,gap,30.0,-0.2990956,36.0702246,{Reason.gap.advice}"]
+  })
+}
+
+test "a farmer's name can't run as a formula in a spreadsheet" with scenarios {
+  with_village(() => {
+    write_file("in.csv", csv_of(village()).replace("wanjiru", "=1+1"))
+    expect run_command("in.csv --out out").exit_code == 0
+    expect rows_of("walk-again.csv")[0].contains("'=1+1")
+  })
+}
 
 test "the options reach the rules" with scenarios {
   with_village(() => {

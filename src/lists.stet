@@ -1,0 +1,103 @@
+// Writes the CSV lists that people read in a spreadsheet.
+import csv
+import ./batch { Results }
+import ./fields { Field }
+import ./figures { percent, percent_change, tenths, timestamp }
+import ./overlaps { Overlap }
+import ./survey { Rejection }
+
+// One row for each usable walk, with its changes in area.
+pub fn surveys(results: Results) -> Text {
+  var rows = List<List<Text>>()
+  for field in results.fields {
+    for at in 0..field.surveys.size { rows.push(survey_row(field, at)) }
+  }
+
+  sheet(
+    "field,farmer,walk,walked_at,exported,walked_area_m2,outline_area_m2,simplifying_change_pct,"
+      + "change_since_previous_pct,corners,max_shift_m,rough,dropped_fixes",
+    rows,
+  )
+}
+
+fn survey_row(field: Field, at: Size) -> List<Text> {
+  this = field.surveys[at]
+  area = this.outline.area()
+  change = if at == 0 {
+    ""
+  } else {
+    "{percent_change(field.surveys[at - 1].outline.area(), area)}"
+  }
+
+  [
+    field.id(),
+    field.farmer,
+    this.walk.name,
+    timestamp(this.started),
+    yes_or_no(at == field.surveys.size - 1),
+    "{tenths(this.walked_area)}",
+    "{tenths(area)}",
+    "{percent_change(this.walked_area, area)}",
+    change,
+    "{this.outline.corners.size}",
+    "{tenths(this.shift)}",
+    yes_or_no(this.is_rough),
+    "{this.dropped_fixes}",
+  ]
+}
+
+// The largest come first, since neighbors' outlines nearly always overlap by a sliver.
+pub fn overlaps(results: Results) -> Text {
+  sheet(
+    "field_a,farmer_a,field_b,farmer_b,same_farmer,overlap_m2,pct_of_a,pct_of_b",
+    results.overlaps
+      .sorted_by(overlap => -overlap.area)
+      .map(overlap => overlap_row(results.fields, overlap)),
+  )
+}
+
+fn overlap_row(all_fields: [Field], overlap: Overlap) -> List<Text> {
+  a = all_fields[overlap.first]
+  b = all_fields[overlap.second]
+  [
+    a.id(),
+    a.farmer,
+    b.id(),
+    b.farmer,
+    yes_or_no(a.farmer == b.farmer),
+    "{tenths(overlap.area)}",
+    "{percent(overlap.area, a.latest().outline.area())}",
+    "{percent(overlap.area, b.latest().outline.area())}",
+  ]
+}
+
+pub fn walk_again(results: Results) -> Text {
+  sheet(
+    "farmer,walk,walked_at,reason,gap_m,gap_latitude,gap_longitude,advice",
+    results.rejections.map(rejection_row),
+  )
+}
+
+fn rejection_row(rejection: Rejection) -> List<Text> {
+  [
+    rejection.walk.farmer,
+    rejection.walk.name,
+    timestamp(rejection.started),
+    rejection.reason.name,
+    rejection.hole.map(hole => "{tenths(hole.meters)}") else "",
+    rejection.hole.map(hole => "{figures.degrees(hole.middle.latitude)}") else "",
+    rejection.hole.map(hole => "{figures.degrees(hole.middle.longitude)}") else "",
+    rejection.reason.advice,
+  ]
+}
+
+fn yes_or_no(answer: Bool) -> Text {
+  if answer { "yes" } else { "no" }
+}
+
+// Without the byte-order mark, Excel garbles names such as Wanjirũ.
+fn sheet(header: Str, rows: [List<Text>]) -> Text {
+  var writer = csv.Writer.for_people(',', line_ending: :lf)
+  for row in rows { writer.write_row(row) }
+  "\u{feff}{header}\n{writer.take_text()}"
+}
