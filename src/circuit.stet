@@ -47,7 +47,7 @@ pub fn find_circuit(samples: [Sample], max_gap: F64, min_area: F64) -> Circuit {
     paths.flat_map(path => trimmed_loops(path, max_gap, min_area))
   }
 
-  candidates = laps.filter(lap => not lap.is_open) + all_loops.filter(found => found.is_open)
+  candidates = laps.filter(lap => not lap.is_open()) + all_loops.filter(found => found.is_open())
   chosen = candidates.first_where(found => fault_in(found, max_gap, min_area) is none) else {
     largest = all_loops.find_max_by(found => found.extent().area)
     fault = if largest is some(at) { fault_in(all_loops[at], max_gap, min_area) } else { none }
@@ -80,7 +80,7 @@ fn fault_in(found: Loop, max_gap: F64, min_area: F64) -> Fault? {
 
   // On a strip, even a short line can stand for a whole side, and the strip may go on beyond it.
   opening = found.longest_side()
-  if found.is_open and opening.length() > max(0.75 * width, necks.drift) {
+  if found.is_open() and opening.length() > max(0.75 * width, necks.drift) {
     return :missing_side(opening)
   }
 
@@ -102,7 +102,6 @@ fn is_rival(other: Loop, chosen: Loop, max_gap: F64) -> Bool {
   var explained = extent.perimeter / 2 * (necks.drift / 2)
 
   // Any winding path encloses something, if its ends are joined by a long enough line.
-  opening = plane.distance(other.ring[other.ring.size - 1], other.ring[0])
-  if other.is_open and opening > max_gap { explained += 2 * opening * opening }
+  if other.opening is some(opening) and opening > max_gap { explained += 2 * opening * opening }
   extent.area - plane.shared_area(other.ring, chosen.ring) > explained
 }

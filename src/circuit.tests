@@ -89,3 +89,10 @@ test "a lap with a long hole in it is never used" (seed: u16, at: HoleStart, siz
   samples = with_noise(with_hole(record(laps(l_shape(), 1)), at, size), seed, 0.5)
   expect area_of(samples) fails NoCircuit { fault: :gap(_), .. }
 }
+
+test "a bent path with a spur on it isn't taken for a field with a gap" {
+  // It goes 20 m off the path and back, 4 m to one side.
+  visit = points([(-60, -40), (-80, -40), (-80, -44), (-60, -44)])
+  walk = square(1) + points([(0, -10), (-60, -10)]) + visit + points([(-60, -90)])
+  expect is_within_percent(area_of(record(walk)), 2500, 2)
+}

@@ -22,8 +22,10 @@ pub fn Extent.width(self) -> F64 {
   square_side - max(square_side * square_side - @area, 0).sqrt()
 }
 
-// `is_open` is true if the walk only came near its earlier track, and didn't touch it.
-pub data Loop { ring: List<Point>, is_open: Bool }
+// If the walk only came near its earlier track, and didn't touch it, `opening` is how near.
+pub data Loop { ring: List<Point>, opening: F64? = none }
+
+pub fn Loop.is_open(self) -> Bool { @opening is not none }
 
 pub fn Loop.extent(self) -> Extent {
   Extent { area: plane.area(@ring), perimeter: plane.perimeter(@ring) }
@@ -70,8 +72,8 @@ pub fn find_loops(path: [Point], min_area: F64) -> List<Loop> {
     trail.push(point)
     if touched is some(first) {
       if trail.extent(first, trail.marks.size - 1).area >= min_area {
-        loops.push(Loop { ring: trail.points_from(first), is_open: false })
-        if nearest.take() is some(near) { loops.push(Loop { ring: near.ring, is_open: true }) }
+        loops.push(Loop { ring: trail.points_from(first) })
+        if nearest.take() is some(near) { loops.push(near.found) }
       }
 
       trail.marks.truncate(first + 1)
@@ -83,11 +85,11 @@ pub fn find_loops(path: [Point], min_area: F64) -> List<Loop> {
     }
   }
 
-  if nearest is some(near) { loops.push(Loop { ring: near.ring, is_open: true }) }
+  if nearest is some(near) { loops.push(near.found) }
   loops
 }
 
-data NearLoop { ring: List<Point>, score: F64 }
+data NearLoop { found: Loop, score: F64 }
 
 // A loop scores by its area against its opening. The 10 m keep noise in a small opening from
 // outweighing a difference in area.
@@ -109,5 +111,5 @@ fn Trail.near_loop(self, min_area: F64, score_to_beat: F64) -> NearLoop? {
   ring = @points_from(try best)
   opening = Segment { start: @marks[last].point, end: ring[0] }
   if plane.sides(ring).any(side => side.crosses(opening)) { return none }
-  NearLoop { ring, score: best_score }
+  NearLoop { found: Loop { ring, opening: opening.length() }, score: best_score }
 }

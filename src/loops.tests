@@ -7,7 +7,7 @@ fn is_the_square(found: Loop) -> Bool { is_within_percent(found.extent().area, 2
 test "each lap is a loop of its own" {
   count = each(1, 2, 5)
   loops = loops_of(laps(rectangle(0, 0, 50, 50), count))
-  expect loops.count(found => not found.is_open) == count and loops.all(is_the_square)
+  expect loops.count(found => not found.is_open()) == count and loops.all(is_the_square)
 }
 
 test "the walk from the road and back isn't part of the loop" {
@@ -25,7 +25,7 @@ test "a small loop on the way is cut out" {
 test "a walk that stops short is an open loop, even if it then turns back" {
   short = points([(0, 0), (50, 0), (50, 50), (0, 50), (0, 10)])
   loops = loops_of(each(short, short + short.reversed()))
-  expect loops.size == 1 and loops[0].is_open and is_the_square(loops[0])
+  expect loops.size == 1 and loops[0].is_open() and is_the_square(loops[0])
   expect is_within_percent(loops[0].longest_side().length(), 10, 1)
 }
 
