@@ -95,6 +95,9 @@ fn gap_in(found: Loop, max_gap: F64) -> Fault? {
 // Tests whether another loop takes in so much more ground that it might be the real boundary. A
 // second lap doesn't, and nor does a shortcut across the field or a path that's walked both ways.
 fn is_rival(other: Loop, chosen: Loop, max_gap: F64) -> Bool {
+  // The walk went on to close its loop across a gap, so the chosen line is just a way around that.
+  if chosen.is_open() and not other.is_open() and gap_in(other, max_gap) is not none { return true }
+
   extent = other.extent()
   if extent.width() <= min(necks.drift, chosen.extent().width() / 2) { return false }
 

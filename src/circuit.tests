@@ -96,3 +96,8 @@ test "a bent path with a spur on it isn't taken for a field with a gap" {
   walk = square(1) + points([(0, -10), (-60, -10)]) + visit + points([(-60, -90)])
   expect is_within_percent(area_of(record(walk)), 2500, 2)
 }
+
+test "a pointed field with a gap at its tip isn't closed short of the tip" {
+  wedge = record(laps(points([(0, 0), (120, 0), (120, 45)]), 1))
+  expect area_of(with_hole(wedge, wedge.size - 36, 35)) fails NoCircuit { fault: :gap(_), .. }
+}
