@@ -92,6 +92,9 @@ fn gap_in(found: Loop, max_gap: F64) -> Fault? {
   :gap(try side.max_by(gap => gap.length()))
 }
 
+// In meters. A lap that never gets farther than this from the chosen one is the same boundary.
+const lap_drift = 12.0
+
 // Tests whether another loop takes in so much more ground that it might be the real boundary. A
 // second lap doesn't, and nor does a shortcut across the field or a path that's walked both ways.
 fn is_rival(other: Loop, chosen: Loop, max_gap: F64) -> Bool {
@@ -107,4 +110,5 @@ fn is_rival(other: Loop, chosen: Loop, max_gap: F64) -> Bool {
   // Any winding path encloses something, if its ends are joined by a long enough line.
   if other.opening is some(opening) and opening > max_gap { explained += 2 * opening * opening }
   extent.area - plane.shared_area(other.ring, chosen.ring) > explained
+    and plane.farthest_from(plane.sides(chosen.ring), other.ring) > lap_drift
 }

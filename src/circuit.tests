@@ -101,3 +101,11 @@ test "a pointed field with a gap at its tip isn't closed short of the tip" {
   wedge = record(laps(points([(0, 0), (120, 0), (120, 45)]), 1))
   expect area_of(with_hole(wedge, wedge.size - 36, 35)) fails NoCircuit { fault: :gap(_), .. }
 }
+
+test "a second lap may drift, but not take in a corner that the first left out" {
+  drifted = laps(rectangle(6, 6, 50, 50), 1)
+  expect is_within_percent(area_of(record(square(1) + drifted)), 2500, 2)
+
+  notched = points([(0, 0), (50, 0), (50, 25), (25, 25), (25, 50), (0, 50)])
+  expect area_of(record(notched + square(1))) fails NoCircuit { fault: :two_circuits, .. }
+}

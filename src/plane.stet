@@ -44,6 +44,18 @@ fn Segment.separates(self, a: Point, b: Point) -> Bool {
   step.cross(a.minus(@start)) * step.cross(b.minus(@start)) < 0
 }
 
+// Returns the greatest distance from any of the points to its nearest line.
+pub fn farthest_from(lines: [Segment], points: [Point]) -> F64 {
+  var farthest = 0.0
+  for point in points {
+    var nearest = F64.infinity()
+    for line in lines { nearest = min(nearest, line.distance_to(point)) }
+    farthest = max(farthest, nearest)
+  }
+
+  farthest
+}
+
 pub fn sides(ring: [Point]) -> List<Segment> {
   List.filled_by(ring.size, i => Segment { start: ring[i], end: ring[(i + 1) % ring.size] })
 }

@@ -1,7 +1,7 @@
 // Turns a circuit into an outline with few corners.
 import ./earth { Projection }
 import ./outline { CornerLimit, Outline }
-import ./plane { Point, Segment, distance }
+import ./plane { Point, Segment, distance, farthest_from }
 
 // Keeps the corners that it takes to stay within `tolerance` meters of the ring, up to the limit.
 // The outline runs counterclockwise, as GeoJSON asks. Returns none if the ring is too tangled.
@@ -21,17 +21,6 @@ pub fn simplify(
 // Returns how far either ring's points get from the other ring, in meters.
 pub fn greatest_shift(first: [Point], second: [Point]) -> F64 {
   max(farthest_from(plane.sides(first), second), farthest_from(plane.sides(second), first))
-}
-
-fn farthest_from(lines: [Segment], points: [Point]) -> F64 {
-  var farthest = 0.0
-  for point in points {
-    var nearest = F64.infinity()
-    for line in lines { nearest = min(nearest, line.distance_to(point)) }
-    farthest = max(farthest, nearest)
-  }
-
-  farthest
 }
 
 fn to_outline(corners: [Point], projection: Projection, limit: CornerLimit) -> Outline? {
