@@ -38,7 +38,8 @@ pub fn find_circuit(samples: [Sample], max_gap: F64, min_area: F64) -> Circuit {
   paths = cleaning.split_at_gaps(samples, max_gap).map(stretch => stretch.path(loops.path_spacing))
 
   // These may reach across gaps. That's only to see what the walk was meant to enclose.
-  all_loops = trimmed_loops(paths.flat_map(path => path), max_gap, min_area)
+  whole_path = paths.flat_map(path => path)
+  all_loops = trimmed_loops(whole_path, max_gap, min_area)
 
   // Following each stretch alone finds a lap that begins just after a gap.
   laps = if paths.size == 1 {
@@ -57,6 +58,8 @@ pub fn find_circuit(samples: [Sample], max_gap: F64, min_area: F64) -> Circuit {
   if all_loops.first_where(other => is_rival(other, chosen, max_gap)) is some(rival) {
     fail NoCircuit { fault: gap_in(rival, max_gap) else :two_circuits, loops: all_loops }
   }
+
+  if may_run_on(chosen, whole_path) { fail NoCircuit { fault: :too_narrow, loops: all_loops } }
 
   Circuit.of(chosen.ring, max_gap) else panic("a loop with no fault has no gap")
 }
@@ -111,4 +114,19 @@ fn is_rival(other: Loop, chosen: Loop, max_gap: F64) -> Bool {
   if other.opening is some(opening) and opening > max_gap { explained += 2 * opening * opening }
   extent.area - plane.shared_area(other.ring, chosen.ring) > explained
     and plane.farthest_from(plane.sides(chosen.ring), other.ring) > lap_drift
+}
+
+// The two sides of a narrow strip can drift together, so that the rest of it looks like a path.
+// This tests whether the walk goes both out and back beyond one of such a strip's ends.
+fn may_run_on(chosen: Loop, path: [Point]) -> Bool {
+  width = chosen.extent().width()
+  if width >= lap_drift { return false }
+
+  axis = plane.best_line(chosen.ring)
+  along = chosen.ring.map(point => axis.how_far_along(point)).sorted_by(meters => meters)
+  across = Point { x: -axis.direction.y, y: axis.direction.x }.times(width / 2 + necks.drift)
+  [along[0] - lap_drift, along[along.size - 1] + lap_drift].any(beyond => {
+    gate = Segment { start: axis.at(beyond).minus(across), end: axis.at(beyond).plus(across) }
+    plane.sides(path)[..path.size - 1].count(step => step.crosses(gate)) >= 2
+  })
 }

@@ -109,3 +109,14 @@ test "a second lap may drift, but not take in a corner that the first left out" 
   notched = points([(0, 0), (50, 0), (50, 25), (25, 25), (25, 50), (0, 50)])
   expect area_of(record(notched + square(1))) fails NoCircuit { fault: :two_circuits, .. }
 }
+
+test "a strip whose sides drift together isn't cut short where they touch" {
+  far_end = points([(90, 0), (150, 0), (150, 10), (90, 10), (80, 2)])
+  walk = points([(0, 0)]) + far_end + points([(0, 2)])
+  expect area_of(record(walk)) fails NoCircuit { fault: :too_narrow, .. }
+
+  // A path that only leads to the strip, or comes from the side, leaves no doubt.
+  strip = laps(rectangle(0, 0, 150, 10), 1)
+  (in_line, aside) = (points([(-80, 0)]), points([(-10, -80)]))
+  expect is_within_percent(area_of(record(each(in_line + strip, aside + strip + aside))), 1500, 2)
+}

@@ -44,6 +44,30 @@ fn Segment.separates(self, a: Point, b: Point) -> Bool {
   step.cross(a.minus(@start)) * step.cross(b.minus(@start)) < 0
 }
 
+// `direction` has a length of 1.
+pub data Line { center: Point, direction: Point }
+
+// Returns the line with the least sum of squared distances to the points.
+pub fn best_line(points: [Point]) -> Line {
+  center = mean(points)
+  offsets = points.map(point => point.minus(center))
+  angle = offsets.sum(p => 2 * p.x * p.y).atan2(offsets.sum(p => p.x * p.x - p.y * p.y)) / 2
+  Line { center, direction: Point { x: angle.cos(), y: angle.sin() } }
+}
+
+pub fn Line.at(self, along: F64) -> Point { @center.plus(@direction.times(along)) }
+pub fn Line.how_far_along(self, point: Point) -> F64 { point.minus(@center).dot(@direction) }
+pub fn Line.nearest_to(self, point: Point) -> Point { @at(@how_far_along(point)) }
+
+pub fn Line.meeting(self, other: Line) -> Point? {
+  sine = @direction.cross(other.direction)
+  if sine == 0 {
+    none
+  } else {
+    @at(other.center.minus(@center).cross(other.direction) / sine)
+  }
+}
+
 // Returns the greatest distance from any of the points to its nearest line.
 pub fn farthest_from(lines: [Segment], points: [Point]) -> F64 {
   var farthest = 0.0

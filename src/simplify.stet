@@ -1,7 +1,7 @@
 // Turns a circuit into an outline with few corners.
 import ./earth { Projection }
 import ./outline { CornerLimit, Outline }
-import ./plane { Point, Segment, distance, farthest_from }
+import ./plane { Point, Segment, best_line, distance, farthest_from }
 
 // Keeps the corners that it takes to stay within `tolerance` meters of the ring, up to the limit.
 // The outline runs counterclockwise, as GeoJSON asks. Returns none if the ring is too tangled.
@@ -91,27 +91,4 @@ fn fitted_corner(before: Side, after: Side) -> Point {
   }
 
   plane.mean([first.nearest_to(corner), second.nearest_to(corner)])
-}
-
-// `direction` has a length of 1.
-data Line { center: Point, direction: Point }
-
-// Returns the line with the least sum of squared distances to the points.
-fn best_line(points: [Point]) -> Line {
-  center = plane.mean(points)
-  offsets = points.map(point => point.minus(center))
-  angle = offsets.sum(p => 2 * p.x * p.y).atan2(offsets.sum(p => p.x * p.x - p.y * p.y)) / 2
-  Line { center, direction: Point { x: angle.cos(), y: angle.sin() } }
-}
-
-fn Line.at(self, along: F64) -> Point { @center.plus(@direction.times(along)) }
-fn Line.nearest_to(self, point: Point) -> Point { @at(point.minus(@center).dot(@direction)) }
-
-fn Line.meeting(self, other: Line) -> Point? {
-  sine = @direction.cross(other.direction)
-  if sine == 0 {
-    none
-  } else {
-    @at(other.center.minus(@center).cross(other.direction) / sine)
-  }
 }
