@@ -50,8 +50,8 @@ pub fn find_circuit(samples: [Sample], max_gap: F64, min_area: F64) -> Circuit {
 
   candidates = laps.filter(lap => not lap.is_open()) + all_loops.filter(found => found.is_open())
   chosen = candidates.first_where(found => fault_in(found, max_gap, min_area) is none) else {
-    largest = all_loops.find_max_by(found => found.extent().area)
-    fault = if largest is some(at) { fault_in(all_loops[at], max_gap, min_area) } else { none }
+    likeliest = all_loops.find_max_by(found => found.likelihood())
+    fault = if likeliest is some(at) { fault_in(all_loops[at], max_gap, min_area) } else { none }
     fail NoCircuit { fault: fault else :no_circuit, loops: all_loops }
   }
 

@@ -120,3 +120,13 @@ test "a strip whose sides drift together isn't cut short where they touch" {
   (in_line, aside) = (points([(-80, 0)]), points([(-10, -80)]))
   expect is_within_percent(area_of(record(each(in_line + strip, aside + strip + aside))), 1500, 2)
 }
+
+test "the gap that's reported is the field's, and not a bend in the road" {
+  walk = record(square(1) + points([(0, -150), (-150, -150)]))
+  _ = area_of(with_hole(walk, 11, 29)) catch NoCircuit { fault: :gap(side), .. } {
+    expect is_within_percent(side.length(), 30, 1)
+    return
+  }
+
+  panic("the gap was closed")
+}

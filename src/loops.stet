@@ -36,6 +36,9 @@ pub fn Loop.longest_side(self) -> Segment {
   plane.sides(@ring).max_by(side => side.length()) else panic("a loop has sides")
 }
 
+// Ranks loops by how much they look like an attempt at a field.
+pub fn Loop.likelihood(self) -> F64 { score(plane.area(@ring), @longest_side().length()) }
+
 // A line of points, with running totals that measure any part of it at once.
 pub type Trail { pub readonly marks: List<Mark> = [] }
 pub data Mark { point: Point, walked: F64, swept: F64 }
