@@ -28,8 +28,19 @@ fn Circuit.of(ring: [Point], max_gap: F64) -> Circuit? {
 // The segments are the parts of the boundary that weren't recorded.
 pub type Fault = no_circuit | gap(Segment) | missing_side(Segment) | too_narrow | two_circuits
 
-// `loops` is all the ground that the walk went around.
-pub data NoCircuit { fault: Fault, loops: List<Loop> }
+// `ground` has a ring for each plot that the walk seems to have been meant for.
+pub data NoCircuit { fault: Fault, ground: List<List<Point>> }
+
+fn refusal(fault: Fault, found: [Loop]) -> NoCircuit {
+  likeliest = found.find_max_by(each_loop => each_loop.likelihood())
+  var ground = List<List<Point>>()
+  for at, each_loop in found {
+    is_plot = not each_loop.is_open() and each_loop.extent().width() > necks.drift
+    if is_plot or likeliest == at { ground.push(each_loop.ring) }
+  }
+
+  NoCircuit { fault, ground }
+}
 
 // The samples have to be in order of time. Distances are in meters, and areas in square meters.
 pub fn find_circuit(samples: [Sample], max_gap: F64, min_area: F64) -> Circuit {
@@ -43,7 +54,7 @@ pub fn find_circuit(samples: [Sample], max_gap: F64, min_area: F64) -> Circuit {
 
   // Following each stretch alone finds a lap that begins just after a gap.
   laps = if paths.size == 1 {
-    all_loops
+    copy all_loops
   } else {
     paths.flat_map(path => trimmed_loops(path, max_gap, min_area))
   }
@@ -52,14 +63,14 @@ pub fn find_circuit(samples: [Sample], max_gap: F64, min_area: F64) -> Circuit {
   chosen = candidates.first_where(found => fault_in(found, max_gap, min_area) is none) else {
     likeliest = all_loops.find_max_by(found => found.likelihood())
     fault = if likeliest is some(at) { fault_in(all_loops[at], max_gap, min_area) } else { none }
-    fail NoCircuit { fault: fault else :no_circuit, loops: all_loops }
+    fail refusal(fault else :no_circuit, all_loops)
   }
 
   if all_loops.first_where(other => is_rival(other, chosen, max_gap)) is some(rival) {
-    fail NoCircuit { fault: gap_in(rival, max_gap) else :two_circuits, loops: all_loops }
+    fail refusal(gap_in(rival, max_gap) else :two_circuits, all_loops)
   }
 
-  if may_run_on(chosen, whole_path) { fail NoCircuit { fault: :too_narrow, loops: all_loops } }
+  if may_run_on(chosen, whole_path) { fail refusal(:too_narrow, all_loops) }
 
   Circuit.of(chosen.ring, max_gap) else panic("a loop with no fault has no gap")
 }

@@ -1,6 +1,6 @@
 // Recognizes repeat surveys of one field.
 import ./earth
-import ./survey { Survey }
+import ./survey { Rejection, Survey }
 
 // The surveys are oldest first. A farmer's fields are numbered in the order they were first walked.
 pub type Field { pub readonly farmer: Text, number: Int, pub readonly surveys: List<Survey> }
@@ -56,4 +56,22 @@ fn best_match(fields: [Field], candidates: [Size], survey: Survey) -> Size? {
 
 fn likeness(a: Survey, b: Survey) -> F64 {
   earth.shared_area(a.outline.corners, b.outline.corners) / max(a.outline.area(), b.outline.area())
+}
+
+// A later survey makes up for a rejected walk if it covers this much of its ground.
+const redone_share = 0.7
+
+// Tests whether the same farmer's plots have been surveyed since, so that nobody needs to go back.
+pub fn is_redone(rejection: Rejection, fields: [Field]) -> Bool {
+  claim if result {
+    any field in fields {
+      field.farmer == rejection.walk.farmer and field.latest().started > rejection.started
+    }
+  }
+
+  not rejection.ground.is_empty() and rejection.ground.all(ring => fields.any(field => {
+    field.farmer == rejection.walk.farmer
+      and field.latest().started > rejection.started
+      and earth.shared_area(field.latest().outline.corners, ring) >= redone_share * earth.area(ring)
+  }))
 }

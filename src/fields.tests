@@ -1,5 +1,6 @@
-import ./phone { survey_of }
-import ./shapes { rectangle }
+import ./cleaning { Sample }
+import ./phone { record, survey_of, usual_rules, walk_of, with_hole }
+import ./shapes { laps, rectangle }
 
 fn summary(surveys: [Survey]) -> List<Text> {
   gather(surveys).map(field => "{field.id()}: {field.surveys.map(s => s.walk.name).join(" ")}")
@@ -31,4 +32,29 @@ test "half of a field isn't a repeat of the whole, in either order" {
 test "a survey that's like two fields joins the one that it's most like" {
   expect summary([plot("amina", 1, 0), plot("amina", 2, 22), plot("amina", 3, 14)])
     == ["amina-1: 1", "amina-2: 2 3"]
+}
+
+// Amina's walk on day 5.
+fn rejection_of(samples: [Sample]) -> Rejection {
+  :rejected(rejection) = survey.survey_walk(walk_of("amina", "5", 5, samples), usual_rules)
+    else panic("the walk is flawed")
+  rejection
+}
+
+test "only a later survey of the same farmer and plot makes up for a rejected walk" {
+  with_gap = rejection_of(with_hole(record(laps(rectangle(0, 0, 40, 40), 1)), 5, 30))
+  expect is_redone(with_gap, gather([plot("amina", 6, 3)]))
+  for other in [plot("amina", 4, 0), plot("otieno", 6, 0), plot("amina", 6, 40)] {
+    expect not is_redone(with_gap, gather([other]))
+  }
+
+  expect not is_redone(rejection_of([]), gather([plot("amina", 6, 0)]))
+}
+
+test "a walk around two plots is redone only when both are" {
+  both = rejection_of(
+    record(laps(rectangle(0, 0, 40, 40), 1) + laps(rectangle(-70, 0, 40, 40).reversed(), 1))
+  )
+  expect not is_redone(both, gather([plot("amina", 6, 0)]))
+  expect is_redone(both, gather([plot("amina", 6, 0), plot("amina", 7, -70)]))
 }

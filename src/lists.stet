@@ -71,23 +71,26 @@ fn overlap_row(all_fields: [Field], overlap: Overlap) -> List<Text> {
   ]
 }
 
+// Walks that have been redone come last, so that every walk is still accounted for.
 pub fn walk_again(results: Results) -> Text {
   sheet(
-    "farmer,walk,walked_at,reason,gap_m,gap_latitude,gap_longitude,advice",
-    results.rejections.map(rejection_row),
+    "farmer,walk,walked_at,redone,reason,gap_m,gap_latitude,gap_longitude,advice",
+    results.to_walk_again.map(rejection => rejection_row(rejection, is_redone: false))
+      + results.redone.map(rejection => rejection_row(rejection, is_redone: true)),
   )
 }
 
-fn rejection_row(rejection: Rejection) -> List<Text> {
+fn rejection_row(rejection: Rejection, is_redone: Bool) -> List<Text> {
   [
     rejection.walk.farmer,
     rejection.walk.name,
     timestamp(rejection.started),
+    yes_or_no(is_redone),
     rejection.reason.name,
     rejection.hole.map(hole => "{tenths(hole.meters)}") else "",
     rejection.hole.map(hole => "{figures.degrees(hole.middle.latitude)}") else "",
     rejection.hole.map(hole => "{figures.degrees(hole.middle.longitude)}") else "",
-    rejection.reason.advice,
+    if is_redone { "" } else { rejection.reason.advice },
   ]
 }
 

@@ -117,7 +117,7 @@ fn summary(walk_count: Int, results: Results) -> Text {
     fields:         {results.fields.size}
     rough outlines: {rough}
     overlaps:       {results.overlaps.size}
-    to walk again:  {results.rejections.size}
+    to walk again:  {results.to_walk_again.size}
     """
 }
 

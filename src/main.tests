@@ -79,7 +79,16 @@ test "the lists have each survey, overlap and plot to walk again" with scenarios
     ]
     expect rows_of("overlaps.csv") == ["amina-1,amina,otieno-1,otieno,no,193.8,8.8,12.2"]
     expect rows_of("walk-again.csv")
-      == ["wanjiru,w4,2026-01-04T08:00:00Z,gap,30.0,-0.2990956,36.0702246,{Reason.gap.advice}"]
+      == ["wanjiru,w4,2026-01-04T08:00:00Z,no,gap,30.0,-0.2990956,36.0702246,{Reason.gap.advice}"]
+  })
+}
+
+test "a plot that has been walked again is no longer asked for" with scenarios {
+  with_village(() => {
+    write_file("later.csv", csv_of([lap_of("wanjiru", 5, rectangle(2, 102, 50, 50))]))
+    expect run_command("later.csv in.csv --out out").stdout.contains("to walk again:  0")
+    expect rows_of("walk-again.csv")
+      == ["wanjiru,w4,2026-01-04T08:00:00Z,yes,gap,30.0,-0.2990956,36.0702246,"]
   })
 }
 

@@ -3,7 +3,7 @@ import ./circuit { NoCircuit }
 import ./cleaning { Sample }
 import ./earth { Position, Projection }
 import ./outline { CornerLimit, Outline }
-import ./plane { Segment }
+import ./plane { Point, Segment }
 import ./simplify
 import ./tracks { Fix, Walk, WalkId }
 
@@ -41,7 +41,15 @@ pub table Reason | advice: Str {
 // A part of the boundary that wasn't recorded.
 pub data Hole { meters: F64, middle: Position }
 
-pub data Rejection { walk: WalkId, started: Moment, reason: Reason, hole: Hole? = none }
+// `ground` has a ring for each plot that the walk seems to have been meant for. These are only good
+// for telling which plots those were.
+pub data Rejection {
+  walk: WalkId,
+  started: Moment,
+  reason: Reason,
+  hole: Hole? = none,
+  ground: List<List<Position>> = [],
+}
 
 pub type Outcome = surveyed(Survey) | rejected(Rejection)
 
@@ -88,17 +96,27 @@ fn rejection_of(walk: Walk, reason: Reason, hole: Hole? = none) -> Rejection {
 }
 
 fn explain(walk: Walk, failure: NoCircuit, projection: Projection) -> Rejection {
-  match failure.fault {
+  rejection = match failure.fault {
     :no_circuit => rejection_of(walk, :no_circuit)
     :gap(side) => rejection_of(walk, :gap, hole_at(side, projection))
     :missing_side(side) => rejection_of(walk, :missing_side, hole_at(side, projection))
     :too_narrow => rejection_of(walk, :too_narrow)
     :two_circuits => rejection_of(walk, :two_circuits)
   }
+
+  Rejection {
+    ..rejection,
+    ground: failure.ground.map(ring => ring.map(point => position_of(point, projection))),
+  }
 }
 
 fn hole_at(side: Segment, projection: Projection) -> Hole {
-  middle = projection.position(plane.mean([side.start, side.end]))
-    else panic("a place between two fixes is on the earth")
-  Hole { meters: side.length(), middle }
+  Hole {
+    meters: side.length(),
+    middle: position_of(plane.mean([side.start, side.end]), projection),
+  }
+}
+
+fn position_of(point: Point, projection: Projection) -> Position {
+  projection.position(point) else panic("a place between two fixes is on the earth")
 }
