@@ -23,6 +23,16 @@ expect_exit 0 "$PROGRAM" in.csv --out results
 expect_text out 'to walk again:  1'
 expect_text results/fields.geojson FeatureCollection
 
+# A phone that records for a whole day: 275 laps of a circle of 7,854 square meters.
+awk 'BEGIN {
+  print "farmer,walk,time,lat,lon"
+  for (s = 0; s < 86400; s++)
+    printf "amina,1,2026-03-14T%02d:%02d:%02dZ,%.7f,%.7f\n", s / 3600, s / 60 % 60, s % 60,
+      50 * sin(s / 50) / 110574.3, 36 + 50 * cos(s / 50) / 111319.5
+}' > day.csv
+expect_exit 0 "$PROGRAM" day.csv --out results
+expect_text results/fields.geojson '"area_m2":78'
+
 expect_exit 2 "$PROGRAM" missing.csv --out results
 expect_text err 'no such file or folder'
 
