@@ -7,6 +7,10 @@
   defaults.
 - **Which "changes in area" are meant?** Both are reported: what simplifying changed, and the change
   since the field's previous survey.
+- **Do the distances below suit the agents' phones?** They were tuned on simulated walks, since
+  there were no real ones.
+- **Should a walk that returns to the road by another route be accepted?** If that encloses other
+  ground, it can't be told from a second field, so it's sent back as `two_circuits`.
 
 ## Rules that must always hold
 1. Every exported outline is closed and never crosses itself.
@@ -16,3 +20,34 @@
 5. Fields of different farmers are never merged.
 6. Every overlap between two fields is flagged.
 7. No walk disappears: each one is a survey of a field, or is reported with why it couldn't be used.
+
+## Other rules
+- Farmers and walks are compared exactly, apart from surrounding spaces. So "Amina" and "amina" are
+  two farmers, whose fields are flagged and not merged.
+- A time needs its offset from UTC. Times are reported in UTC.
+- One malformed row stops the run. A row with neither coordinate is skipped, as a lost signal.
+- A jump is a leap of more than 8 m plus 3 m for each second, which is undone within a minute. Its
+  fixes are dropped, and what's left may have a gap.
+- A pause is 45 seconds or more within 8 m of one place, and counts as that one place.
+- A track that comes within 3 m of itself has closed a loop. Of several laps, the first sound one is
+  used, and one that closes is preferred to one that stops short.
+- A gap doesn't matter if it's on the way from the road, or if a whole lap was recorded without it.
+- A spur that's under 8 m wide is taken for a path, and cut off. So is a field's tip under 3 m wide.
+- A walk that stops short is `missing_side` if the opening, though within the allowed gap, is over
+  8 m and over three quarters of the field's width.
+- A walk is `two_circuits` if it also goes around other ground, over 12 m from its first lap, or if
+  its lap is two areas with a neck of 8 m or less.
+- A field is `too_narrow` if it's under 6 m wide. So is one under 12 m wide whose walk goes both out
+  and back beyond one end, since that may be more of the field.
+- Corners are fitted to the walked sides, so they needn't be recorded fixes. The ring runs
+  counterclockwise, and its repeated first corner doesn't count toward the limit.
+- An outline that's anywhere more than twice the tolerance from its circuit is exported, but marked
+  as rough. Walking again wouldn't help, but a higher corner limit may.
+- A survey repeats one of the same farmer's fields if it shares over 60% of the larger of itself and
+  that field's latest outline. The newest survey is exported, and outlines are never averaged.
+- A field's id is its farmer and a number, in the order first walked. Adding an older walk, or
+  changing the options, can change the numbers.
+- Overlaps between one farmer's own fields are listed too. No outline is trimmed to remove one.
+- A rejected walk is redone once later surveys of the same farmer cover 70% of each plot that it
+  went around. One that enclosed nothing stays on the list until it's taken out of the input.
+- A step across the 180th meridian counts as a gap.
