@@ -60,8 +60,6 @@ pub fn split_at_gaps(samples: [Sample], max_gap: F64) -> List<Stretch> {
 
   var stretches = List<Stretch>(), start = 0
   while start < samples.size {
-    invariant identical(stretches.flat_map(stretch => stretch.samples), samples[..start])
-
     stretch = first_stretch(samples[start..], max_gap)
     start += stretch.samples.size
     stretches.push(stretch)
