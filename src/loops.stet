@@ -22,8 +22,11 @@ pub fn Extent.width(self) -> F64 {
   square_side - max(square_side * square_side - @area, 0).sqrt()
 }
 
+// The part of a path from one of its points to a later one, including both.
+pub data Span { first: Size, last: Size }
+
 // If the walk only came near its earlier track, and didn't touch it, `opening` is how near.
-pub data Loop { ring: List<Point>, opening: F64? = none }
+pub data Loop { ring: List<Point>, span: Span, opening: F64? = none }
 
 pub fn Loop.is_open(self) -> Bool { @opening is not none }
 
@@ -41,18 +44,20 @@ pub fn Loop.likelihood(self) -> F64 { score(plane.area(@ring), @longest_side().l
 
 // A line of points, with running totals that measure any part of it at once.
 pub type Trail { pub readonly marks: List<Mark> = [] }
-pub data Mark { point: Point, walked: F64, swept: F64 }
+
+// `at` is the point's position in the path that it came from.
+pub data Mark { point: Point, at: Size, walked: F64, swept: F64 }
 
 pub fn Trail.of(points: [Point]) -> Trail {
   var trail = Trail {}
-  for point in points { trail.push(point) }
+  for at, point in points { trail.push(point, at) }
   trail
 }
 
-fn Trail.push(edit self, point: Point) {
-  last = @marks.last() else Mark { point, walked: 0, swept: 0 }
+fn Trail.push(edit self, point: Point, at: Size) {
+  last = @marks.last() else Mark { point, at, walked: 0, swept: 0 }
   walked = last.walked + distance(last.point, point)
-  @marks.push(Mark { point, walked, swept: last.swept + last.point.cross(point) / 2 })
+  @marks.push(Mark { point, at, walked, swept: last.swept + last.point.cross(point) / 2 })
 }
 
 // Measures the ring that follows the trail from `first` to `last`, and goes straight back.
@@ -64,23 +69,32 @@ pub fn Trail.extent(self, first: Size, last: Size) -> Extent {
   }
 }
 
-fn Trail.points_from(self, first: Size) -> List<Point> { @marks[first..].map(mark => mark.point) }
+// Returns the loop that `extent` measures.
+pub fn Trail.loop_of(self, first: Size, last: Size) -> Loop {
+  (from, to) = (@marks[first], @marks[last])
+  opening = distance(from.point, to.point)
+  Loop {
+    ring: @marks[first..last + 1].map(mark => mark.point),
+    span: Span { first: from.at, last: to.at },
+    opening: if opening > touching { opening } else { none },
+  }
+}
 
 // Returns the loops of at least `min_area`, in the order that they ended. Beside each loop that the
 // path closes, and after the last, it gives the one that the path came nearest to closing.
 pub fn find_loops(path: [Point], min_area: F64) -> List<Loop> {
   var loops = List<Loop>(), trail = Trail {}, nearest: NearLoop? = none
-  for point in path {
+  for at, point in path {
     touched = trail.marks.find_where(mark => distance(mark.point, point) <= touching)
-    trail.push(point)
+    trail.push(point, at)
     if touched is some(first) {
       if trail.extent(first, trail.marks.size - 1).area >= min_area {
-        loops.push(Loop { ring: trail.points_from(first) })
+        loops.push(Loop { ..trail.loop_of(first, trail.marks.size - 1), opening: none })
         if nearest.take() is some(near) { loops.push(near.found) }
       }
 
       trail.marks.truncate(first + 1)
-      trail.push(point)
+      trail.push(point, at)
     }
 
     if trail.near_loop(min_area, score_to_beat: nearest?.score else 0) is some(better) {
@@ -111,8 +125,8 @@ fn Trail.near_loop(self, min_area: F64, score_to_beat: F64) -> NearLoop? {
   }
 
   // A line that crosses the trail would join two turns of a spiral, and count their area twice.
-  ring = @points_from(try best)
-  opening = Segment { start: @marks[last].point, end: ring[0] }
-  if plane.sides(ring).any(side => side.crosses(opening)) { return none }
-  NearLoop { found: Loop { ring, opening: opening.length() }, score: best_score }
+  found = @loop_of(try best, last)
+  opening = Segment { start: @marks[last].point, end: found.ring[0] }
+  if plane.sides(found.ring).any(side => side.crosses(opening)) { return none }
+  NearLoop { found: Loop { ..found, opening: opening.length() }, score: best_score }
 }

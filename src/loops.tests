@@ -43,3 +43,11 @@ test "a straight walk has no loop" {
 test "a rectangle's width is its short side" {
   expect Extent { area: 1000, perimeter: 220 }.width() == 10
 }
+
+test "a loop knows which part of the path made it" {
+  path = path_through(points([(0, -40)]) + laps(rectangle(0, 0, 50, 50), each(1, 2)))
+  for found in find_loops(path, 200) {
+    expect path[found.span.first] == found.ring[0] and found.ring.last() == path[found.span.last]
+    expect found.span.last - found.span.first >= 190
+  }
+}
