@@ -69,6 +69,27 @@ pub fn Trail.extent(self, first: Size, last: Size) -> Extent {
   }
 }
 
+// Returns the mark in the span that's nearest to the point. A good guess makes this quick.
+pub fn Trail.nearest(self, span: Span, point: Point, guess: Size) -> Mark {
+  var best = guess, least = distance(@marks[guess].point, point), at = span.first
+  while at <= span.last {
+    away = distance(@marks[at].point, point)
+    if away < least { (best, least) = (at, away) }
+    at = @skip(at, away - least)
+  }
+
+  @marks[best]
+}
+
+// Returns a later position, passing over only marks that are less than `meters` along the trail. So
+// a search that's that far from its goal misses nothing by going on from there.
+pub fn Trail.skip(self, from: Size, meters: F64) -> Size {
+  limit = @marks[from].walked + meters
+  var stride = 1
+  while from + stride < @marks.size and @marks[from + stride].walked < limit { stride *= 2 }
+  from + stride / 2 + 1
+}
+
 // Returns the loop that `extent` measures.
 pub fn Trail.loop_of(self, first: Size, last: Size) -> Loop {
   (from, to) = (@marks[first], @marks[last])
@@ -80,12 +101,16 @@ pub fn Trail.loop_of(self, first: Size, last: Size) -> Loop {
   }
 }
 
+// In meters. The path closes a loop when it comes within `closing` of itself, and a loop with more
+// than `max_opening` is ignored, which makes a search much quicker.
+pub data Search { closing: F64 = touching, max_opening: F64 = F64.infinity() }
+
 // Returns the loops of at least `min_area`, in the order that they ended. Beside each loop that the
 // path closes, and after the last, it gives the one that the path came nearest to closing.
-pub fn find_loops(path: [Point], min_area: F64) -> List<Loop> {
+pub fn find_loops(path: [Point], min_area: F64, search: Search = Search {}) -> List<Loop> {
   var loops = List<Loop>(), trail = Trail {}, nearest: NearLoop? = none
   for at, point in path {
-    touched = trail.marks.find_where(mark => distance(mark.point, point) <= touching)
+    touched = trail.first_within(search.closing, point)
     trail.push(point, at)
     if touched is some(first) {
       if trail.extent(first, trail.marks.size - 1).area >= min_area {
@@ -97,13 +122,25 @@ pub fn find_loops(path: [Point], min_area: F64) -> List<Loop> {
       trail.push(point, at)
     }
 
-    if trail.near_loop(min_area, score_to_beat: nearest?.score else 0) is some(better) {
+    if trail.near_loop(min_area, search.max_opening, score_to_beat: nearest?.score else 0)
+        is some(better) {
       nearest = better
     }
   }
 
   if nearest is some(near) { loops.push(near.found) }
   loops
+}
+
+fn Trail.first_within(self, meters: F64, point: Point) -> Size? {
+  var at = 0
+  while at < @marks.size {
+    away = distance(@marks[at].point, point)
+    if away <= meters { return at }
+    at = @skip(at, away - meters)
+  }
+
+  none
 }
 
 data NearLoop { found: Loop, score: F64 }
@@ -113,15 +150,23 @@ data NearLoop { found: Loop, score: F64 }
 fn score(area: F64, opening: F64) -> F64 { area / ((opening + 10) * (opening + 10)) }
 
 // Returns the best loop that a straight line from the end of the trail would close.
-fn Trail.near_loop(self, min_area: F64, score_to_beat: F64) -> NearLoop? {
+fn Trail.near_loop(self, min_area: F64, max_opening: F64, score_to_beat: F64) -> NearLoop? {
   last = @marks.size - 1
-  var best: Size? = none, best_score = score_to_beat
-  for first in 0..last {
+  var best: Size? = none, best_score = score_to_beat, first = 0
+  while first < last {
+    opening = distance(@marks[first].point, @marks[last].point)
+    if opening > max_opening {
+      first = @skip(first, opening - max_opening)
+      continue
+    }
+
     extent = @extent(first, last)
-    this_score = score(extent.area, distance(@marks[first].point, @marks[last].point))
+    this_score = score(extent.area, opening)
     if this_score > best_score and extent.area >= min_area and extent.width() >= min_width {
       (best, best_score) = (first, this_score)
     }
+
+    first += 1
   }
 
   // A line that crosses the trail would join two turns of a spiral, and count their area twice.
