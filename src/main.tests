@@ -1,10 +1,11 @@
 // These tests run the real main on a simulated machine.
 import csv
 import server/scenarios { CommandResult, check_concurrent, read_file, run_command, write_file }
+import ./cleaning { Sample }
 import ./figures
 import ./phone { record, walk_of, with_hole }
 import ./plane { Point }
-import ./shapes { laps, rectangle }
+import ./shapes { is_within_percent, laps, points, rectangle }
 import ./survey { Reason }
 
 fn csv_of(walks: [Walk]) -> Text {
@@ -154,4 +155,114 @@ test "output that can't be written exits with 3" with scenarios {
 
 test "two runs at once leave the files of one of them" with scenarios {
   with_village(() => check_concurrent("in.csv -o out", "in.csv -o out --max-gap 31"))
+}
+
+// A walk with a fix every 5 m or so, and every 4 seconds.
+fn stroll(farmer: Str, day: Int, waypoints: [(F64, F64)]) -> Walk {
+  corners = points(waypoints)
+  var samples: List<Sample> = [Sample { seconds: 0, point: corners[0] }]
+  for side in plane.sides(corners)[..corners.size - 1] {
+    steps = (side.length() / 5).round().to_int() else panic("a test's walk is short")
+    for step in 1..=steps {
+      point = plane.between(side.start, side.end, F64(step) / F64(steps))
+      samples.push(Sample { seconds: F64(4 * samples.size), point })
+    }
+  }
+
+  walk_of(farmer, "w{day}", day, samples)
+}
+
+// From the road, across a field of 4,000 square meters, and once around it.
+const across_and_around: List<(F64, F64)> = [
+  (40, 90),
+  (40, 0),
+  (80, 0),
+  (80, 50),
+  (0, 50),
+  (0, 0),
+  (40, 0),
+]
+
+fn with_results(walks: [Walk], fields: Int, overlaps: Int, to_walk_again: Int, scene: fn()) {
+  scenarios.run(main, autostart: false, () => {
+    write_file("in.csv", csv_of(walks))
+    expect run_command("in.csv --out out") == CommandResult {
+      stdout: """
+        walks read:     {walks.size}
+        fields:         {fields}
+        rough outlines: 0
+        overlaps:       {overlaps}
+        to walk again:  {to_walk_again}
+
+        """,
+    }
+
+    scene()
+  })
+}
+
+// Returns a column of a list, from the rows that name Amina.
+fn aminas(name: Str, heading: Str) -> List<Text> {
+  rows = csv.rows(output(name), ',')
+  column = rows[0].find(heading) else panic("{name} has no {heading}")
+  rows.filter(row => row.has("amina")).map(row => row[column])
+}
+
+fn are_near(figures: [Text], expected: F64, percent: F64) -> Bool {
+  not figures.is_empty() and figures.all(text => {
+    text.to_float() is some(actual) and is_within_percent(actual, expected, percent)
+  })
+}
+
+fn has_whole_field() -> Bool {
+  aminas("surveys.csv", "corners").all(corners => corners == "4")
+    and are_near(aminas("surveys.csv", "outline_area_m2"), 4000, 2)
+}
+
+test "a walk that crosses the field gives all of it, and its overlap" with scenarios {
+  neighbor = stroll("otieno", 2, [(-30, 5), (10, 5), (10, 45), (-30, 45), (-30, 5)])
+  with_results([stroll("amina", 1, across_and_around), neighbor], 2, 1, 0, () => {
+    expect has_whole_field() and are_near(aminas("overlaps.csv", "overlap_m2"), 400, 5)
+  })
+}
+
+test "a walk that crosses the field repeats its earlier survey" with scenarios {
+  earlier = stroll("amina", 1, [(0, 0), (80, 0), (80, 50), (0, 50), (0, 0)])
+  later = each(
+    stroll("amina", 2, [(-30, 60), (30, 0), (0, 0), (0, 50), (80, 50), (80, 0), (30, 0)]),
+    stroll("amina", 2, across_and_around + across_and_around[..1]),
+    stroll("amina", 2, across_and_around + across_and_around[2..]),
+    stroll("amina", 2, [(40, 0), (80, 0), (80, 50), (0, 50), (0, 0), (35, 0), (35, 90)]),
+  )
+
+  with_results([earlier, later], 1, 0, 0, () => expect has_whole_field())
+}
+
+test "a walk that crosses the field is sent back for a gap in its lap" with scenarios {
+  // Nothing is recorded from (0, 40) to (0, 10).
+  var walk = stroll("amina", 1, across_and_around)
+  walk.fixes.remove_range(55, 60)
+  with_results([walk], 0, 0, 1, () => {
+    expect rows_of("walk-again.csv")
+      == ["amina,w1,2026-01-01T08:00:00Z,no,gap,30.0,-0.2997740,36.0700000,{Reason.gap.advice}"]
+  })
+}
+
+test "a figure of eight, or a return by another route, is two circuits" with scenarios {
+  walk = each(
+    stroll("amina", 1, [(0, 0), (80, 50), (80, 0), (0, 50), (0, 0)]),
+    stroll("amina", 1, [
+      (0, -80),
+      (0, 0),
+      (80, 0),
+      (80, 50),
+      (0, 50),
+      (0, 0),
+      (40, 0),
+      (40, -80),
+      (0, -80),
+    ]),
+  )
+
+  with_results([walk], 0, 0, 1, () => expect aminas("walk-again.csv", "reason") == ["two_circuits"])
 }
