@@ -1,5 +1,5 @@
-import ./phone { record, with_hole, with_noise }
-import ./shapes { is_within_percent, l_shape, laps, points, rectangle }
+import ./phone { record, record_path, with_hole, with_noise }
+import ./shapes { is_within_percent, l_shape, laps, path_through, points, rectangle }
 
 fn area_of(samples: [Sample]) -> F64 { plane.area(find_circuit(samples, 15, 200).ring) }
 
@@ -129,4 +129,94 @@ test "the gap that's reported is the field's, and not a bend in the road" {
   }
 
   panic("the gap was closed")
+}
+
+// The tests below draw visits to this field, by ways that cross it.
+fn field() -> List<Point> { rectangle(0, 0, 80, 50) }
+
+fn is_the_field(samples: [Sample]) -> Bool { is_within_percent(area_of(samples), 4000, 2) }
+
+// These count in tens of meters. A start is along the boundary, and a place is inside the field.
+type Start = Int where 0 <= it <= 25
+type East = Int where 1 <= it <= 7
+type North = Int where 1 <= it <= 4
+data Place { east: East, north: North }
+
+// The agent comes from the road to the start, straight through a place.
+data Visit { start: Start, is_clockwise: Bool, through: Place }
+
+// Returns a point for each meter of this much boundary.
+fn Visit.boundary(self, meters: Int) -> List<Point> {
+  around = path_through(laps(if @is_clockwise { field().reversed() } else { field() }, 3))
+  around[10 * @start..10 * @start + meters + 1]
+}
+
+fn Visit.road_beyond(self, place: Place) -> Point {
+  start = @boundary(0)[0]
+  heading = Point { x: F64(10 * place.east), y: F64(10 * place.north) }.minus(start)
+  start.plus(heading.times(120 / heading.length()))
+}
+
+fn Visit.road(self) -> Point { @road_beyond(@through) }
+
+fn Visit.path(self, lap: [Point], leaves_for: Point?) -> List<Point> {
+  end = lap[lap.size - 1]
+  path_through([@road(), lap[0]]) + lap[1..] + path_through([end, leaves_for else end])[1..]
+}
+
+type OneOrTwo = Int where 1 <= it <= 2
+
+test "whole laps give the whole field, wherever the ways in and out cross it" (
+  visit: Visit,
+  count: OneOrTwo,
+  way_out: Place,
+) {
+  boundary = visit.boundary(260 * count)
+  expect is_the_field(record_path(visit.path(boundary, none)))
+  expect is_the_field(record_path(visit.path(boundary, visit.road())))
+
+  // A way out that ends near the way in has gone around other ground, which makes two circuits.
+  if plane.distance(visit.road_beyond(way_out), visit.road()) >= 60 {
+    expect is_the_field(record_path(visit.path(boundary, visit.road_beyond(way_out))))
+  }
+}
+
+test "a lap that stops a little short is closed, wherever a way crosses it" (
+  visit: Visit,
+  short: OneOrTwo,
+) {
+  lap = visit.boundary(260 - 5 * short)
+  expect is_the_field(record_path(visit.path(lap, none)))
+  expect is_the_field(record_path(visit.path(lap, none).reversed()))
+  expect is_the_field(record_path(visit.path(lap, visit.road())))
+}
+
+type FirstGap = Int where 1 <= it <= 25
+type GapSize = Int where 24 <= it <= 59
+
+test "a way across the field never stands in for a gap" (
+  visit: Visit,
+  first_gap: FirstGap,
+  size: GapSize,
+  goes_back: Bool,
+  is_backward: Bool,
+) {
+  lap = visit.boundary(260)
+  path = visit.path(lap, if goes_back { visit.road() } else { none })
+  way_size = path_through([visit.road(), lap[0]]).size - 1
+  for at in way_size + first_gap..=way_size + 200 by 25 {
+    samples = if is_backward {
+      with_hole(record_path(path.reversed()), path.size - at - size, size)
+    } else {
+      with_hole(record_path(path), at, size)
+    }
+
+    expect area_of(samples) fails NoCircuit { fault: :gap(_), .. }
+  }
+}
+
+test "a drifting lap has the area that it would have without its way in" {
+  visit = Visit { start: 4, is_clockwise: false, through: Place { east: 4, north: 1 } }
+  samples = with_noise(record_path(visit.path(visit.boundary(260), none)), each(0..200), 1.5)
+  expect is_within_percent(area_of(samples), area_of(samples[120..]), 2)
 }
