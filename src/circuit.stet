@@ -1,8 +1,9 @@
 // Chooses the loop of a walk that goes around the field, or says why none can be trusted.
 import ./cleaning { Sample, is_gap }
-import ./loops { Loop }
+import ./loops { Loop, lap_drift }
 import ./necks
 import ./plane { Point, Segment }
+import ./ways
 
 // One lap of a field.
 pub type Circuit { pub readonly ring: List<Point>, pub readonly max_gap: F64 }
@@ -46,13 +47,17 @@ fn refusal(fault: Fault, found: [Loop]) -> NoCircuit {
 pub fn find_circuit(samples: [Sample], max_gap: F64, min_area: F64) -> Circuit {
   claim if succeeds { identical(result.max_gap, max_gap) }
 
-  paths = cleaning.split_at_gaps(samples, max_gap).map(stretch => stretch.path(loops.path_spacing))
+  stretches = cleaning.split_at_gaps(samples, max_gap)
+  whole_path = stretches.flat_map(stretch => stretch.path(loops.path_spacing))
+  way_in = ways.way_in(whole_path, max_gap, min_area)
+  way_out = ways.way_in(whole_path[way_in.size..].reversed(), max_gap, min_area)
+  judged = whole_path[way_in.size..whole_path.size - way_out.size]
 
   // These may reach across gaps. That's only to see what the walk was meant to enclose.
-  whole_path = paths.flat_map(path => path)
-  all_loops = trimmed_loops(whole_path, max_gap, min_area)
+  all_loops = trimmed_loops(judged, max_gap, min_area)
 
   // Following each stretch alone finds a lap that begins just after a gap.
+  paths = recorded_parts(judged, max_gap)
   laps = if paths.size == 1 {
     copy all_loops
   } else {
@@ -70,9 +75,35 @@ pub fn find_circuit(samples: [Sample], max_gap: F64, min_area: F64) -> Circuit {
     fail refusal(gap_in(rival, max_gap) else :two_circuits, all_loops)
   }
 
+  if judged.size < whole_path.size {
+    detours = loops_between_ways(whole_path, way_in.size, all_loops, max_gap, min_area)
+    if detours.any(other => adds_ground(other, chosen, max_gap)) {
+      fail refusal(:two_circuits, all_loops + detours)
+    }
+  }
+
+  for way in [way_in, way_out] {
+    if way.rivals.first_where(other => adds_ground(other, chosen, max_gap)) is some(rival) {
+      fail refusal(gap_in(rival, max_gap) else :two_circuits, all_loops)
+    }
+
+    if way.gap is some(side) { fail refusal(:gap(side), all_loops) }
+  }
+
   if may_run_on(chosen, whole_path) { fail refusal(:too_narrow, all_loops) }
 
   Circuit.of(chosen.ring, max_gap) else panic("a loop with no fault has no gap")
+}
+
+// Splits the path at its gaps.
+fn recorded_parts(path: [Point], max_gap: F64) -> List<List<Point>> {
+  var paths = List<List<Point>>()
+  for at, point in path {
+    if at == 0 or is_gap(path[at - 1], point, max_gap) { paths.push([]) }
+    paths[paths.size - 1].push(point)
+  }
+
+  paths
 }
 
 fn trimmed_loops(path: [Point], max_gap: F64, min_area: F64) -> List<Loop> {
@@ -85,6 +116,24 @@ fn trimmed_loops(path: [Point], max_gap: F64, min_area: F64) -> List<Loop> {
   }
 
   found.filter(trimmed => trimmed.extent().area >= min_area)
+}
+
+// Returns what the way in and the way out enclose between them. The spans of the laps count from
+// `offset` in the path.
+fn loops_between_ways(
+  path: [Point],
+  offset: Size,
+  laps: [Loop],
+  max_gap: F64,
+  min_area: F64,
+) -> List<Loop> {
+  spans = laps.filter(lap => lap.closes_within(max_gap)).map(lap => lap.span)
+  start = spans.map(span => offset + span.first).min() else return []
+  end = spans.map(span => offset + span.last).max() else return []
+
+  // Two ways that run side by side enclose nothing.
+  trimmed_loops(path[..start] + path[end..], max_gap, min_area)
+    .filter(found => found.closes_within(found.extent().width() / 2))
 }
 
 fn fault_in(found: Loop, max_gap: F64, min_area: F64) -> Fault? {
@@ -106,15 +155,15 @@ fn gap_in(found: Loop, max_gap: F64) -> Fault? {
   :gap(try side.max_by(gap => gap.length()))
 }
 
-// In meters. A lap that never gets farther than this from the chosen one is the same boundary.
-const lap_drift = 12.0
-
 // Tests whether another loop takes in so much more ground that it might be the real boundary. A
 // second lap doesn't, and nor does a shortcut across the field or a path that's walked both ways.
 fn is_rival(other: Loop, chosen: Loop, max_gap: F64) -> Bool {
   // The walk went on to close its loop across a gap, so the chosen line is just a way around that.
   if chosen.is_open() and not other.is_open() and gap_in(other, max_gap) is not none { return true }
+  adds_ground(other, chosen, max_gap)
+}
 
+fn adds_ground(other: Loop, chosen: Loop, max_gap: F64) -> Bool {
   extent = other.extent()
   if extent.width() <= min(necks.drift, chosen.extent().width() / 2) { return false }
 

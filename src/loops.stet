@@ -11,6 +11,9 @@ pub const touching = 3.0
 // In meters. Anything narrower could be one path that was walked both ways.
 pub const min_width = 6.0
 
+// In meters. A lap that never gets farther than this from another is the same boundary.
+pub const lap_drift = 12.0
+
 // The path's points have to be closer than `touching`, or a crossing could slip between them.
 pub const path_spacing = 2.0
 
@@ -29,6 +32,11 @@ pub data Span { first: Size, last: Size }
 pub data Loop { ring: List<Point>, span: Span, opening: F64? = none }
 
 pub fn Loop.is_open(self) -> Bool { @opening is not none }
+
+// Tests whether closing the loop takes no line that's longer than this.
+pub fn Loop.closes_within(self, meters: F64) -> Bool {
+  if @opening is some(opening) { opening <= meters } else { true }
+}
 
 pub fn Loop.extent(self) -> Extent {
   Extent { area: plane.area(@ring), perimeter: plane.perimeter(@ring) }
@@ -58,6 +66,15 @@ fn Trail.push(edit self, point: Point, at: Size) {
   last = @marks.last() else Mark { point, at, walked: 0, swept: 0 }
   walked = last.walked + distance(last.point, point)
   @marks.push(Mark { point, at, walked, swept: last.swept + last.point.cross(point) / 2 })
+}
+
+// Returns the first mark that's at least this far along the trail after the one at `from`.
+pub fn Trail.ahead(self, from: Size, meters: F64) -> Mark? {
+  @marks[from..].first_where(mark => mark.walked >= @marks[from].walked + meters)
+}
+
+pub fn Trail.behind(self, from: Size, meters: F64) -> Mark? {
+  @marks[..from].last_where(mark => mark.walked <= @marks[from].walked - meters)
 }
 
 // Measures the ring that follows the trail from `first` to `last`, and goes straight back.

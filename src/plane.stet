@@ -94,6 +94,14 @@ pub fn signed_area(ring: [Point]) -> F64 {
 
 pub fn area(ring: [Point]) -> F64 { signed_area(ring).abs() }
 
+pub fn is_inside(point: Point, boundary: [Segment]) -> Bool {
+  above = boundary.count(side => {
+    (side.start.x <= point.x) != (side.end.x <= point.x) and side.y_at(point.x) > point.y
+  })
+
+  above % 2 == 1
+}
+
 // Returns the area that lies inside both rings, neither of which may cross itself.
 //
 // A ring's inside is the ground under its upper sides, less the ground under its lower sides. So

@@ -51,3 +51,9 @@ test "shared area agrees with counting cells, at any angle" (
   shared = shared_area(turned(l_shape(), degrees), turned(box, degrees))
   expect (shared - F64(cells * 100)).abs() < 1e-6
 }
+
+test "a point is inside a ring, and not in its hollow" {
+  boundary = sides(l_shape())
+  expect points([(20, 60), (60, 20), (40, 20)]).all(point => is_inside(point, boundary))
+  expect not points([(60, 60), (40, -5), (-5, 40)]).any(point => is_inside(point, boundary))
+}

@@ -1,0 +1,241 @@
+// Finds a way in that crosses the field. Read backward, a way out is a way in.
+//
+// A lap runs into such a way before it's finished, so the first loop that the path closes is only a
+// part of the field. What gives that away is that the walk then goes around more ground and comes
+// back to the part, so that it has made a lap with the way in inside it.
+import ./cleaning { is_gap }
+import ./loops { Loop, Mark, Span, Trail, lap_drift, min_width, touching }
+import ./necks { drift }
+import ./plane { Point, Segment, distance }
+
+// The first `size` points of the path are no part of the boundary. Each of the `rivals` is a wider
+// lap that the rest might be read as, and `gap` may hide the end of one.
+pub data Way { size: Size, rivals: List<Loop> = [], gap: Segment? = none }
+
+// The size is 0 if the way in doesn't cross the field, since that does no harm.
+pub fn way_in(path: [Point], max_gap: F64, min_area: F64) -> Way {
+  var size = 0
+  loop {
+    next = first_crossing(path[size..], max_gap, min_area)
+    if next.size == 0 { return Way { ..next, size } }
+    size += next.size
+  }
+}
+
+// In square meters. A way in can cut off a corner that's too small to be a plot.
+const least_corner = 25.0
+
+// In meters. A way in that's nearer than this to the boundary is on it.
+const thinnest_strip = 4.0
+
+fn first_crossing(path: [Point], max_gap: F64, min_area: F64) -> Way {
+  trail = Trail.of(path)
+
+  // This closes a little early, so that reading backward misses no loop that reading forward finds.
+  search = loops.Search { closing: thinnest_strip, max_opening: max_gap }
+  parts = loops.find_loops(path, min(least_corner, min_area), search)
+  plots =
+    parts.filter(part => part.extent().area >= min_area and part.extent().width() >= min_width)
+  laps = plots.filter(plot => not plot.is_open()).map(plot => plot.span)
+
+  var rivals = List<Loop>()
+  for part in parts {
+    // A way in is over by the end of the first lap, and a loop that closes is preferred.
+    if laps.first() is some(lap) and (lap.last < part.span.last or part.is_open()) { continue }
+    later = plots.filter(plot => plot.span.last > part.span.last)
+    for trip in trips(trail, part.span, max_gap) {
+      match read_trip(trail, part.span, trip, later, max_gap) {
+        :lap(lap) if lap.extent().area >= min_area => return Way { size: lap.span.first }
+        :rival(lap) if trip.reach > lap_drift => rivals.push(lap)
+        :lap(_) | :rival(_) | :stray => {}
+      }
+    }
+  }
+
+  gap = if laps is [only] { gap_after_crossing(trail, only, max_gap) } else { none }
+  Way { size: 0, rivals, gap }
+}
+
+// The walk leaves a part, gets `reach` meters from it, and comes back. The lap runs from where it
+// came back to. A blind trip is a gap that begins soon after the part has closed.
+data Trip { lap: Span, reach: F64, is_blind: Bool = false }
+
+fn trips(trail: Trail, part: Span, max_gap: F64) -> List<Trip> {
+  end = trail.marks[part.last]
+  halfway = end.walked + (end.walked - trail.marks[part.first].walked) / 2 + min_width
+
+  // A road that runs beside the field seems to come and go by as much as the drift.
+  least_approach = if goes_straight(trail, part.first) { touching } else { drift }
+  var found = List<Trip>(), best: Trip? = none, best_away = 0.0, reach = 0.0, nearest = end
+  for mark in trail.marks[part.last + 1..] {
+    nearest = trail.nearest(part, mark.point, guess: nearest.at)
+    away = distance(nearest.point, mark.point)
+    lap = Span { first: nearest.at, last: mark.at }
+    if away > best_away + drift and best.take() is some(trip) {
+      found.push(trip)
+      reach = 0
+    }
+
+    reach = max(reach, away)
+    previous = trail.marks[mark.at - 1]
+    is_blind =
+      is_gap(previous.point, mark.point, max_gap) and previous.walked <= end.walked + 2 * arm
+    if is_blind and away <= drift { found.push(Trip { lap, reach, is_blind }) }
+
+    // Beside a thin strip, a lap that stops short never gets any nearer to the way in.
+    if reach > thinnest_strip and (best is none or away < best_away) {
+      has_come_back = away <= touching or reach > away + least_approach
+      if has_come_back or (away <= max_gap and runs_between_turns(trail, part, lap)) {
+        (best, best_away) = (Trip { lap, reach }, away)
+      }
+    }
+
+    if away <= touching and best.take() is some(trip) {
+      found.push(trip)
+      reach = 0
+    }
+
+    // Any trip after this would be on a later lap.
+    if mark.walked > halfway and distance(mark.point, end.point) <= min_width { break }
+  }
+
+  if best is some(trip) { found.push(trip) }
+  found
+}
+
+// A trip finishes the real lap, finishes what may be a lap, or has nothing to do with a way in.
+type Reading = lap(Loop) | rival(Loop) | stray
+
+// In meters. A way in that follows the boundary for longer than this may be a first lap.
+const longest_approach = 20.0
+
+// `later` has the plots that the walk goes around after the part.
+fn read_trip(trail: Trail, part: Span, trip: Trip, later: [Loop], max_gap: F64) -> Reading {
+  cuts_in = goes_straight(trail, part.first)
+  is_direct = is_straight_way(trail, part, trip.lap.first)
+
+  // Nothing shows how much ground a gap went around. It may also be just the start of a second lap.
+  if trip.is_blind {
+    skips_way = is_direct and (later.is_empty() or not goes_straight(trail, trip.lap.first))
+    return if skips_way { :lap(trail.loop_of(trip.lap.first, trip.lap.last)) } else { :stray }
+  }
+
+  // A second lap drifts this far from the first.
+  if trip.reach <= drift and not is_direct { return :stray }
+
+  lap = without_notch(trail, trip.lap, part.last, max_gap)
+  way = trail.marks[..lap.span.first]
+  sides = plane.sides(lap.ring)
+  if not way.any(mark => is_deep(mark.point, sides, touching)) { return :stray }
+
+  // A way out that spans a hollow in the field also comes back to it, but doesn't stop there. A
+  // real way in runs straight into the field, and turns where the lap begins.
+  if passes_by(trail, lap.span, if is_direct { lap_drift } else { min_width }) {
+    turns = not goes_straight(trail, lap.span.first)
+    if not (cuts_in and turns) {
+      return if cuts_in or turns { :rival(lap) } else { :stray }
+    }
+  }
+
+  // The part may be a first lap that left ground out, or one of two plots with a lane between them.
+  if later.last() is some(last) and not is_direct {
+    if follows(way, sides) { return :rival(lap) }
+    if not cuts_in
+        and (ends_as_second_lap(trail, part, lap, last) or not lap.closes_within(drift)) {
+      return :rival(lap)
+    }
+  }
+
+  if lap.closes_within(max_gap) { :lap(lap) } else { :rival(lap) }
+}
+
+// Tests whether the last plot is all of the lap, and the walk never gets back to the lap's start.
+fn ends_as_second_lap(trail: Trail, part: Span, lap: Loop, last: Loop) -> Bool {
+  last.extent().area > lap.extent().area - trail.extent(part.first, part.last).area / 2
+    and trail.marks[last.span.last..].all(mark => distance(mark.point, lap.ring[0]) > lap_drift)
+}
+
+// If a lap stops short, its ways in and out may meet inside the field, and make a sharp notch. This
+// moves its ends back toward `middle`, for as long as that adds more ground than a corner would.
+fn without_notch(trail: Trail, lap: Span, middle: Size, max_gap: F64) -> Loop {
+  var best = lap, best_worth = -F64.infinity()
+  for first in lap.first..=middle {
+    var last = middle
+    while last <= lap.last {
+      opening = distance(trail.marks[first].point, trail.marks[last].point)
+      worth = trail.extent(first, last).area - opening * opening / 3
+      if opening <= 2 * max_gap and worth > best_worth {
+        (best, best_worth) = (Span { first, last }, worth)
+      }
+
+      last = trail.skip(last, opening - 2 * max_gap)
+    }
+  }
+
+  (notched, filled) = (trail.loop_of(lap.first, lap.last), trail.loop_of(best.first, best.last))
+  if notched.is_open() or filled.closes_within(max_gap) { filled } else { notched }
+}
+
+fn is_deep(point: Point, sides: [Segment], depth: F64) -> Bool {
+  plane.is_inside(point, sides) and plane.farthest_from(sides, [point]) > depth
+}
+
+// Tests whether the way keeps to a ring for a while, before it heads into it.
+fn follows(way: [Mark], sides: [Segment]) -> Bool {
+  var followed = 0.0
+  for at in 1..way.size {
+    if is_deep(way[at].point, sides, min_width) { break }
+    if plane.farthest_from(sides, [way[at - 1].point, way[at].point]) <= min_width {
+      followed += way[at].walked - way[at - 1].walked
+    }
+
+    if followed > longest_approach { return true }
+  }
+
+  false
+}
+
+// A walk that goes straight over its own way in hasn't finished its lap. If it never closes
+// another loop, this returns the first gap in which it might have.
+fn gap_after_crossing(trail: Trail, part: Span, max_gap: F64) -> Segment? {
+  if not (goes_straight(trail, part.first) and passes_by(trail, part, min_width)) { return none }
+
+  // A way out that keeps to one line, gap and all, can't have gone around anything.
+  if is_straight(trail.marks[part.last..], min_width) { return none }
+  rest = trail.marks[part.last..].map(mark => mark.point)
+  plane.sides(rest)[..rest.size - 1].first_where(step => is_gap(step.start, step.end, max_gap))
+}
+
+// In meters. Whether the walk turns at a place is judged this far before and after it.
+const arm = 12.0
+
+// Tests whether the walk comes into the part in a straight line, and keeps to that as far as `at`.
+fn is_straight_way(trail: Trail, part: Span, at: Size) -> Bool {
+  goes_straight(trail, part.first) and is_straight(trail.marks[part.first..at + 1], min_width)
+}
+
+// Tests whether a lap runs from the end of a straight way in, to where the walk stops or turns.
+fn runs_between_turns(trail: Trail, part: Span, lap: Span) -> Bool {
+  not goes_straight(trail, lap.last)
+    and not goes_straight(trail, lap.first)
+    and is_straight_way(trail, part, lap.first)
+}
+
+// Tests whether the walk goes straight on from the end of the span, and this far away from it.
+fn passes_by(trail: Trail, span: Span, meters: F64) -> Bool {
+  ahead = trail.ahead(span.last, 2 * arm) else trail.marks[trail.marks.size - 1]
+  goes_straight(trail, span.last)
+    and is_straight(trail.marks[span.last..ahead.at + 1], touching)
+    and distance(trail.nearest(span, ahead.point, guess: span.last).point, ahead.point) > meters
+}
+
+fn goes_straight(trail: Trail, at: Size) -> Bool {
+  before = trail.behind(at, arm) else return false
+  after = trail.ahead(at, arm) else return false
+  is_straight(trail.marks[before.at..after.at + 1], touching)
+}
+
+fn is_straight(marks: [Mark], within: F64) -> Bool {
+  line = Segment { start: marks[0].point, end: marks[marks.size - 1].point }
+  marks.all(mark => line.distance_to(mark.point) <= within)
+}

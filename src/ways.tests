@@ -1,0 +1,114 @@
+// These judge whole walks, since what counts is the field that's left once the ways are gone.
+import ./circuit { NoCircuit }
+import ./cleaning { Sample }
+import ./phone { record, record_path, with_hole }
+import ./shapes { is_within_percent, l_shape, laps, path_through, points, rectangle }
+
+fn area_of(samples: [Sample]) -> F64 { plane.area(circuit.find_circuit(samples, 15, 200).ring) }
+
+fn gives(waypoints: [Point], area: F64) -> Bool {
+  is_within_percent(area_of(record(waypoints)), area, 2)
+}
+
+// A lap of a field of 4,000 square meters, from the middle of its south side.
+fn lap() -> List<Point> {
+  points([(40, 0), (80, 0), (80, 50), (0, 50), (0, 0), (40, 0)])
+}
+
+fn road() -> List<Point> { points([(40, 90)]) }
+
+test "a way in ends where the lap begins, and only counts if it crosses the field" {
+  expect 88 <= way_in(path_through(road() + lap()), 15, 200).size <= 92
+  expect way_in(path_through(points([(40, -90)]) + lap()), 15, 200) == Way { size: 0 }
+}
+
+test "a way in may bend, begin on the boundary or follow it" {
+  way = each(
+    points([(10, 90), (10, 35), (60, 25)]),
+    points([(40, 50)]),
+    points([(70, 90), (70, 50), (40, 50)]),
+  )
+
+  expect gives(way + lap(), 4000)
+}
+
+test "a road beside the field is enough for a second lap or a way back" {
+  way = points([(40, 54)])
+  expect gives(way + lap() + each(lap()[1..], way), 4000)
+}
+
+test "the agent may wait for the farmer, or lose the signal on the way" {
+  path = path_through(road() + lap() + road())
+  waiting = record_path(path[..90] + List.filled(120, path[90]) + path[90..])
+  samples = each(waiting, with_hole(record_path(path), each(10, 30, 55), 25))
+  expect is_within_percent(area_of(samples), 4000, 2)
+}
+
+test "a gap doesn't matter on straight ways that only cross each other" {
+  walk = record(points([(-100, 0)]) + laps(rectangle(0, 0, 80, 50), 1) + points([(0, -100)]))
+  expect is_within_percent(area_of(with_hole(walk, each(30, 400), 30)), 4000, 2)
+}
+
+test "a second lap covers a gap in the first" {
+  samples = with_hole(record(road() + lap() + lap()[1..]), each(100, 275), 30)
+  expect is_within_percent(area_of(samples), 4000, 2)
+}
+
+test "a gap can hide all of the ground beyond the way in, or the end of the lap" {
+  // The lap is over the way in at fix 220, and finished at fix 350.
+  walk = record(road() + lap() + points([(40, -100)]))
+  samples = each(with_hole(walk[..351], 221, 129), with_hole(walk, 290, 160))
+  expect area_of(samples) fails NoCircuit { fault: :gap(_), .. }
+}
+
+test "a way that cuts a corner doesn't stand in for a gap around that corner" {
+  way = points([(107.3, -33.7)])
+  around = points([(0, 20), (0, 0), (80, 0), (80, 50), (0, 50), (0, 20)])
+
+  // Nothing is recorded from (0, 17) to (35, 0).
+  samples = with_hole(record(way + around + way), path_through(way + around[..1]).size + 3, 51)
+  expect area_of(samples) fails NoCircuit { fault: :gap(_), .. }
+}
+
+test "a walk that crosses the field and stops well short is sent back" {
+  walk = road() + lap()[..5] + points([(20, 0)])
+  expect area_of(record(walk)) fails NoCircuit { fault: :gap(_), .. }
+
+  // With the way back, each half has been walked around.
+  expect area_of(record(walk + road())) fails NoCircuit { fault: :two_circuits, .. }
+}
+
+test "a way that crosses a hollow doesn't add it to the field" {
+  u_shape =
+    points([(90, 50), (90, 70), (60, 70), (60, 30), (30, 30), (30, 70), (0, 70), (0, 0), (90, 0)])
+  around = each(laps(u_shape, 1), laps(u_shape, 1).reversed())
+  expect gives(points([(-40, 50)]) + around, 5100)
+
+  from_the_arm =
+    points([(70, 40), (40, 40), (40, 80), (0, 80), (0, 0), (80, 0), (80, 40), (70, 40)])
+  expect gives(from_the_arm + points([(-20, 100)]), plane.area(l_shape()))
+}
+
+test "a road that runs beside the field isn't its boundary" {
+  beside = each(-6.0, -10.0, -14.0)
+  walk = laps(rectangle(0, 0, 80, 50), 1) + points([(0, beside), (150, beside)])
+  expect gives(each(walk, walk.reversed()), 4000)
+}
+
+test "other ground still makes two circuits" {
+  walk = each(
+    // A return by another route
+    road() + lap() + points([(5, 50), (5, 90)]) + road(),
+    // A first lap that left out the west half, and began on the boundary or across the field
+    points([(40, 0), (80, 0), (80, 50), (40, 50)]) + lap(),
+    points([(40, 50), (40, 0), (80, 0), (80, 50), (40, 50), (0, 50), (0, 0)])
+      + lap()[1..3]
+      + points([(40, 50)]),
+    // Two plots with a lane between them
+    laps(rectangle(0, 0, 40, 50), 1) + laps(rectangle(50, 0, 40, 50), 1),
+    laps(rectangle(50, 0, 40, 50), 1).reversed()
+      + points([(40, 0), (0, 0), (0, 50), (40, 50), (40, 0)]),
+  )
+
+  expect area_of(record(walk)) fails NoCircuit { fault: :two_circuits, .. }
+}
