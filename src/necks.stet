@@ -45,8 +45,11 @@ fn necks(ring: [Point], max_across: F64) -> List<Neck> {
   trail = Trail.of(ring + ring)
   var found = List<Neck>()
   for first in 0..ring.size {
-    for last in first + 2..first + ring.size - 1 {
+    var next = first + 2
+    while next < first + ring.size - 1 {
+      last = next
       across = distance(trail.marks[first].point, trail.marks[last].point)
+      next = trail.skip(last, across - max_across)
       if across > max_across { continue }
 
       // A lobe that's shorter than this is just a corner.
