@@ -1,16 +1,9 @@
 # Notes
 
 ## Open questions
-- **What do the phones export, and what does the database take?** The spec doesn't say. Tracks are
-  read as CSV, and outlines are written as GeoJSON.
-- **What are the corner limit and the allowed gap?** They're options, with 12 corners and 15 m as
-  defaults.
-- **Which "changes in area" are meant?** Both are reported: what simplifying changed, and the change
-  since the field's previous survey.
-- **Do the distances below suit the agents' phones?** They were tuned on simulated walks, since
-  there were no real ones.
-- **Should a walk that returns to the road by another route be accepted?** If that encloses other
-  ground, it can't be told from a second field, so it's sent back as `two_circuits`.
+- **Are the limits on rules 8 and 9 acceptable?** Some tracks are the same whether a way crossed the
+  field or the lap was smaller. README.md lists them under "Crossing the field", with how each is
+  read. The alternative is to send back more sound walks.
 
 ## Rules that must always hold
 1. Every exported outline is closed and never crosses itself.
@@ -20,6 +13,9 @@
 5. Fields of different farmers are never merged.
 6. Every overlap between two fields is flagged.
 7. No walk disappears: each one is a survey of a field, or is reported with why it couldn't be used.
+8. A walk with a whole lap of a field is never exported as just a part of that field because its way
+   in or out crosses it.
+9. A path across the field never stands in for boundary that a gap left unrecorded.
 
 ## Other rules
 - Farmers and walks are compared exactly, apart from surrounding spaces. So "Amina" and "amina" are
@@ -32,11 +28,15 @@
 - A track that comes within 3 m of itself has closed a loop. Of several laps, the first sound one is
   used, and one that closes is preferred to one that stops short.
 - A gap doesn't matter if it's on the way from the road, or if a whole lap was recorded without it.
+  But it does if it may hide the rest of a lap: when the walk goes straight over its own way in,
+  never closes another loop, and doesn't keep to one line, or when a gap just after the first loop
+  skips along a straight way in.
 - A spur that's under 8 m wide is taken for a path, and cut off. So is a field's tip under 3 m wide.
 - A walk that stops short is `missing_side` if the opening, though within the allowed gap, is over
   8 m and over three quarters of the field's width.
 - A walk is `two_circuits` if it also goes around other ground, over 12 m from its first lap, or if
-  its lap is two areas with a neck of 8 m or less.
+  its lap is two areas with a neck of 8 m or less. That includes a return to the road by another
+  route that encloses other ground.
 - A field is `too_narrow` if it's under 6 m wide. So is one under 12 m wide whose walk goes both out
   and back beyond one end, since that may be more of the field.
 - Corners are fitted to the walked sides, so they needn't be recorded fixes. The ring runs

@@ -47,7 +47,32 @@ file is replaced whole, but a run that's cut short may leave some old and some n
 An area is only as good as the GPS. In simulated walks with 2 m of drift, areas were within 4% for a
 field of 3 hectares, 20% for a quarter of a hectare, and 45% for a 20 m plot or a 12 m strip.
 2,000 walks take about 3 seconds. One walk's time grows with the square of its length, and is about
-10 seconds for a 40 km boundary.
+5 seconds for a 40 km boundary.
+
+## Crossing the field
+The way in and the way out are no part of the boundary, even where they cross the field. They're
+taken off, and the lap is judged without them. A track doesn't say where its lap began, so there are
+limits:
+
+- **A way within 4 m of the boundary is taken for the boundary,** and the strip beyond it is lost.
+  That's 8 m if the way bends or begins less than 12 m outside the field, and 12 m if it first follows
+  the boundary, or meets it at a glancing angle.
+- **A walk that crosses the field and stops more than `--max-gap` short** is sent back if the ground
+  beyond the crossing is large beside the opening: over twice its square, plus an allowance for
+  drift. Otherwise it's read as a lap of the part that it did close, and a way out. Halfway across a
+  field of 80 by 50 m, stopping 25 m short is sent back, and 30 m short gives half of the field. If
+  its ways meet inside the field, it's read as a field with a notch.
+- **A way in that follows the boundary for over 20 m and then crosses** looks like a first lap that
+  left ground out. If the walk goes on to close another loop, it's sent back as `two_circuits`.
+- **Two plots that are walked as one lap would be,** in along one facing side and out along the
+  other, are read as one field. That takes sides within 8 m, or `--max-gap` after a straight way in.
+- **A way across a hollow in the boundary** can look like the boundary. If it begins, ends or turns
+  there, the walk may be sent back, or the hollow may be counted in the field.
+- **A lap that doubles back along its way in,** within 3 m of it, loses that stretch, and is sent back
+  as a `gap` if it's longer than `--max-gap`.
+
+In 3,600 exact walks of whole laps, around six shapes and with the road in any direction, about 2%
+were sent back and 1% were off by more than 4% in area.
 
 ## What's proved, and what's tested
 - **Outlines are closed, never cross themselves, and keep to the corner limit.** Each is checked on
@@ -59,6 +84,8 @@ field of 3 hectares, 20% for a quarter of a hectare, and 45% for a 20 m plot or 
   between invents no track is only tested.
 - **A second lap never doubles the area.** An outline that went around twice would cross itself, so
   it can't be exported. That one lap is found, and has the right area, is only tested.
+- **A way across the field doesn't cut it short, or stand in for a gap.** This is only tested, within
+  the limits above.
 - **Different farmers' fields are never merged.** It's proved that all of a field's surveys have its
   farmer, which is checked as each one is added. Recognizing a repeat survey is only tested.
 - **Overlaps are flagged.** It's proved that a pair of outlines is found exactly when their bounding
