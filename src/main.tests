@@ -266,3 +266,70 @@ test "a figure of eight, or a return by another route, is two circuits" with sce
 
   with_results([walk], 0, 0, 1, () => expect aminas("walk-again.csv", "reason") == ["two_circuits"])
 }
+
+// From the road, along the hedge to the farmer, and from there once around the way that it came.
+const back_along_the_hedge: List<(F64, F64)> = [
+  (0, -60),
+  (0, 0),
+  (40, 0),
+  (0, 0),
+  (0, 50),
+  (80, 50),
+  (80, 0),
+  (40, 0),
+]
+
+test "a lap that doubles back along its way in repeats its earlier survey" with scenarios {
+  earlier = stroll("amina", 1, [(0, 0), (80, 0), (80, 50), (0, 50), (0, 0)])
+  later = each(
+    stroll("amina", 2, back_along_the_hedge),
+    stroll("amina", 2, [(0, -60), (0, 50), (80, 50), (0, 50), (0, 0), (80, 0), (80, 50)]),
+    stroll("amina", 2, [(0, 0), (30, 0), (0, 0), (0, 50), (80, 50), (80, 0), (30, 0)]),
+  )
+
+  with_results([earlier, later], 1, 0, 0, () => expect has_whole_field())
+}
+
+test "a lap that doubles back along a whole side gives the field and its overlap" with scenarios {
+  walk = stroll("amina", 1, [(0, -60), (0, 50), (0, 0), (80, 0), (80, 50), (0, 50)])
+  neighbor = stroll("otieno", 2, [(-30, 5), (10, 5), (10, 45), (-30, 45), (-30, 5)])
+  with_results([walk, neighbor], 2, 1, 0, () => {
+    expect has_whole_field() and are_near(aminas("overlaps.csv", "overlap_m2"), 400, 5)
+  })
+}
+
+// Expects that the walk is sent back for a gap of this many meters, whose middle is at this place.
+fn expect_gap(walk: Walk, meters: F64, middle: Point) {
+  place = shapes.nakuru().position(middle) else panic("a test's walk is near Nakuru")
+  with_results([walk], 0, 0, 1, () => {
+    expect aminas("walk-again.csv", "reason") == ["gap"]
+    expect are_near(aminas("walk-again.csv", "gap_m"), meters, 1)
+    expect aminas("walk-again.csv", "gap_latitude") == ["{figures.degrees(place.latitude)}"]
+    expect aminas("walk-again.csv", "gap_longitude") == ["{figures.degrees(place.longitude)}"]
+  })
+}
+
+test "a lap that doubles back is sent back for the gap that it really has" with scenarios {
+  // Nothing is recorded from (25, 50) to (55, 50).
+  var walk = stroll("amina", 1, back_along_the_hedge)
+  walk.fixes.remove_range(44, 49)
+  expect_gap(walk, 30, Point { x: 40, y: 50 })
+}
+
+test "a lap that doubles back and stops short is sent back for what's left" with scenarios {
+  walk = stroll("amina", 1, back_along_the_hedge[..7] + [(70.0, 0.0)])
+  expect_gap(walk, 30, Point { x: 55, y: 0 })
+}
+
+test "a second plot isn't left out because its lap doubles back" with scenarios {
+  first: List<(F64, F64)> = [(-60, 0), (-140, 0), (-140, 50), (-60, 50), (-60, 0)]
+  second: List<(F64, F64)> = [(0, 0), (0, 50), (80, 50), (0, 50), (0, 0), (80, 0), (80, 50)]
+  with_results([stroll("amina", 1, first + second)], 0, 0, 1, () => {
+    expect aminas("walk-again.csv", "reason") == ["two_circuits"]
+  })
+}
+
+test "three sides that are walked out and back still have a gap" with scenarios {
+  walk = stroll("amina", 1, [(0, 0), (80, 0), (80, 50), (0, 50), (80, 50), (80, 0), (0, 0)])
+  expect_gap(walk, 50, Point { x: 0, y: 25 })
+}
