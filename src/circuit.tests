@@ -146,10 +146,12 @@ data Place { east: East, north: North }
 data Visit { start: Start, is_clockwise: Bool, through: Place }
 
 // Returns a point for each meter of this much boundary.
-fn Visit.boundary(self, meters: Int) -> List<Point> {
-  around = path_through(laps(if @is_clockwise { field().reversed() } else { field() }, 3))
-  around[10 * @start..10 * @start + meters + 1]
+fn boundary_from(start: Start, is_clockwise: Bool, meters: Int) -> List<Point> {
+  around = path_through(laps(if is_clockwise { field().reversed() } else { field() }, 3))
+  around[10 * start..10 * start + meters + 1]
 }
+
+fn Visit.boundary(self, meters: Int) -> List<Point> { boundary_from(@start, @is_clockwise, meters) }
 
 fn Visit.road_beyond(self, place: Place) -> Point {
   start = @boundary(0)[0]
@@ -219,4 +221,129 @@ test "a drifting lap has the area that it would have without its way in" {
   visit = Visit { start: 4, is_clockwise: false, through: Place { east: 4, north: 1 } }
   samples = with_noise(record_path(visit.path(visit.boundary(260), none)), each(0..200), 1.5)
   expect is_within_percent(area_of(samples), area_of(samples[120..]), 2)
+}
+
+// The agent follows the hedge for some tens of meters, and turns round where the lap starts.
+type Doubled = Int where 1 <= it <= 23
+data Errand { start: Start, is_clockwise: Bool, doubled: Doubled, is_from_road: Bool }
+
+fn Errand.boundary(self, meters: Int) -> List<Point> {
+  boundary_from(@start, @is_clockwise, meters)
+}
+
+// Returns the place that's this far beyond a point, as seen from the middle of the field.
+fn beyond(point: Point, meters: F64) -> Point {
+  heading = point.minus(plane.mean(field()))
+  point.plus(heading.times(meters / heading.length()))
+}
+
+// It stops a step before the lap's start.
+fn Errand.way_in(self) -> List<Point> {
+  hedge = @boundary(10 * @doubled)[1..].reversed()
+  if @is_from_road { path_through([beyond(hedge[0], 60), hedge[0]]) + hedge[1..] } else { hedge }
+}
+
+test "a whole lap gives the field, however far it doubles back along its way in" (errand: Errand) {
+  (way_in, lap) = (errand.way_in(), errand.boundary(260))
+  for way_out in [
+    points([]),
+    way_in.reversed(),
+    lap[1..],
+    lap[200..260].reversed(),
+    path_through([lap[0], beyond(lap[0], 60)])[1..],
+  ] {
+    expect is_the_field(record_path(way_in + lap + way_out))
+  }
+}
+
+test "a lap that doubles back and stops a little short is closed" (
+  errand: Errand,
+  short: OneOrTwo,
+) {
+  expect is_the_field(record_path(errand.way_in() + errand.boundary(260 - 5 * short)))
+}
+
+fn reported_gap(samples: [Sample]) -> Segment {
+  area = area_of(samples) catch NoCircuit { fault: :gap(side), .. } { return side }
+  panic("it was exported, with {area} square meters")
+}
+
+// Smoothing takes up to this many meters off the place where an agent turns round.
+const rounding = 1.5
+
+fn is_same_gap(a: Segment, b: Segment) -> Bool {
+  plane.distance(a.start, b.start) <= rounding and plane.distance(a.end, b.end) <= rounding
+}
+
+test "a lap that doubles back has the gap that it would have without its way in" (
+  errand: Errand,
+  first_gap: FirstGap,
+  size: GapSize,
+) {
+  way_in = errand.way_in()
+  walk = record_path(way_in + errand.boundary(260))
+  for at in way_in.size + first_gap..=way_in.size + 200 by 50 {
+    samples = with_hole(walk, at, size)
+    expect is_same_gap(reported_gap(samples), reported_gap(samples[way_in.size..]))
+  }
+}
+
+type Shortfall = Int where 24 <= it <= 49
+
+test "a lap that doubles back and stops far short is sent back for what nobody walked" (
+  errand: Errand,
+  short: Shortfall,
+) {
+  way_in = errand.way_in()
+  samples = record_path(way_in + errand.boundary(260 - short))
+  gap = reported_gap(samples)
+
+  // A way in that's nearly as long as the lap is as good an attempt at the field.
+  if errand.doubled <= 17 {
+    expect is_same_gap(gap, reported_gap(samples[way_in.size..]))
+  }
+}
+
+test "neither of two plots is left out because its lap doubles back" (errand: Errand) {
+  walk = errand.way_in() + errand.boundary(260)
+  for (corner, is_first) in [(walk[0], true), (walk[walk.size - 1], false)] {
+    far = beyond(corner, 100)
+    other = path_through([corner] + laps(rectangle(far.x, far.y, 40, 40), 1))[1..]
+    path = if is_first { other.reversed() + walk } else { walk + other }
+    expect area_of(record_path(path)) fails NoCircuit { fault: :two_circuits, .. }
+  }
+}
+
+test "a drifting lap that doubles back has the area that it would have without its way in" {
+  errand = Errand { start: 22, is_clockwise: true, doubled: 4, is_from_road: true }
+  way_in = errand.way_in()
+  samples = with_noise(record_path(way_in + errand.boundary(260)), each(0..200), 1.5)
+  expect is_within_percent(area_of(samples), area_of(samples[way_in.size..]), 2)
+}
+
+// These are meters along the boundary, and leave out at least 25 of its 260.
+type Stop = Int where 0 <= it <= 235
+type Stops = List<Stop> where it.size <= 5
+
+test "walking to and fro never closes a gap that nobody walked" (errand: Errand, stops: Stops) {
+  boundary = errand.boundary(235)
+  var path = errand.way_in() + boundary[..1], at = 0
+  for stop in stops + [235, 0] {
+    path += if stop > at { copy boundary[at + 1..stop + 1] } else { boundary[stop..at].reversed() }
+    at = stop
+    expect area_of(record_path(path)) fails NoCircuit { .. }
+  }
+}
+
+// A spur goes straight out from the south side or straight in, as far as the other side.
+type Depth = Int where -10 <= it <= 10
+type SpurEast = Int where 2 <= it <= 6
+
+test "a spur is cut off, and never stands in for a missing side" (east: SpurEast, depth: Depth) {
+  (x, y) = (F64(10 * east), F64(5 * depth))
+  three_sides = points([(0, 0), (x, 0), (x, y), (x, 0), (80, 0), (80, 50), (0, 50)])
+  expect is_the_field(record(three_sides + points([(0, 0)])))
+  expect is_the_field(record(three_sides + points([(0, 10)])))
+  expect area_of(record(three_sides + points([(0, 30)]))) fails NoCircuit { fault: :gap(_), .. }
+  expect area_of(record(three_sides)) fails NoCircuit { fault: :gap(_), .. }
 }
