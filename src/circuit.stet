@@ -3,6 +3,7 @@ import ./cleaning { Sample, is_gap }
 import ./loops { Loop, lap_drift }
 import ./necks
 import ./plane { Point, Segment }
+import ./turns
 import ./ways
 
 // One lap of a field.
@@ -49,9 +50,11 @@ pub fn find_circuit(samples: [Sample], max_gap: F64, min_area: F64) -> Circuit {
 
   stretches = cleaning.split_at_gaps(samples, max_gap)
   whole_path = stretches.flat_map(stretch => stretch.path(loops.path_spacing))
-  way_in = ways.way_in(whole_path, max_gap, min_area)
-  way_out = ways.way_in(whole_path[way_in.size..].reversed(), max_gap, min_area)
-  judged = whole_path[way_in.size..whole_path.size - way_out.size]
+  to_turn = turns.way_in(whole_path, max_gap, min_area)
+  way_in = ways.way_in(whole_path[to_turn.size..], max_gap, min_area)
+  start = to_turn.size + way_in.size
+  way_out = ways.way_in(whole_path[start..].reversed(), max_gap, min_area)
+  judged = whole_path[start..whole_path.size - way_out.size]
 
   // These may reach across gaps. That's only to see what the walk was meant to enclose.
   all_loops = trimmed_loops(judged, max_gap, min_area)
@@ -71,12 +74,20 @@ pub fn find_circuit(samples: [Sample], max_gap: F64, min_area: F64) -> Circuit {
     fail refusal(fault else :no_circuit, all_loops)
   }
 
+  // A second plot that doubles back is in `all_loops` with a gap that isn't there, so the rival
+  // that's most complete gives the reason.
+  var rivals = to_turn.rivals.filter(other => adds_ground(other, chosen, max_gap))
+  ground = all_loops + rivals
   if all_loops.first_where(other => is_rival(other, chosen, max_gap)) is some(rival) {
-    fail refusal(gap_in(rival, max_gap) else :two_circuits, all_loops)
+    rivals.push(rival)
+  }
+
+  if rivals.min_by(other => other.longest_side().length()) is some(rival) {
+    fail refusal(gap_in(rival, max_gap) else :two_circuits, ground)
   }
 
   if judged.size < whole_path.size {
-    detours = loops_between_ways(whole_path, way_in.size, all_loops, max_gap, min_area)
+    detours = loops_between_ways(whole_path, start, all_loops, max_gap, min_area)
     if detours.any(other => adds_ground(other, chosen, max_gap)) {
       fail refusal(:two_circuits, all_loops + detours)
     }

@@ -50,6 +50,9 @@ pub fn Loop.longest_side(self) -> Segment {
 // Ranks loops by how much they look like an attempt at a field.
 pub fn Loop.likelihood(self) -> F64 { score(plane.area(@ring), @longest_side().length()) }
 
+// Ranks loops by how nearly they close, whatever gaps they have on the way.
+pub fn Loop.score(self) -> F64 { score(plane.area(@ring), @opening else 0) }
+
 // A line of points, with running totals that measure any part of it at once.
 pub type Trail { pub readonly marks: List<Mark> = [] }
 
@@ -75,6 +78,23 @@ pub fn Trail.ahead(self, from: Size, meters: F64) -> Mark? {
 
 pub fn Trail.behind(self, from: Size, meters: F64) -> Mark? {
   @marks[..from].last_where(mark => mark.walked <= @marks[from].walked - meters)
+}
+
+// Returns the step from a mark to the place that's exactly this far ahead along the trail, or
+// behind if `meters` is negative.
+pub fn Trail.step_from(self, from: Size, meters: F64) -> Point? {
+  walked = @marks[from].walked + meters
+  next = @marks.partition_point(mark => mark.walked <= walked)
+  (before, after) = (try @marks.get(next - 1), try @marks.get(next))
+  share = (walked - before.walked) / (after.walked - before.walked)
+  plane.between(before.point, after.point, share).minus(@marks[from].point)
+}
+
+// Returns the direction of travel between a mark and that place, or else the end of the trail.
+pub fn Trail.heading(self, from: Size, meters: F64) -> Point {
+  end = @marks[if meters < 0 { 0 } else { @marks.size - 1 }]
+  step = @step_from(from, meters) else end.point.minus(@marks[from].point)
+  step.times(meters.sign())
 }
 
 // Measures the ring that follows the trail from `first` to `last`, and goes straight back.
@@ -164,7 +184,7 @@ data NearLoop { found: Loop, score: F64 }
 
 // A loop scores by its area against its opening. The 10 m keep noise in a small opening from
 // outweighing a difference in area.
-fn score(area: F64, opening: F64) -> F64 { area / ((opening + 10) * (opening + 10)) }
+pub fn score(area: F64, opening: F64) -> F64 { area / ((opening + 10) * (opening + 10)) }
 
 // Returns the best loop that a straight line from the end of the trail would close.
 fn Trail.near_loop(self, min_area: F64, max_opening: F64, score_to_beat: F64) -> NearLoop? {

@@ -12,6 +12,9 @@ pub fn Point.length(self) -> F64 { @dot(self).sqrt() }
 
 pub fn distance(a: Point, b: Point) -> F64 { b.minus(a).length() }
 
+// Returns the angle between two steps, from 0 to 180.
+pub fn degrees_between(a: Point, b: Point) -> F64 { a.cross(b).abs().atan2(a.dot(b)).to_degrees() }
+
 // Returns the point that is `share` of the way from a to b.
 pub fn between(a: Point, b: Point, share: F64) -> Point { a.plus(b.minus(a).times(share)) }
 

@@ -176,7 +176,7 @@ fn without_notch(trail: Trail, lap: Span, middle: Size, max_gap: F64) -> Loop {
   if notched.is_open() or filled.closes_within(max_gap) { filled } else { notched }
 }
 
-fn is_deep(point: Point, sides: [Segment], depth: F64) -> Bool {
+pub fn is_deep(point: Point, sides: [Segment], depth: F64) -> Bool {
   plane.is_inside(point, sides) and plane.farthest_from(sides, [point]) > depth
 }
 
@@ -207,7 +207,7 @@ fn gap_after_crossing(trail: Trail, part: Span, max_gap: F64) -> Segment? {
 }
 
 // In meters. Whether the walk turns at a place is judged this far before and after it.
-const arm = 12.0
+pub const arm = 12.0
 
 // Tests whether the walk comes into the part in a straight line, and keeps to that as far as `at`.
 fn is_straight_way(trail: Trail, part: Span, at: Size) -> Bool {
@@ -229,7 +229,7 @@ fn passes_by(trail: Trail, span: Span, meters: F64) -> Bool {
     and distance(trail.nearest(span, ahead.point, guess: span.last).point, ahead.point) > meters
 }
 
-fn goes_straight(trail: Trail, at: Size) -> Bool {
+pub fn goes_straight(trail: Trail, at: Size) -> Bool {
   before = trail.behind(at, arm) else return false
   after = trail.ahead(at, arm) else return false
   is_straight(trail.marks[before.at..after.at + 1], touching)

@@ -1,0 +1,177 @@
+// Finds a way in that the lap doubles back along.
+//
+// A stretch that's walked out and back is wound up as a spur, so a lap that begins by going back
+// along its way in would lose that much of its boundary. What tells such a lap from a spur is that
+// the walk goes around some ground and comes back to the stretch, without any other loop that
+// explains it as well.
+import ./loops { Loop, Span, Trail, min_width, touching }
+import ./necks { drift }
+import ./plane { Point, degrees_between, distance }
+import ./ways { Way, arm }
+
+// The way ends where the agent turned round. Its size is 0 if no lap doubles back, or if another
+// lap comes first. The rivals are the laps that double back, and any wider loops that the way was
+// in.
+pub fn way_in(path: [Point], max_gap: F64, min_area: F64) -> Way {
+  var size = 0, rivals = List<Loop>()
+  loop {
+    next = first_way(path[size..], max_gap, min_area)
+    rivals.extend(next.rivals)
+    if next.size == 0 { return Way { size, rivals } }
+    size += next.size
+  }
+}
+
+fn first_way(path: [Point], max_gap: F64, min_area: F64) -> Way {
+  trail = Trail.of(path)
+  turns = turning_points(trail)
+  if turns.is_empty() { return Way { size: 0 } }
+
+  found = loops.find_loops(path, min_area)
+  var rivals = List<Loop>()
+  for at, turn in turns {
+    back = retraced(trail, Span { first: turn, last: turns.get(at + 1) else path.size - 1 })
+    lap = lap_from(trail, back, min_area) else continue
+    if is_on_the_way(lap, found, max_gap) { continue }
+
+    // These would be lost with the way in. Drift can open a sliver between the way and the lap.
+    lost = found.filter(other => {
+      other.span.first < turn
+        and other.extent().width() > min(drift, lap.extent().width() / 2)
+        and not is_cut_off(trail, other, lap, max_gap)
+    })
+
+    if is_spur(trail, lap, lost.filter(other => other.span.last > back.last), max_gap) { continue }
+    rivals.push(lap)
+    if not lost.any(other => other.span.last <= back.last and comes_first(other, lap, max_gap)) {
+      wider = lost.filter(other => other.extent().area > lap.extent().area)
+      return Way { size: turn, rivals: rivals + wider }
+    }
+  }
+
+  Way { size: 0, rivals }
+}
+
+// Returns each place where the walk turns by more than 120 degrees.
+fn turning_points(trail: Trail) -> List<Size> {
+  var turns = List<Size>(), sharpest: Size? = none, least = 1.0
+  for next in 1..trail.marks.size {
+    // A short leg finds a turn that's soon after a corner, and a longer one finds a wide turn.
+    at = next - 1
+    var spread = min(spread_at(trail, at, drift / 2), spread_at(trail, at, drift))
+
+    // If the signal is lost at a turn, only the far end of the gap shows it.
+    step = trail.marks[next].walked - trail.marks[at].walked
+    since_turn = trail.marks[at].walked - trail.marks[turns.last() else 0].walked
+    if drift < step < since_turn { spread = min(spread, spread_at(trail, at, step)) }
+
+    if spread < least { (sharpest, least) = (at, spread) }
+    if spread >= 1 and sharpest.take() is some(turn) {
+      turns.push(turn)
+      least = 1
+    }
+  }
+
+  turns
+}
+
+// Returns how far apart the walk is a leg before and after a mark, in legs.
+fn spread_at(trail: Trail, at: Size, leg: F64) -> F64 {
+  before = trail.step_from(at, -leg) else return F64.infinity()
+  after = trail.step_from(at, leg) else return F64.infinity()
+  distance(before, after) / leg
+}
+
+// Returns as much of the span as goes back along the track before it.
+fn retraced(trail: Trail, span: Span) -> Span {
+  var beside = trail.marks[span.first]
+  for mark in trail.marks[span.first + 1..span.last + 1] {
+    beside = trail.nearest(Span { first: 0, last: beside.at }, mark.point, guess: beside.at)
+    if distance(beside.point, mark.point) > drift { return Span { ..span, last: mark.at - 1 } }
+  }
+
+  span
+}
+
+// Returns the first loop that begins on the way back and closes, or else the nearest to closing. It
+// may begin after the turn, since the farmer may have been standing outside the field.
+fn lap_from(trail: Trail, back: Span, min_area: F64) -> Loop? {
+  turn = trail.marks[back.first]
+  var best: Span? = none, best_score = 0.0, nearest = turn
+  for end in trail.marks[back.first + 1..] {
+    if end.at > back.last { nearest = trail.nearest(back, end.point, guess: nearest.at) }
+    for start in [nearest, turn] {
+      (extent, opening) = (trail.extent(start.at, end.at), distance(start.point, end.point))
+      if extent.area < min_area or extent.width() < min_width { continue }
+      if opening <= touching { return trail.loop_of(start.at, end.at) }
+      score = loops.score(extent.area, opening)
+      if score > best_score {
+        (best, best_score) = (Span { first: start.at, last: end.at }, score)
+      }
+    }
+  }
+
+  span = try best
+  trail.loop_of(span.first, span.last)
+}
+
+// Tests whether the lap is far from closing, and the walk has yet to begin a likelier one.
+fn is_on_the_way(lap: Loop, found: [Loop], max_gap: F64) -> Bool {
+  if lap.closes_within(max_gap) { return false }
+  found.any(later => later.span.first > lap.span.first and later.likelihood() > lap.likelihood())
+}
+
+// Tests whether a loop is just the part of a sound lap that its way in cut off, by crossing it.
+fn is_cut_off(trail: Trail, part: Loop, lap: Loop, max_gap: F64) -> Bool {
+  if has_gap(lap, max_gap) or not ways.goes_straight(trail, part.span.first) { return false }
+  inside = trail.ahead(part.span.first, 2 * arm) else return false
+  sides = plane.sides(lap.ring)
+  trail.marks[part.span.first..inside.at].any(mark => ways.is_deep(mark.point, sides, touching))
+}
+
+// In degrees. Two headings that differ by less than this are in line.
+const in_line = 20.0
+
+// In degrees. A line that closes a lap may stand for one corner, but not for a zigzag.
+const sharpest_closing = 120.0
+
+// Tests whether the stretch is better read as a spur. `around` has the loops that begin before it
+// and end after it.
+fn is_spur(trail: Trail, lap: Loop, around: [Loop], max_gap: F64) -> Bool {
+  (start, end) = (trail.marks[lap.span.first], trail.marks[lap.span.last])
+  (leaving, arriving) = (trail.heading(start.at, arm), trail.heading(end.at, -arm))
+
+  // A spur's tip may just happen to be near the end of a lap that stops far short.
+  is_whole = lap.closes_within(min(drift, max_gap))
+  closing = start.point.minus(end.point)
+  bend = degrees_between(arriving, closing) + degrees_between(closing, leaving)
+  if not is_whole and lap.closes_within(max_gap) and bend > sharpest_closing { return true }
+
+  other = around.first_where(each_loop => not each_loop.is_open())
+    else around.max_by(each_loop => each_loop.score())
+    else return false
+  is_better = other.is_open() and lap.score() > other.score()
+  if trail.marks[other.span.last].walked <= end.walked + touching { return not is_better }
+
+  // A spur may reach across the field. Then the walk goes straight past it, and around more ground
+  // than a corner would add.
+  passes = degrees_between(arriving, trail.heading(end.at, arm)) < in_line
+  if not is_whole { return passes or not is_better }
+  opening = other.opening else 0
+  passes
+    and ways.goes_straight(trail, end.at)
+    and degrees_between(arriving, leaving) > in_line
+    and other.extent().area - lap.extent().area > opening * opening / 3
+}
+
+// Tests whether an earlier loop is a lap in its own right, and not just part of the way in.
+fn comes_first(earlier: Loop, lap: Loop, max_gap: F64) -> Bool {
+  is_likelier = earlier.likelihood() > lap.likelihood()
+  if not earlier.closes_within(max_gap) { return is_likelier and not lap.closes_within(max_gap) }
+  if is_likelier or earlier.is_open() { return is_likelier }
+
+  // The walk may have gone on to cover a gap in the earlier lap.
+  not has_gap(earlier, max_gap) or (has_gap(lap, max_gap) and earlier.span.last <= lap.span.first)
+}
+
+fn has_gap(found: Loop, max_gap: F64) -> Bool { found.longest_side().length() > max_gap }

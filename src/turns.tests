@@ -1,0 +1,123 @@
+// These judge whole walks, since what counts is the field that's left once the way is gone.
+import ./circuit { NoCircuit }
+import ./cleaning { Sample }
+import ./phone { record, record_path, with_hole }
+import ./shapes { is_within_percent, laps, path_through, points, rectangle }
+
+fn area_of(samples: [Sample], max_gap: F64 = 15) -> F64 {
+  plane.area(circuit.find_circuit(samples, max_gap, 200).ring)
+}
+
+fn is_the_field(samples: [Sample]) -> Bool { is_within_percent(area_of(samples), 4000, 2) }
+
+// From the road, and along the south side of a field of 4,000 square meters.
+fn hedge() -> List<Point> { points([(0, -60), (0, 0)]) }
+
+// It goes west from the middle of the south side.
+fn lap() -> List<Point> {
+  points([(40, 0), (0, 0), (0, 50), (80, 50), (80, 0), (40, 0)])
+}
+
+test "a way in ends where the agent turns round, and only counts if the lap doubles back" {
+  expect way_in(path_through(hedge() + lap()), 15, 200).size == 100
+  expect way_in(path_through(hedge() + lap().reversed()), 15, 200) == Way { size: 0 }
+}
+
+test "the agent may wander, or find the farmer outside the field" {
+  way = each(
+    points([(60, 0), (20, 0)]),
+    points([(20, 0), (20, -20), (20, 0)]),
+    points([(110, 0)]),
+    points([(40, 0), (40, -25)]),
+    // The way is 6 m outside the hedge.
+    points([(0, -6), (40, -6)]),
+  )
+
+  expect is_the_field(record(hedge() + way + lap()))
+}
+
+test "the agent may wait for the farmer, or lose the signal on the way" {
+  path = path_through(hedge() + lap())
+  waiting = record_path(path[..100] + List.filled(120, path[100]) + path[100..])
+  expect is_the_field(each(waiting, with_hole(record_path(path), each(20, 50, 70), 25)))
+}
+
+test "a way in may cross the field before it follows the hedge" {
+  way = each(
+    points([(20, 90), (20, 0)]),
+    // It passes the place where it came in, and so closes a loop of its own.
+    points([(-40, 15), (60, 50), (0, 50), (0, 0)]),
+  )
+
+  expect is_the_field(record(way + lap()))
+}
+
+test "a short stretch counts if little may be closed, or if it's the end of a strip" {
+  short = hedge() + points([(8, 0)]) + lap()[1..5] + points([(8, 0)])
+  expect is_within_percent(area_of(record(short), max_gap: 3), 4000, 2)
+
+  strip = points([(0, -60), (0, 12)]) + laps(rectangle(0, 0, 150, 12), 1)[..4]
+  expect is_within_percent(area_of(record(strip)), 1800, 2)
+}
+
+test "a gap that begins at the turn keeps its place" {
+  walk = record(points([(80, 30), (80, 0), (70, 0), (80, 0), (80, 50), (0, 50), (0, 0), (70, 0)]))
+  _ = area_of(with_hole(walk, 41, 28)) catch NoCircuit { fault: :gap(side), .. } {
+    expect plane.distance(side.start, Point { x: 70, y: 0 }) < 1
+    expect plane.distance(side.end, Point { x: 80, y: 19 }) < 1
+    return
+  }
+
+  panic("the gap was closed")
+}
+
+test "a lap that doubles back makes up for an earlier one with a gap" {
+  first = laps(rectangle(0, 0, 80, 50), 1)
+  expect is_the_field(with_hole(record(first + lap()), 10, 25))
+}
+
+test "a sound lap stands, though the way back along it has a gap" {
+  there = hedge() + points([(80, 0), (80, 50), (0, 50), (0, each(0.0, 10.0))])
+  expect is_the_field(with_hole(record(there + there.reversed()), 400, 30))
+}
+
+test "a return by another route makes two circuits, and isn't added to the field" {
+  expect area_of(record(hedge() + lap() + hedge()[..1])) fails NoCircuit {
+    fault: :two_circuits,
+    ..,
+  }
+}
+
+test "both of two plots have to be walked again" {
+  first = laps(rectangle(-140, -60, 80, 50), 1)
+  _ = area_of(record(first + hedge() + lap())) catch NoCircuit { fault: :two_circuits, ground } {
+    for middle in points([(-100, -35), (40, 25)]) {
+      expect ground.any(ring => plane.is_inside(middle, plane.sides(ring)))
+    }
+
+    return
+  }
+
+  panic("one plot was exported")
+}
+
+test "a spur doesn't close a gap because its tip is near the end of the walk" {
+  walk = each(
+    // It points into the field, beside the 50 m that weren't walked.
+    points([(0, 0), (45, 10), (0, 0), (0, 50), (80, 50), (80, 0), (50, 0)]),
+    // It cuts a corner off the field.
+    points([(0, 0), (0, 20), (20, 50), (0, 20), (0, 50), (80, 50), (80, 0), (45, 0)]),
+    // The walk passes it just before it stops.
+    points([(0, 0), (10, 0), (10, 40), (10, 0), (80, 0), (80, 50), (0, 50)]),
+  )
+
+  expect area_of(record(walk)) fails NoCircuit { fault: :gap(_), .. }
+}
+
+test "a way out may go straight on from a corner, unless it goes around more ground" {
+  to_corner = hedge() + points([(80, 0)]) + lap()[1..5]
+  expect is_the_field(record(points([(-60, 0)]) + to_corner[1..] + points([(80, -60)])))
+
+  // This is also the track of three sides of a larger field, with a spur across it.
+  expect area_of(record(to_corner + points([(80, -60)]))) fails NoCircuit { fault: :gap(_), .. }
+}
