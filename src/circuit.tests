@@ -347,3 +347,8 @@ test "a spur is cut off, and never stands in for a missing side" (east: SpurEast
   expect area_of(record(three_sides + points([(0, 30)]))) fails NoCircuit { fault: :gap(_), .. }
   expect area_of(record(three_sides)) fails NoCircuit { fault: :gap(_), .. }
 }
+
+test "the first of two plots isn't left out because its lap ends 5 m from its start" {
+  first = points([(-60, 0), (-140, 0), (-140, 50), (-60, 50), (-60, 5)])
+  expect area_of(record(first + laps(field(), 1))) fails NoCircuit { fault: :two_circuits, .. }
+}
