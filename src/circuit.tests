@@ -352,3 +352,14 @@ test "the first of two plots isn't left out because its lap ends 5 m from its st
   first = points([(-60, 0), (-140, 0), (-140, 50), (-60, 50), (-60, 5)])
   expect area_of(record(first + laps(field(), 1))) fails NoCircuit { fault: :two_circuits, .. }
 }
+
+test "neither of two plots is left out, however their laps end" (start: Start, is_clockwise: Bool) {
+  first = boundary_from(start, is_clockwise, 260 - each(0, 5, 10))
+  end = first[first.size - 1]
+
+  // The second plot faces the first, so the way between them crosses neither.
+  mirror = beyond(end, 50).times(2)
+  second = boundary_from(start, is_clockwise, 260 - each(0, 5, 10)).map(at => mirror.minus(at))
+  path = first + path_through([end, second[0]])[1..] + second[1..]
+  expect area_of(record_path(path)) fails NoCircuit { fault: :two_circuits, .. }
+}
