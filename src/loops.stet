@@ -143,7 +143,8 @@ pub fn Trail.loop_of(self, first: Size, last: Size) -> Loop {
 pub data Search { closing: F64 = touching, max_opening: F64 = F64.infinity() }
 
 // Returns the loops of at least `min_area`, in the order that they ended. Beside each loop that the
-// path closes, and after the last, it gives the one that the path came nearest to closing.
+// path closes, and after the last, it gives the one that the path came nearest to closing. It
+// also gives each plot that was all but closed before the path went on to another.
 pub fn find_loops(path: [Point], min_area: F64, search: Search = Search {}) -> List<Loop> {
   var loops = List<Loop>(), trail = Trail {}, nearest: NearLoop? = none
   for at, point in path {
@@ -159,7 +160,15 @@ pub fn find_loops(path: [Point], min_area: F64, search: Search = Search {}) -> L
       trail.push(point, at)
     }
 
-    if trail.near_loop(min_area, search.max_opening, score_to_beat: nearest?.score else 0)
+    // A plot that was all but closed doesn't compete with a later one on other ground.
+    if nearest is some(near)
+        and near.is_plot
+        and trail.near_loop(near.found.span.last, min_area, search.max_opening, 0) is some(next)
+        and next.is_plot
+        and not near.found.surrounds(next.found) {
+      loops.push(near.found)
+      nearest = next
+    } else if trail.near_loop(0, min_area, search.max_opening, nearest?.score else 0)
         is some(better) {
       nearest = better
     }
@@ -180,16 +189,30 @@ fn Trail.first_within(self, meters: F64, point: Point) -> Size? {
   none
 }
 
-data NearLoop { found: Loop, score: F64 }
+// A plot is open by at most half of its width, which a bend in a road never is.
+data NearLoop { found: Loop, score: F64, is_plot: Bool }
+
+// Tests whether the other loop's middle is inside this one, as a second lap's is.
+fn Loop.surrounds(self, other: Loop) -> Bool {
+  plane.is_inside(plane.mean(other.ring), plane.sides(@ring))
+}
 
 // A loop scores by its area against its opening. The 10 m keep noise in a small opening from
 // outweighing a difference in area.
 pub fn score(area: F64, opening: F64) -> F64 { area / ((opening + 10) * (opening + 10)) }
 
-// Returns the best loop that a straight line from the end of the trail would close.
-fn Trail.near_loop(self, min_area: F64, max_opening: F64, score_to_beat: F64) -> NearLoop? {
+// Returns the best loop that a straight line from the end of the trail would close, of those that
+// begin at or after the path's point `from`.
+fn Trail.near_loop(
+  self,
+  from: Size,
+  min_area: F64,
+  max_opening: F64,
+  score_to_beat: F64,
+) -> NearLoop? {
   last = @marks.size - 1
-  var best: Size? = none, best_score = score_to_beat, first = 0
+  var best: Size? = none, best_score = score_to_beat
+  var first = @marks.partition_point(mark => mark.at < from)
   while first < last {
     opening = distance(@marks[first].point, @marks[last].point)
     if opening > max_opening {
@@ -207,8 +230,13 @@ fn Trail.near_loop(self, min_area: F64, max_opening: F64, score_to_beat: F64) ->
   }
 
   // A line that crosses the trail would join two turns of a spiral, and count their area twice.
-  found = @loop_of(try best, last)
+  start = try best
+  found = @loop_of(start, last)
   opening = Segment { start: @marks[last].point, end: found.ring[0] }
   if plane.sides(found.ring).any(side => side.crosses(opening)) { return none }
-  NearLoop { found: Loop { ..found, opening: opening.length() }, score: best_score }
+  NearLoop {
+    found: Loop { ..found, opening: opening.length() },
+    score: best_score,
+    is_plot: opening.length() <= @extent(start, last).width() / 2,
+  }
 }
