@@ -1,9 +1,10 @@
 # Notes
 
 ## Open questions
-- **Are the limits on rules 8 and 9 acceptable?** Some tracks are the same whether a way crossed the
-  field or the lap was smaller. README.md lists them under "Crossing the field", with how each is
-  read. The alternative is to send back more sound walks.
+- **Are the limits on rules 10 and 11 acceptable?** Some tracks are the same whether the lap doubled
+  back or had a spur. README.md lists them under "Doubling back". The main one is a lap that ends at
+  a corner, with a way out that goes straight on, parallel to the way in. That's also a field with a
+  missing side and a spur across it, so rule 9 wins over rule 10 and the walk is sent back.
 
 ## Rules that must always hold
 1. Every exported outline is closed and never crosses itself.
@@ -16,6 +17,10 @@
 8. A walk with a whole lap of a field is never exported as just a part of that field because its way
    in or out crosses it.
 9. A path across the field never stands in for boundary that a gap left unrecorded.
+10. A whole recorded lap is never sent back, or left out, because it doubles back along its way in.
+11. Walking a stretch twice never closes a gap in boundary that nobody walked.
+
+Rules 8 and 9 have the limits that README.md gives under "Crossing the field", which are accepted.
 
 ## Other rules
 - Farmers and walks are compared exactly, apart from surrounding spaces. So "Amina" and "amina" are
@@ -36,7 +41,7 @@
   8 m and over three quarters of the field's width.
 - A walk is `two_circuits` if it also goes around other ground, over 12 m from its first lap, or if
   its lap is two areas with a neck of 8 m or less. That includes a return to the road by another
-  route that encloses other ground.
+  route that encloses other ground. A plot counts though its lap is open, by up to half its width.
 - A field is `too_narrow` if it's under 6 m wide. So is one under 12 m wide whose walk goes both out
   and back beyond one end, since that may be more of the field.
 - Corners are fitted to the walked sides, so they needn't be recorded fixes. The ring runs

@@ -68,11 +68,33 @@ limits:
   other, are read as one field. That takes sides within 8 m, or `--max-gap` after a straight way in.
 - **A way across a hollow in the boundary** can look like the boundary. If it begins, ends or turns
   there, the walk may be sent back, or the hollow may be counted in the field.
-- **A lap that doubles back along its way in,** within 3 m of it, loses that stretch, and is sent back
-  as a `gap` if it's longer than `--max-gap`.
+- **A path just outside an unrecorded side can be taken for that side,** and the walk is then
+  exported in spite of its gap.
 
 In 3,600 exact walks of whole laps, around six shapes and with the road in any direction, about 2%
 were sent back and 1% were off by more than 4% in area.
+
+## Doubling back
+An agent may follow the hedge to the farmer, turn round, and start the lap back the same way. The
+way in then ends at the turn, and the lap is judged without it. A stretch that's walked out and back
+is boundary if the walk goes around the field and comes back to it, and otherwise it's a spur. Some
+tracks could be either, so there are limits:
+
+- **A lap that ends at a corner and goes straight on** looks like a larger field with a spur across
+  it. It's read that way if the ways in and out run side by side, or draw together. So it's sent back
+  as a `gap`, or if they meet, the ground between them is counted in the field.
+- **A spur that ends where a lap could** is taken for boundary. That takes a tip within 8 m of a
+  place where the walk stops or turns, or within `--max-gap` if one corner would join the two. So a
+  spur beside an unwalked side can stand in for it, and one that reaches the far side near a corner
+  can cut the field short or make `two_circuits`. A gap can be measured from a spur's tip too.
+- **A lap that stops over 8 m short** has to end facing the turn, or around one corner from it. If it
+  ends some other way, or goes straight on past, it may be sent back as a `gap`.
+- **A way in that goes farther around than the lap** is judged in its place.
+- **A turn is placed about a meter short,** which adds that much to a gap beside it. If the agent
+  lingers there for 45 seconds, it's placed at the middle of the pause.
+
+Of 3,000 whole laps that doubled back, around seven shapes, none was sent back when walked exactly,
+and one was with 1.5 m of drift. With a way out in any direction, under 2% were.
 
 ## What's proved, and what's tested
 - **Outlines are closed, never cross themselves, and keep to the corner limit.** Each is checked on
@@ -86,6 +108,8 @@ were sent back and 1% were off by more than 4% in area.
   it can't be exported. That one lap is found, and has the right area, is only tested.
 - **A way across the field doesn't cut it short, or stand in for a gap.** This is only tested, within
   the limits above.
+- **A lap that doubles back is judged without its way in, and walking a stretch twice closes no
+  gap.** This is only tested, within the limits above.
 - **Different farmers' fields are never merged.** It's proved that all of a field's surveys have its
   farmer, which is checked as each one is added. Recognizing a repeat survey is only tested.
 - **Overlaps are flagged.** It's proved that a pair of outlines is found exactly when their bounding
