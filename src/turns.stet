@@ -4,6 +4,7 @@
 // along its way in would lose that much of its boundary. What tells such a lap from a spur is that
 // the walk goes around some ground and comes back to the stretch, without any other loop that
 // explains it as well.
+import ./cleaning { is_gap }
 import ./loops { Loop, Span, Trail, min_width, touching }
 import ./necks { drift }
 import ./plane { Point, degrees_between, distance }
@@ -33,6 +34,9 @@ fn first_way(path: [Point], max_gap: F64, min_area: F64) -> Way {
     back = retraced(trail, Span { first: turn, last: turns.get(at + 1) else path.size - 1 })
     lap = lap_from(trail, back, min_area) else continue
     if is_on_the_way(lap, found, max_gap) { continue }
+
+    // A lap that begins after a gap owes nothing to the turn, and the gap may be in its boundary.
+    if any step in turn..lap.span.first { is_gap(path[step], path[step + 1], max_gap) } { continue }
 
     // These would be lost with the way in. Drift can open a sliver between the way and the lap.
     lost = found.filter(other => {

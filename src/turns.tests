@@ -71,6 +71,14 @@ test "a gap that begins at the turn keeps its place" {
   panic("the gap was closed")
 }
 
+test "a gap that ends beside a way across the field isn't a turn" {
+  road = points([(-36, -9)])
+  before = path_through(road + points([(80, 20), (80, 2)]))
+  after = path_through(points([(22, 0), (0, 0), (0, 50), (80, 50), (80, 20)]) + road)
+  samples = with_hole(record_path(before + List.filled(57, after[0]) + after), before.size, 57)
+  expect area_of(samples) fails NoCircuit { fault: :gap(_), .. }
+}
+
 test "a lap that doubles back makes up for an earlier one with a gap" {
   first = laps(rectangle(0, 0, 80, 50), 1)
   expect is_the_field(with_hole(record(first + lap()), 10, 25))
