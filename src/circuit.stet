@@ -101,6 +101,10 @@ pub fn find_circuit(samples: [Sample], max_gap: F64, min_area: F64) -> Circuit {
     if way.gap is some(side) { fail refusal(:gap(side), all_loops) }
   }
 
+  if turns.unfinished_field(whole_path, chosen, max_gap, min_area) is some(field) {
+    fail refusal(:gap(field.longest_side()), [field])
+  }
+
   if may_run_on(chosen, whole_path) { fail refusal(:too_narrow, all_loops) }
 
   Circuit.of(chosen.ring, max_gap) else panic("a loop with no fault has no gap")

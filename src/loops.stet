@@ -193,7 +193,7 @@ fn Trail.first_within(self, meters: F64, point: Point) -> Size? {
 data NearLoop { found: Loop, score: F64, is_plot: Bool }
 
 // Tests whether the other loop's middle is inside this one, as a second lap's is.
-fn Loop.surrounds(self, other: Loop) -> Bool {
+pub fn Loop.surrounds(self, other: Loop) -> Bool {
   plane.is_inside(plane.mean(other.ring), plane.sides(@ring))
 }
 

@@ -147,8 +147,7 @@ fn is_spur(trail: Trail, lap: Loop, around: [Loop], max_gap: F64) -> Bool {
 
   // A spur's tip may just happen to be near the end of a lap that stops far short.
   is_whole = lap.closes_within(min(drift, max_gap))
-  closing = start.point.minus(end.point)
-  bend = degrees_between(arriving, closing) + degrees_between(closing, leaving)
+  bend = closing_bend(trail, lap.span)
   if not is_whole and lap.closes_within(max_gap) and bend > sharpest_closing { return true }
 
   other = around.first_where(each_loop => not each_loop.is_open())
@@ -166,6 +165,66 @@ fn is_spur(trail: Trail, lap: Loop, around: [Loop], max_gap: F64) -> Bool {
     and ways.goes_straight(trail, end.at)
     and degrees_between(arriving, leaving) > in_line
     and other.extent().area - lap.extent().area > opening * opening / 3
+}
+
+// A spur across a field can close a part of it, which then looks like a lap with a way in and a way
+// out. This returns the field, if those ways look more like the rest of its boundary.
+pub fn unfinished_field(path: [Point], lap: Loop, max_gap: F64, min_area: F64) -> Loop? {
+  trail = Trail.of(path)
+  if not may_outweigh(trail, lap) { return none }
+  tips = turning_points(trail).filter(turn => is_tip(trail, turn))
+  if tips.is_empty() { return none }
+
+  // A spur that runs into earlier track closes a loop, and is only wound up if it's read backward.
+  field_around(path, tips, lap, max_gap, min_area)
+    else field_around(path.reversed(), tips.map(tip => path.size - 1 - tip), lap, max_gap, min_area)
+}
+
+fn field_around(path: [Point], tips: [Int], lap: Loop, max_gap: F64, min_area: F64) -> Loop? {
+  trail = Trail.of(path)
+  loops.find_loops(path, min_area).first_where(wider => {
+    not wider.closes_within(max_gap)
+      and tips.any(tip => wider.span.first < tip < wider.span.last)
+      and wider.surrounds(lap)
+      and outweighs(trail, wider, lap)
+  })
+}
+
+// Tests whether the walk goes back along its own track from a turn, as it does on a spur.
+fn is_tip(trail: Trail, turn: Size) -> Bool { spread_at(trail, turn, arm) * arm <= min_width }
+
+// Tests whether an open loop takes in too much ground beyond the lap to be just its ways in and
+// out.
+fn outweighs(trail: Trail, wider: Loop, lap: Loop) -> Bool {
+  (area, opening) = (lap.extent().area, wider.opening else 0)
+  beyond = wider.extent().area - area
+  if beyond <= opening * opening / 3 { return false }
+
+  // Ways that draw together lack a corner at most, and ways that run side by side lack a side.
+  bend = closing_bend(trail, wider.span)
+  (bend <= sharpest_closing and beyond > area / 2) or (bend <= 180 + in_line and beyond > 2 * area)
+}
+
+// This only saves time. It's a looser test of a few spans, which spares most walks a search.
+fn may_outweigh(trail: Trail, lap: Loop) -> Bool {
+  area = lap.extent().area
+  for last in 0..trail.marks.size by 4 {
+    for first in 0..last by 4 {
+      beyond = trail.extent(first, last).area - area
+      closing = trail.marks[first].point.minus(trail.marks[last].point)
+      if beyond <= max(area / 4, closing.dot(closing) / 5) { continue }
+      if beyond > area or closing_bend(trail, Span { first, last }) <= 150 { return true }
+    }
+  }
+
+  false
+}
+
+// Returns how far the walk would have to turn, in degrees, to go from the span's end to its start.
+fn closing_bend(trail: Trail, span: Span) -> F64 {
+  closing = trail.marks[span.first].point.minus(trail.marks[span.last].point)
+  degrees_between(trail.heading(span.last, -arm), closing)
+    + degrees_between(closing, trail.heading(span.first, arm))
 }
 
 // Tests whether an earlier loop is a lap in its own right, and not just part of the way in.

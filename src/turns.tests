@@ -129,3 +129,43 @@ test "a way out may go straight on from a corner, unless it goes around more gro
   // This is also the track of three sides of a larger field, with a spur across it.
   expect area_of(record(to_corner + points([(80, -60)]))) fails NoCircuit { fault: :gap(_), .. }
 }
+
+fn reported_gap(waypoints: [Point]) -> F64 {
+  area = area_of(record(waypoints)) catch NoCircuit { fault: :gap(side), .. } {
+    return side.length()
+  }
+
+  panic("it was exported, with {area} square meters")
+}
+
+test "a spur that closes part of an unfinished field leaves the gap as it was" {
+  // Each is what comes before the spur, its tip, and what comes after it.
+  (before, tip, after) = each(
+    (
+      points([(58, 0), (36, 0)]),
+      points([(6, 35)]),
+      points([(36, 0), (0, 0), (0, 42), (86, 42), (86, 22)]),
+    ),
+    (
+      points([(102, 36), (16, 36)]),
+      points([(-1, 1)]),
+      points([(16, 36), (0, 36), (0, 0), (92, 0)]),
+    ),
+    // This one runs into the first side.
+    (
+      points([(0, 36), (0, 0), (16, 0)]),
+      points([(0, 30)]),
+      points([(16, 0), (82, 0), (82, 37), (48, 37)]),
+    ),
+  )
+
+  gap = reported_gap(before + after)
+  expect is_within_percent(reported_gap(before + tip + after), gap, 1)
+  expect is_within_percent(reported_gap((before + tip + after).reversed()), gap, 1)
+}
+
+test "a small plot that doubles back stands, if its long ways in and out draw apart" {
+  plot = points([(20, 0), (0, 0), (0, 20), (20, 20), (20, 0)])
+  walk = points([(-70, -70), (0, 0)]) + plot + points([(90, -70)])
+  expect is_within_percent(area_of(record(each(walk, walk.reversed()))), 400, 3)
+}
