@@ -187,8 +187,11 @@ fn adds_ground(other: Loop, chosen: Loop, max_gap: F64) -> Bool {
 
   // Any winding path encloses something, if its ends are joined by a long enough line.
   if other.opening is some(opening) and opening > max_gap { explained += 2 * opening * opening }
-  extent.area - plane.shared_area(other.ring, chosen.ring) > explained
-    and plane.farthest_from(plane.sides(chosen.ring), other.ring) > lap_drift
+
+  // The distances come first, since they rule out a second lap much sooner than the areas do.
+  sides = plane.sides(chosen.ring)
+  other.ring.any(point => sides.all(side => side.distance_to(point) > lap_drift))
+    and extent.area - plane.shared_area(other.ring, chosen.ring) > explained
 }
 
 // The two sides of a narrow strip can drift together, so that the rest of it looks like a path.
