@@ -136,8 +136,10 @@ fn is_cut_off(trail: Trail, part: Loop, lap: Loop, max_gap: F64) -> Bool {
 // In degrees. Two headings that differ by less than this are in line.
 const in_line = 20.0
 
-// In degrees. A line that closes a lap may stand for one corner, but not for a zigzag.
+// In degrees. A line that closes a lap may stand for one corner, but not for a zigzag. Drift alone
+// can make it seem to turn a little one way and then back.
 const sharpest_closing = 120.0
+const widest_zigzag = 30.0
 
 // Tests whether the stretch is better read as a spur. `around` has the loops that begin before it
 // and end after it.
@@ -148,7 +150,8 @@ fn is_spur(trail: Trail, lap: Loop, around: [Loop], max_gap: F64) -> Bool {
   // A spur's tip may just happen to be near the end of a lap that stops far short.
   is_whole = lap.closes_within(min(drift, max_gap))
   bend = closing_bend(trail, lap.span)
-  if not is_whole and lap.closes_within(max_gap) and bend > sharpest_closing { return true }
+  most_bend = min(sharpest_closing, degrees_between(arriving, leaving) + 2 * widest_zigzag)
+  if not is_whole and lap.closes_within(max_gap) and bend > most_bend { return true }
 
   other = around.first_where(each_loop => not each_loop.is_open())
     else around.max_by(each_loop => each_loop.score())

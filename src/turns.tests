@@ -169,3 +169,10 @@ test "a small plot that doubles back stands, if its long ways in and out draw ap
   walk = points([(-70, -70), (0, 0)]) + plot + points([(90, -70)])
   expect is_within_percent(area_of(record(each(walk, walk.reversed()))), 400, 3)
 }
+
+test "a zigzag doesn't join the end of the walk to a spur's tip" {
+  // The walk stops 51 m short, heading west. It would turn left to the tip, and then right.
+  before = points([(0, 39), (0, 31)])
+  after = points([(0, 31), (0, 0), (77, 0), (77, 52), (50, 52)])
+  expect reported_gap(before + points([(44, 43)]) + after) >= 51
+}
