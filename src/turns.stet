@@ -175,26 +175,29 @@ fn is_spur(trail: Trail, lap: Loop, around: [Loop], max_gap: F64) -> Bool {
 pub fn unfinished_field(path: [Point], lap: Loop, max_gap: F64, min_area: F64) -> Loop? {
   trail = Trail.of(path)
   if not may_outweigh(trail, lap) { return none }
-  tips = turning_points(trail).filter(turn => is_tip(trail, turn))
-  if tips.is_empty() { return none }
+  spurs = turning_points(trail).filter_map(turn => spur_at(trail, turn))
+  if spurs.is_empty() { return none }
 
-  // A spur that runs into earlier track closes a loop, and is only wound up if it's read backward.
-  field_around(path, tips, lap, max_gap, min_area)
-    else field_around(path.reversed(), tips.map(tip => path.size - 1 - tip), lap, max_gap, min_area)
-}
-
-fn field_around(path: [Point], tips: [Int], lap: Loop, max_gap: F64, min_area: F64) -> Loop? {
-  trail = Trail.of(path)
-  loops.find_loops(path, min_area).first_where(wider => {
+  rest = trail.marks.filter(mark => not spurs.any(spur => spur.from < mark.walked < spur.to))
+  direct = rest.map(mark => mark.point)
+  loops.find_loops(direct, min_area).first_where(wider => {
+    (first, last) = (rest[wider.span.first], rest[wider.span.last])
     not wider.closes_within(max_gap)
-      and tips.any(tip => wider.span.first < tip < wider.span.last)
+      and spurs.any(spur => first.walked <= spur.from and spur.to <= last.walked)
       and wider.surrounds(lap)
-      and outweighs(trail, wider, lap)
+      and outweighs(Trail.of(direct), wider, lap)
   })
 }
 
-// Tests whether the walk goes back along its own track from a turn, as it does on a spur.
-fn is_tip(trail: Trail, turn: Size) -> Bool { spread_at(trail, turn, arm) * arm <= min_width }
+// A stretch that's walked out and back, in meters along the trail.
+data Spur { from: F64, to: F64 }
+
+fn spur_at(trail: Trail, tip: Size) -> Spur? {
+  var length = 0.0
+  while spread_at(trail, tip, length + 1) * (length + 1) <= min_width { length += 1 }
+  if length < arm { return none }
+  Spur { from: trail.marks[tip].walked - length, to: trail.marks[tip].walked + length }
+}
 
 // Tests whether an open loop takes in too much ground beyond the lap to be just its ways in and
 // out.

@@ -164,6 +164,16 @@ test "a spur that closes part of an unfinished field leaves the gap as it was" {
   expect is_within_percent(reported_gap((before + tip + after).reversed()), gap, 1)
 }
 
+test "a spur that passes an end of the walk doesn't leave just the corner that it cuts off" {
+  walk = each(
+    points([(20, 50), (0, 50), (0, 0), (80, 0), (80, 15), (62, 61), (80, 15), (80, 50), (64, 50)]),
+    points([(50, 0), (80, 0), (80, 25), (41, -2), (80, 25), (80, 50), (0, 50), (0, 0)]),
+    points([(80, 0), (80, 50), (62, 50), (71, 3), (62, 50), (0, 50), (0, 0), (32, 0)]),
+  )
+
+  expect reported_gap(walk) >= 43
+}
+
 test "a small plot that doubles back stands, if its long ways in and out draw apart" {
   plot = points([(20, 0), (0, 0), (0, 20), (20, 20), (20, 0)])
   walk = points([(-70, -70), (0, 0)]) + plot + points([(90, -70)])
@@ -175,4 +185,35 @@ test "a zigzag doesn't join the end of the walk to a spur's tip" {
   before = points([(0, 39), (0, 31)])
   after = points([(0, 31), (0, 0), (77, 0), (77, 52), (50, 52)])
   expect reported_gap(before + points([(44, 43)]) + after) >= 51
+}
+
+// A lap of the field of 4,000 square meters that stops 30 to 50 m short, and so over 21 m from its
+// start. It begins some tens of meters along the boundary, and has a spur in any direction.
+type Start = Int where 0 <= it <= 25
+type Shortfall = Int where 30 <= it <= 50
+type Base = Int where 0 <= it <= 210
+type Bearing = Int where 0 <= it < 30
+type Reach = Int where 5 <= it <= 50
+data ShortLap { start: Start, short: Shortfall, base: Base, bearing: Bearing, reach: Reach }
+
+test "a spur in any direction only closes a gap if it comes near other track" (drawn: ShortLap) {
+  boundary = path_through(laps(rectangle(0, 0, 80, 50), 2))[10 * drawn.start..]
+  (before, after) = (boundary[..drawn.base + 1], boundary[drawn.base..261 - drawn.short])
+  base = after[0]
+  others = [before[0], after[after.size - 1]] + before.filter(point => distance(point, base) > 17)
+  for bearing in drawn.bearing..360 by 30 {
+    angle = F64(bearing).to_radians()
+    tip = base.plus(Point { x: angle.cos(), y: angle.sin() }.times(F64(drawn.reach)))
+    samples = record_path(before + path_through([base, tip, base])[1..] + after[1..])
+
+    // This is the limit that README.md gives, with a little for smoothing. Such a track may also be
+    // that of a lap that doubles back, but not of one so much smaller than the ground around it.
+    spur = plane.Segment { start: base, end: tip }
+    if others.all(point => spur.distance_to(point) > 17) {
+      expect area_of(samples) fails NoCircuit { .. }
+    } else {
+      area = area_of(samples) catch NoCircuit { .. } { continue }
+      expect area > 4000 / 4
+    }
+  }
 }
