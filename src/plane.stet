@@ -105,6 +105,16 @@ pub fn is_inside(point: Point, boundary: [Segment]) -> Bool {
   above % 2 == 1
 }
 
+// Tests whether a band stretched around the others would have the point inside it.
+pub fn is_among(point: Point, others: [Point]) -> Bool {
+  bearings = others
+    .map(other => (other.y - point.y).atan2(other.x - point.x).to_degrees())
+    .sorted_by(degrees => degrees)
+  first = bearings.first() else return false
+  around = bearings + [first + 360]
+  every i in 1..around.size { around[i] - around[i - 1] < 180 }
+}
+
 // Returns the area that lies inside both rings, neither of which may cross itself.
 //
 // A ring's inside is the ground under its upper sides, less the ground under its lower sides. So

@@ -57,3 +57,10 @@ test "a point is inside a ring, and not in its hollow" {
   expect points([(20, 60), (60, 20), (40, 20)]).all(point => is_inside(point, boundary))
   expect not points([(60, 60), (40, -5), (-5, 40)]).any(point => is_inside(point, boundary))
 }
+
+test "a point in a ring's hollow is among its corners, and one beyond the hollow isn't" {
+  expect points([(20, 20), (55, 55), (41, 75)]).all(point => is_among(point, l_shape()))
+  expect not points([(65, 65), (40, -5), (-5, 40), (85, 20)])
+    .any(point => is_among(point, l_shape()))
+  expect not is_among(Point { x: 0, y: 0 }, [])
+}

@@ -44,7 +44,7 @@ fn first_crossing(path: [Point], max_gap: F64, min_area: F64) -> Way {
     if laps.first() is some(lap) and (lap.last < part.span.last or part.is_open()) { continue }
     later = plots.filter(plot => plot.span.last > part.span.last)
     for trip in trips(trail, part.span, max_gap) {
-      match read_trip(trail, part.span, trip, later, max_gap) {
+      match read_trip(trail, part.span, trip, later, max_gap, min_area) {
         :lap(lap) if lap.extent().area >= min_area => return Way { size: lap.span.first }
         :rival(lap) if trip.reach > lap_drift => rivals.push(lap)
         :lap(_) | :rival(_) | :stray => {}
@@ -110,7 +110,14 @@ type Reading = lap(Loop) | rival(Loop) | stray
 const longest_approach = 20.0
 
 // `later` has the plots that the walk goes around after the part.
-fn read_trip(trail: Trail, part: Span, trip: Trip, later: [Loop], max_gap: F64) -> Reading {
+fn read_trip(
+  trail: Trail,
+  part: Span,
+  trip: Trip,
+  later: [Loop],
+  max_gap: F64,
+  min_area: F64,
+) -> Reading {
   cuts_in = goes_straight(trail, part.first)
   is_direct = is_straight_way(trail, part, trip.lap.first)
 
@@ -126,7 +133,11 @@ fn read_trip(trail: Trail, part: Span, trip: Trip, later: [Loop], max_gap: F64) 
   lap = without_notch(trail, trip.lap, part.last, max_gap)
   way = trail.marks[..lap.span.first]
   sides = plane.sides(lap.ring)
-  if not way.any(mark => is_deep(mark.point, sides, touching)) { return :stray }
+  if not way.any(mark => is_deep(mark.point, sides, touching)) {
+    // A way that spans a hollow closes a loop too. If it bends, that may be a plot of its own.
+    if not is_hollow(trail.loop_of(part.first, part.last), lap, min_area) { return :stray }
+    if not is_direct { return :rival(lap) }
+  }
 
   // A way out that spans a hollow in the field also comes back to it, but doesn't stop there. A
   // real way in runs straight into the field, and turns where the lap begins.
@@ -147,6 +158,13 @@ fn read_trip(trail: Trail, part: Span, trip: Trip, later: [Loop], max_gap: F64) 
   }
 
   if lap.closes_within(max_gap) { :lap(lap) } else { :rival(lap) }
+}
+
+// Tests whether a part that could pass for a plot lies outside a larger lap, between its arms.
+fn is_hollow(part: Loop, lap: Loop, min_area: F64) -> Bool {
+  min_area <= part.extent().area < lap.extent().area
+    and not lap.surrounds(part)
+    and plane.is_among(plane.mean(part.ring), lap.ring)
 }
 
 // Tests whether the last plot is all of the lap, and the walk never gets back to the lap's start.

@@ -89,6 +89,34 @@ test "a way that crosses a hollow doesn't add it to the field" {
   expect gives(from_the_arm + points([(-20, 100)]), plane.area(l_shape()))
 }
 
+test "a way that grazes one arm and crosses the hollow doesn't leave just the hollow" {
+  l_lap = points([(50, 65), (50, 38), (85, 38), (85, 0), (0, 0), (0, 65), (50, 65)])
+  walk = points([(135, -13)]) + l_lap
+  expect gives(each(walk, walk.reversed(), walk + walk[..1], walk + l_lap[1..]), 4580)
+
+  // The way runs along the end of one arm.
+  u_lap = points([(27, 56), (27, 31), (71, 31), (71, 56), (101, 56), (101, 0), (0, 0), (0, 56)])
+  expect gives(points([(130, 57)]) + laps(u_lap, 1), 4556)
+}
+
+test "a hollow doesn't stand in for a field that has a gap" {
+  walk =
+    record(points([(135, -13), (50, 65), (50, 38), (85, 38), (85, 0), (0, 0), (0, 65), (50, 65)]))
+  expect area_of(with_hole(walk, each(220, 280, 330), 30)) fails NoCircuit { fault: :gap(_), .. }
+}
+
+test "a small plot that's walked first isn't taken for a way, beside a field or in its hollow" {
+  walk = each(
+    points([(-20, 60)])
+      + laps(points([(-20, 20), (-20, 0), (0, 0), (0, 20)]), 1)
+      + points([(0, 20), (0, 50), (80, 50), (80, 0), (0, 0)]),
+    laps(points([(50, 70), (50, 50), (70, 50), (70, 70)]), 1)
+      + points([(40, 80), (0, 80), (0, 0), (80, 0), (80, 40), (40, 40), (40, 80)]),
+  )
+
+  expect area_of(record(walk)) fails NoCircuit { .. }
+}
+
 test "a road that runs beside the field isn't its boundary" {
   beside = each(-6.0, -10.0, -14.0)
   walk = laps(rectangle(0, 0, 80, 50), 1) + points([(0, beside), (150, beside)])
