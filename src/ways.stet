@@ -45,6 +45,7 @@ fn first_crossing(path: [Point], max_gap: F64, min_area: F64) -> Way {
     later = plots.filter(plot => plot.span.last > part.span.last)
     for trip in trips(trail, part.span, max_gap) {
       match read_trip(trail, part.span, trip, later, max_gap, min_area) {
+        :lap(lap) if is_outdone(lap, plots) => {}
         :lap(lap) if lap.extent().area >= min_area => return Way { size: lap.span.first }
         :rival(lap) if trip.reach > lap_drift => rivals.push(lap)
         :lap(_) | :rival(_) | :stray => {}
@@ -54,6 +55,14 @@ fn first_crossing(path: [Point], max_gap: F64, min_area: F64) -> Way {
 
   gap = if laps is [only] { gap_after_crossing(trail, only, max_gap) } else { none }
   Way { size: 0, rivals, gap }
+}
+
+// Tests whether the lap's way in would be the boundary of a much larger plot. A way out that
+// crosses a field can make a part of it look like a lap.
+fn is_outdone(lap: Loop, plots: [Loop]) -> Bool {
+  plots.any(
+    plot => plot.span.first < lap.span.first and plot.extent().area > 1.5 * lap.extent().area
+  )
 }
 
 // The walk leaves a part, gets `reach` meters from it, and comes back. The lap runs from where it

@@ -99,6 +99,18 @@ test "a way that grazes one arm and crosses the hollow doesn't leave just the ho
   expect gives(points([(130, 57)]) + laps(u_lap, 1), 4556)
 }
 
+test "a whole lap isn't taken for the way in to a part that its way out cuts off" {
+  // Each field is a U. The first two laps end 5 m from their starts.
+  wide = points([(55, 35), (101, 35), (101, 85), (131, 85), (131, 0), (0, 0), (0, 85), (25, 85)])
+  expect gives(wide + points([(25, 35), (50, 35), (-3, -21)]), 7335)
+
+  deep = points([(100, 53), (26, 55), (26, 92), (0, 92), (0, 0), (130, 0), (130, 92), (105, 92)])
+  expect gives(deep + points([(105, 55), (152, 96)]), 9037)
+
+  low = points([(103, 61), (103, 66), (127, 66), (127, 0), (0, 0), (0, 66), (26, 66), (26, 30)])
+  expect gives(points([(77, 47)]) + low + points([(103, 30), (103, 61), (-18, 66)]), 5610)
+}
+
 test "a hollow doesn't stand in for a field that has a gap" {
   walk =
     record(points([(135, -13), (50, 65), (50, 38), (85, 38), (85, 0), (0, 0), (0, 65), (50, 65)]))
