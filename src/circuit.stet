@@ -101,6 +101,12 @@ pub fn find_circuit(samples: [Sample], max_gap: F64, min_area: F64) -> Circuit {
     if way.gap is some(side) { fail refusal(:gap(side), all_loops) }
   }
 
+  // If it was a lap after all, then the chosen loop is only what a way cut off it.
+  if to_turn.doubtful.first_where(lap => lap.dwarfs(chosen) and adds_ground(lap, chosen, max_gap))
+      is some(lap) {
+    fail refusal(gap_in(lap, max_gap) else :two_circuits, all_loops + [lap])
+  }
+
   if turns.unfinished_field(whole_path, chosen, max_gap, min_area) is some(field) {
     fail refusal(:gap(field.longest_side()), [field])
   }

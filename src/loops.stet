@@ -42,6 +42,9 @@ pub fn Loop.extent(self) -> Extent {
   Extent { area: plane.area(@ring), perimeter: plane.perimeter(@ring) }
 }
 
+// Tests whether the other loop is so much smaller that it can't be the same ground.
+pub fn Loop.dwarfs(self, other: Loop) -> Bool { plane.area(@ring) > 1.5 * plane.area(other.ring) }
+
 // Where the path was recorded its steps are short, so this is the widest part that wasn't.
 pub fn Loop.longest_side(self) -> Segment {
   plane.sides(@ring).max_by(side => side.length()) else panic("a loop has sides")

@@ -14,11 +14,12 @@ import ./ways { Way, arm }
 // lap comes first. The rivals are the laps that double back, and any wider loops that the way was
 // in.
 pub fn way_in(path: [Point], max_gap: F64, min_area: F64) -> Way {
-  var size = 0, rivals = List<Loop>()
+  var size = 0, rivals = List<Loop>(), doubtful = List<Loop>()
   loop {
     next = first_way(path[size..], max_gap, min_area)
     rivals.extend(next.rivals)
-    if next.size == 0 { return Way { size, rivals } }
+    doubtful.extend(next.doubtful)
+    if next.size == 0 { return Way { size, rivals, doubtful } }
     size += next.size
   }
 }
@@ -29,7 +30,7 @@ fn first_way(path: [Point], max_gap: F64, min_area: F64) -> Way {
   if turns.is_empty() { return Way { size: 0 } }
 
   found = loops.find_loops(path, min_area)
-  var rivals = List<Loop>()
+  var rivals = List<Loop>(), doubtful = List<Loop>()
   for at, turn in turns {
     back = retraced(trail, Span { first: turn, last: turns.get(at + 1) else path.size - 1 })
     lap = lap_from(trail, back, min_area) else continue
@@ -45,15 +46,19 @@ fn first_way(path: [Point], max_gap: F64, min_area: F64) -> Way {
         and not is_cut_off(trail, other, lap, max_gap)
     })
 
-    if is_spur(trail, lap, lost.filter(other => other.span.last > back.last), max_gap) { continue }
+    if is_spur(trail, lap, lost.filter(other => other.span.last > back.last), max_gap) {
+      if lap.closes_within(max_gap) { doubtful.push(lap) }
+      continue
+    }
+
     rivals.push(lap)
     if not lost.any(other => other.span.last <= back.last and comes_first(other, lap, max_gap)) {
       wider = lost.filter(other => other.extent().area > lap.extent().area)
-      return Way { size: turn, rivals: rivals + wider }
+      return Way { size: turn, rivals: rivals + wider, doubtful }
     }
   }
 
-  Way { size: 0, rivals }
+  Way { size: 0, rivals, doubtful }
 }
 
 // Returns each place where the walk turns by more than 120 degrees.

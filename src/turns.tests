@@ -174,6 +174,12 @@ test "a spur that passes an end of the walk doesn't leave just the corner that i
   expect reported_gap(walk) >= 43
 }
 
+test "a lap that may be a spur isn't exported as the part that its way in cuts off" {
+  way = points([(-4, -76), (-32, 17), (0, 0)])
+  triangle = points([(-58, -44), (0, 0), (-49, 25), (-58, -44)])
+  expect area_of(record(way + triangle + points([(-55, -161)]))) fails NoCircuit { .. }
+}
+
 test "a small plot that doubles back stands, if its long ways in and out draw apart" {
   plot = points([(20, 0), (0, 0), (0, 20), (20, 20), (20, 0)])
   walk = points([(-70, -70), (0, 0)]) + plot + points([(90, -70)])

@@ -9,8 +9,14 @@ import ./necks { drift }
 import ./plane { Point, Segment, distance }
 
 // The first `size` points of the path are no part of the boundary. Each of the `rivals` is a wider
-// lap that the rest might be read as, and `gap` may hide the end of one.
-pub data Way { size: Size, rivals: List<Loop> = [], gap: Segment? = none }
+// lap that the rest might be read as, and `gap` may hide the end of one. A `doubtful` lap closes,
+// but only by a stretch that was taken for a spur.
+pub data Way {
+  size: Size,
+  rivals: List<Loop> = [],
+  doubtful: List<Loop> = [],
+  gap: Segment? = none,
+}
 
 // The size is 0 if the way in doesn't cross the field, since that does no harm.
 pub fn way_in(path: [Point], max_gap: F64, min_area: F64) -> Way {
@@ -60,9 +66,7 @@ fn first_crossing(path: [Point], max_gap: F64, min_area: F64) -> Way {
 // Tests whether the lap's way in would be the boundary of a much larger plot. A way out that
 // crosses a field can make a part of it look like a lap.
 fn is_outdone(lap: Loop, plots: [Loop]) -> Bool {
-  plots.any(
-    plot => plot.span.first < lap.span.first and plot.extent().area > 1.5 * lap.extent().area
-  )
+  plots.any(plot => plot.span.first < lap.span.first and plot.dwarfs(lap))
 }
 
 // The walk leaves a part, gets `reach` meters from it, and comes back. The lap runs from where it
