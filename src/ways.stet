@@ -10,12 +10,14 @@ import ./plane { Point, Segment, distance }
 
 // The first `size` points of the path are no part of the boundary. Each of the `rivals` is a wider
 // lap that the rest might be read as, and `gap` may hide the end of one. A `doubtful` lap closes,
-// but only by a stretch that was taken for a spur.
+// but only by a stretch that was taken for a spur. `spans_hollow` says that the way ends by
+// crossing a hollow in the boundary.
 pub data Way {
   size: Size,
   rivals: List<Loop> = [],
   doubtful: List<Loop> = [],
   gap: Segment? = none,
+  spans_hollow: Bool = false,
 }
 
 // The size is 0 if the way in doesn't cross the field, since that does no harm.
@@ -25,6 +27,9 @@ pub fn way_in(path: [Point], max_gap: F64, min_area: F64) -> Way {
     next = first_crossing(path[size..], max_gap, min_area)
     if next.size == 0 { return Way { ..next, size } }
     size += next.size
+
+    // A way out across the same hollow would make its sides look like more of the way in.
+    if next.spans_hollow { return Way { size } }
   }
 }
 
@@ -52,7 +57,10 @@ fn first_crossing(path: [Point], max_gap: F64, min_area: F64) -> Way {
     for trip in trips(trail, part.span, max_gap) {
       match read_trip(trail, part.span, trip, later, max_gap, min_area) {
         :lap(lap) if is_outdone(lap, plots) => {}
-        :lap(lap) if lap.extent().area >= min_area => return Way { size: lap.span.first }
+        :lap(lap) if lap.extent().area >= min_area => {
+          spans_hollow = is_hollow(part, lap, min_area)
+          return Way { size: lap.span.first, spans_hollow }
+        }
         :rival(lap) if trip.reach > lap_drift => rivals.push(lap)
         :lap(_) | :rival(_) | :stray => {}
       }

@@ -96,7 +96,8 @@ test "a way that grazes one arm and crosses the hollow doesn't leave just the ho
 
   // The way runs along the end of one arm.
   u_lap = points([(27, 56), (27, 31), (71, 31), (71, 56), (101, 56), (101, 0), (0, 0), (0, 56)])
-  expect gives(points([(130, 57)]) + laps(u_lap, 1), 4556)
+  way = points([(130, 57)])
+  expect gives(way + laps(u_lap, 1) + each(points([]), way), 4556)
 }
 
 test "a whole lap isn't taken for the way in to a part that its way out cuts off" {

@@ -217,7 +217,7 @@ WHOLE = {
     "straight, two laps": {"sent back": (0, 2)},
     "straight, other way out": {"sent back": (3, 10), "too large": (1, 1), "too small": (0, 1)},
     "bent": {"sent back": (1, 1), "too large": (1, 1)},
-    "hollow": {"sent back": (101, 92), "too large": (137, 131)},
+    "hollow": {"sent back": (81, 80), "too large": (100, 98)},
     "hedge": {"sent back": (3, 4)},
     "hedge, short": {"sent back": (4, 10), "too small": (0, 1)},
     "hedge, other way out": {"sent back": (21, 22), "too large": (3, 3)},
