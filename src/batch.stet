@@ -2,7 +2,7 @@
 import ./fields { Field }
 import ./overlaps { Overlap }
 import ./survey { Rejection, Rules, Survey }
-import ./tracks { Walk }
+import ./tracks { Walk, WalkId }
 
 // The overlaps refer to `fields` by index. A rejected walk is in `redone` if a later one has made
 // up for it, and otherwise in `to_walk_again`.
@@ -20,10 +20,20 @@ pub fn process(walks: [Walk], rules: Rules) -> Results {
       + result.to_walk_again.size
       + result.redone.size
     == walks.size
+  claim every id: WalkId {
+    fields.times_surveyed(result.fields, id)
+        + times_rejected(result.to_walk_again, id)
+        + times_rejected(result.redone, id)
+      == walks.count(walk => walk.id == id)
+  }
 
   var surveys = List<Survey>(), rejections = List<Rejection>()
   for at, walk in walks {
     invariant surveys.size + rejections.size == at
+    invariant every id: WalkId {
+      surveys.count(found => found.walk == id) + times_rejected(rejections, id)
+        == walks[..at].count(earlier => earlier.id == id)
+    }
 
     match survey.survey_walk(walk, rules) {
       :surveyed(found) => surveys.push(found)
@@ -36,6 +46,10 @@ pub fn process(walks: [Walk], rules: Rules) -> Results {
   var to_walk_again = List<Rejection>(), redone = List<Rejection>()
   for at, rejection in rejections {
     invariant to_walk_again.size + redone.size == at
+    invariant every id: WalkId {
+      times_rejected(to_walk_again, id) + times_rejected(redone, id)
+        == times_rejected(rejections[..at], id)
+    }
 
     if fields.is_redone(rejection, gathered) {
       redone.push(rejection)
@@ -45,4 +59,8 @@ pub fn process(walks: [Walk], rules: Rules) -> Results {
   }
 
   Results { fields: gathered, overlaps: found, to_walk_again, redone }
+}
+
+pub spec fn times_rejected(rejections: [Rejection], id: WalkId) -> Int {
+  rejections.count(rejection => rejection.walk == id)
 }

@@ -1,6 +1,7 @@
 // Recognizes repeat surveys of one field.
 import ./earth
 import ./survey { Rejection, Survey }
+import ./tracks { WalkId }
 
 // The surveys are oldest first. A farmer's fields are numbered in the order they were first walked.
 pub type Field { pub readonly farmer: Text, number: Int, pub readonly surveys: List<Survey> }
@@ -24,9 +25,16 @@ const same_field_share = 0.6
 pub fn gather(surveys: [Survey]) -> List<Field> {
   claim result.sum(field => field.surveys.size) == surveys.size
   claim every survey in surveys { result.any(field => holds(field, survey)) }
+  claim every id: WalkId {
+    times_surveyed(result, id) == surveys.count(survey => survey.walk == id)
+  }
 
   var fields = List<Field>(), by_farmer = Map<Text, List<Size>>()
-  for survey in surveys {
+  for done, survey in surveys {
+    invariant every id: WalkId {
+      times_surveyed(fields, id) == surveys[..done].count(earlier => earlier.walk == id)
+    }
+
     edit own = by_farmer.get_or_insert(survey.walk.farmer, [])
     if best_match(fields, own, survey) is some(at) {
       fields[at].add(survey)
@@ -37,6 +45,10 @@ pub fn gather(surveys: [Survey]) -> List<Field> {
   }
 
   fields
+}
+
+pub spec fn times_surveyed(fields: [Field], id: WalkId) -> Int {
+  fields.sum(field => field.surveys.count(survey => survey.walk == id))
 }
 
 spec fn holds(field: Field, survey: Survey) -> Bool {

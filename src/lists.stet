@@ -4,23 +4,39 @@ import ./batch { Results }
 import ./fields { Field }
 import ./figures { percent, percent_change, tenths, timestamp }
 import ./overlaps { Overlap }
-import ./survey { Rejection }
+import ./survey { Rejection, Rules }
+import ./tracks { Walk, WalkId }
 
 // One row for each usable walk, with its changes in area.
 pub fn surveys(results: Results) -> Text {
+  sheet(
+    "field,farmer,walk,walked_at,exported,walked_area_m2,outline_area_m2,simplifying_change_pct,"
+      + "change_since_previous_pct,corners,max_shift_m,rough,dropped_fixes",
+    survey_rows(results),
+  )
+}
+
+fn survey_rows(results: Results) -> List<List<Text>> {
+  claim every id: WalkId {
+    result.count(row => names(row, 1, id)) == fields.times_surveyed(results.fields, id)
+  }
+
   var rows = List<List<Text>>()
   for field in results.fields {
     for at in 0..field.surveys.size { rows.push(survey_row(field, at)) }
   }
 
-  sheet(
-    "field,farmer,walk,walked_at,exported,walked_area_m2,outline_area_m2,simplifying_change_pct,"
-      + "change_since_previous_pct,corners,max_shift_m,rough,dropped_fixes",
-    rows,
-  )
+  rows
+}
+
+// The row has the walk's farmer in this column, and its name in the next.
+spec fn names(row: [Text], column: Size, id: WalkId) -> Bool {
+  row.size > column + 1 and row[column] == id.farmer and row[column + 1] == id.name
 }
 
 fn survey_row(field: Field, at: Size) -> List<Text> {
+  claim every id: WalkId { names(result, 1, id) == (field.surveys[at].walk == id) }
+
   this = field.surveys[at]
   area = this.outline.area()
   change = if at == 0 {
@@ -75,12 +91,24 @@ fn overlap_row(all_fields: [Field], overlap: Overlap) -> List<Text> {
 pub fn walk_again(results: Results) -> Text {
   sheet(
     "farmer,walk,walked_at,redone,reason,gap_m,gap_latitude,gap_longitude,advice",
-    results.to_walk_again.map(rejection => rejection_row(rejection, is_redone: false))
-      + results.redone.map(rejection => rejection_row(rejection, is_redone: true)),
+    rejection_rows(results),
   )
 }
 
+fn rejection_rows(results: Results) -> List<List<Text>> {
+  claim every id: WalkId {
+    result.count(row => names(row, 0, id))
+      == batch.times_rejected(results.to_walk_again, id) + batch.times_rejected(results.redone, id)
+  }
+
+  results.to_walk_again.map(rejection => rejection_row(rejection, is_redone: false))
+    + results.redone.map(rejection => rejection_row(rejection, is_redone: true))
+}
+
 fn rejection_row(rejection: Rejection, is_redone: Bool) -> List<Text> {
+  claim every id: WalkId { names(result, 0, id) == (rejection.walk == id) }
+  claim result.size > 4 and result[4] == rejection.reason.name
+
   [
     rejection.walk.farmer,
     rejection.walk.name,
@@ -92,6 +120,18 @@ fn rejection_row(rejection: Rejection, is_redone: Bool) -> List<Text> {
     rejection.hole.map(hole => "{figures.degrees(hole.middle.longitude)}") else "",
     if is_redone { "" } else { rejection.reason.advice },
   ]
+}
+
+// No walk disappears: between them, the two lists name each walk once, and name no other.
+pub proof fn each_walk_has_a_row(walks: [Walk], rules: Rules, id: WalkId) {
+  claim if batch.process(walks, rules) returns results {
+    if survey_rows(results) returns used {
+      if rejection_rows(results) returns unused {
+        used.count(row => names(row, 1, id)) + unused.count(row => names(row, 0, id))
+          == walks.count(walk => walk.id == id)
+      }
+    }
+  }
 }
 
 fn yes_or_no(answer: Bool) -> Text {

@@ -17,10 +17,13 @@ pub data BadTrack { line: Int, problem: Text }
 
 // Collects the rows of any number of files, in any order.
 pub type Tracks { walks: Map<WalkId, Walk> = Map() }
+  claim every id, walk in @walks { walk.id == id }
 
 pub fn Tracks.new() -> Tracks { Tracks {} }
 
 pub fn Tracks.add_csv(edit self, text: Str) {
+  claim every id, _ in old @walks { @walks.has(id) }
+
   {
     var reader = csv.named_reader(text, ',')
     reader.rename_columns(standard_column_name)
@@ -35,6 +38,10 @@ pub fn Tracks.add_csv(edit self, text: Str) {
 
 // Returns the walks, oldest first.
 pub fn Tracks.into_walks(take self) -> List<Walk> {
+  claim result.size == (old @walks).size
+  claim every id, _ in old @walks { result.any(walk => walk.id == id) }
+  claim every i in 1..result.size { result[i - 1].started <= result[i].started }
+
   var walks = @walks.values()
   for edit walk in walks { walk.fixes.sort_by(fix => fix.time) }
   walks.sort_by(walk => (walk.started, walk.id.farmer[..], walk.id.name[..]))
@@ -42,6 +49,15 @@ pub fn Tracks.into_walks(take self) -> List<Walk> {
 }
 
 fn Tracks.add_row(edit self, row: Row, columns: Columns) {
+  // A row's walk is kept even if the row has no fix, and so is every walk before it.
+  claim if succeeds {
+    any id, _ in @walks {
+      id.farmer == row.cell(columns.farmer) and id.name == row.cell(columns.walk)
+    }
+  }
+
+  claim every id, _ in old @walks { @walks.has(id) }
+
   id = WalkId { farmer: row.name(columns.farmer, "farmer"), name: row.name(columns.walk, "walk") }
   moment = time.parse(row.cell(columns.time))
     else fail row.error("the time has to look like 2026-03-14T09:30:00+03:00")
