@@ -6,11 +6,27 @@ import ./tracks { Walk, WalkId }
 
 // The overlaps refer to `fields` by index. A rejected walk is in `redone` if a later one has made
 // up for it, and otherwise in `to_walk_again`.
-pub data Results {
-  fields: List<Field>,
-  overlaps: List<Overlap>,
-  to_walk_again: List<Rejection>,
-  redone: List<Rejection>,
+pub type Results {
+  pub readonly fields: List<Field>,
+  pub readonly overlaps: List<Overlap>,
+  pub readonly to_walk_again: List<Rejection>,
+  pub readonly redone: List<Rejection>,
+}
+  // The overlaps are those of the outlines that are exported, all of them and no others.
+  claim every found in @overlaps {
+    found.first < found.second < @fields.size
+      and overlap(@fields[found.first], @fields[found.second])
+  }
+  claim every second in 0..@fields.size {
+    every first in 0..second {
+      if overlap(@fields[first], @fields[second]) {
+        any found in @overlaps { found.first == first and found.second == second }
+      }
+    }
+  }
+
+pub spec fn overlap(a: Field, b: Field) -> Bool {
+  overlaps.overlap(a.surveys[a.surveys.size - 1].outline, b.surveys[b.surveys.size - 1].outline)
 }
 
 // The walks have to be oldest first.

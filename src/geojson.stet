@@ -4,6 +4,7 @@ import ./batch { Results }
 import ./fields { Field }
 import ./figures { Acres, Degrees, Tenths }
 import ./outline { Outline }
+import ./overlaps { Overlap }
 
 data Feature { kind: Text, id: Text, properties: Properties, geometry: Polygon }
 Feature is Json { kind as "type" }
@@ -28,22 +29,79 @@ data Properties {
 Properties is Json { writes_null = true }
 
 pub fn feature_collection(results: Results) -> Text {
-  var neighbors = List.filled(results.fields.size, List<Text>())
-  for overlap in results.overlaps {
-    neighbors[overlap.first].push(results.fields[overlap.second].id())
-    neighbors[overlap.second].push(results.fields[overlap.first].id())
-  }
-
   var text = `{"type":"FeatureCollection","features":[`
-  for at, field in results.fields {
+  for at, each_feature in features(results) {
     text.add(if at == 0 { "\n" } else { ",\n" })
-    text.add(json.encode(feature(field, neighbors[at])))
+    text.add(json.encode(each_feature))
   }
 
   text + "\n]}\n"
 }
 
+fn features(results: Results) -> List<Feature> {
+  claim result.size == results.fields.size
+  claim every at, field in results.fields { shows(result[at], field) }
+
+  // Each of two fields that overlap names the other.
+  claim every second in 0..results.fields.size {
+    every first in 0..second {
+      if batch.overlap(results.fields[first], results.fields[second]) {
+        result[first].properties.overlaps.has(results.fields[second].id())
+          and result[second].properties.overlaps.has(results.fields[first].id())
+      }
+    }
+  }
+
+  neighbors = neighbors_of(results)
+  List.filled_by(results.fields.size, at => feature(results.fields[at], neighbors[at]))
+}
+
+// The feature is the field's, and its only ring is the outline of the field's last survey.
+spec fn shows(written: Feature, field: Field) -> Bool {
+  written.id == field.id()
+    and written.properties.farmer == field.farmer
+    and written.geometry.coordinates.size == 1
+    and is_ring_of(written.geometry.coordinates[0], field.surveys[field.surveys.size - 1].outline)
+}
+
+// The ring is closed, and has the outline's own corners, with nothing rounded.
+spec fn is_ring_of(ring: [List<Degrees>], shape: Outline) -> Bool {
+  ring.size == shape.corners.size + 1
+    and ring[ring.size - 1] == ring[0]
+    and every at, corner in shape.corners {
+      ring[at].size == 2
+        and ring[at][0].units == corner.longitude
+        and ring[at][1].units == corner.latitude
+    }
+}
+
+// Returns, for each field, the ids of those that it overlaps.
+fn neighbors_of(results: Results) -> List<List<Text>> {
+  claim result.size == results.fields.size
+  claim every overlap in results.overlaps { name_each_other(result, results.fields, overlap) }
+
+  var neighbors = List.filled(results.fields.size, List<Text>())
+  for done, overlap in results.overlaps {
+    invariant neighbors.size == results.fields.size
+    invariant every earlier in results.overlaps[..done] {
+      name_each_other(neighbors, results.fields, earlier)
+    }
+
+    neighbors[overlap.first].push(results.fields[overlap.second].id())
+    neighbors[overlap.second].push(results.fields[overlap.first].id())
+  }
+
+  neighbors
+}
+
+spec fn name_each_other(neighbors: [List<Text>], all_fields: [Field], overlap: Overlap) -> Bool {
+  neighbors[overlap.first].has(all_fields[overlap.second].id())
+    and neighbors[overlap.second].has(all_fields[overlap.first].id())
+}
+
 fn feature(field: Field, overlaps: [Text]) -> Feature {
+  claim shows(result, field) and result.properties.overlaps == overlaps
+
   latest = field.latest()
   area = latest.outline.area()
   properties = Properties {
@@ -66,13 +124,7 @@ fn feature(field: Field, overlaps: [Text]) -> Feature {
 }
 
 fn coordinates(shape: Outline) -> List<List<Degrees>> {
-  // The ring is closed, and has the outline's own corners, with nothing rounded.
-  claim result.size == shape.corners.size + 1 and result[result.size - 1] == result[0]
-  claim every at, corner in shape.corners {
-    result[at].size == 2
-      and result[at][0].units == corner.longitude
-      and result[at][1].units == corner.latitude
-  }
+  claim is_ring_of(result, shape)
 
   shape.closed_ring()
     .map(corner => [figures.degrees(corner.longitude), figures.degrees(corner.latitude)])

@@ -66,13 +66,38 @@ fn survey_row(field: Field, at: Size) -> List<Text> {
 pub fn overlaps(results: Results) -> Text {
   sheet(
     "field_a,farmer_a,field_b,farmer_b,same_farmer,overlap_m2,pct_of_a,pct_of_b",
-    results.overlaps
-      .sorted_by(overlap => -overlap.area)
-      .map(overlap => overlap_row(results.fields, overlap)),
+    overlap_rows(results),
   )
 }
 
+fn overlap_rows(results: Results) -> List<List<Text>> {
+  claim result.size == results.overlaps.size
+  claim every second in 0..results.fields.size {
+    every first in 0..second {
+      if batch.overlap(results.fields[first], results.fields[second]) {
+        any row in result {
+          names_both(row, results.fields[first], results.fields[second])
+        }
+      }
+    }
+  }
+
+  results.overlaps
+    .sorted_by(overlap => -overlap.area)
+    .map(overlap => overlap_row(results.fields, overlap))
+}
+
+spec fn names_both(row: [Text], a: Field, b: Field) -> Bool {
+  row.size >= 4
+    and row[0] == a.id()
+    and row[1] == a.farmer
+    and row[2] == b.id()
+    and row[3] == b.farmer
+}
+
 fn overlap_row(all_fields: [Field], overlap: Overlap) -> List<Text> {
+  claim names_both(result, all_fields[overlap.first], all_fields[overlap.second])
+
   a = all_fields[overlap.first]
   b = all_fields[overlap.second]
   [

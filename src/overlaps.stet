@@ -34,7 +34,7 @@ pub fn find_overlaps(outlines: [Outline]) -> List<Overlap> {
   overlaps
 }
 
-spec fn overlap(a: Outline, b: Outline) -> Bool {
+pub spec fn overlap(a: Outline, b: Outline) -> Bool {
   box_around(a).meets(box_around(b)) and earth.shared_area(a.corners, b.corners) >= least_overlap
 }
 
