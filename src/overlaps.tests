@@ -51,3 +51,108 @@ test "the overlaps are those found by counting cells" (plots: List<Plot>) {
   expect find_overlaps(outlines).map(o => (Int(o.first), Int(o.second), (o.area / 100).round()))
     == expected
 }
+
+// The claims measure with `shared_area`, as the code does. So the rest of this file checks it
+// against a model that shares nothing with it, and cuts the outlines into triangles.
+
+// A corner lies in each of eight directions from the center, so sides have many slopes, and are
+// often shared. Lengths are in cells.
+type Spoke = Int where 1 <= it <= 4
+data Star { x: Cell, y: Cell, spokes: [Spoke; 8], is_clockwise: Bool }
+
+const compass: List<(Int, Int)> = [
+  (1, 0),
+  (1, 1),
+  (0, 1),
+  (-1, 1),
+  (-1, 0),
+  (-1, -1),
+  (0, -1),
+  (1, -1),
+]
+
+fn Star.center(self) -> (Int, Int) { (2 * @x, 2 * @y) }
+
+fn Star.corner(self, at: Int) -> (Int, Int) {
+  (way, spoke) = (compass[at % 8], @spokes[at % 8])
+  (@center().0 + way.0 * spoke, @center().1 + way.1 * spoke)
+}
+
+type Spot = (F64, F64)
+
+fn spot(pair: (Int, Int)) -> Spot { (F64(pair.0), F64(pair.1)) }
+
+// This is twice the triangle's area, and is positive if it runs counterclockwise.
+fn turn(a: Spot, b: Spot, c: Spot) -> F64 { (b.0 - a.0) * (c.1 - a.1) - (b.1 - a.1) * (c.0 - a.0) }
+
+fn Star.triangles(self) -> List<List<Spot>> {
+  List.filled_by(8, at => [spot(@center()), spot(@corner(at)), spot(@corner(at + 1))])
+}
+
+// Keeps the part of a convex ring that's to the left of the line from a to b.
+fn left_part(ring: [Spot], a: Spot, b: Spot) -> List<Spot> {
+  var kept = List<Spot>()
+  for at, from in ring {
+    to = ring[(at + 1) % ring.size]
+    (before, after) = (turn(a, b, from), turn(a, b, to))
+    if before >= 0 { kept.push(from) }
+    if before * after < 0 {
+      share = before / (before - after)
+      kept.push((from.0 + (to.0 - from.0) * share, from.1 + (to.1 - from.1) * share))
+    }
+  }
+
+  kept
+}
+
+fn shared_cells(first: Star, second: Star) -> F64 {
+  var total = 0.0
+  for triangle in first.triangles() {
+    for other in second.triangles() {
+      var part = copy triangle
+      for at in 0..3 { part = left_part(part, other[at], other[(at + 1) % 3]) }
+      for at in 2..part.size { total += turn(part[0], part[at - 1], part[at]) / 2 }
+    }
+  }
+
+  total
+}
+
+// A cell's side is in the units of a Position, which are about a centimeter.
+fn Star.outline(self, origin: Position, cell: Int) -> Outline {
+  var corners = List<Position>()
+  for at in 1..=8 {
+    (x, y) = @corner(at)
+    if turn(spot(@corner(at - 1)), spot((x, y)), spot(@corner(at + 1))) == 0 { continue }
+    corners.push(Position {
+      longitude: origin.longitude + x * cell,
+      latitude: origin.latitude + y * cell,
+    })
+  }
+
+  Outline.of(if @is_clockwise { corners.reversed() } else { corners }, 8)
+    else panic("a star is simple")
+}
+
+type East = Int where -179 <= it <= 179
+type North = Int where -70 <= it <= 70
+
+test "an overlap is found and measured as clipping triangles would, at any size and place" (
+  first: Star,
+  second: Star,
+  east: East,
+  north: North,
+) {
+  origin = Position { longitude: east * 10_000_000, latitude: north * 10_000_000 }
+  for cell in [3, 10, 1000] {
+    // A degree is 111.3 km on a round earth, whose areas are within 1% of the real one's.
+    cell_area = (F64(cell) * 0.01113).powi(2) * F64(north).to_radians().cos()
+    expected = shared_cells(first, second) * cell_area
+    found = find_overlaps([first.outline(origin, cell), second.outline(origin, cell)])
+    match found[..] {
+      [] => expect expected < 0.0101
+      [only] => expect expected > 0.0099 and is_within_percent(only.area, expected, 1)
+      else => panic("a pair is listed once")
+    }
+  }
+}
