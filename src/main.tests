@@ -1,5 +1,6 @@
 // These tests run the real main on a simulated machine.
 import csv
+import json { Json }
 import server/scenarios { CommandResult, check_concurrent, read_file, run_command, write_file }
 import ./cleaning { Sample }
 import ./figures
@@ -332,4 +333,96 @@ test "a second plot isn't left out because its lap doubles back" with scenarios 
 test "three sides that are walked out and back still have a gap" with scenarios {
   walk = stroll("amina", 1, [(0, 0), (80, 0), (80, 50), (0, 50), (80, 50), (80, 0), (0, 0)])
   expect_gap(walk, 50, Point { x: 0, y: 25 })
+}
+
+// Plots are 30 m squares. Those that are a step apart overlap, and those two steps apart don't.
+type Step = Int where 0 <= it <= 2
+type Flaw = sound | has_gap | no_signal
+data Job { farmer: Step, east: Step, north: Step, flaw: Flaw }
+type Jobs = List<Job> where it.size <= 6
+
+// The second has to be quoted, and the third is the id of the first one's first field.
+const farmers: List<Text> = ["amina", "Wanjirũ \"Shiro\", of Molo", "amina-1"]
+
+// The walk is named after its day.
+fn Job.rows(self, day: Int) -> List<Text> {
+  lap = record(laps(rectangle(F64(20 * @east), F64(20 * @north), 30, 30), 1))
+  walk = walk_of("", "", day, if @flaw is :has_gap { with_hole(lap, 35, 20) } else { lap })
+  farmer = "\"{farmers[@farmer].replace("\"", "\"\"")}\""
+  walk.fixes.map(fix => {
+    place = "{figures.degrees(fix.position.latitude)},{figures.degrees(fix.position.longitude)}"
+    "{farmer},{day},{fix.time},{if @flaw is :no_signal { "," } else { place }}\n"
+  })
+}
+
+fn Job.is_same_field(self, other: Job) -> Bool {
+  other.flaw is :sound and (@farmer, @east, @north) == (other.farmer, other.east, other.north)
+}
+
+// Returns these columns of each of a list's rows, in no particular order.
+fn columns_of(name: Str, columns: [Size]) -> List<List<Text>> {
+  csv.rows(output(name), ',')[1..].map(row => columns.map(column => row[column])).sorted()
+}
+
+data Listed { farmer: Text, walk: Text, overlaps: List<Text> }
+data WrittenFeature { id: Text, properties: Listed }
+data WrittenCollection { features: List<WrittenFeature> }
+WrittenCollection is Json
+
+test "the files have each walk, field and overlap that a plain model has" (jobs: Jobs)
+    with scenarios {
+  var rows = List<Text>(), surveys = List<List<Text>>(), rejections = List<List<Text>>()
+
+  // Each field's id, with the day of its latest walk.
+  var plots = List<(Text, Job, Int)>()
+  for day, job in jobs {
+    rows.extend(job.rows(day + 1))
+    farmer = farmers[job.farmer]
+    if job.flaw is not :sound {
+      is_redone = job.flaw is :has_gap and jobs[day..].any(later => job.is_same_field(later))
+      reason = if job.flaw is :has_gap { "gap" } else { "no_signal" }
+      rejections.push([farmer, "{day + 1}", if is_redone { "yes" } else { "no" }, reason])
+      continue
+    }
+
+    if not plots.any(plot => job.is_same_field(plot.1)) {
+      plots.push(("{farmer}-{plots.count(plot => plot.1.farmer == job.farmer) + 1}", job, 0))
+    }
+
+    edit plot = plots.first_where(plot => job.is_same_field(plot.1)) else panic("it was added")
+    plot.2 = day + 1
+    surveys.push([plot.0, farmer, "{day + 1}"])
+  }
+
+  expected = plots.map(((id, job, day)) => {
+    near = plots.filter(((other_id, other, _)) => {
+      other_id != id and max((other.east - job.east).abs(), (other.north - job.north).abs()) <= 1
+    })
+
+    properties = Listed {
+      farmer: farmers[job.farmer],
+      walk: "{day}",
+      overlaps: near.map(plot => plot.0),
+    }
+
+    WrittenFeature { id, properties }
+  })
+
+  // Every walk is split between the two files, and the second runs backward.
+  (even, odd) = (
+    List.filled_by(rows.size.ceil_div(2), at => rows[2 * at]),
+    List.filled_by(rows.size / 2, at => rows[2 * at + 1]),
+  )
+  scenarios.run(main, autostart: false, () => {
+    write_file("a.csv", csv_of([]) + even.join(""))
+    write_file("b.csv", csv_of([]) + odd.reversed().join(""))
+    expect run_command("a.csv b.csv -o out").exit_code == 0
+
+    expect columns_of("surveys.csv", [0, 1, 2]) == surveys.sorted()
+    expect columns_of("walk-again.csv", [0, 1, 3, 4]) == rejections.sorted()
+    expect json.decode<WrittenCollection>(output("fields.geojson")).features == expected
+    listed = columns_of("overlaps.csv", [0, 2]) + columns_of("overlaps.csv", [2, 0])
+    pairs = expected.flat_map(one => one.properties.overlaps.map(other => "{one.id} {other}"))
+    expect listed.map(pair => pair.join(" ")).sorted() == pairs.sorted()
+  })
 }
