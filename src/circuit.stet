@@ -17,7 +17,9 @@ spec fn has_no_gap(ring: [Point], max_gap: F64) -> Bool {
 }
 
 fn Circuit.of(ring: [Point], max_gap: F64) -> Circuit? {
-  claim if result is some(circuit) { identical(circuit.max_gap, max_gap) }
+  claim if result is some(circuit) {
+    identical(circuit.max_gap, max_gap) and identical(circuit.ring, ring)
+  }
 
   if ring.size < 3 or is_gap(ring[ring.size - 1], ring[0], max_gap) { return none }
   for i in 1..ring.size {
@@ -48,8 +50,12 @@ fn refusal(fault: Fault, found: [Loop]) -> NoCircuit {
 pub fn find_circuit(samples: [Sample], max_gap: F64, min_area: F64) -> Circuit {
   claim if succeeds { identical(result.max_gap, max_gap) }
 
-  stretches = cleaning.split_at_gaps(samples, max_gap)
-  whole_path = stretches.flat_map(stretch => stretch.path(loops.path_spacing))
+  // Nothing is added to the walked path, so what isn't on that has to be crossed in one step.
+  claim if succeeds {
+    loops.are_from(result.ring, cleaning.walked_path(samples, max_gap, loops.path_spacing))
+  }
+
+  whole_path = cleaning.walked_path(samples, max_gap, loops.path_spacing)
   to_turn = turns.way_in(whole_path, max_gap, min_area)
   way_in = ways.way_in(whole_path[to_turn.size..], max_gap, min_area)
   start = to_turn.size + way_in.size
@@ -73,6 +79,11 @@ pub fn find_circuit(samples: [Sample], max_gap: F64, min_area: F64) -> Circuit {
     fault = if likeliest is some(at) { fault_in(all_loops[at], max_gap, min_area) } else { none }
     fail refusal(fault else :no_circuit, all_loops)
   }
+
+  prove loops.are_from(judged, whole_path)
+  prove every lap in laps { loops.are_from(lap.ring, judged) }
+  prove loops.are_from(chosen.ring, judged)
+  prove loops.are_from(chosen.ring, whole_path)
 
   // A second plot that doubles back is in `all_loops` with a gap that isn't there, so the rival
   // that's most complete gives the reason.
@@ -118,6 +129,8 @@ pub fn find_circuit(samples: [Sample], max_gap: F64, min_area: F64) -> Circuit {
 
 // Splits the path at its gaps.
 fn recorded_parts(path: [Point], max_gap: F64) -> List<List<Point>> {
+  claim every part in result { loops.are_from(part, path) }
+
   var paths = List<List<Point>>()
   for at, point in path {
     if at == 0 or is_gap(path[at - 1], point, max_gap) { paths.push([]) }
@@ -128,6 +141,8 @@ fn recorded_parts(path: [Point], max_gap: F64) -> List<List<Point>> {
 }
 
 fn trimmed_loops(path: [Point], max_gap: F64, min_area: F64) -> List<Loop> {
+  claim every trimmed in result { loops.are_from(trimmed.ring, path) }
+
   var found = loops.find_loops(path, min_area)
   for edit each_loop in found {
     // Trimming a pinched loop could take away the field and leave the other part.

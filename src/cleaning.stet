@@ -14,13 +14,25 @@ const longest_jump_seconds = 60.0
 
 // Drops the fixes between a leap away from the track and the leap back.
 pub fn without_jumps(samples: [Sample]) -> List<Sample> {
+  claim is_selection(result, samples)
+
   var kept = List<Sample>(), at = 0
   while at < samples.size {
+    invariant at <= samples.size and is_selection(kept, samples[..at])
+
     kept.push(samples[at])
     at += jump_size(samples[at..]) + 1
   }
 
   kept
+}
+
+// Each of the kept fixes is one of the samples, unchanged, and they're in the same order.
+spec fn is_selection(kept: [Sample], samples: [Sample]) -> Bool {
+  last = kept.last() else return true
+  any at in 0..samples.size {
+    identical(samples[at], last) and is_selection(kept[..kept.size - 1], samples[..at])
+  }
 }
 
 fn is_leap(from: Sample, to: Sample) -> Bool {
@@ -44,7 +56,13 @@ fn jump_size(samples: [Sample]) -> Size {
   0
 }
 
-pub fn is_gap(from: Point, to: Point, max_gap: F64) -> Bool { distance(from, to) > max_gap }
+pub fn is_gap(from: Point, to: Point, max_gap: F64) -> Bool {
+  // The other claims about gaps call this function, so here it's spelled out without any helper.
+  claim result
+    == (((to.x - from.x) * (to.x - from.x) + (to.y - from.y) * (to.y - from.y)).sqrt() > max_gap)
+
+  distance(from, to) > max_gap
+}
 
 // Part of a track with no gap in it. Only within one is it safe to assume where the agent went
 // between two fixes.
@@ -54,9 +72,15 @@ pub type Stretch { pub readonly samples: List<Sample>, max_gap: F64 }
     not is_gap(@samples[i - 1].point, @samples[i].point, @max_gap)
   }
 
+fn Stretch.start(self) -> Point { @samples[0].point }
+fn Stretch.end(self) -> Point { @samples[@samples.size - 1].point }
+
 pub fn split_at_gaps(samples: [Sample], max_gap: F64) -> List<Stretch> {
   claim every stretch in result { identical(stretch.max_gap, max_gap) }
   claim identical(result.flat_map(stretch => stretch.samples), samples)
+
+  // Nothing else splits it.
+  claim every i in 1..result.size { is_gap(result[i - 1].end(), result[i].start(), max_gap) }
 
   var stretches = List<Stretch>(), start = 0
   while start < samples.size {
@@ -79,18 +103,61 @@ fn first_stretch(samples: [Sample], max_gap: F64) -> Stretch {
   Stretch { samples: samples[..end], max_gap }
 }
 
+// Returns the line that the agent walked. It's filled in within each stretch, and never across a
+// gap.
+pub fn walked_path(samples: [Sample], max_gap: F64, spacing: F64) -> List<Point> {
+  claim keeps_gaps(result, samples, max_gap)
+
+  stretches = split_at_gaps(samples, max_gap)
+  var path = List<Point>()
+  spec var done = 0
+  for at, stretch in stretches {
+    invariant done == stretches[..at].sum(earlier => earlier.samples.size) and done <= samples.size
+    invariant identical(stretches[..at].flat_map(earlier => earlier.samples), samples[..done])
+    invariant keeps_gaps(path, samples[..done], max_gap)
+    invariant done == 0 or (path.size > 0 and is_at(path[path.size - 1], samples[done - 1].point))
+
+    path.extend(stretch.path(spacing))
+    spec done += stretch.samples.size
+  }
+
+  path
+}
+
+// Each gap between two fixes is a single step of the path, from the one fix to the other.
+pub spec fn keeps_gaps(path: [Point], samples: [Sample], max_gap: F64) -> Bool {
+  every i in 1..samples.size {
+    if is_gap(samples[i - 1].point, samples[i].point, max_gap) {
+      any k in 1..path.size {
+        is_at(path[k - 1], samples[i - 1].point) and is_at(path[k], samples[i].point)
+      }
+    }
+  }
+}
+
+// Unlike `identical`, this takes -0 for 0.
+spec fn is_at(a: Point, b: Point) -> Bool { identical(a, b) or a == b }
+
 // Returns the line that the agent walked, as points at most `spacing` apart. It begins and ends on
 // the stretch's own first and last fixes, so that a gap beside it keeps its size.
 pub fn Stretch.path(self, spacing: F64) -> List<Point> {
-  var path: List<Point> = [@samples[0].point]
-  for point in smoothed(without_pauses(@samples)) + [@samples[@samples.size - 1].point] {
+  claim result.size > 0
+    and identical(result[0], @start())
+    and is_at(result[result.size - 1], @end())
+
+  var path: List<Point> = [@start()]
+  waypoints = smoothed(without_pauses(@samples)) + [@end()]
+  for at, point in waypoints {
+    invariant path.size > 0 and (at == 0 or is_at(path[path.size - 1], waypoints[at - 1]))
+
     start = path[path.size - 1]
+    if point == start { continue }
     steps = (distance(start, point) / spacing).ceil().to_int() else panic("the earth is finite")
     for step in 1..steps {
       path.push(plane.between(start, point, F64(step) / F64(steps)))
     }
 
-    if steps > 0 { path.push(point) }
+    path.push(point)
   }
 
   path

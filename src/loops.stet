@@ -149,8 +149,14 @@ pub data Search { closing: F64 = touching, max_opening: F64 = F64.infinity() }
 // path closes, and after the last, it gives the one that the path came nearest to closing. It
 // also gives each plot that was all but closed before the path went on to another.
 pub fn find_loops(path: [Point], min_area: F64, search: Search = Search {}) -> List<Loop> {
+  claim every found in result { are_from(found.ring, path) }
+
   var loops = List<Loop>(), trail = Trail {}, nearest: NearLoop? = none
   for at, point in path {
+    invariant every mark in trail.marks { is_from(mark.point, path) }
+    invariant every found in loops { are_from(found.ring, path) }
+    invariant if nearest is some(near) { are_from(near.found.ring, path) }
+
     touched = trail.first_within(search.closing, point)
     trail.push(point, at)
     if touched is some(first) {
@@ -179,6 +185,14 @@ pub fn find_loops(path: [Point], min_area: F64, search: Search = Search {}) -> L
 
   if nearest is some(near) { loops.push(near.found) }
   loops
+}
+
+pub spec fn are_from(points: [Point], path: [Point]) -> Bool {
+  every point in points { is_from(point, path) }
+}
+
+spec fn is_from(point: Point, path: [Point]) -> Bool {
+  any other in path { identical(other, point) }
 }
 
 fn Trail.first_within(self, meters: F64, point: Point) -> Size? {

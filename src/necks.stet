@@ -21,6 +21,8 @@ fn Neck.thinness(self, ring: [Point]) -> F64 {
 
 // Cuts off each spur, by a line that's no longer than `max_gap`.
 pub fn without_spurs(take ring: List<Point>, max_gap: F64) -> List<Point> {
+  claim loops.are_from(result, old ring)
+
   var rest = ring
   while necks(rest, min(drift, max_gap)).max_by(neck => neck.thinness(rest)) is some(spur)
       and spur.thinness(rest) > 0 {

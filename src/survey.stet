@@ -59,6 +59,14 @@ pub fn survey_walk(walk: Walk, rules: Rules) -> Outcome {
     :rejected(rejection) => rejection.walk == walk.id
   }
 
+  // What's outlined is a circuit that was held to the user's own limit on gaps.
+  claim if result is :surveyed(_) { simplify.simplify returned _ }
+  claim before simplify.simplify(ring, _, _, _) {
+    any circuit.find_circuit(_, _, _) returned lap {
+      identical(lap.ring, ring) and identical(lap.max_gap, rules.max_gap)
+    }
+  }
+
   fixes = walk.fixes.filter(fix => is_accurate(fix, rules))
   if fixes.is_empty() { return :rejected(rejection_of(walk, :no_signal)) }
 
