@@ -52,3 +52,28 @@ test "jitter is averaged out" {
   path = split_at_gaps(eastward(50, at => if at % 2 == 0 { 2 } else { -2 }), 15)[0].path(2)
   expect path.filter(point => 2 <= point.x <= 47).all(point => point.y.abs() < 0.5)
 }
+
+// An agent goes some meters east and north between two fixes, at a walk, and may stand there.
+type Meters = Int where -14 <= it <= 14
+data Move { east: Meters, north: Meters, is_slow: Bool, pauses: Bool }
+
+test "a path never strays from the fixes, nor leaves one of them far behind" (moves: List<Move>) {
+  var track: List<Sample> = [Sample { seconds: 0, point: Point { x: 0, y: 0 } }]
+  for move in moves {
+    last = track[track.size - 1]
+    step = Point { x: F64(move.east), y: F64(move.north) }
+    seconds = last.seconds + 1 + step.length() * if move.is_slow { 4 } else { 0.5 }
+    for waited in 0..if move.pauses { 60 } else { 1 } {
+      track.push(Sample { seconds: seconds + F64(waited), point: last.point.plus(step) })
+    }
+  }
+
+  // A pause moves a fix by up to 8 m, and smoothing by up to 2 m more.
+  (fixes, path) = (track.map(sample => sample.point), walked_path(track, 15, 2))
+  recorded = plane.sides(fixes)[..fixes.size - 1].filter(step => step.length() <= 15)
+    + fixes.map(fix => plane.Segment { start: fix, end: fix })
+  expect plane.farthest_from(recorded, path) <= 10
+
+  // Two pauses that are side by side count as one.
+  expect fixes.all(fix => path.any(point => distance(point, fix) <= 20))
+}

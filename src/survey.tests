@@ -67,3 +67,55 @@ test "fixes anywhere on the earth don't cause a panic" (positions: List<Position
   fixes = positions.map(position => Fix { time: Moment.epoch(), position })
   _ = survey_walk(Walk { ..walk([]), started: Moment.epoch(), fixes }, usual_rules)
 }
+
+// These count in fixes, which are a meter apart, along the 320 m of the L's boundary.
+type Place = Int where 0 <= it < 320
+type HoleSize = Int where 1 <= it <= 40
+type Spacing = Int where 1 <= it <= 5
+type AllowedGap = Int where 8 <= it <= 30
+data Dropout { at: Place, size: HoleSize, pauses_before: Bool, pauses_after: Bool }
+
+// One lap of the L, with a fix every few meters, and the dropout somewhere in it.
+fn lap_with(start: Place, spacing: Spacing, dropout: Dropout) -> List<Sample> {
+  boundary = path_through(laps(l_shape(), 2))[start..start + 321]
+  (first, last) = (dropout.at, dropout.at + dropout.size + 1)
+  var samples = List<Sample>(), seconds = 0.0
+  for at, point in boundary {
+    seconds += 1
+    if first < at < last or (at % spacing != 0 and at != first and at != last and at != 320) {
+      continue
+    }
+
+    samples.push(Sample { seconds, point })
+    if (at == first and dropout.pauses_before) or (at == last and dropout.pauses_after) {
+      for _ in 0..60 {
+        seconds += 1
+        samples.push(Sample { seconds, point })
+      }
+    }
+  }
+
+  samples
+}
+
+// This goes by the fixes themselves, and not by the path that's filled in between them.
+test "a lap is exported just if its fixes leave no gap, whatever cleaning makes of them" (
+  start: Place,
+  spacing: Spacing,
+  dropout: Dropout,
+  allowed: AllowedGap,
+) {
+  samples = lap_with(start, spacing, dropout)
+  widest = plane.sides(samples.map(sample => sample.point))
+      .map(step => step.length())
+      .max_by(meters => meters)
+    else panic("a lap has fixes")
+  rules = Rules { ..usual_rules, max_gap: F64(allowed) }
+
+  // Positions are rounded to a centimeter.
+  if widest > rules.max_gap + 0.05 {
+    expect surveyed(walk(samples), rules) fails Rejection { reason: :gap, .. }
+  } else if widest < rules.max_gap - 0.05 {
+    expect is_within_percent(surveyed(walk(samples), rules).outline.area(), 4800, 8)
+  }
+}
