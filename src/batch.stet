@@ -43,6 +43,11 @@ pub fn process(walks: [Walk], rules: Rules) -> Results {
       == walks.count(walk => walk.id == id)
   }
 
+  // The limit that the outlines keep to is the user's.
+  claim every field in result.fields {
+    every held in field.surveys { held.outline.corners.size <= rules.max_corners }
+  }
+
   var surveys = List<Survey>(), rejections = List<Rejection>()
   for at, walk in walks {
     invariant surveys.size + rejections.size == at

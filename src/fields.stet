@@ -29,10 +29,19 @@ pub fn gather(surveys: [Survey]) -> List<Field> {
     times_surveyed(result, id) == surveys.count(survey => survey.walk == id)
   }
 
+  // A field holds nothing but these surveys, as they were.
+  claim every field in result {
+    every held in field.surveys { surveys.any(survey => identical(survey, held)) }
+  }
+
   var fields = List<Field>(), by_farmer = Map<Text, List<Size>>()
   for done, survey in surveys {
     invariant every id: WalkId {
       times_surveyed(fields, id) == surveys[..done].count(earlier => earlier.walk == id)
+    }
+
+    invariant every farmer, indexes in by_farmer {
+      every at in indexes { at < fields.size and fields[at].farmer == farmer }
     }
 
     edit own = by_farmer.get_or_insert(survey.walk.farmer, [])
@@ -56,12 +65,14 @@ spec fn holds(field: Field, survey: Survey) -> Bool {
 }
 
 fn Field.add(edit self, survey: Survey) {
-  require survey.walk.farmer == @farmer
+  proved require survey.walk.farmer == @farmer
 
   @surveys.push(survey)
 }
 
 fn best_match(fields: [Field], candidates: [Size], survey: Survey) -> Size? {
+  claim if result is some(at) { candidates.has(at) }
+
   best = try candidates.max_by(at => likeness(fields[at].latest(), survey))
   if likeness(fields[best].latest(), survey) > same_field_share { best } else { none }
 }
