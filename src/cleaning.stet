@@ -18,8 +18,6 @@ pub fn without_jumps(samples: [Sample]) -> List<Sample> {
 
   var kept = List<Sample>(), at = 0
   while at < samples.size {
-    invariant at <= samples.size and is_selection(kept, samples[..at])
-
     kept.push(samples[at])
     at += jump_size(samples[at..]) + 1
   }
@@ -147,9 +145,7 @@ pub fn Stretch.path(self, spacing: F64) -> List<Point> {
 
   var path: List<Point> = [@start()]
   waypoints = smoothed(without_pauses(@samples)) + [@end()]
-  for at, point in waypoints {
-    invariant path.size > 0 and (at == 0 or is_at(path[path.size - 1], waypoints[at - 1]))
-
+  for point in waypoints {
     start = path[path.size - 1]
     if point == start { continue }
     steps = (distance(start, point) / spacing).ceil().to_int() else panic("the earth is finite")

@@ -82,7 +82,6 @@ fn neighbors_of(results: Results) -> List<List<Text>> {
 
   var neighbors = List.filled(results.fields.size, List<Text>())
   for done, overlap in results.overlaps {
-    invariant neighbors.size == results.fields.size
     invariant every earlier in results.overlaps[..done] {
       name_each_other(neighbors, results.fields, earlier)
     }

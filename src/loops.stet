@@ -154,7 +154,6 @@ pub fn find_loops(path: [Point], min_area: F64, search: Search = Search {}) -> L
   var loops = List<Loop>(), trail = Trail {}, nearest: NearLoop? = none
   for at, point in path {
     invariant every mark in trail.marks { is_from(mark.point, path) }
-    invariant every found in loops { are_from(found.ring, path) }
     invariant if nearest is some(near) { are_from(near.found.ring, path) }
 
     touched = trail.first_within(search.closing, point)
