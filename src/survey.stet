@@ -59,8 +59,16 @@ pub fn survey_walk(walk: Walk, rules: Rules) -> Outcome {
     :rejected(rejection) => rejection.walk == walk.id
   }
 
-  // What's outlined is a circuit that was held to the user's own limit on gaps.
-  claim if result is :surveyed(_) { simplify.simplify returned _ }
+  // The outline is of a circuit that was held to the user's own limit on gaps, and that was found
+  // in the fixes that are left once the jumps are dropped.
+  claim if result is :surveyed(survey) {
+    any simplify.simplify(_, _, _, _) returned simple { simple == survey.outline }
+  }
+
+  claim before circuit.find_circuit(given, _, _) {
+    any cleaning.without_jumps(_) returned kept { identical(kept, given) }
+  }
+
   claim before simplify.simplify(ring, _, _, _) {
     any circuit.find_circuit(_, _, _) returned lap {
       identical(lap.ring, ring) and identical(lap.max_gap, rules.max_gap)
