@@ -5,6 +5,16 @@
   back or had a spur. README.md lists them under "Doubling back". The main one is a lap that ends at
   a corner, with a way out that goes straight on, parallel to the way in. That's also a field with a
   missing side and a spur across it, so rule 9 wins over rule 10 and the walk is sent back.
+  For the same reason, a small lap between long ways that draw together or run side by side is sent
+  back. That's about 1 in 200 small plots that double back and leave by another way.
+- **Should a lap that doubles back have to finish within 8 m?** About 2% of laps of a rectangle that
+  stop over 20 m short, with a spur near the start, are still exported in spite of rules 4 and 11.
+  Each stops within 15 m of its spur, so it's also the track of a lap that doubles back. Asking for
+  8 m would stop over half of them, but would send back sound laps that stop 8 to 15 m short. For
+  now those are closed, as they would be without a way in.
+- **Are the accepted limits on rules 8 and 9 still acceptable, now that they're counted?** Nearly a
+  quarter of walks that stop over 22 m short, with the road in any direction, are exported, since
+  the way in closes their lap. README.md has the figures.
 
 ## Rules that must always hold
 1. Every exported outline is closed and never crosses itself.

@@ -71,8 +71,15 @@ limits:
 - **A path just outside an unrecorded side can be taken for that side,** and the walk is then
   exported in spite of its gap.
 
-In 3,600 exact walks of whole laps, around six shapes and with the road in any direction, about 2%
-were sent back and 1% were off by more than 4% in area.
+These limits aren't all rare. In exact walks around six shapes, with the road in any direction:
+
+| Of 500 walks that | Sent back | Exported wrongly |
+|-|-|-|
+| make a whole lap | 2 | none off by 15% |
+| make a whole lap, coming straight over a hollow | 81 | 100 too large |
+| have a gap of over 22 m | all | none |
+| have such a gap, coming straight over a hollow | 469 | 31 |
+| stop over 22 m short | 385 | 115, and 33 of those as under half of the field |
 
 ## Doubling back
 An agent may follow the hedge to the farmer, turn round, and start the lap back the same way. The
@@ -87,34 +94,61 @@ tracks could be either, so there are limits:
   place where the walk stops or turns, or within `--max-gap` if one corner would join the two. So a
   spur beside an unwalked side can stand in for it, and one that reaches the far side near a corner
   can cut the field short or make `two_circuits`. A gap can be measured from a spur's tip too.
+- **A spur that comes within `--max-gap` of earlier track** can cut a field short too, if the walk
+  never finishes its lap.
+- **A lap that's small beside the ground between its ways** is read as a part that a spur cut off,
+  and sent back as a `gap`. That takes over half as much ground again if the ways draw together, or
+  over twice as much if they run side by side. It goes for a way out that doubles back as well.
 - **A lap that stops over 8 m short** has to end facing the turn, or around one corner from it. If it
-  ends some other way, or goes straight on past, it may be sent back as a `gap`.
+  ends some other way, as by a zigzag, or goes straight on past, it may be sent back as a `gap`.
 - **A way in that goes farther around than the lap** is judged in its place.
 - **A turn is placed about a meter short,** which adds that much to a gap beside it. If the agent
   lingers there for 45 seconds, it's placed at the middle of the pause.
 
-Of 3,000 whole laps that doubled back, around seven shapes, none was sent back when walked exactly,
-and one was with 1.5 m of drift. With a way out in any direction, under 2% were.
+In exact walks around the same shapes:
+
+| Of 500 walks that | Sent back | Exported wrongly |
+|-|-|-|
+| double back and make a whole lap | 3 | none off by 15% |
+| do so, and leave in any direction | 21 | 3 too large |
+| make a whole lap, with a spur in any direction | 9 | none off by 15% |
+| stop over 22 m short, with such a spur near the start | 480 | 20, and 3 of those as under half |
+| double back, and stop over 22 m short | 467 | 33, and 22 of those as under half |
+
+The way from the road may cross the field in these. test/visits.py has the figures with drift.
 
 ## What's proved, and what's tested
+The proofs about output end at the rows of each list and the features of fields.geojson. Turning
+those into CSV and JSON, and saving them, is only tested, by reading the files back.
+
 - **Outlines are closed, never cross themselves, and keep to the corner limit.** Each is checked on
   every run, in the exact coordinates that are written, and one that fails is not exported. It's
   proved that no outline skips the check, that sides which pass it meet only at their shared
-  corners, and that the written ring is closed. That simplifying finds an outline is only tested.
-- **A gap beyond the allowed distance is never closed.** It's proved that a track is split at every
-  such gap, and it's checked on every run that a circuit has no longer step. That the cleaning in
-  between invents no track is only tested.
+  corners, and that all of a run's outlines keep to its limit. It's also proved that each field's
+  feature has its latest outline, as a closed ring. That simplifying finds an outline is only
+  tested.
+- **A gap beyond the allowed distance is never closed.** It's proved that dropping jumps adds and
+  changes no fix, that each gap between the remaining fixes is still a single step of the cleaned
+  path, and that a circuit has only that path's points. It's checked on every run that a circuit has
+  no longer step, and proved that no survey skips that check. Only tested are that fixes are put on
+  flat ground correctly, that the points filled in between gaps stay near the fixes, and that the
+  circuit is the boundary, and not a way or a spur that goes around a gap. The second has the limits
+  above.
 - **A second lap never doubles the area.** An outline that went around twice would cross itself, so
   it can't be exported. That one lap is found, and has the right area, is only tested.
-- **A way across the field doesn't cut it short, or stand in for a gap.** This is only tested, within
-  the limits above.
+- **A way across the field doesn't cut it short, or stand in for a gap.** This is only tested,
+  within the limits above.
 - **A lap that doubles back is judged without its way in, and walking a stretch twice closes no
-  gap.** This is only tested, within the limits above.
+  gap.** This is only tested, within the limits above. For this rule and the one before it,
+  test/visits.py makes 18,000 walks, half of them with drift, and fails if any kind of mistake
+  becomes commoner than it is today.
 - **Different farmers' fields are never merged.** It's proved that all of a field's surveys have its
-  farmer, which is checked as each one is added. Recognizing a repeat survey is only tested.
-- **Overlaps are flagged.** It's proved that a pair of outlines is found exactly when their bounding
-  boxes meet and their measured overlap is at least 0.01 m². The measuring is only tested.
-- **No walk disappears.** It's proved that the surveys and rejections add up to the walks that were
-  read. Reading the tracks and writing the files are only tested.
+  farmer. Recognizing a repeat survey is only tested.
+- **Overlaps are flagged.** It's proved that two exported outlines whose bounding boxes meet, and
+  whose measured overlap is at least 0.01 m², have a row of overlaps.csv and name each other in
+  their features. The measuring is only tested, against a model that shares no code with it.
+- **No walk disappears.** It's proved that a row of input which is accepted has its walk kept, and
+  that each walk is named in exactly one row of surveys.csv and walk-again.csv together. Splitting
+  the input into rows, and passing each of them on, is only tested.
 
 All tests use simulated walks. None has used a real phone's track.
