@@ -426,3 +426,12 @@ test "the files have each walk, field and overlap that a plain model has" (jobs:
     expect listed.map(pair => pair.join(" ")).sorted() == pairs.sorted()
   })
 }
+
+test "a strip isn't cut short at the trees that took its signal" with scenarios {
+  lap = record(laps(rectangle(0, 0, 120, 12), 1))
+  walk = walk_of("amina", "w1", 1, lap.filter(sample => sample.point.x <= 60))
+  with_results([walk], 0, 0, 1, () => {
+    expect aminas("walk-again.csv", "reason") == ["missing_side"]
+    expect aminas("walk-again.csv", "gap_m") == ["12.0"]
+  })
+}
