@@ -119,3 +119,69 @@ test "a lap is exported just if its fixes leave no gap, whatever cleaning makes 
     expect is_within_percent(surveyed(walk(samples), rules).outline.area(), 4800, 8)
   }
 }
+
+// A narrow part of a field runs east, and there's no signal beyond a line of trees.
+type Breadth = Int where 7 <= it <= 14
+type TreeLine = Int where 70 <= it <= 100
+type Narrowing = strip | wedge | arm
+data Shaded { shape: Narrowing, breadth: Breadth, trees: TreeLine, start: u8, is_clockwise: Bool }
+
+// The field has its breadth at the trees.
+fn Shaded.corners(self) -> List<Point> {
+  (y, base) = (F64(@breadth), F64(@breadth) * 160 / F64(160 - @trees))
+  match @shape {
+    :strip => points([(0, 0), (120, 0), (120, y), (0, y)])
+    :wedge => points([(0, 0), (160, 0), (0, base)])
+    :arm => points([(0, 0), (120, 0), (120, y), (40, y), (40, 50), (0, 50)])
+  }
+}
+
+// Each lap starts in the open, on the south side.
+fn Shaded.lap(self) -> List<Point> {
+  start = [Point { x: F64(@start % 60), y: 0 }]
+  lap = start + @corners()[1..] + @corners()[..1] + start
+  if @is_clockwise { lap.reversed() } else { lap }
+}
+
+fn Shaded.is_in_the_open(self, sample: Sample) -> Bool { sample.point.x <= F64(@trees) }
+
+test "a field is never exported without an end that the phone missed" (
+  field: Shaded,
+  goes_twice: Bool,
+  has_poor_fixes: Bool,
+) {
+  samples = record(if goes_twice { field.lap() + field.lap()[1..] } else { field.lap() })
+  var recorded = walk(samples.filter(sample => has_poor_fixes or field.is_in_the_open(sample)))
+  if has_poor_fixes {
+    for at, sample in samples {
+      if not field.is_in_the_open(sample) { recorded.fixes[at].accuracy = 30 }
+    }
+  }
+
+  expect surveyed(recorded) fails Rejection { reason: :missing_side | :gap, .. }
+}
+
+// The thinnest of these fields are too narrow to measure, or lose an arm as a spur, on any walk.
+fn expect_same_field(samples: [Sample], flawless: [Sample]) {
+  :surveyed(expected) = survey_walk(walk(flawless), usual_rules) else return
+  expect is_within_percent(surveyed(walk(samples)).outline.area(), expected.outline.area(), 8)
+}
+
+test "an end that one lap missed is taken from another" (field: Shaded, first_misses: Bool) {
+  half = F64(record(field.lap()).size)
+  both = record(field.lap() + field.lap()[1..])
+  expect_same_field(
+    both.filter(sample => field.is_in_the_open(sample) or (sample.seconds < half) != first_misses),
+    both,
+  )
+}
+
+type Stride = Int where 1 <= it <= 5
+
+// Some phones only record once they've moved a few meters.
+test "waiting with no fixes doesn't lose a narrow field" (field: Shaded, at: u16, stride: Stride) {
+  steady = record(field.lap()).filter(sample => sample.seconds % F64(stride) == 0)
+  var samples = copy steady
+  for edit sample in samples[Int(at) % steady.size..] { sample.seconds += 20 }
+  expect_same_field(samples, steady)
+}
