@@ -48,7 +48,9 @@ Rules 8 and 9 have the limits that README.md gives under "Crossing the field", w
   skips along a straight way in.
 - A spur that's under 8 m wide is taken for a path, and cut off. So is a field's tip under 3 m wide.
 - A walk that stops short is `missing_side` if the opening, though within the allowed gap, is over
-  8 m and over three quarters of the field's width.
+  8 m and over three quarters of the width of the field, or of the arm that it crosses.
+- So is a walk whose signal is lost along one side of a strip, wedge or arm and found on the other,
+  if at 1 m a second there was time to go `--max-gap` out of the way, and no lap recorded that end.
 - A walk is `two_circuits` if it also goes around other ground, over 12 m from its first lap, or if
   its lap is two areas with a neck of 8 m or less. That includes a return to the road by another
   route that encloses other ground. A plot counts though its lap is open, by up to half its width.

@@ -1,5 +1,6 @@
 // Chooses the loop of a walk that goes around the field, or says why none can be trusted.
 import ./cleaning { Sample, is_gap }
+import ./dropouts { Steps }
 import ./loops { Loop, lap_drift }
 import ./necks
 import ./plane { Point, Segment }
@@ -74,10 +75,10 @@ pub fn find_circuit(samples: [Sample], max_gap: F64, min_area: F64) -> Circuit {
   }
 
   candidates = laps.filter(lap => not lap.is_open()) + all_loops.filter(found => found.is_open())
-  chosen = candidates.first_where(found => fault_in(found, max_gap, min_area) is none) else {
-    likeliest = all_loops.find_max_by(found => found.likelihood())
-    fault = if likeliest is some(at) { fault_in(all_loops[at], max_gap, min_area) } else { none }
-    fail refusal(fault else :no_circuit, all_loops)
+  steps = Steps.of(samples, max_gap)
+  chosen = candidates.first_where(found => fault_in(found, steps, max_gap, min_area) is none) else {
+    likeliest = all_loops.max_by(found => found.likelihood()) else fail refusal(:no_circuit, [])
+    fail refusal(fault_in(likeliest, steps, max_gap, min_area) else :no_circuit, all_loops)
   }
 
   prove loops.are_from(judged, whole_path)
@@ -123,6 +124,12 @@ pub fn find_circuit(samples: [Sample], max_gap: F64, min_area: F64) -> Circuit {
   }
 
   if may_run_on(chosen, whole_path) { fail refusal(:too_narrow, all_loops) }
+
+  // A wide field's narrow arm may go on beyond the opening, just as a strip may.
+  opening = chosen.longest_side()
+  if opening.length() > necks.drift and dropouts.is_end_of(opening, chosen.ring) {
+    fail refusal(:missing_side(opening), all_loops)
+  }
 
   Circuit.of(chosen.ring, max_gap) else panic("a loop with no fault has no gap")
 }
@@ -172,7 +179,7 @@ fn loops_between_ways(
     .filter(found => found.closes_within(found.extent().width() / 2))
 }
 
-fn fault_in(found: Loop, max_gap: F64, min_area: F64) -> Fault? {
+fn fault_in(found: Loop, steps: Steps, max_gap: F64, min_area: F64) -> Fault? {
   if gap_in(found, max_gap) is some(fault) { return fault }
   width = found.extent().width()
   if width < loops.min_width { return :too_narrow }
@@ -182,6 +189,8 @@ fn fault_in(found: Loop, max_gap: F64, min_area: F64) -> Fault? {
   if found.is_open() and opening.length() > max(0.75 * width, necks.drift) {
     return :missing_side(opening)
   }
+
+  if steps.missed_end(found.ring) is some(side) { return :missing_side(side) }
 
   if necks.is_pinched(found.ring, min_area) { :two_circuits } else { none }
 }
