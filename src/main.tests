@@ -435,3 +435,12 @@ test "a strip isn't cut short at the trees that took its signal" with scenarios 
     expect aminas("walk-again.csv", "gap_m") == ["12.0"]
   })
 }
+
+test "a small plot keeps its area when it's walked slowly" with scenarios {
+  // A fix every meter, at 0.4 m a second.
+  lap = record(laps(rectangle(0, 0, 20, 20), 1))
+  slow = lap.map(sample => Sample { ..sample, seconds: 2.5 * sample.seconds })
+  with_results([walk_of("amina", "w1", 1, slow)], 1, 0, 0, () => {
+    expect are_near(aminas("surveys.csv", "outline_area_m2"), 400, 3)
+  })
+}
