@@ -203,3 +203,25 @@ test "waiting with no fixes doesn't lose a narrow field" (field: Shaded, at: u16
   :surveyed(expected) = survey_walk(walk(samples), Rules { ..usual_rules, max_gap: 25 }) else return
   expect is_within_percent(surveyed(walk(samples)).outline.area(), expected.outline.area(), 1)
 }
+
+type PlotSide = Int where 16 <= it <= 40
+type CentimetersASecond = Int where 25 <= it <= 100
+type SecondsApart = Int where 1 <= it <= 5
+
+test "an agent who never stops gets the whole plot, at any pace" (
+  width: PlotSide,
+  height: PlotSide,
+  start: u8,
+  pace: CentimetersASecond,
+  interval: SecondsApart,
+) {
+  // The points of this boundary are a decimeter apart.
+  corners = shapes.rectangle(0, 0, F64(10 * width), F64(10 * height))
+  boundary = path_through(laps(corners, 2)).map(point => point.times(0.1))[start..]
+  samples = List.filled_by(200 * (width + height) / (pace * interval) + 1, at => Sample {
+    seconds: F64(at * interval),
+    point: boundary[at * interval * pace / 10],
+  })
+
+  expect is_within_percent(surveyed(walk(samples)).outline.area(), F64(width * height), 8)
+}
