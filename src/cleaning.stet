@@ -159,7 +159,8 @@ pub fn Stretch.path(self, spacing: F64) -> List<Point> {
   path
 }
 
-// An agent who stays within this many meters of one place for this long is standing still.
+// An agent who stays within this many meters of one place for this long is standing still, or else
+// is walking slowly.
 const pause_radius = 8.0
 const shortest_pause_seconds = 45.0
 
@@ -168,7 +169,7 @@ fn without_pauses(samples: [Sample]) -> List<Sample> {
   var kept = List<Sample>(), at = 0
   while at < samples.size {
     huddle = first_huddle(samples[at..])
-    if huddle[huddle.size - 1].seconds - huddle[0].seconds < shortest_pause_seconds {
+    if not is_pause(huddle) {
       // A pause may still begin in the second half.
       passed = huddle[..huddle.size.ceil_div(2)]
       kept.extend(passed)
@@ -191,6 +192,35 @@ fn without_pauses(samples: [Sample]) -> List<Sample> {
   }
 
   kept
+}
+
+fn is_pause(huddle: [Sample]) -> Bool {
+  huddle[huddle.size - 1].seconds - huddle[0].seconds >= shortest_pause_seconds
+    and not is_slow_walk(huddle)
+}
+
+// In meters a second. Once its jitter is averaged out, a GPS seldom drifts as fast as this.
+const slowest_pace = 0.15
+const averaged_seconds = 10.0
+
+// Tests whether the agent keeps moving, and goes no farther than it takes to come in and turn
+// round.
+fn is_slow_walk(huddle: [Sample]) -> Bool {
+  places = huddle
+    .chunks_by(sample => ((sample.seconds - huddle[0].seconds) / averaged_seconds).floor())
+    .map(part => Sample {
+      seconds: part.sum(sample => sample.seconds) / F64(part.size),
+      point: center_of(part),
+    })
+
+  var walked = 0.0
+  for at in 1..places.size {
+    meters = distance(places[at - 1].point, places[at].point)
+    if meters < slowest_pace * (places[at].seconds - places[at - 1].seconds) { return false }
+    walked += meters
+  }
+
+  walked <= 5 * pause_radius
 }
 
 // Returns the leading fixes that each stay near the center of those before them.
