@@ -444,3 +444,12 @@ test "a small plot keeps its area when it's walked slowly" with scenarios {
     expect are_near(aminas("surveys.csv", "outline_area_m2"), 400, 3)
   })
 }
+
+test "a wild first fix doesn't send a sound lap back" with scenarios {
+  // A second after it, the phone is 25 m away. The lap ends 6 m from its start.
+  lap = record(points([(0, 0), (80, 0), (80, 50), (0, 50), (0, 6)]))
+  samples = [Sample { seconds: -1, point: Point { x: 0, y: 25 } }] + lap
+  with_results([walk_of("amina", "w1", 1, samples)], 1, 0, 0, () => {
+    expect has_whole_field() and aminas("surveys.csv", "dropped_fixes") == ["1"]
+  })
+}
