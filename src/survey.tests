@@ -225,3 +225,45 @@ test "an agent who never stops gets the whole plot, at any pace" (
 
   expect is_within_percent(surveyed(walk(samples)).outline.area(), F64(width * height), 8)
 }
+
+type Leap = Int where 20 <= it <= 400
+type WildFixes = Int where 1 <= it <= 5
+type Shortfall = Int where 0 <= it <= 8
+type When = first | last | both_ends | midway(Place)
+data Jump { when: When, size: WildFixes, meters: Leap, degrees: u16 }
+
+fn Jump.has(self, at: Int, fixes: Int) -> Bool {
+  match @when {
+    :first => at < @size
+    :last => at >= fixes - @size
+    :both_ends => at < @size or at >= fixes - @size
+    :midway(place) => place <= at < place + @size
+  }
+}
+
+test "a walk with a jump gives what it would without those fixes, wherever they fall" (
+  start: Place,
+  short: Shortfall,
+  jump: Jump,
+) {
+  lap = record_path(path_through(laps(l_shape(), 2))[start..start + 321 - short])
+  angle = F64(jump.degrees).to_radians()
+  offset = Point { x: angle.cos(), y: angle.sin() }.times(F64(jump.meters))
+  var wild = copy lap, sound = List<Sample>()
+  for at, sample in lap {
+    if jump.has(at, lap.size) {
+      wild[at].point = sample.point.plus(offset)
+    } else {
+      sound.push(sample)
+    }
+  }
+
+  :surveyed(expected) = survey_walk(walk(sound), usual_rules) else {
+    expect surveyed(walk(wild)) fails Rejection { reason: :gap, .. }
+    return
+  }
+
+  survey = surveyed(walk(wild))
+  expect is_within_percent(survey.outline.area(), expected.outline.area(), 1)
+  expect survey.dropped_fixes == wild.size - sound.size
+}
