@@ -38,7 +38,8 @@ Rules 8 and 9 have the limits that README.md gives under "Crossing the field", w
 - A time needs its offset from UTC. Times are reported in UTC.
 - One malformed row stops the run. A row with neither coordinate is skipped, as a lost signal.
 - A jump is a leap of more than 8 m plus 3 m for each second, which is undone within a minute. Its
-  fixes are dropped, and what's left may have a gap.
+  fixes are dropped, and what's left may have a gap. In a walk's first or last minute, so are fixes
+  that stay within 8 m and are parted from the rest by a leap.
 - A pause is 45 seconds or more within 8 m of one place, and counts as that one place. It's a slow
   walk instead if the agent keeps moving at 0.15 m a second or more, and covers at most 40 m.
 - A track that comes within 3 m of itself has closed a loop. Of several laps, the first sound one is

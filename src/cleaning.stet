@@ -12,17 +12,40 @@ const top_speed = 3.0
 
 const longest_jump_seconds = 60.0
 
-// Drops the fixes between a leap away from the track and the leap back.
+// Drops the fixes between a leap away from the track and the leap back. A jump at either end of the
+// track has only one of those.
 pub fn without_jumps(samples: [Sample]) -> List<Sample> {
   claim is_selection(result, samples)
 
-  var kept = List<Sample>(), at = 0
-  while at < samples.size {
+  start = false_start(samples)
+  backward =
+    samples[start..].reversed().map(sample => Sample { ..sample, seconds: -sample.seconds })
+  end = samples.size - false_start(backward)
+
+  var kept = List<Sample>(), at = start
+  while at < end {
     kept.push(samples[at])
-    at += jump_size(samples[at..]) + 1
+    at += jump_size(samples[at..end]) + 1
   }
 
   kept
+}
+
+// Returns how many of the first fixes are a jump. They go nowhere, and are left by a leap that's
+// never undone.
+fn false_start(samples: [Sample]) -> Size {
+  var start = 0
+  for at in 1..samples.size {
+    if samples[at].seconds - samples[0].seconds > longest_jump_seconds { break }
+    if is_leap(samples[at - 1], samples[at]) {
+      if jump_size(samples[at - 1..]) > 0 { break }
+      start = at
+    } else if distance(samples[start].point, samples[at].point) > noise {
+      break
+    }
+  }
+
+  start
 }
 
 // Each of the kept fixes is one of the samples, unchanged, and they're in the same order.
