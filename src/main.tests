@@ -453,3 +453,14 @@ test "a wild first fix doesn't send a sound lap back" with scenarios {
     expect has_whole_field() and aminas("surveys.csv", "dropped_fixes") == ["1"]
   })
 }
+
+test "a ride to the field and back doesn't send its lap back for a gap" with scenarios {
+  // On the road the fixes are 40 m apart. The lap ends 6 m short, and the agent returns to the
+  // bike.
+  road = points([(-59, -37)]) + List.filled_by(30, at => Point { x: -85, y: F64(-72 - 40 * at) })
+  on_foot = points([(-25, -16), (0, 0), (80, 0), (80, 50), (0, 50), (0, 6), (-25, -16)])
+  samples = phone.record_ride(road.reversed() + shapes.path_through(on_foot) + road)
+  with_results([walk_of("amina", "w1", 1, samples)], 1, 0, 0, () => {
+    expect are_near(aminas("surveys.csv", "outline_area_m2"), 4000, 3)
+  })
+}

@@ -13,6 +13,17 @@ pub fn record_path(path: [Point]) -> List<Sample> {
   List.filled_by(path.size, at => Sample { seconds: F64(at), point: path[at] })
 }
 
+// The agent walks the path's short steps, and rides the long ones at 8 m a second.
+pub fn record_ride(path: [Point]) -> List<Sample> {
+  var samples = record_path(path)
+  for at in 1..path.size {
+    seconds = max(plane.distance(path[at - 1], path[at]) / 8, 1)
+    samples[at].seconds = samples[at - 1].seconds + seconds
+  }
+
+  samples
+}
+
 // Adds a GPS's errors: a slow drift with this standard deviation, and jitter of a third as much.
 pub fn with_noise(samples: [Sample], seed: Int, meters: F64) -> List<Sample> {
   var rng = random.new(seed), drift = normal(edit rng, meters), noisy = List<Sample>()
