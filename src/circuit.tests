@@ -363,3 +363,29 @@ test "neither of two plots is left out, however their laps end" (start: Start, i
   path = first + path_through([end, second[0]])[1..] + second[1..]
   expect area_of(record_path(path)) fails NoCircuit { fault: :two_circuits, .. }
 }
+
+// The agent rides a bending road to a place 30 m from the lap's start, and goes back the same way.
+type Bend = Int where -3 <= it <= 3
+type Bends = List<Bend> where 1 <= it.size <= 6
+type Meters = Int where 0 <= it <= 10
+data Ride { start: Start, is_clockwise: Bool, bends: Bends, short: Meters }
+
+// It leads away from the field, with a point every 40 m.
+fn Ride.road(self) -> List<Point> {
+  start = boundary_from(@start, @is_clockwise, 0)[0]
+  heading = beyond(start, 40).minus(start)
+  var road: List<Point> = [beyond(start, 30)]
+  for bend in @bends {
+    aside = Point { x: -heading.y, y: heading.x }.times(F64(bend) / 5)
+    road.push(road[road.size - 1].plus(heading).plus(aside))
+  }
+
+  road
+}
+
+test "gaps on the road never matter, if the agent leaves by the same road" (ride: Ride) {
+  (road, lap) = (ride.road(), boundary_from(ride.start, ride.is_clockwise, 260 - ride.short))
+  on_foot = path_through(road[..1] + lap + road[..1])
+  samples = phone.record_ride(road[1..].reversed() + on_foot + road[1..])
+  expect is_within_percent(area_of(samples), 4000, 5)
+}
