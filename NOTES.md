@@ -47,7 +47,9 @@ Rules 8 and 9 have the limits that README.md gives under "Crossing the field", w
 - A gap doesn't matter if it's on the way from the road, or if a whole lap was recorded without it.
   But it does if it may hide the rest of a lap: when the walk goes straight over its own way in,
   never closes another loop, and doesn't keep to one line, or when a gap just after the first loop
-  skips along a straight way in.
+  skips along a straight way in. A way out that keeps within 6 m of the way in hasn't gone over it.
+  A gap that cuts a bend of the road matters too, if the other way goes around that bend, since the
+  ground between them could be a plot.
 - A spur that's under 8 m wide is taken for a path, and cut off. So is a field's tip under 3 m wide.
 - A walk that stops short is `missing_side` if the opening, though within the allowed gap, is over
   8 m and over three quarters of the width of the field, or of the arm that it crosses.

@@ -238,11 +238,20 @@ fn follows(way: [Mark], sides: [Segment]) -> Bool {
 // another loop, this returns the first gap in which it might have.
 fn gap_after_crossing(trail: Trail, part: Span, max_gap: F64) -> Segment? {
   if not (goes_straight(trail, part.first) and passes_by(trail, part, min_width)) { return none }
+  if goes_back_along_way(trail, part) { return none }
 
   // A way out that keeps to one line, gap and all, can't have gone around anything.
   if is_straight(trail.marks[part.last..], min_width) { return none }
   rest = trail.marks[part.last..].map(mark => mark.point)
   plane.sides(rest)[..rest.size - 1].first_where(step => is_gap(step.start, step.end, max_gap))
+}
+
+// Tests whether the walk has merged into its way in, and not crossed it.
+fn goes_back_along_way(trail: Trail, part: Span) -> Bool {
+  ahead = trail.ahead(part.last, 2 * arm) else return false
+  way = plane.sides(trail.marks[..part.first + 1].map(mark => mark.point))[..part.first]
+  plane.farthest_from(way, trail.marks[part.last..ahead.at + 1].map(mark => mark.point))
+    <= min_width
 }
 
 // In meters. Whether the walk turns at a place is judged this far before and after it.
