@@ -464,3 +464,15 @@ test "a ride to the field and back doesn't send its lap back for a gap" with sce
     expect are_near(aminas("surveys.csv", "outline_area_m2"), 4000, 3)
   })
 }
+
+test "a walk around two plots and the neck between them is redone once each is" with scenarios {
+  south = points([(0, 0), (40, 0), (40, 17), (60, 17), (60, 0), (100, 0)])
+  both = south + south.reversed().map(point => Point { x: point.x, y: 40 - point.y })
+  walks = [
+    lap_of("amina", 1, both),
+    lap_of("amina", 2, rectangle(0, 0, 40, 40)),
+    lap_of("amina", 3, rectangle(60, 0, 40, 40)),
+  ]
+
+  with_results(walks, 2, 0, 0, () => expect aminas("walk-again.csv", "redone") == ["yes"])
+}
