@@ -1,6 +1,7 @@
 import ./cleaning { Sample }
 import ./phone { record, survey_of, usual_rules, walk_of, with_hole }
 import ./shapes { laps, rectangle }
+import ./plane
 
 fn summary(surveys: [Survey]) -> List<Text> {
   gather(surveys).map(field => "{field.id()}: {field.surveys.map(s => s.walk.name).join(" ")}")
@@ -57,4 +58,26 @@ test "a walk around two plots is redone only when both are" {
   )
   expect not is_redone(both, gather([plot("amina", 6, 0)]))
   expect is_redone(both, gather([plot("amina", 6, 0), plot("amina", 7, -70)]))
+}
+
+// These count in 20 m, from the west end of a plot that's 100 m long.
+type Edge = Int where -1 <= it <= 4
+type Length = Int where 1 <= it <= 3
+type Parts = List<(Edge, Length)> where it.size <= 4
+
+test "a plot that's walked again in parts is redone once they cover it" (parts: Parts) {
+  whole = rejection_of(with_hole(record(laps(rectangle(0, 0, 100, 40), 1)), 5, 30))
+  later = gather(List.filled_by(parts.size, at => {
+    plot("amina", 6 + at, F64(20 * parts[at].0), F64(20 * parts[at].1))
+  }))
+
+  // How many of the exported outlines have each 20 m of the ground, from -20 to 140.
+  layers = List.filled_by(8, at => later.count(field => {
+    sides = plane.sides(shapes.nakuru().points(field.latest().outline.corners))
+    plane.is_inside(plane.Point { x: F64(20 * at - 10), y: 20 }, sides)
+  }))
+
+  fifths = layers[1..6].count(count => count > 0)
+  if fifths <= 3 { expect not is_redone(whole, later) }
+  if fifths >= 4 and layers.all(count => count <= 1) { expect is_redone(whole, later) }
 }
