@@ -69,6 +69,7 @@ Rules 8 and 9 have the limits that README.md gives under "Crossing the field", w
 - A field's id is its farmer and a number, in the order first walked. Adding an older walk, or
   changing the options, can change the numbers.
 - Overlaps between one farmer's own fields are listed too. No outline is trimmed to remove one.
-- A rejected walk is redone once later surveys of the same farmer cover 70% of each plot that it
-  went around. One that enclosed nothing stays on the list until it's taken out of the input.
+- A rejected walk is redone once the same farmer's later exported outlines together cover 70% of
+  each plot that it went around. One that enclosed nothing, or is `tangled`, stays on the list until
+  it's taken out of the input.
 - A step across the 180th meridian counts as a gap.

@@ -1,5 +1,6 @@
 // Recognizes repeat surveys of one field.
-import ./earth
+import ./earth { Position }
+import ./outline { Outline }
 import ./survey { Rejection, Survey }
 import ./tracks { WalkId }
 
@@ -81,7 +82,7 @@ fn likeness(a: Survey, b: Survey) -> F64 {
   earth.shared_area(a.outline.corners, b.outline.corners) / max(a.outline.area(), b.outline.area())
 }
 
-// A later survey makes up for a rejected walk if it covers this much of its ground.
+// Later surveys make up for a rejected walk if they cover this much of its ground.
 const redone_share = 0.7
 
 // Tests whether the same farmer's plots have been surveyed since, so that nobody needs to go back.
@@ -92,9 +93,27 @@ pub fn is_redone(rejection: Rejection, fields: [Field]) -> Bool {
     }
   }
 
-  not rejection.ground.is_empty() and rejection.ground.all(ring => fields.any(field => {
-    field.farmer == rejection.walk.farmer
-      and field.latest().started > rejection.started
-      and earth.shared_area(field.latest().outline.corners, ring) >= redone_share * earth.area(ring)
-  }))
+  later = fields
+    .filter(
+      field => field.farmer == rejection.walk.farmer and field.latest().started > rejection.started
+    )
+    .map(field => field.latest().outline)
+  if later.is_empty() or rejection.ground.is_empty() { return false }
+  rejection.ground.all(ring => covered_area(ring, later) >= redone_share * earth.area(ring))
+}
+
+// Returns how much of the ring the outlines cover. Where they overlap, it errs on the low side.
+fn covered_area(ring: [Position], outlines: [Outline]) -> F64 {
+  parts = outlines
+    .map(shape => (earth.shared_area(shape.corners, ring), shape))
+    .filter(part => part.0 > 0)
+    .sorted_by(part => -part.0)
+
+  var covered = 0.0
+  for at, (area, shape) in parts {
+    counted = parts[..at].sum(larger => earth.shared_area(larger.1.corners, shape.corners))
+    covered += max(area - counted, 0)
+  }
+
+  covered
 }
