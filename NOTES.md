@@ -14,7 +14,22 @@
   now those are closed, as they would be without a way in.
 - **Are the accepted limits on rules 8 and 9 still acceptable, now that they're counted?** Nearly a
   quarter of walks that stop over 22 m short, with the road in any direction, are exported, since
-  the way in closes their lap. README.md has the figures.
+  the way in closes their lap. README.md has the figures. So are about 2% of walks that lose the
+  signal for over 22 m late in the lap, and go back to the road. A third of those give under half of
+  the field. Nothing in the output marks them. A column for laps that a way closed could, but it
+  would mark some sound laps too.
+- **Should any long loss of signal send a walk back?** Today it does only if the fixes on either side
+  are over `--max-gap` apart, or span the end of a narrow field. So ground behind a short neck can be
+  lost. A limit on time would stop that, but would send back an agent who rests under a tree.
+- **Is it acceptable that pauses shrink small plots?** Stopping at every corner takes about 10% off a
+  20 m plot, and can put a 16 m plot under `--min-area`. A radius under 8 m would lose less, but would
+  leave more of a pause's scribble in the outline.
+- **Should repeat surveys allow for drift?** With 2 m of drift, about a quarter of repeats of a 16 m
+  plot or an 8 m strip share under 60%, and become a second field. The overlap is listed.
+- **Should a walk's name be refused if it's used on two days?** Today the rows are one walk, so the
+  older lap is exported and no change in area is reported.
+- **Should a return by another route count as redone once the field is?** Today the ground between
+  the two routes has to be surveyed too, so the walk stays listed until it's taken out of the input.
 
 ## Rules that must always hold
 1. Every exported outline is closed and never crosses itself.

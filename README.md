@@ -22,7 +22,8 @@ Give it one or more UTF-8 CSV files, with a row for each fix, in any order:
     amina,march,2026-03-14T09:30:00+03:00,-0.300226,36.069731,4
 
 Rows with the same farmer and walk are one walk. `accuracy`, in meters, is optional. `lat`, `lon`
-and `lng` work as headings too, and other columns are ignored.
+and `lng` work as headings too, and other columns are ignored. No two columns may have the same name.
+Give a new walk of a plot a new name, or it's read as a second lap and the old outline is kept.
 
 | Option | Default | |
 |-|-|-|
@@ -46,8 +47,21 @@ file is replaced whole, but a run that's cut short may leave some old and some n
 
 An area is only as good as the GPS. In simulated walks with 2 m of drift, areas were within 4% for a
 field of 3 hectares, 20% for a quarter of a hectare, and 45% for a 20 m plot or a 12 m strip.
+A pause rounds off a corner within 8 m of it. Stopping for half a minute at every corner takes about
+10% off a 20 m plot, and 1% off one of 80 by 50 m.
 2,000 walks take about 3 seconds. One walk's time grows with the square of its length, and is about
 5 seconds for a 40 km boundary.
+
+## Losing the signal
+A gap is measured from the last fix before it to the first one after. Under trees, the signal may be
+lost on one side of a narrow field and found on the other, less than `--max-gap` away. That's sent
+back as `missing_side`, if there was time to have walked farther. There are limits:
+
+- **Drift can hide it.** With 2 m of drift, about 1 in 10 such walks of a 10 m strip is exported
+  without its end, and up to 4 in 10 of a 7 m strip. With 1 m, that's none and 3 in 100.
+- **Ground behind a short neck is lost,** if the signal goes and comes back at the neck.
+- **A phone that only records every few meters** can look the same, if the agent waits at the corner
+  of a strip that's under twice that wide. The walk may then be sent back.
 
 ## Crossing the field
 The way in and the way out are no part of the boundary, even where they cross the field. They're
@@ -119,21 +133,22 @@ The way from the road may cross the field in these. test/visits.py has the figur
 
 ## What's proved, and what's tested
 The proofs about output end at the rows of each list and the features of fields.geojson. Turning
-those into CSV and JSON, and saving them, is only tested, by reading the files back.
+those into CSV and JSON, and saving them, is only tested, by reading the files back. So is passing
+the options on from the command line.
 
 - **Outlines are closed, never cross themselves, and keep to the corner limit.** Each is checked on
   every run, in the exact coordinates that are written, and one that fails is not exported. It's
   proved that no outline skips the check, that sides which pass it meet only at their shared
   corners, and that all of a run's outlines keep to its limit. It's also proved that each field's
-  feature has its latest outline, as a closed ring. That simplifying finds an outline is only
-  tested.
+  feature has the outline of its last survey, as a closed ring. That the last is the newest, and
+  that simplifying finds an outline, are only tested.
 - **A gap beyond the allowed distance is never closed.** It's proved that dropping jumps adds and
   changes no fix, that each gap between the remaining fixes is still a single step of the cleaned
   path, and that a circuit has only that path's points. It's checked on every run that a circuit has
   no longer step, and proved that no survey skips that check. Only tested are that fixes are put on
-  flat ground correctly, that the points filled in between gaps stay near the fixes, and that the
-  circuit is the boundary, and not a way or a spur that goes around a gap. The second has the limits
-  above.
+  flat ground correctly, that only jumps are dropped, and that the points filled in between gaps
+  stay near the fixes. So is that the circuit is the whole boundary, and doesn't get around a gap by
+  a way, a spur or a short step across a strip. That has the limits above.
 - **A second lap never doubles the area.** An outline that went around twice would cross itself, so
   it can't be exported. That one lap is found, and has the right area, is only tested.
 - **A way across the field doesn't cut it short, or stand in for a gap.** This is only tested,
