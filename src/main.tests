@@ -476,3 +476,33 @@ test "a walk around two plots and the neck between them is redone once each is" 
 
   with_results(walks, 2, 0, 0, () => expect aminas("walk-again.csv", "redone") == ["yes"])
 }
+
+// Expects that Amina's walk is sent back as unfinished, with advice and no gap.
+fn expect_unfinished() {
+  expect aminas("walk-again.csv", "reason") == ["unfinished"]
+  expect aminas("walk-again.csv", "advice") != [""]
+  for heading in ["gap_m", "gap_latitude", "gap_longitude"] {
+    expect aminas("walk-again.csv", heading) == [""]
+  }
+}
+
+test "the corner that a way in cuts off an unfinished field isn't exported" with scenarios {
+  walk = stroll("amina", 1, [(1, 128), (80, 16), (80, 41), (0, 41), (0, 0), (6, 0)])
+  with_results([walk], 0, 0, 1, () => expect_unfinished())
+}
+
+test "half of a surveyed field isn't a new field, and is redone by a later lap" with scenarios {
+  half = stroll("amina", 2, across_and_around[..6] + [(10.0, 0.0)])
+  with_results([lap_of("amina", 1, rectangle(0, 0, 80, 50)), half], 1, 0, 1, () => {
+    expect_unfinished()
+    write_file("later.csv", csv_of([lap_of("amina", 3, rectangle(0, 0, 80, 50))]))
+    expect run_command("in.csv later.csv --out out").stdout.contains("to walk again:  0")
+    expect aminas("walk-again.csv", "redone") == ["yes"]
+  })
+}
+
+test "a whole lap that goes straight over its way in is sent back, unless it turns" with scenarios {
+  turns = stroll("otieno", 1, [(0, -60), (0, 50), (80, 50), (80, 0), (0, 0), (-30, 40)])
+  straight = stroll("amina", 2, [(300, -60), (300, 50), (380, 50), (380, 0), (260, 0)])
+  with_results([turns, straight], 1, 0, 1, () => expect_unfinished())
+}
