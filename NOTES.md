@@ -12,12 +12,6 @@
   Each stops within 15 m of its spur, so it's also the track of a lap that doubles back. Asking for
   8 m would stop over half of them, but would send back sound laps that stop 8 to 15 m short. For
   now those are closed, as they would be without a way in.
-- **Are the accepted limits on rules 8 and 9 still acceptable, now that they're counted?** Nearly a
-  quarter of walks that stop over 22 m short, with the road in any direction, are exported, since
-  the way in closes their lap. README.md has the figures. So are about 2% of walks that lose the
-  signal for over 22 m late in the lap, and go back to the road. A third of those give under half of
-  the field. Nothing in the output marks them. A column for laps that a way closed could, but it
-  would mark some sound laps too.
 - **Should any long loss of signal send a walk back?** Today it does only if the fixes on either side
   are over `--max-gap` apart, or span the end of a narrow field. So ground behind a short neck can be
   lost. A limit on time would stop that, but would send back an agent who rests under a tree.
@@ -44,6 +38,7 @@
 9. A path across the field never stands in for boundary that a gap left unrecorded.
 10. A whole recorded lap is never sent back, or left out, because it doubles back along its way in.
 11. Walking a stretch twice never closes a gap in boundary that nobody walked.
+12. A loop that's closed only by going straight over the way in is never exported.
 
 Rules 8 and 9 have the limits that README.md gives under "Crossing the field", which are accepted.
 
@@ -65,6 +60,9 @@ Rules 8 and 9 have the limits that README.md gives under "Crossing the field", w
   skips along a straight way in. A way out that keeps within 6 m of the way in hasn't gone over it.
   A gap that cuts a bend of the road matters too, if the other way goes around that bend, since the
   ground between them could be a plot.
+- A pass is straight at a crossing if it keeps within 3 m of the line from 12 m before it to 12 m
+  after. One that begins or ends sooner isn't. Signal that's lost there counts as a straight line.
+- `unfinished` is only given to a walk with no other fault. It's redone once its loop is covered.
 - A spur that's under 8 m wide is taken for a path, and cut off. So is a field's tip under 3 m wide.
 - A walk that stops short is `missing_side` if the opening, though within the allowed gap, is over
   8 m and over three quarters of the width of the field, or of the arm that it crosses.

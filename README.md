@@ -63,6 +63,29 @@ back as `missing_side`, if there was time to have walked farther. There are limi
 - **A phone that only records every few meters** can look the same, if the agent waits at the corner
   of a strip that's under twice that wide. The walk may then be sent back.
 
+## Going straight over the way in
+An agent who crosses the field and never finishes the lap may meet their way in, and so close a piece
+of the field. If both passes are straight for 12 m before and after the crossing, and no later lap
+closes the same ground in another way, the walk is sent back as `unfinished`. A whole lap can make the
+same track, so agents should stop or turn where they began. These are the sound walks that it costs:
+
+| Of 500 sound walks that | Are `unfinished` | With 1.5 m of drift |
+|-|-|-|
+| make a whole lap, and stop or leave as they came | 1 | 2 |
+| do so, but stop 3 to 12 m short | 6 | 4 |
+| make a whole lap, and leave in any direction | 14 | 21 |
+| double back, and leave in any direction | 6 | 6 |
+| come straight over a hollow | 13 | 19 |
+| go on past their start, and then leave | 1 | 1 |
+
+A piece of a field is still exported in these cases:
+
+- **The walk stops or turns within 12 m of the crossing,** or stops within `--max-gap` before it.
+  Drift blurs that by a few meters. So it does if the walk begins or turns that near on its way in.
+- **The passes look like laps that drift over each other.** That's if they run the same way and are
+  within 8 m of each other 24 m on. It's also if they cross at under 20 degrees, and don't stay
+  straight until they're 8 m apart on both sides, or at under about 7 degrees in any case.
+
 ## Crossing the field
 The way in and the way out are no part of the boundary, even where they cross the field. They're
 taken off, and the lap is judged without them. A track doesn't say where its lap began, so there are
@@ -73,9 +96,9 @@ limits:
   the boundary, or meets it at a glancing angle.
 - **A walk that crosses the field and stops more than `--max-gap` short** is sent back if the ground
   beyond the crossing is large beside the opening: over twice its square, plus an allowance for
-  drift. Otherwise it's read as a lap of the part that it did close, and a way out. Halfway across a
-  field of 80 by 50 m, stopping 25 m short is sent back, and 30 m short gives half of the field. If
-  its ways meet inside the field, it's read as a field with a notch.
+  drift. Otherwise it's read as a lap of the part that it did close, and a way out, which is
+  exported unless it's `unfinished`. If its ways meet inside the field, it's read as a field with a
+  notch.
 - **A way in that follows the boundary for over 20 m and then crosses** looks like a first lap that
   left ground out. If the walk goes on to close another loop, it's sent back as `two_circuits`.
 - **Two plots that are walked as one lap would be,** in along one facing side and out along the
@@ -89,11 +112,11 @@ These limits aren't all rare. In exact walks around six shapes, with the road in
 
 | Of 500 walks that | Sent back | Exported wrongly |
 |-|-|-|
-| make a whole lap | 2 | none off by 15% |
-| make a whole lap, coming straight over a hollow | 81 | 100 too large |
+| make a whole lap | 3 | none off by 15% |
+| make a whole lap, coming straight over a hollow | 94 | 96 too large |
 | have a gap of over 22 m | all | none |
-| have such a gap, coming straight over a hollow | 469 | 31 |
-| stop over 22 m short | 385 | 115, and 33 of those as under half of the field |
+| have such a gap, coming straight over a hollow | 472 | 28 |
+| stop over 22 m short | 436 | 64, and 7 of those as under half of the field |
 
 ## Doubling back
 An agent may follow the hedge to the farmer, turn round, and start the lap back the same way. The
@@ -124,10 +147,10 @@ In exact walks around the same shapes:
 | Of 500 walks that | Sent back | Exported wrongly |
 |-|-|-|
 | double back and make a whole lap | 3 | none off by 15% |
-| do so, and leave in any direction | 21 | 3 too large |
+| do so, and leave in any direction | 27 | 2 too large |
 | make a whole lap, with a spur in any direction | 9 | none off by 15% |
-| stop over 22 m short, with such a spur near the start | 480 | 20, and 3 of those as under half |
-| double back, and stop over 22 m short | 467 | 33, and 22 of those as under half |
+| stop over 22 m short, with such a spur near the start | 481 | 19, and 3 of those as under half |
+| double back, and stop over 22 m short | 481 | 19, and 12 of those as under half |
 
 The way from the road may cross the field in these. test/visits.py has the figures with drift.
 
@@ -153,9 +176,11 @@ the options on from the command line.
   it can't be exported. That one lap is found, and has the right area, is only tested.
 - **A way across the field doesn't cut it short, or stand in for a gap.** This is only tested,
   within the limits above.
+- **A loop that's closed only by going straight over the way in is never exported.** This is only
+  tested, within the limits above.
 - **A lap that doubles back is judged without its way in, and walking a stretch twice closes no
-  gap.** This is only tested, within the limits above. For this rule and the one before it,
-  test/visits.py makes 18,000 walks, half of them with drift, and fails if any kind of mistake
+  gap.** This is only tested, within the limits above. For this rule and the two before it,
+  test/visits.py makes 19,000 walks, half of them with drift, and fails if any kind of mistake
   becomes commoner than it is today.
 - **Different farmers' fields are never merged.** It's proved that all of a field's surveys have its
   farmer. Recognizing a repeat survey is only tested.

@@ -1,7 +1,8 @@
 // Chooses the loop of a walk that goes around the field, or says why none can be trusted.
 import ./cleaning { Sample, is_gap }
+import ./crossings { is_closed_by_crossing }
 import ./dropouts { Steps }
-import ./loops { Loop, lap_drift }
+import ./loops { Loop, Span, Trail, lap_drift }
 import ./necks
 import ./plane { Point, Segment }
 import ./turns
@@ -31,7 +32,13 @@ fn Circuit.of(ring: [Point], max_gap: F64) -> Circuit? {
 }
 
 // The segments are the parts of the boundary that weren't recorded.
-pub type Fault = no_circuit | gap(Segment) | missing_side(Segment) | too_narrow | two_circuits
+pub type Fault =
+  | no_circuit
+  | gap(Segment)
+  | missing_side(Segment)
+  | too_narrow
+  | two_circuits
+  | unfinished
 
 // `ground` has a ring for each plot that the walk seems to have been meant for.
 pub data NoCircuit { fault: Fault, ground: List<List<Point>> }
@@ -68,11 +75,7 @@ pub fn find_circuit(samples: [Sample], max_gap: F64, min_area: F64) -> Circuit {
 
   // Following each stretch alone finds a lap that begins just after a gap.
   paths = recorded_parts(judged, max_gap)
-  laps = if paths.size == 1 {
-    copy all_loops
-  } else {
-    paths.flat_map(path => trimmed_loops(path, max_gap, min_area))
-  }
+  laps = if paths.size == 1 { copy all_loops } else { loops_of_parts(paths, max_gap, min_area) }
 
   candidates = laps.filter(lap => not lap.is_open()) + all_loops.filter(found => found.is_open())
   steps = Steps.of(samples, max_gap)
@@ -131,6 +134,17 @@ pub fn find_circuit(samples: [Sample], max_gap: F64, min_area: F64) -> Circuit {
     fail refusal(:missing_side(opening), all_loops)
   }
 
+  trail = Trail.of(whole_path)
+  if is_closed_by_crossing(chosen, trail, start) {
+    is_closed_again = candidates.any(later => {
+      is_later_lap(later, chosen)
+        and fault_in(later, steps, max_gap, min_area) is none
+        and not is_closed_by_crossing(later, trail, start)
+    })
+
+    if not is_closed_again { fail refusal(:unfinished, [chosen]) }
+  }
+
   Circuit.of(chosen.ring, max_gap) else panic("a loop with no fault has no gap")
 }
 
@@ -145,6 +159,25 @@ fn recorded_parts(path: [Point], max_gap: F64) -> List<List<Point>> {
   }
 
   paths
+}
+
+// The spans count from the start of the first part.
+fn loops_of_parts(parts: [List<Point>], max_gap: F64, min_area: F64) -> List<Loop> {
+  claim every lap in result {
+    any part in parts { loops.are_from(lap.ring, part) }
+  }
+
+  var laps = List<Loop>(), offset = 0
+  for part in parts {
+    for lap in trimmed_loops(part, max_gap, min_area) {
+      span = Span { first: offset + lap.span.first, last: offset + lap.span.last }
+      laps.push(Loop { ..lap, span })
+    }
+
+    offset += part.size
+  }
+
+  laps
 }
 
 fn trimmed_loops(path: [Point], max_gap: F64, min_area: F64) -> List<Loop> {
@@ -198,6 +231,10 @@ fn fault_in(found: Loop, steps: Steps, max_gap: F64, min_area: F64) -> Fault? {
 fn gap_in(found: Loop, max_gap: F64) -> Fault? {
   side = plane.sides(found.ring).filter(side => is_gap(side.start, side.end, max_gap))
   :gap(try side.max_by(gap => gap.length()))
+}
+
+fn is_later_lap(other: Loop, chosen: Loop) -> Bool {
+  other.span.last > chosen.span.last and other.surrounds(chosen) and not chosen.dwarfs(other)
 }
 
 // Tests whether another loop takes in so much more ground that it might be the real boundary. A

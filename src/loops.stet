@@ -83,14 +83,24 @@ pub fn Trail.behind(self, from: Size, meters: F64) -> Mark? {
   @marks[..from].last_where(mark => mark.walked <= @marks[from].walked - meters)
 }
 
-// Returns the step from a mark to the place that's exactly this far ahead along the trail, or
-// behind if `meters` is negative.
-pub fn Trail.step_from(self, from: Size, meters: F64) -> Point? {
-  walked = @marks[from].walked + meters
+// Returns the place that's exactly this many meters along the trail.
+pub fn Trail.place(self, walked: F64) -> Point? {
   next = @marks.partition_point(mark => mark.walked <= walked)
   (before, after) = (try @marks.get(next - 1), try @marks.get(next))
   share = (walked - before.walked) / (after.walked - before.walked)
-  plane.between(before.point, after.point, share).minus(@marks[from].point)
+  plane.between(before.point, after.point, share)
+}
+
+// Returns the points of the marks that are between two such places.
+pub fn Trail.between(self, from: F64, to: F64) -> List<Point> {
+  rest = @marks[@marks.partition_point(mark => mark.walked < from)..]
+  rest[..rest.partition_point(mark => mark.walked <= to)].map(mark => mark.point)
+}
+
+// Returns the step from a mark to the place that's exactly this far ahead along the trail, or
+// behind if `meters` is negative.
+pub fn Trail.step_from(self, from: Size, meters: F64) -> Point? {
+  (try @place(@marks[from].walked + meters)).minus(@marks[from].point)
 }
 
 // Returns the direction of travel between a mark and that place, or else the end of the trail.

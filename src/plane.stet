@@ -47,6 +47,22 @@ fn Segment.separates(self, a: Point, b: Point) -> Bool {
   step.cross(a.minus(@start)) * step.cross(b.minus(@start)) < 0
 }
 
+// Returns where two segments cross or touch, to within a millimeter. Parallel ones never meet.
+pub fn Segment.meeting(self, other: Segment) -> Point? {
+  place = try @line().meeting(other.line())
+  if max(@distance_to(place), other.distance_to(place)) <= 0.001 { place } else { none }
+}
+
+// Tests whether the other's ends are on opposite sides of this one's line, and over this far off.
+pub fn Segment.has_on_either_side(self, other: Segment, meters: F64) -> Bool {
+  @separates(other.start, other.end)
+    and [other.start, other.end].all(end => distance(@line().nearest_to(end), end) > meters)
+}
+
+fn Segment.line(self) -> Line {
+  Line { center: @start, direction: @end.minus(@start).times(1 / @length()) }
+}
+
 // `direction` has a length of 1.
 pub data Line { center: Point, direction: Point }
 

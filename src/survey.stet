@@ -33,6 +33,7 @@ pub table Reason | advice: Str {
   no_circuit     | "The track doesn't go around a field. Walk the whole boundary."
   gap            | "Part of the boundary wasn't recorded. Walk all of it, back to the start."
   missing_side   | "One side of the field wasn't walked. Walk all of it, back to the start."
+  unfinished     | "The track runs over its way in. Walk the whole boundary, and stop at the start."
   too_narrow     | "The field is too narrow to measure with a phone."
   two_circuits   | "The track goes around two different areas. Record just the one boundary."
   tangled        | "The track is too tangled to outline. Walk the boundary once, steadily."
@@ -116,6 +117,7 @@ fn explain(walk: Walk, failure: NoCircuit, projection: Projection) -> Rejection 
     :no_circuit => rejection_of(walk, :no_circuit)
     :gap(side) => rejection_of(walk, :gap, hole_at(side, projection))
     :missing_side(side) => rejection_of(walk, :missing_side, hole_at(side, projection))
+    :unfinished => rejection_of(walk, :unfinished)
     :too_narrow => rejection_of(walk, :too_narrow)
     :two_circuits => rejection_of(walk, :two_circuits)
   }

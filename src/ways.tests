@@ -44,9 +44,9 @@ test "the agent may wait for the farmer, or lose the signal on the way" {
   expect is_within_percent(area_of(samples), 4000, 2)
 }
 
-test "a gap doesn't matter on straight ways that only cross each other" {
+test "a gap isn't blamed, if it's on straight ways that only cross each other" {
   walk = record(points([(-100, 0)]) + laps(rectangle(0, 0, 80, 50), 1) + points([(0, -100)]))
-  expect is_within_percent(area_of(with_hole(walk, each(30, 400), 30)), 4000, 2)
+  expect area_of(with_hole(walk, each(30, 400), 30)) fails NoCircuit { fault: :unfinished, .. }
 }
 
 test "a second lap covers a gap in the first" {

@@ -1,5 +1,5 @@
 #!/usr/bin/env python3
-"""Runs the built program on many kinds of visit, for rules 3, 4 and 8 to 11 of NOTES.md.
+"""Runs the built program on many kinds of visit, for rules 3, 4 and 8 to 12 of NOTES.md.
 
 The fields have six shapes and lie at any angle. Each visit is recorded exactly, and with drift.
 Some tracks can be read two ways (README.md gives the limits), so a few come out wrong. The table
@@ -152,6 +152,10 @@ def visit(rng, kind):
     if rest == "far short":
         return field, [way_in + field.along(0, unwalked(rng, field)[0])]
 
+    if rest == "overlap":
+        lap = field.along(0, field.perimeter + rng.uniform(25, 120))
+        return field, [way_in + lap + [road(rng, field, lap[-1])]]
+
     short = rng.uniform(3, 12) if rest == "short" else 0
     lap = field.along(0, field.perimeter * (2 if rest == "two laps" else 1) - short)
     way_out = straight_way(rng, field) if rest == "other way out" else rng.choice([[], way_in[::-1]])
@@ -212,15 +216,16 @@ def mistakes(is_whole, share):
 # For each kind of visit, how many mistakes are made when it's exact, and with 1.5 m of drift.
 # A mistake that isn't named is never made. A kind is its way in, and then what's odd about the rest.
 WHOLE = {
-    "straight": {"sent back": (2, 2), "too large": (0, 1), "too small": (0, 1)},
-    "straight, short": {"sent back": (3, 9), "too large": (2, 7)},
+    "straight": {"sent back": (3, 4), "too large": (0, 1), "too small": (0, 1)},
+    "straight, short": {"sent back": (9, 13), "too large": (2, 7)},
     "straight, two laps": {"sent back": (0, 2)},
-    "straight, other way out": {"sent back": (3, 10), "too large": (1, 1), "too small": (0, 1)},
-    "bent": {"sent back": (1, 1), "too large": (1, 1)},
-    "hollow": {"sent back": (81, 80), "too large": (100, 98)},
+    "straight, other way out": {"sent back": (17, 31), "too large": (1, 1)},
+    "straight, overlap": {"sent back": (32, 34), "too large": (2, 1)},
+    "bent": {"sent back": (2, 4), "too large": (1, 1)},
+    "hollow": {"sent back": (94, 99), "too large": (96, 93)},
     "hedge": {"sent back": (3, 4)},
-    "hedge, short": {"sent back": (4, 10), "too small": (0, 1)},
-    "hedge, other way out": {"sent back": (21, 22), "too large": (3, 3)},
+    "hedge, short": {"sent back": (5, 10), "too small": (0, 1)},
+    "hedge, other way out": {"sent back": (27, 28), "too large": (2, 3)},
     "spur": {"sent back": (9, 11)},
 }
 
@@ -228,11 +233,11 @@ WHOLE = {
 UNFINISHED = {
     "straight, gap": {},
     "bent, gap": {"exported": (1, 1)},
-    "hollow, gap": {"exported": (31, 31)},
+    "hollow, gap": {"exported": (28, 28)},
     "hedge, gap": {"exported": (1, 1)},
-    "straight, far short": {"exported": (115, 115), "under half": (33, 31)},
-    "hedge, far short": {"exported": (33, 33), "under half": (22, 20)},
-    "early spur, far short": {"exported": (20, 26), "under half": (3, 4)},
+    "straight, far short": {"exported": (64, 65), "under half": (7, 8)},
+    "hedge, far short": {"exported": (19, 18), "under half": (12, 10)},
+    "early spur, far short": {"exported": (19, 25), "under half": (3, 4)},
     "any spur, far short": {"exported": (13, 13), "under half": (2, 2)},
 }
 

@@ -1,0 +1,90 @@
+// Tells whether a loop is closed by the walk going straight over its own way in.
+//
+// An agent who finishes a lap stops or turns. One who goes straight on may just have met the way
+// that they came across the field, and then the loop is only the piece that it cut off.
+import ./loops { Loop, Trail, touching }
+import ./necks { drift }
+import ./plane { Point, Segment, distance }
+import ./ways { arm, goes_straight }
+
+// The loop's span counts from `offset` in the trail.
+pub fn is_closed_by_crossing(found: Loop, trail: Trail, offset: Size) -> Bool {
+  (start, end) = (trail.marks[offset + found.span.first], trail.marks[offset + found.span.last])
+  boundary = Boundary {
+    sides: plane.sides(found.ring),
+    may_cut_across: found.is_open() and [start, end].any(mark => goes_straight(trail, mark.at)),
+  }
+
+  // A loop closes as soon as the passes touch, which at a shallow angle is well before they cross.
+  for later in trail.marks[..trail.marks.size - 1] {
+    if (later.walked - end.walked).abs() > 2 * arm { continue }
+    for earlier in trail.marks[..later.at] {
+      place = step_after(trail, earlier.at).meeting(step_after(trail, later.at)) else continue
+      crossing = Crossing {
+        way_in: earlier.walked + distance(earlier.point, place),
+        way_out: later.walked + distance(later.point, place),
+      }
+
+      if crossing.closes(trail, boundary) { return true }
+    }
+  }
+
+  false
+}
+
+fn step_after(trail: Trail, at: Size) -> Segment {
+  Segment { start: trail.marks[at].point, end: trail.marks[at + 1].point }
+}
+
+// An open loop whose ends aren't both turns may be just a line across the angle of a crossing. The
+// passes are then inside it, and not on it.
+data Boundary { sides: List<Segment>, may_cut_across: Bool }
+
+fn Boundary.has(self, point: Point) -> Bool {
+  plane.farthest_from(@sides, [point]) <= touching
+    or (@may_cut_across and plane.is_inside(point, @sides))
+}
+
+// How many meters along the trail each of two passes comes to the same place.
+data Crossing { way_in: F64, way_out: F64 }
+
+// Tests whether the passes go straight over each other at a corner of the boundary, and part.
+fn Crossing.closes(self, trail: Trail, boundary: Boundary) -> Bool {
+  var reach = arm
+  while straight_pass(trail, @way_in, reach) is some(first)
+      and straight_pass(trail, @way_out, reach) is some(second) {
+    // Laps that drift over each other cross at a shallow angle, and never get far apart.
+    if first.has_on_either_side(second, min(reach / 3, drift))
+        and not @keeps_together(trail, 2 * reach)
+        and @is_at_corner(trail, boundary, reach) {
+      return true
+    }
+
+    reach *= 1.1
+  }
+
+  false
+}
+
+// Tests whether the boundary begins along the first pass, and ends along the second.
+fn Crossing.is_at_corner(self, trail: Trail, boundary: Boundary, reach: F64) -> Bool {
+  trail.between(@way_in + reach / 2, @way_in + reach).all(point => boundary.has(point))
+    and trail.between(@way_out - reach, @way_out - reach / 2).all(point => boundary.has(point))
+}
+
+// Tests whether the passes are still side by side this much farther on, as two laps are.
+fn Crossing.keeps_together(self, trail: Trail, meters: F64) -> Bool {
+  trail.place(@way_in + meters) is some(first)
+    and trail.place(@way_out + meters) is some(second)
+    and distance(first, second) <= drift
+}
+
+// Returns the line that the trail keeps to, from `reach` meters before a place to as far after it.
+fn straight_pass(trail: Trail, walked: F64, reach: F64) -> Segment? {
+  line = Segment { start: try trail.place(walked - reach), end: try trail.place(walked + reach) }
+  if plane.farthest_from([line], trail.between(walked - reach, walked + reach)) > touching {
+    return none
+  }
+
+  line
+}
