@@ -506,3 +506,18 @@ test "a whole lap that goes straight over its way in is sent back, unless it tur
   straight = stroll("amina", 2, [(300, -60), (300, 50), (380, 50), (380, 0), (260, 0)])
   with_results([turns, straight], 1, 0, 1, () => expect_unfinished())
 }
+
+test "a spur doesn't stand in for a side because the walk ends 10 m from its tip" with scenarios {
+  walk = stroll("amina", 1, [(2, 0), (24, 0), (5, 37), (24, 0), (45, 0), (45, 37), (15, 37)])
+  with_results([walk], 0, 0, 1, () => expect aminas("walk-again.csv", "reason") == ["gap"])
+}
+
+test "a lap that doubles back may stop 5 m short of its turn" with scenarios {
+  near = stroll("amina", 1, back_along_the_hedge[..7] + [(45.0, 0.0)])
+  with_results([near], 1, 0, 0, () => expect has_whole_field())
+}
+
+test "a lap that doubles back and stops 12 m short is sent back for those 12 m" with scenarios {
+  walk = stroll("amina", 1, back_along_the_hedge[..7] + [(52.0, 0.0)])
+  expect_gap(walk, 12, Point { x: 46, y: 0 })
+}
