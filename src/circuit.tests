@@ -463,3 +463,51 @@ test "the ways to a narrow wedge cross too, once they're well apart" {
   walk = points([(-70, -y), (140, 2 * y), (140, -2 * y), (-70, y)])
   expect area_of(record(walk)) fails NoCircuit { .. }
 }
+
+type Short = Int where 0 <= it <= 23
+type AllowedGap = Int where 4 <= it <= 30
+
+test "a lap that doubles back is exported just if it finishes near its turn" (
+  errand: Errand,
+  short: Short,
+  allowed: AllowedGap,
+) {
+  lap = errand.boundary(260 - short)
+  (left, limit) = (plane.distance(lap[0], lap[lap.size - 1]), F64(min(8, allowed)))
+  samples = record_path(errand.way_in() + lap)
+  if left > limit {
+    expect find_circuit(samples, F64(allowed), 200) fails NoCircuit { fault: :gap(_), .. }
+  } else if left < limit - rounding {
+    expect is_within_percent(plane.area(find_circuit(samples, F64(allowed), 200).ring), 4000, 2)
+  }
+}
+
+test "it's the turn that counts, wherever it is, and however wide" {
+  rest = points([(0, 0), (0, 50), (80, 50)])
+  walk = each(
+    // The turn is 30 m beyond the corner that the walk stops short of.
+    points([(0, -60), (0, 0), (110, 0)]) + rest + points([(80, each(6.0, 12.0))]),
+    // The way in is 5 m outside the hedge.
+    points([(0, -60), (0, -5), (40, -5), (40, 0)]) + rest + points([(80, 0), (52, 0)]),
+  )
+
+  expect area_of(record(walk)) fails NoCircuit { fault: :gap(_), .. }
+}
+
+type Approach = Int where 25 <= it <= 155
+type Opening = Int where 9 <= it <= 13
+
+test "a lap that doesn't double back may still stop as far short as is allowed" (
+  approach: Approach,
+  opening: Opening,
+) {
+  // The road is this many degrees from the way that the lap sets off.
+  angle = F64(approach).to_radians()
+  road = points([(40 - 60 * angle.cos(), -60 * angle.sin())])
+  lap = points([(40, 0), (0, 0), (0, 50), (80, 50), (80, 0), (F64(40 + opening), 0)])
+  expect is_the_field(record(road + lap))
+
+  // The agent fetches the farmer first, or goes home back around the field.
+  expect is_the_field(record(lap[..1] + points([(40, -30)]) + lap))
+  expect is_the_field(record(lap + lap[2..5].reversed()))
+}
