@@ -7,11 +7,10 @@
   missing side and a spur across it, so rule 9 wins over rule 10 and the walk is sent back.
   For the same reason, a small lap between long ways that draw together or run side by side is sent
   back. That's about 1 in 200 small plots that double back and leave by another way.
-- **Should a lap that doubles back have to finish within 8 m?** About 2% of laps of a rectangle that
-  stop over 20 m short, with a spur near the start, are still exported in spite of rules 4 and 11.
-  Each stops within 15 m of its spur, so it's also the track of a lap that doubles back. Asking for
-  8 m would stop over half of them, but would send back sound laps that stop 8 to 15 m short. For
-  now those are closed, as they would be without a way in.
+- **Should a lap that closes on its way in, far from the turn, be sent back too?** A lap that doubles
+  back has to finish within 8 m of its turn. One that runs into the doubled stretch sooner, as when
+  the farmer stood outside the field, is a whole recorded lap, so rule 10 wins and it's exported. It's
+  also the track of an unfinished walk that meets its own spur.
 - **Should any long loss of signal send a walk back?** Today it does only if the fixes on either side
   are over `--max-gap` apart, or span the end of a narrow field. So ground behind a short neck can be
   lost. A limit on time would stop that, but would send back an agent who rests under a tree.
@@ -63,6 +62,9 @@ Rules 8 and 9 have the limits that README.md gives under "Crossing the field", w
 - A pass is straight at a crossing if it keeps within 3 m of the line from 12 m before it to 12 m
   after. One that begins or ends sooner isn't. Signal that's lost there counts as a straight line.
 - `unfinished` is only given to a walk with no other fault. It's redone once its loop is covered.
+- A lap that doubles back and stops short is reported with the gap from its end to its turn, unless
+  it has another fault. It doubles back if it begins with about 6 m or more of its way in. A way that
+  meets it at over 20 degrees doesn't count, nor do two straight lines that draw steadily apart.
 - A spur that's under 8 m wide is taken for a path, and cut off. So is a field's tip under 3 m wide.
 - A walk that stops short is `missing_side` if the opening, though within the allowed gap, is over
   8 m and over three quarters of the width of the field, or of the arm that it crosses.

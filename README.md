@@ -121,23 +121,34 @@ These limits aren't all rare. In exact walks around six shapes, with the road in
 ## Doubling back
 An agent may follow the hedge to the farmer, turn round, and start the lap back the same way. The
 way in then ends at the turn, and the lap is judged without it. A stretch that's walked out and back
-is boundary if the walk goes around the field and comes back to it, and otherwise it's a spur. Some
-tracks could be either, so there are limits:
+is boundary if the walk goes around the field and comes back to it, and otherwise it's a spur. A lap
+that doubles back and doesn't close has to finish within 8 m of its turn, or `--max-gap` if that's
+less. Otherwise it's a `gap`. These are the sound walks that this costs:
+
+| Of 500 sound walks that | Are sent back for it | With 1.5 m of drift |
+|-|-|-|
+| double back, and stop 3 to 12 m short | 130 | 133 |
+| double back and make a whole lap | none | 1 |
+| do so, and leave in any direction | none | 4 |
+| come straight from the road, and stop 3 to 12 m short | 7 | 6 |
+
+The last are ways that run close beside the lap's first side. Some tracks could be a lap or a spur,
+so there are limits:
 
 - **A lap that ends at a corner and goes straight on** looks like a larger field with a spur across
   it. It's read that way if the ways in and out run side by side, or draw together. So it's sent back
   as a `gap`, or if they meet, the ground between them is counted in the field.
 - **A spur that ends where a lap could** is taken for boundary. That takes a tip within 8 m of a
-  place where the walk stops or turns, or within `--max-gap` if one corner would join the two. So a
-  spur beside an unwalked side can stand in for it, and one that reaches the far side near a corner
-  can cut the field short or make `two_circuits`. A gap can be measured from a spur's tip too.
+  place where the walk stops or turns. So a spur beside an unwalked side can stand in for it, and one
+  that reaches the far side near a corner can cut the field short or make `two_circuits`. A gap can
+  be measured from a spur's tip too.
+- **A spur near the end of a walk** looks like a lap that stops short and goes home along the hedge.
+  That isn't held to 8 m, so its tip only has to be within `--max-gap` of the start.
 - **A spur that comes within `--max-gap` of earlier track** can cut a field short too, if the walk
   never finishes its lap.
 - **A lap that's small beside the ground between its ways** is read as a part that a spur cut off,
   and sent back as a `gap`. That takes over half as much ground again if the ways draw together, or
   over twice as much if they run side by side. It goes for a way out that doubles back as well.
-- **A lap that stops over 8 m short** has to end facing the turn, or around one corner from it. If it
-  ends some other way, as by a zigzag, or goes straight on past, it may be sent back as a `gap`.
 - **A way in that goes farther around than the lap** is judged in its place.
 - **A turn is placed about a meter short,** which adds that much to a gap beside it. If the agent
   lingers there for 45 seconds, it's placed at the middle of the pause.
@@ -149,7 +160,7 @@ In exact walks around the same shapes:
 | double back and make a whole lap | 3 | none off by 15% |
 | do so, and leave in any direction | 27 | 2 too large |
 | make a whole lap, with a spur in any direction | 9 | none off by 15% |
-| stop over 22 m short, with such a spur near the start | 481 | 19, and 3 of those as under half |
+| stop over 22 m short, with such a spur near the start | 487 | 13, and 3 of those as under half |
 | double back, and stop over 22 m short | 481 | 19, and 12 of those as under half |
 
 The way from the road may cross the field in these. test/visits.py has the figures with drift.

@@ -2,7 +2,7 @@
 import ./cleaning { Sample, is_gap }
 import ./crossings { is_closed_by_crossing }
 import ./dropouts { Steps }
-import ./loops { Loop, Span, Trail, lap_drift }
+import ./loops { Loop, Trail, lap_drift }
 import ./necks
 import ./plane { Point, Segment }
 import ./turns
@@ -145,6 +145,11 @@ pub fn find_circuit(samples: [Sample], max_gap: F64, min_area: F64) -> Circuit {
     if not is_closed_again { fail refusal(:unfinished, [chosen]) }
   }
 
+  if chosen.is_open()
+      and turns.short_of_turn(trail, chosen.span.moved(start), max_gap) is some(side) {
+    fail refusal(:gap(side), [chosen])
+  }
+
   Circuit.of(chosen.ring, max_gap) else panic("a loop with no fault has no gap")
 }
 
@@ -170,8 +175,7 @@ fn loops_of_parts(parts: [List<Point>], max_gap: F64, min_area: F64) -> List<Loo
   var laps = List<Loop>(), offset = 0
   for part in parts {
     for lap in trimmed_loops(part, max_gap, min_area) {
-      span = Span { first: offset + lap.span.first, last: offset + lap.span.last }
-      laps.push(Loop { ..lap, span })
+      laps.push(Loop { ..lap, span: lap.span.moved(offset) })
     }
 
     offset += part.size

@@ -256,11 +256,8 @@ test "a whole lap gives the field, however far it doubles back along its way in"
   }
 }
 
-test "a lap that doubles back and stops a little short is closed" (
-  errand: Errand,
-  short: OneOrTwo,
-) {
-  expect is_the_field(record_path(errand.way_in() + errand.boundary(260 - 5 * short)))
+test "a lap that doubles back and stops a little short is closed" (errand: Errand) {
+  expect is_the_field(record_path(errand.way_in() + errand.boundary(255)))
 }
 
 fn reported_gap(samples: [Sample]) -> Segment {

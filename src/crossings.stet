@@ -51,8 +51,8 @@ data Crossing { way_in: F64, way_out: F64 }
 // Tests whether the passes go straight over each other at a corner of the boundary, and part.
 fn Crossing.closes(self, trail: Trail, boundary: Boundary) -> Bool {
   var reach = arm
-  while straight_pass(trail, @way_in, reach) is some(first)
-      and straight_pass(trail, @way_out, reach) is some(second) {
+  while trail.line_along(@way_in - reach, @way_in + reach, touching) is some(first)
+      and trail.line_along(@way_out - reach, @way_out + reach, touching) is some(second) {
     // Laps that drift over each other cross at a shallow angle, and never get far apart.
     if first.has_on_either_side(second, min(reach / 3, drift))
         and not @keeps_together(trail, 2 * reach)
@@ -77,14 +77,4 @@ fn Crossing.keeps_together(self, trail: Trail, meters: F64) -> Bool {
   trail.place(@way_in + meters) is some(first)
     and trail.place(@way_out + meters) is some(second)
     and distance(first, second) <= drift
-}
-
-// Returns the line that the trail keeps to, from `reach` meters before a place to as far after it.
-fn straight_pass(trail: Trail, walked: F64, reach: F64) -> Segment? {
-  line = Segment { start: try trail.place(walked - reach), end: try trail.place(walked + reach) }
-  if plane.farthest_from([line], trail.between(walked - reach, walked + reach)) > touching {
-    return none
-  }
-
-  line
 }

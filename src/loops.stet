@@ -28,6 +28,11 @@ pub fn Extent.width(self) -> F64 {
 // The part of a path from one of its points to a later one, including both.
 pub data Span { first: Size, last: Size }
 
+// Counts the span from this many points earlier.
+pub fn Span.moved(self, offset: Size) -> Span {
+  Span { first: offset + @first, last: offset + @last }
+}
+
 // If the walk only came near its earlier track, and didn't touch it, `opening` is how near.
 pub data Loop { ring: List<Point>, span: Span, opening: F64? = none }
 
@@ -95,6 +100,12 @@ pub fn Trail.place(self, walked: F64) -> Point? {
 pub fn Trail.between(self, from: F64, to: F64) -> List<Point> {
   rest = @marks[@marks.partition_point(mark => mark.walked < from)..]
   rest[..rest.partition_point(mark => mark.walked <= to)].map(mark => mark.point)
+}
+
+// Returns the line from one such place to another, if the trail keeps this near to it.
+pub fn Trail.line_along(self, from: F64, to: F64, within: F64) -> Segment? {
+  line = Segment { start: try @place(from), end: try @place(to) }
+  if plane.farthest_from([line], @between(from, to)) <= within { line } else { none }
 }
 
 // Returns the step from a mark to the place that's exactly this far ahead along the trail, or

@@ -5,9 +5,9 @@
 // the walk goes around some ground and comes back to the stretch, without any other loop that
 // explains it as well.
 import ./cleaning { is_gap }
-import ./loops { Loop, Span, Trail, min_width, touching }
+import ./loops { Loop, Mark, Span, Trail, min_width, touching }
 import ./necks { drift }
-import ./plane { Point, degrees_between, distance }
+import ./plane { Point, Segment, degrees_between, distance }
 import ./ways { Way, arm }
 
 // The way ends where the agent turned round. Its size is 0 if no lap doubles back, or if another
@@ -173,6 +173,42 @@ fn is_spur(trail: Trail, lap: Loop, around: [Loop], max_gap: F64) -> Bool {
     and ways.goes_straight(trail, end.at)
     and degrees_between(arriving, leaving) > in_line
     and other.extent().area - lap.extent().area > opening * opening / 3
+}
+
+// A stretch that's walked twice is only known to be boundary if the lap comes back to its far end.
+// If an open lap begins on one and doesn't, this returns the line from the lap's end to that turn.
+pub fn short_of_turn(trail: Trail, lap: Span, max_gap: F64) -> Segment? {
+  (start, end) = (trail.marks[lap.first], trail.marks[lap.last])
+  second_half = Span { ..lap, first: (lap.first + lap.last) / 2 }
+  turn = try turning_points(trail)
+    .last_where(at => at < second_half.first and doubles_back(trail, at, start))
+  tip = trail.marks[turn].point
+  nearest = trail.nearest(second_half, tip, guess: end.at)
+  if distance(nearest.point, tip) <= min(drift, max_gap) { return none }
+  Segment { start: end.point, end: tip }
+}
+
+// Tests whether a lap that begins at `start` sets off back along the way to the turn.
+fn doubles_back(trail: Trail, turn: Size, start: Mark) -> Bool {
+  // If the two passes don't touch, the lap may begin on either.
+  sets_off = trail.marks[turn].walked + (start.walked - trail.marks[turn].walked).abs()
+  back = retraced(trail, Span { first: turn, last: trail.marks.size - 1 })
+  if trail.marks[back.last].walked < sets_off or is_wedge(trail, back) { return false }
+
+  // Drift can part the passes by a meter in three. Any more, and they only meet at an angle.
+  way = plane.sides(trail.marks[..turn + 1].map(mark => mark.point))[..turn]
+  [drift, 2 * drift, 3 * drift].any(leg => {
+    plane.farthest_from(way, trail.between(sets_off, sets_off + leg)) <= leg / 3
+  })
+}
+
+// Tests whether the way there and the way back are two straight lines, which draw steadily apart.
+// Passes along one stretch only part where one of them turns off it.
+fn is_wedge(trail: Trail, back: Span) -> Bool {
+  turn = trail.marks[back.first].walked
+  length = trail.marks[back.last].walked - turn
+  trail.line_along(turn - length, turn, touching / 2) is not none
+    and trail.line_along(turn, turn + length, touching / 2) is not none
 }
 
 // A spur across a field can close a part of it, which then looks like a lap with a way in and a way

@@ -217,15 +217,15 @@ def mistakes(is_whole, share):
 # A mistake that isn't named is never made. A kind is its way in, and then what's odd about the rest.
 WHOLE = {
     "straight": {"sent back": (3, 4), "too large": (0, 1), "too small": (0, 1)},
-    "straight, short": {"sent back": (9, 13), "too large": (2, 7)},
+    "straight, short": {"sent back": (16, 19), "too large": (2, 7)},
     "straight, two laps": {"sent back": (0, 2)},
     "straight, other way out": {"sent back": (17, 31), "too large": (1, 1)},
     "straight, overlap": {"sent back": (32, 34), "too large": (2, 1)},
     "bent": {"sent back": (2, 4), "too large": (1, 1)},
     "hollow": {"sent back": (94, 99), "too large": (96, 93)},
-    "hedge": {"sent back": (3, 4)},
-    "hedge, short": {"sent back": (5, 10), "too small": (0, 1)},
-    "hedge, other way out": {"sent back": (27, 28), "too large": (2, 3)},
+    "hedge": {"sent back": (3, 5)},
+    "hedge, short": {"sent back": (135, 143), "too small": (0, 1)},
+    "hedge, other way out": {"sent back": (27, 32), "too large": (2, 3)},
     "spur": {"sent back": (9, 11)},
 }
 
@@ -237,8 +237,8 @@ UNFINISHED = {
     "hedge, gap": {"exported": (1, 1)},
     "straight, far short": {"exported": (64, 65), "under half": (7, 8)},
     "hedge, far short": {"exported": (19, 18), "under half": (12, 10)},
-    "early spur, far short": {"exported": (19, 25), "under half": (3, 4)},
-    "any spur, far short": {"exported": (13, 13), "under half": (2, 2)},
+    "early spur, far short": {"exported": (13, 12), "under half": (3, 3)},
+    "any spur, far short": {"exported": (11, 11), "under half": (2, 2)},
 }
 
 
