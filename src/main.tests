@@ -8,6 +8,7 @@ import ./phone { record, walk_of, with_hole }
 import ./plane { Point }
 import ./shapes { is_within_percent, laps, points, rectangle }
 import ./survey { Reason }
+import ./tracks { WalkId }
 
 fn csv_of(walks: [Walk]) -> Text {
   var text = "farmer,walk,time,lat,lon\n"
@@ -520,4 +521,47 @@ test "a lap that doubles back may stop 5 m short of its turn" with scenarios {
 test "a lap that doubles back and stops 12 m short is sent back for those 12 m" with scenarios {
   walk = stroll("amina", 1, back_along_the_hedge[..7] + [(52.0, 0.0)])
   expect_gap(walk, 12, Point { x: 46, y: 0 })
+}
+
+fn named(name: Str, walk: Walk) -> Walk { Walk { ..walk, id: WalkId { ..walk.id, name } } }
+
+// Amina's field shrinks by a quarter between March and June, and then no longer overlaps Otieno's.
+fn shrinking_field(in_march: Str, in_june: Str) -> List<Walk> {
+  [
+    named(in_march, lap_of("amina", 73, rectangle(0, 0, 80, 50))),
+    named("march", lap_of("otieno", 74, rectangle(70, 5, 40, 40))),
+    named(in_june, lap_of("amina", 165, rectangle(0, 0, 60, 50))),
+  ]
+}
+
+fn expect_junes_outline() {
+  expect aminas("surveys.csv", "walked_at") == ["2026-03-14T08:00:00Z", "2026-06-14T08:00:00Z"]
+  expect aminas("surveys.csv", "exported") == ["no", "yes"]
+  expect are_near(aminas("surveys.csv", "outline_area_m2")[1..], 3000, 1)
+  expect aminas("surveys.csv", "change_since_previous_pct")[1].starts_with("-25.")
+  expect output("fields.geojson").contains(`"walked_at":"2026-06-14T08:00:00Z"`)
+}
+
+test "a name that's used again months later is a new survey" with scenarios {
+  with_results(shrinking_field("plot", "plot"), 2, 0, 0, () => expect_junes_outline())
+}
+
+// The agent takes a break halfway around a field of 4,000 square meters.
+fn with_break(farmer: Str, west: F64, seconds: F64) -> Walk {
+  lap = record(laps(rectangle(west, 0, 80, 50), 1))
+  rest = lap[130..].map(sample => Sample { ..sample, seconds: sample.seconds + seconds })
+  walk_of(farmer, "june", 1, lap[..131] + rest)
+}
+
+test "a break of six hours is one walk, and a second more makes two" with scenarios {
+  scenarios.run(main, autostart: false, () => {
+    write_file("in.csv", csv_of([
+      with_break("amina", 0, 21_600),
+      with_break("otieno", 300, 21_601),
+    ]))
+    expect run_command("in.csv --out out").stdout.starts_with("walks read:     3\n")
+    expect has_whole_field()
+    expect columns_of("walk-again.csv", [0, 1, 2])
+      == [["otieno", "june", "2026-01-01T08:00:00Z"], ["otieno", "june", "2026-01-01T14:02:11Z"]]
+  })
 }
