@@ -41,3 +41,61 @@ test "a bad file is refused, with its line" {
   latitude = each("91", "", "nan", "south")
   expect problem_in(header + "a,1,2026-03-14T06:30:00Z,{latitude},36,\n").starts_with("2: the lat")
 }
+
+// A row's time is a multiple of three hours, give or take a millisecond.
+type Period = Int where 0 <= it <= 8
+type Slip = Int where -1 <= it <= 1
+type Choice = Int where 0 <= it <= 1
+type Signal = good | poor | lost
+
+data Drawn {
+  farmer: Choice,
+  name: Choice,
+  file: Choice,
+  period: Period,
+  slip: Slip,
+  signal: Signal,
+}
+
+fn Drawn.time(self) -> Moment {
+  Moment.from_ms(1_767_254_400_000 + 10_800_000 * @period + @slip)
+}
+
+fn Drawn.line(self) -> Text {
+  place = match @signal {
+    :good => "0,36,4"
+    :poor => "0,36,500"
+    :lost => ",,"
+  }
+
+  "{@farmer},{@name},{@time()},{place}\n"
+}
+
+// Steps back from row to row, for as long as there's one within six hours.
+fn Drawn.walk_start(self, rows: [Drawn]) -> Moment {
+  earlier = rows.first_where(row => {
+    (row.farmer, row.name) == (@farmer, @name) and @time() - 6h <= row.time() < @time()
+  })
+
+  if earlier is some(row) { row.walk_start(rows) } else { @time() }
+}
+
+test "rows are one walk just if they share a name and no long break parts them" (
+  rows: List<Drawn>,
+) {
+  var expected = Map<(Moment, Text), List<Moment>>()
+  for row in rows {
+    edit times = expected.get_or_insert((row.walk_start(rows), "{row.farmer} {row.name}"), [])
+    if row.signal is not :lost { times.push(row.time()) }
+  }
+
+  files = [0, 1].map(file => {
+    header + rows.filter(row => row.file == file).map(row => row.line()).join("")
+  })
+
+  found = read_walks(files).map(walk => {
+    (walk.started, "{walk.id.farmer} {walk.id.name}", walk.fixes.map(fix => fix.time))
+  })
+
+  expect found == expected.map((walk, times) => (walk.0, walk.1, times.sorted())).sorted()
+}
