@@ -19,8 +19,6 @@
   leave more of a pause's scribble in the outline.
 - **Should repeat surveys allow for drift?** With 2 m of drift, about a quarter of repeats of a 16 m
   plot or an 8 m strip share under 60%, and become a second field. The overlap is listed.
-- **Should a walk's name be refused if it's used on two days?** Today the rows are one walk, so the
-  older lap is exported and no change in area is reported.
 - **Should a return by another route count as redone once the field is?** Today the ground between
   the two routes has to be surveyed too, so the walk stays listed until it's taken out of the input.
 
@@ -38,6 +36,7 @@
 10. A whole recorded lap is never sent back, or left out, because it doubles back along its way in.
 11. Walking a stretch twice never closes a gap in boundary that nobody walked.
 12. A loop that's closed only by going straight over the way in is never exported.
+13. Rows on either side of a break of over six hours are never one walk.
 
 Rules 8 and 9 have the limits that README.md gives under "Crossing the field", which are accepted.
 

@@ -21,9 +21,13 @@ Give it one or more UTF-8 CSV files, with a row for each fix, in any order:
     farmer,walk,time,latitude,longitude,accuracy
     amina,march,2026-03-14T09:30:00+03:00,-0.300226,36.069731,4
 
-Rows with the same farmer and walk are one walk. `accuracy`, in meters, is optional. `lat`, `lon`
-and `lng` work as headings too, and other columns are ignored. No two columns may have the same name.
-Give a new walk of a plot a new name, or it's read as a second lap and the old outline is kept.
+`accuracy`, in meters, is optional. `lat`, `lon` and `lng` work as headings too, and other columns
+are ignored. No two columns may have the same name.
+
+Rows with the same farmer and walk are one walk, across all files, until there's a break of more than
+six hours between them. That begins another walk, with the same name and its own `walked_at`. A row
+with no coordinates or poor accuracy still counts as a row. To walk a plot again within six hours,
+use a new name, or it's read as a second lap and the old outline is kept.
 
 | Option | Default | |
 |-|-|-|
@@ -198,8 +202,13 @@ the options on from the command line.
 - **Overlaps are flagged.** It's proved that two exported outlines whose bounding boxes meet, and
   whose measured overlap is at least 0.01 m², have a row of overlaps.csv and name each other in
   their features. The measuring is only tested, against a model that shares no code with it.
-- **No walk disappears.** It's proved that a row of input which is accepted has its walk kept, and
-  that each walk is named in exactly one row of surveys.csv and walk-again.csv together. Splitting
-  the input into rows, and passing each of them on, is only tested.
+- **No walk disappears.** It's proved that a row of input which is accepted is kept, that the fix of
+  each row that's kept is in a walk with its farmer and name, and that no walk is made twice. It's
+  proved that each walk has exactly one row of surveys.csv and walk-again.csv together, with its
+  farmer, name and `walked_at`. Splitting the input into rows, reading their times and places, and
+  passing each of them on, is only tested.
+- **Rows on either side of a break of over six hours are never one walk.** It's proved that every
+  walk is made from rows with no such break between them. That rows are parted nowhere else is proved
+  of the splitting itself, and tested from the input on, against a plain model.
 
 All tests use simulated walks. None has used a real phone's track.

@@ -107,7 +107,7 @@ fn feature(field: Field, overlaps: [Text]) -> Feature {
     field: field.id(),
     farmer: field.farmer,
     walk: latest.walk.name,
-    walked_at: figures.timestamp(latest.started),
+    walked_at: latest.walk.walked_at,
     area_m2: figures.tenths(area),
     area_acres: figures.acres(area),
     corners: latest.outline.corners.size,

@@ -2,7 +2,7 @@
 import csv
 import ./batch { Results }
 import ./fields { Field }
-import ./figures { percent, percent_change, tenths, timestamp }
+import ./figures { percent, percent_change, tenths }
 import ./overlaps { Overlap }
 import ./survey { Rejection, Rules }
 import ./tracks { Walk, WalkId }
@@ -29,9 +29,12 @@ fn survey_rows(results: Results) -> List<List<Text>> {
   rows
 }
 
-// The row has the walk's farmer in this column, and its name in the next.
+// The row has the walk's farmer in this column, and its name and time in the next two.
 spec fn names(row: [Text], column: Size, id: WalkId) -> Bool {
-  row.size > column + 1 and row[column] == id.farmer and row[column + 1] == id.name
+  row.size > column + 2
+    and row[column] == id.farmer
+    and row[column + 1] == id.name
+    and row[column + 2] == id.walked_at
 }
 
 fn survey_row(field: Field, at: Size) -> List<Text> {
@@ -49,7 +52,7 @@ fn survey_row(field: Field, at: Size) -> List<Text> {
     field.id(),
     field.farmer,
     this.walk.name,
-    timestamp(this.started),
+    this.walk.walked_at,
     yes_or_no(at == field.surveys.size - 1),
     "{tenths(this.walked_area)}",
     "{tenths(area)}",
@@ -137,7 +140,7 @@ fn rejection_row(rejection: Rejection, is_redone: Bool) -> List<Text> {
   [
     rejection.walk.farmer,
     rejection.walk.name,
-    timestamp(rejection.started),
+    rejection.walk.walked_at,
     yes_or_no(is_redone),
     rejection.reason.name,
     rejection.hole.map(hole => "{tenths(hole.meters)}") else "",

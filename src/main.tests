@@ -560,7 +560,7 @@ test "a break of six hours is one walk, and a second more makes two" with scenar
       with_break("otieno", 300, 21_601),
     ]))
     expect run_command("in.csv --out out").stdout.starts_with("walks read:     3\n")
-    expect has_whole_field()
+    expect are_near(aminas("surveys.csv", "outline_area_m2"), 4000, 2)
     expect columns_of("walk-again.csv", [0, 1, 2])
       == [["otieno", "june", "2026-01-01T08:00:00Z"], ["otieno", "june", "2026-01-01T14:02:11Z"]]
   })

@@ -1,6 +1,7 @@
 // A simulated agent with a phone.
 import random
 import ./cleaning { Sample }
+import ./figures
 import ./plane { Point }
 import ./shapes { laps, nakuru, path_through }
 import ./survey { Rules, Survey }
@@ -53,7 +54,7 @@ pub fn walk_of(farmer: Str, name: Str, day: Int, samples: [Sample]) -> Walk {
     position: nakuru().position(sample.point) else panic("a test's walk is near Nakuru"),
   })
 
-  Walk { id: WalkId { farmer, name }, started, fixes }
+  Walk { id: WalkId { farmer, name, walked_at: figures.timestamp(started) }, started, fixes }
 }
 
 pub const usual_rules = Rules {

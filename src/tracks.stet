@@ -3,26 +3,31 @@ import csv
 import time
 import unicode
 import ./earth { Position }
+import ./figures
 
 // `accuracy` is the phone's own estimate of its error, in meters.
 pub data Fix { time: Moment, position: Position, accuracy: F64? = none }
 
-// A walk's name only has to be unique for its farmer.
-pub data WalkId { farmer: Text, name: Text }
+// A farmer may use a name again, so a walk is also known by when it began, as the lists give that.
+pub data WalkId { farmer: Text, name: Text, walked_at: Text }
 
 // The fixes are in order of time.
 pub data Walk { id: WalkId, started: Moment, fixes: List<Fix> }
 
 pub data BadTrack { line: Int, problem: Text }
 
+// A row says that the phone was recording at its time, even if it has no fix.
+data Entry { time: Moment, fix: Fix? }
+
+data Label { farmer: Text, name: Text }
+
 // Collects the rows of any number of files, in any order.
-pub type Tracks { walks: Map<WalkId, Walk> = Map() }
-  claim every id, walk in @walks { walk.id == id }
+pub type Tracks { entries: Map<Label, List<Entry>> = Map() }
 
 pub fn Tracks.new() -> Tracks { Tracks {} }
 
 pub fn Tracks.add_csv(edit self, text: Str) {
-  claim every id, _ in old @walks { @walks.has(id) }
+  claim keeps_all(self, old self)
 
   {
     var reader = csv.named_reader(text, ',')
@@ -36,36 +41,153 @@ pub fn Tracks.add_csv(edit self, text: Str) {
   }
 }
 
+spec fn keeps_all(later: Tracks, earlier: Tracks) -> Bool {
+  every label, entries in earlier.entries {
+    later.entries.has(label)
+      and entries.size <= later.entries[label].size
+      and identical(later.entries[label][..entries.size], entries)
+  }
+}
+
 // Returns the walks, oldest first.
 pub fn Tracks.into_walks(take self) -> List<Walk> {
-  claim result.size == (old @walks).size
-  claim every id, _ in old @walks { result.any(walk => walk.id == id) }
+  // No row is left out, and no walk is given twice.
+  claim every label: Label, started: Moment { times_given(result, label, started) <= 1 }
+
+  claim every label, entries in old @entries {
+    every entry in entries { result.any(walk => holds(walk, label, entry)) }
+  }
+
+  // Each walk is just as `Walk.of` made it, from rows with no break between them.
+  claim every walk in result {
+    any Walk.of(_, _) returned made { identical(made, walk) }
+  }
+
   claim every i in 1..result.size { result[i - 1].started <= result[i].started }
 
-  var walks = @walks.values()
-  for edit walk in walks { walk.fixes.sort_by(fix => fix.time) }
+  var walks = List<Walk>()
+  for label, entries in @entries {
+    invariant every other: Label, started: Moment {
+      times_given(walks, other, started) <= if _rest.has(other) { 0 } else { 1 }
+    }
+
+    walks.extend(walks_of(label, entries))
+  }
+
   walks.sort_by(walk => (walk.started, walk.id.farmer[..], walk.id.name[..]))
   walks
 }
 
-fn Tracks.add_row(edit self, row: Row, columns: Columns) {
-  // A row's walk is kept even if the row has no fix, and so is every walk before it.
-  claim if succeeds {
-    any id, _ in @walks {
-      id.farmer == row.cell(columns.farmer) and id.name == row.cell(columns.walk)
+fn walks_of(label: Label, entries: [Entry]) -> List<Walk> {
+  claim every entry in entries { result.any(walk => holds(walk, label, entry)) }
+  claim every other: Label, started: Moment {
+    times_given(result, other, started) <= if other == label { 1 } else { 0 }
+  }
+
+  in_order = entries.sorted_by(entry => entry.time)
+  outings = split_at_breaks(in_order)
+  var walks = List<Walk>()
+  for at, outing in outings {
+    invariant every earlier in outings[..at] {
+      every entry in earlier { walks.any(walk => holds(walk, label, entry)) }
+    }
+
+    invariant every walk in walks { at > 0 and walk.started <= outings[at - 1][0].time }
+    invariant every other: Label, started: Moment {
+      times_given(walks, other, started) <= if other == label { 1 } else { 0 }
+    }
+
+    walks.push(Walk.of(label, outing))
+  }
+
+  prove every entry in in_order {
+    any outing in outings {
+      any held in outing { identical(held, entry) }
     }
   }
 
-  claim every id, _ in old @walks { @walks.has(id) }
+  walks
+}
 
-  id = WalkId { farmer: row.name(columns.farmer, "farmer"), name: row.name(columns.walk, "walk") }
+spec fn times_given(walks: [Walk], label: Label, started: Moment) -> Int {
+  walks.count(walk => is_of(walk, label) and walk.started == started)
+}
+
+spec fn is_of(walk: Walk, label: Label) -> Bool {
+  walk.id.farmer == label.farmer and walk.id.name == label.name
+}
+
+spec fn holds(walk: Walk, label: Label, entry: Entry) -> Bool {
+  is_of(walk, label)
+    and walk.started <= entry.time
+    and if entry.fix is some(fix) {
+      any held in walk.fixes { identical(held, fix) }
+    }
+}
+
+const longest_break = 6h
+
+// The entries are in order of time, and no break between them is too long.
+spec fn is_one_walk(entries: [Entry]) -> Bool {
+  entries.size > 0 and every i in 1..entries.size {
+    entries[i - 1].time <= entries[i].time and entries[i].time - entries[i - 1].time <= 6h
+  }
+}
+
+fn split_at_breaks(entries: [Entry]) -> List<[Entry]> {
+  proved require every i in 1..entries.size { entries[i - 1].time <= entries[i].time }
+  claim every outing in result { is_one_walk(outing) }
+  claim identical(result.flat_map(outing => outing), entries)
+
+  // Nothing else splits them.
+  claim every i in 1..result.size {
+    result[i][0].time - result[i - 1][result[i - 1].size - 1].time > 6h
+  }
+
+  var outings = List<[Entry]>(), start = 0
+  while start < entries.size {
+    var end = start + 1
+    while end < entries.size and entries[end].time - entries[end - 1].time <= longest_break {
+      end += 1
+    }
+
+    outings.push(entries[start..end])
+    start = end
+  }
+
+  outings
+}
+
+fn Walk.of(label: Label, entries: [Entry]) -> Walk {
+  proved require is_one_walk(entries)
+  claim every entry in entries { holds(result, label, entry) }
+
+  started = entries[0].time
+  id = WalkId { farmer: label.farmer, name: label.name, walked_at: figures.timestamp(started) }
+  Walk { id, started, fixes: entries.filter_map(entry => entry.fix) }
+}
+
+fn Tracks.add_row(edit self, row: Row, columns: Columns) {
+  // A row is kept even if it has no fix, and so is every row before it.
+  claim if succeeds {
+    any label, entries in @entries {
+      label.farmer == row.cell(columns.farmer)
+        and label.name == row.cell(columns.walk)
+        and entries.size == 1 + ((old @entries).get(label)?.size else 0)
+    }
+  }
+
+  claim keeps_all(self, old self)
+
+  label = Label { farmer: row.name(columns.farmer, "farmer"), name: row.name(columns.walk, "walk") }
   moment = time.parse(row.cell(columns.time))
     else fail row.error("the time has to look like 2026-03-14T09:30:00+03:00")
-  edit walk = @walks.get_or_insert_by(id, () => Walk { id, started: moment, fixes: [] })
-  walk.started = min(walk.started, moment)
+  var entry = Entry { time: moment, fix: none }
   if row.position(columns) is some(position) {
-    walk.fixes.push(Fix { time: moment, position, accuracy: row.accuracy(columns) })
+    entry.fix = Fix { time: moment, position, accuracy: row.accuracy(columns) }
   }
+
+  @entries.get_or_insert(label, []).push(entry)
 }
 
 data Columns {
