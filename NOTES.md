@@ -37,6 +37,7 @@
 11. Walking a stretch twice never closes a gap in boundary that nobody walked.
 12. A loop that's closed only by going straight over the way in is never exported.
 13. Rows on either side of a break of over six hours are never one walk.
+14. A field's exported outline is always that of its newest survey.
 
 Rules 8 and 9 have the limits that README.md gives under "Crossing the field", which are accepted.
 
@@ -79,7 +80,8 @@ Rules 8 and 9 have the limits that README.md gives under "Crossing the field", w
 - An outline that's anywhere more than twice the tolerance from its circuit is exported, but marked
   as rough. Walking again wouldn't help, but a higher corner limit may.
 - A survey repeats one of the same farmer's fields if it shares over 60% of the larger of itself and
-  that field's latest outline. The newest survey is exported, and outlines are never averaged.
+  that field's latest outline. Outlines are never averaged. The newest survey is the one that began
+  last, and of two that began together, the one whose name sorts last.
 - A field's id is its farmer and a number, in the order first walked. Adding an older walk, or
   changing the options, can change the numbers.
 - Overlaps between one farmer's own fields are listed too. No outline is trimmed to remove one.

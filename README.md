@@ -178,8 +178,11 @@ the options on from the command line.
   every run, in the exact coordinates that are written, and one that fails is not exported. It's
   proved that no outline skips the check, that sides which pass it meet only at their shared
   corners, and that all of a run's outlines keep to its limit. It's also proved that each field's
-  feature has the outline of its last survey, as a closed ring. That the last is the newest, and
-  that simplifying finds an outline, are only tested.
+  feature has the outline of its last survey, as a closed ring. That simplifying finds an outline is
+  only tested.
+- **A field's exported outline is that of its newest survey.** It's proved that a field's surveys are
+  in the order that their walks began, so none is newer than the last, whose outline is exported.
+  The `exported` column of surveys.csv and the change in area are only tested.
 - **A gap beyond the allowed distance is never closed.** It's proved that dropping jumps adds and
   changes no fix, that each gap between the remaining fixes is still a single step of the cleaned
   path, and that a circuit has only that path's points. It's checked on every run that a circuit has

@@ -29,8 +29,9 @@ pub spec fn overlap(a: Field, b: Field) -> Bool {
   overlaps.overlap(a.surveys[a.surveys.size - 1].outline, b.surveys[b.surveys.size - 1].outline)
 }
 
-// The walks have to be oldest first.
 pub fn process(walks: [Walk], rules: Rules) -> Results {
+  proved require tracks.is_oldest_first(walks)
+
   // No walk disappears, or is counted twice.
   claim result.fields.sum(field => field.surveys.size)
       + result.to_walk_again.size
@@ -51,6 +52,8 @@ pub fn process(walks: [Walk], rules: Rules) -> Results {
   var surveys = List<Survey>(), rejections = List<Rejection>()
   for at, walk in walks {
     invariant surveys.size + rejections.size == at
+    invariant fields.is_oldest_first(surveys)
+    invariant every found in surveys { at > 0 and found.started <= walks[at - 1].started }
     invariant every id: WalkId {
       surveys.count(found => found.walk == id) + times_rejected(rejections, id)
         == walks[..at].count(earlier => earlier.id == id)

@@ -4,9 +4,13 @@ import ./outline { Outline }
 import ./survey { Rejection, Survey }
 import ./tracks { WalkId }
 
-// The surveys are oldest first. A farmer's fields are numbered in the order they were first walked.
+// A farmer's fields are numbered in the order they were first walked.
 pub type Field { pub readonly farmer: Text, number: Int, pub readonly surveys: List<Survey> }
   claim @surveys.size > 0
+
+  // The last survey is the one that's exported, and none is newer.
+  claim is_oldest_first(@surveys)
+  claim every survey in @surveys { survey.started <= @surveys[@surveys.size - 1].started }
 
   // Fields of different farmers are never merged.
   claim every survey in @surveys { survey.walk.farmer == @farmer }
@@ -22,8 +26,12 @@ pub fn Field.previous(self) -> read Survey? { @surveys.get(@surveys.size - 2) }
 // half, so that neither half of a field that has been split is taken for the whole.
 const same_field_share = 0.6
 
-// The surveys have to be oldest first.
+pub spec fn is_oldest_first(surveys: [Survey]) -> Bool {
+  every i in 1..surveys.size { surveys[i - 1].started <= surveys[i].started }
+}
+
 pub fn gather(surveys: [Survey]) -> List<Field> {
+  proved require is_oldest_first(surveys)
   claim result.sum(field => field.surveys.size) == surveys.size
   claim every survey in surveys { result.any(field => holds(field, survey)) }
   claim every id: WalkId {
@@ -43,6 +51,10 @@ pub fn gather(surveys: [Survey]) -> List<Field> {
 
     invariant every farmer, indexes in by_farmer {
       every at in indexes { at < fields.size and fields[at].farmer == farmer }
+    }
+
+    invariant every field in fields {
+      done > 0 and field.surveys[field.surveys.size - 1].started <= surveys[done - 1].started
     }
 
     edit own = by_farmer.get_or_insert(survey.walk.farmer, [])
@@ -67,6 +79,7 @@ spec fn holds(field: Field, survey: Survey) -> Bool {
 
 fn Field.add(edit self, survey: Survey) {
   proved require survey.walk.farmer == @farmer
+  proved require @surveys[@surveys.size - 1].started <= survey.started
 
   @surveys.push(survey)
 }

@@ -152,6 +152,7 @@ fn rejection_row(rejection: Rejection, is_redone: Bool) -> List<Text> {
 
 // No walk disappears: between them, the two lists name each walk once, and name no other.
 pub proof fn each_walk_has_a_row(walks: [Walk], rules: Rules, id: WalkId) {
+  require tracks.is_oldest_first(walks)
   claim if batch.process(walks, rules) returns results {
     if survey_rows(results) returns used {
       if rejection_rows(results) returns unused {

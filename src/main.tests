@@ -546,6 +546,11 @@ test "a name that's used again months later is a new survey" with scenarios {
   with_results(shrinking_field("plot", "plot"), 2, 0, 0, () => expect_junes_outline())
 }
 
+test "the newest survey is exported, whatever the walks are called" with scenarios {
+  (in_march, in_june) = each(("march", "june"), ("a", "b"))
+  with_results(shrinking_field(in_march, in_june), 2, 0, 0, () => expect_junes_outline())
+}
+
 // The agent takes a break halfway around a field of 4,000 square meters.
 fn with_break(farmer: Str, west: F64, seconds: F64) -> Walk {
   lap = record(laps(rectangle(west, 0, 80, 50), 1))

@@ -60,6 +60,8 @@ pub fn survey_walk(walk: Walk, rules: Rules) -> Outcome {
     :rejected(rejection) => rejection.walk == walk.id
   }
 
+  claim if result is :surveyed(survey) { survey.started == walk.started }
+
   // The outline is of a circuit that was held to the user's own limit on gaps, and that was found
   // in the fixes that are left once the jumps are dropped.
   claim if result is :surveyed(survey) {

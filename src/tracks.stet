@@ -49,7 +49,10 @@ spec fn keeps_all(later: Tracks, earlier: Tracks) -> Bool {
   }
 }
 
-// Returns the walks, oldest first.
+pub spec fn is_oldest_first(walks: [Walk]) -> Bool {
+  every i in 1..walks.size { walks[i - 1].started <= walks[i].started }
+}
+
 pub fn Tracks.into_walks(take self) -> List<Walk> {
   // No row is left out, and no walk is given twice.
   claim every label: Label, started: Moment { times_given(result, label, started) <= 1 }
@@ -63,7 +66,7 @@ pub fn Tracks.into_walks(take self) -> List<Walk> {
     any Walk.of(_, _) returned made { identical(made, walk) }
   }
 
-  claim every i in 1..result.size { result[i - 1].started <= result[i].started }
+  claim is_oldest_first(result)
 
   var walks = List<Walk>()
   for label, entries in @entries {
