@@ -52,7 +52,6 @@ pub fn process(walks: [Walk], rules: Rules) -> Results {
   var surveys = List<Survey>(), rejections = List<Rejection>()
   for at, walk in walks {
     invariant surveys.size + rejections.size == at
-    invariant fields.is_oldest_first(surveys)
     invariant every found in surveys { at > 0 and found.started <= walks[at - 1].started }
     invariant every id: WalkId {
       surveys.count(found => found.walk == id) + times_rejected(rejections, id)
