@@ -18,8 +18,13 @@ pub fn is_closed_by_crossing(found: Loop, trail: Trail, offset: Size) -> Bool {
   // A loop closes as soon as the passes touch, which at a shallow angle is well before they cross.
   for later in trail.marks[..trail.marks.size - 1] {
     if (later.walked - end.walked).abs() > 2 * arm { continue }
-    for earlier in trail.marks[..later.at] {
-      place = step_after(trail, earlier.at).meeting(step_after(trail, later.at)) else continue
+    step = step_after(trail, later.at)
+    for earlier in trail.marks[..max(later.at - 1, 0)] {
+      // This only saves time. Steps that are farther apart than they're long can't meet.
+      length = trail.marks[earlier.at + 1].walked - earlier.walked
+      if distance(earlier.point, later.point) > length + step.length() { continue }
+
+      place = step_after(trail, earlier.at).meeting(step) else continue
       crossing = Crossing {
         way_in: earlier.walked + distance(earlier.point, place),
         way_out: later.walked + distance(later.point, place),
