@@ -163,6 +163,7 @@ fn split_at_breaks(entries: [Entry]) -> List<[Entry]> {
 
 fn Walk.of(label: Label, entries: [Entry]) -> Walk {
   proved require is_one_walk(entries)
+  claim result.started == entries[0].time
   claim every entry in entries { holds(result, label, entry) }
 
   started = entries[0].time
