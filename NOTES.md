@@ -1,26 +1,13 @@
 # Notes
 
 ## Open questions
-- **Are the limits on rules 10 and 11 acceptable?** Some tracks are the same whether the lap doubled
-  back or had a spur. README.md lists them under "Doubling back". The main one is a lap that ends at
-  a corner, with a way out that goes straight on, parallel to the way in. That's also a field with a
-  missing side and a spur across it, so rule 9 wins over rule 10 and the walk is sent back.
-  For the same reason, a small lap between long ways that draw together or run side by side is sent
-  back. That's about 1 in 200 small plots that double back and leave by another way.
-- **Should a lap that closes on its way in, far from the turn, be sent back too?** A lap that doubles
-  back has to finish within 8 m of its turn. One that runs into the doubled stretch sooner, as when
-  the farmer stood outside the field, is a whole recorded lap, so rule 10 wins and it's exported. It's
-  also the track of an unfinished walk that meets its own spur.
-- **Should any long loss of signal send a walk back?** Today it does only if the fixes on either side
-  are over `--max-gap` apart, or span the end of a narrow field. So ground behind a short neck can be
-  lost. A limit on time would stop that, but would send back an agent who rests under a tree.
-- **Is it acceptable that pauses shrink small plots?** Stopping at every corner takes about 10% off a
-  20 m plot, and can put a 16 m plot under `--min-area`. A radius under 8 m would lose less, but would
-  leave more of a pause's scribble in the outline.
-- **Should repeat surveys allow for drift?** With 2 m of drift, about a quarter of repeats of a 16 m
-  plot or an 8 m strip share under 60%, and become a second field. The overlap is listed.
-- **Should a return by another route count as redone once the field is?** Today the ground between
-  the two routes has to be surveyed too, so the walk stays listed until it's taken out of the input.
+- **Should a lap that closes on its way in, far from the turn, be sent back too?** A lap that
+  doubles back has to finish within 8 m of its turn. One that runs into the doubled stretch sooner,
+  as when the farmer stood outside the field, is a whole recorded lap, so rule 10 wins and it's
+  exported. It's also the track of an unfinished walk that meets its own spur.
+- **Should a way out that doubles back be held to 8 m too?** A spur near the end of a walk still
+  stands in for a side, if its tip is within `--max-gap` of the start. It's also the track of a
+  sound lap that stops a little short and goes home along the hedge, so for now it's exported.
 
 ## Rules that must always hold
 1. Every exported outline is closed and never crosses itself.
@@ -39,7 +26,9 @@
 13. Rows on either side of a break of over six hours are never one walk.
 14. A field's exported outline is always that of its newest survey.
 
-Rules 8 and 9 have the limits that README.md gives under "Crossing the field", which are accepted.
+Rules 8 to 11 have the limits that README.md gives under "Crossing the field" and "Doubling back",
+which are accepted. Where a track could be either, rules 9, 11 and 12 win over rule 10. README.md
+says what rule 12 takes for a straight crossing.
 
 ## Other rules
 - Farmers and walks are compared exactly, apart from surrounding spaces. So "Amina" and "amina" are
@@ -63,8 +52,9 @@ Rules 8 and 9 have the limits that README.md gives under "Crossing the field", w
   after. One that begins or ends sooner isn't. Signal that's lost there counts as a straight line.
 - `unfinished` is only given to a walk with no other fault. It's redone once its loop is covered.
 - A lap that doubles back and stops short is reported with the gap from its end to its turn, unless
-  it has another fault. It doubles back if it begins with about 6 m or more of its way in. A way that
-  meets it at over 20 degrees doesn't count, nor do two straight lines that draw steadily apart.
+  it has another fault. It doubles back if it begins with about 6 m or more of its way in. A way
+  that meets it at over 20 degrees doesn't count, nor do two straight lines that draw steadily
+  apart.
 - A spur that's under 8 m wide is taken for a path, and cut off. So is a field's tip under 3 m wide.
 - A walk that stops short is `missing_side` if the opening, though within the allowed gap, is over
   8 m and over three quarters of the width of the field, or of the arm that it crosses.
@@ -88,4 +78,6 @@ Rules 8 and 9 have the limits that README.md gives under "Crossing the field", w
 - A rejected walk is redone once the same farmer's later exported outlines together cover 70% of
   each plot that it went around. One that enclosed nothing, or is `tangled`, stays on the list until
   it's taken out of the input.
+- A return by another route stays on the list after its field is walked again, unless the ground
+  between the two routes is surveyed too.
 - A step across the 180th meridian counts as a gap.

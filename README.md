@@ -52,14 +52,16 @@ file is replaced whole, but a run that's cut short may leave some old and some n
 An area is only as good as the GPS. In simulated walks with 2 m of drift, areas were within 4% for a
 field of 3 hectares, 20% for a quarter of a hectare, and 45% for a 20 m plot or a 12 m strip.
 A pause rounds off a corner within 8 m of it. Stopping for half a minute at every corner takes about
-10% off a 20 m plot, and 1% off one of 80 by 50 m.
+10% off a 20 m plot, and 1% off one of 80 by 50 m. With 2 m of drift, about a quarter of repeats of a
+16 m plot or an 8 m strip become a second field, whose overlap with the first is listed.
 2,000 walks take about 3 seconds. One walk's time grows with the square of its length, and is about
 5 seconds for a 40 km boundary.
 
 ## Losing the signal
 A gap is measured from the last fix before it to the first one after. Under trees, the signal may be
 lost on one side of a narrow field and found on the other, less than `--max-gap` away. That's sent
-back as `missing_side`, if there was time to have walked farther. There are limits:
+back as `missing_side`, if there was time to have walked farther. The time alone never sends a walk
+back. There are limits:
 
 - **Drift can hide it.** With 2 m of drift, about 1 in 10 such walks of a 10 m strip is exported
   without its end, and up to 4 in 10 of a 7 m strip. With 1 m, that's none and 3 in 100.
@@ -68,24 +70,27 @@ back as `missing_side`, if there was time to have walked farther. There are limi
   of a strip that's under twice that wide. The walk may then be sent back.
 
 ## Going straight over the way in
-An agent who crosses the field and never finishes the lap may meet their way in, and so close a piece
-of the field. If both passes are straight for 12 m before and after the crossing, and no later lap
-closes the same ground in another way, the walk is sent back as `unfinished`. A whole lap can make the
-same track, so agents should stop or turn where they began. These are the sound walks that it costs:
+An agent who crosses the field and never finishes the lap may meet their way in, and so close a
+piece of the field. If both passes are straight for 12 m before and after the crossing, and no later
+lap closes the same ground in another way, the walk is sent back as `unfinished`. A whole lap can
+make the same track, so agents should stop or turn where they began. These are the sound walks that
+it costs:
 
 | Of 500 sound walks that | Are `unfinished` | With 1.5 m of drift |
 |-|-|-|
 | make a whole lap, and stop or leave as they came | 1 | 2 |
 | do so, but stop 3 to 12 m short | 6 | 4 |
 | make a whole lap, and leave in any direction | 14 | 21 |
+| do so, but stop 3 to 12 m short | 43 | 48 |
 | double back, and leave in any direction | 6 | 6 |
 | come straight over a hollow | 13 | 19 |
 | go on past their start, and then leave | 1 | 1 |
 
 A piece of a field is still exported in these cases:
 
-- **The walk stops or turns within 12 m of the crossing,** or stops within `--max-gap` before it.
-  Drift blurs that by a few meters. So it does if the walk begins or turns that near on its way in.
+- **Either pass begins, ends or turns within 12 m of the crossing,** or the walk stops within
+  `--max-gap` before it. A turn is about 30 degrees or more. Drift blurs these limits by a few
+  meters.
 - **The passes look like laps that drift over each other.** That's if they run the same way and are
   within 8 m of each other 24 m on. It's also if they cross at under 20 degrees, and don't stay
   straight until they're 8 m apart on both sides, or at under about 7 degrees in any case.
@@ -135,9 +140,10 @@ less. Otherwise it's a `gap`. These are the sound walks that this costs:
 | double back and make a whole lap | none | 1 |
 | do so, and leave in any direction | none | 4 |
 | come straight from the road, and stop 3 to 12 m short | 7 | 6 |
+| do so, and leave in any direction | 12 | 13 |
 
-The last are ways that run close beside the lap's first side. Some tracks could be a lap or a spur,
-so there are limits:
+The last two are ways that run close beside the lap's first side. Some tracks could be a lap or a
+spur, so there are limits:
 
 - **A lap that ends at a corner and goes straight on** looks like a larger field with a spur across
   it. It's read that way if the ways in and out run side by side, or draw together. So it's sent back
@@ -149,7 +155,7 @@ so there are limits:
 - **A spur near the end of a walk** looks like a lap that stops short and goes home along the hedge.
   That isn't held to 8 m, so its tip only has to be within `--max-gap` of the start.
 - **A spur that comes within `--max-gap` of earlier track** can cut a field short too, if the walk
-  never finishes its lap.
+  never finishes its lap. So can one that the walk runs into, however far from its tip.
 - **A lap that's small beside the ground between its ways** is read as a part that a spur cut off,
   and sent back as a `gap`. That takes over half as much ground again if the ways draw together, or
   over twice as much if they run side by side. It goes for a way out that doubles back as well.
@@ -198,7 +204,7 @@ the options on from the command line.
   tested, within the limits above.
 - **A lap that doubles back is judged without its way in, and walking a stretch twice closes no
   gap.** This is only tested, within the limits above. For this rule and the two before it,
-  test/visits.py makes 19,000 walks, half of them with drift, and fails if any kind of mistake
+  test/visits.py makes 20,000 walks, half of them with drift, and fails if any kind of mistake
   becomes commoner than it is today.
 - **Different farmers' fields are never merged.** It's proved that all of a field's surveys have its
   farmer. Recognizing a repeat survey is only tested.

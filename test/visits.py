@@ -156,9 +156,9 @@ def visit(rng, kind):
         lap = field.along(0, field.perimeter + rng.uniform(25, 120))
         return field, [way_in + lap + [road(rng, field, lap[-1])]]
 
-    short = rng.uniform(3, 12) if rest == "short" else 0
+    short = rng.uniform(3, 12) if "short" in rest else 0
     lap = field.along(0, field.perimeter * (2 if rest == "two laps" else 1) - short)
-    way_out = straight_way(rng, field) if rest == "other way out" else rng.choice([[], way_in[::-1]])
+    way_out = straight_way(rng, field) if "other way out" in rest else rng.choice([[], way_in[::-1]])
     path = way_in + lap + way_out
 
     # Backward, a way in is a way out. But a lap only doubles back along its way in.
@@ -220,6 +220,7 @@ WHOLE = {
     "straight, short": {"sent back": (16, 19), "too large": (2, 7)},
     "straight, two laps": {"sent back": (0, 2)},
     "straight, other way out": {"sent back": (17, 31), "too large": (1, 1)},
+    "straight, short, other way out": {"sent back": (64, 73), "too large": (3, 2), "too small": (0, 1)},
     "straight, overlap": {"sent back": (32, 34), "too large": (2, 1)},
     "bent": {"sent back": (2, 4), "too large": (1, 1)},
     "hollow": {"sent back": (94, 99), "too large": (96, 93)},
