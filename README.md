@@ -80,8 +80,8 @@ it costs:
 |-|-|-|
 | make a whole lap, and stop or leave as they came | 1 | 2 |
 | do so, but stop 3 to 12 m short | 6 | 4 |
-| make a whole lap, and leave in any direction | 14 | 21 |
-| do so, but stop 3 to 12 m short | 43 | 48 |
+| make a whole lap, and leave in any direction | 14 | 20 |
+| do so, but stop 3 to 12 m short | 41 | 48 |
 | double back, and leave in any direction | 6 | 6 |
 | come straight over a hollow | 13 | 19 |
 | go on past their start, and then leave | 1 | 1 |

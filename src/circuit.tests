@@ -436,12 +436,29 @@ test "a loop that only a straight crossing closes is never exported" (knot: Knot
 
 test "a lap stands if it turns or stops at the crossing, or if another closes it" (knot: Knot) {
   once = knot.walk(1)
-  expect knot.is_exported(knot.walk(1, turn_in: 45))
-  expect knot.is_exported(knot.walk(1, turn_out: 45))
+  for turned in [knot.walk(1, turn_in: 45), knot.walk(1, turn_out: 45)] {
+    // At a wide corner that way runs beside a side, and README.md lets it be taken for the
+    // boundary.
+    expect knot.is_exported(turned)
+      or (knot.angle > 115 and area_of(record(turned)) > plane.area(knot.plot()))
+  }
+
   expect knot.is_exported(once[..once.size - 1] + [knot.place(180 + knot.angle, 9)])
   expect knot.is_exported([knot.place(180, 9)] + once[1..])
-  expect knot.is_exported(knot.walk(2))
   expect knot.is_exported(once + laps(knot.plot(), 1))
+
+  // Ways at a narrow angle may enclose a wedge of other ground, which makes two circuits.
+  twice = area_of(record(knot.walk(2))) catch NoCircuit { fault: :two_circuits, .. } {
+    expect knot.angle < 30
+    return
+  }
+
+  expect is_within_percent(twice, plane.area(knot.plot()), 5)
+}
+
+test "a way out that cuts a corner off the lap hasn't closed it" {
+  visit = Visit { start: 3, is_clockwise: false, through: Place { east: 1, north: 1 } }
+  expect is_the_field(record_path(visit.path(visit.boundary(250), visit.road())))
 }
 
 type Offset = Int where 0 <= it <= 5

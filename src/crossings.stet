@@ -15,11 +15,16 @@ pub fn is_closed_by_crossing(found: Loop, trail: Trail, offset: Size) -> Bool {
     may_cut_across: found.is_open() and [start, end].any(mark => goes_straight(trail, mark.at)),
   }
 
+  // Passes that are nearer than this along the trail have only gone around a corner.
+  half_lap = found.extent().perimeter / 2
+
   // A loop closes as soon as the passes touch, which at a shallow angle is well before they cross.
   for later in trail.marks[..trail.marks.size - 1] {
     if (later.walked - end.walked).abs() > 2 * arm { continue }
     step = step_after(trail, later.at)
-    for earlier in trail.marks[..max(later.at - 1, 0)] {
+    for earlier in trail.marks[..later.at] {
+      if later.walked - earlier.walked < half_lap { break }
+
       // This only saves time. Steps that are farther apart than they're long can't meet.
       length = trail.marks[earlier.at + 1].walked - earlier.walked
       if distance(earlier.point, later.point) > length + step.length() { continue }

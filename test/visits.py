@@ -219,8 +219,8 @@ WHOLE = {
     "straight": {"sent back": (3, 4), "too large": (0, 1), "too small": (0, 1)},
     "straight, short": {"sent back": (16, 19), "too large": (2, 7)},
     "straight, two laps": {"sent back": (0, 2)},
-    "straight, other way out": {"sent back": (17, 31), "too large": (1, 1)},
-    "straight, short, other way out": {"sent back": (64, 73), "too large": (3, 2), "too small": (0, 1)},
+    "straight, other way out": {"sent back": (17, 30), "too large": (1, 1)},
+    "straight, short, other way out": {"sent back": (62, 73), "too large": (3, 2), "too small": (0, 1)},
     "straight, overlap": {"sent back": (32, 34), "too large": (2, 1)},
     "bent": {"sent back": (2, 4), "too large": (1, 1)},
     "hollow": {"sent back": (94, 99), "too large": (96, 93)},
