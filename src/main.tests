@@ -360,6 +360,15 @@ fn Job.is_same_field(self, other: Job) -> Bool {
   other.flaw is :sound and (@farmer, @east, @north) == (other.farmer, other.east, other.north)
 }
 
+// A plot has nine squares of 10 m, and seven of them are over 70%.
+fn Job.is_covered_by(self, later: [Job]) -> Bool {
+  own = later.filter(other => other.flaw is :sound and other.farmer == @farmer)
+  squares = List.filled_by(9, at => (2 * @east + at % 3, 2 * @north + at / 3))
+  squares.count(((x, y)) => {
+    own.any(other => 0 <= x - 2 * other.east < 3 and 0 <= y - 2 * other.north < 3)
+  }) >= 7
+}
+
 // Returns these columns of each of a list's rows, in no particular order.
 fn columns_of(name: Str, columns: [Size]) -> List<List<Text>> {
   csv.rows(output(name), ',')[1..].map(row => columns.map(column => row[column])).sorted()
@@ -380,7 +389,7 @@ test "the files have each walk, field and overlap that a plain model has" (jobs:
     rows.extend(job.rows(day + 1))
     farmer = farmers[job.farmer]
     if job.flaw is not :sound {
-      is_redone = job.flaw is :has_gap and jobs[day..].any(later => job.is_same_field(later))
+      is_redone = job.flaw is :has_gap and job.is_covered_by(jobs[day..])
       reason = if job.flaw is :has_gap { "gap" } else { "no_signal" }
       rejections.push([farmer, "{day + 1}", if is_redone { "yes" } else { "no" }, reason])
       continue
