@@ -1,13 +1,12 @@
 # Notes
 
 ## Open questions
-- **Should a lap that closes on its way in, far from the turn, be sent back too?** A lap that
-  doubles back has to finish within 8 m of its turn. One that runs into the doubled stretch sooner,
-  as when the farmer stood outside the field, is a whole recorded lap, so rule 10 wins and it's
-  exported. It's also the track of an unfinished walk that meets its own spur.
-- **Should a way out that doubles back be held to 8 m too?** A spur near the end of a walk still
-  stands in for a side, if its tip is within `--max-gap` of the start. It's also the track of a
-  sound lap that stops a little short and goes home along the hedge, so for now it's exported.
+- **Should a walk that gives no accuracy count as the most accurate?** Its accuracy is 0, as the
+  ticket says. So its drift is never in doubt by itself, and when it's `unsure` it replaces any
+  baseline that does give one. For now that stands.
+- **Should roughness count in choosing a baseline?** Only accuracy does, as the ticket says. So a
+  rough baseline stays until a more accurate walk comes, and till then even a large change is only
+  `unsure`. It's still listed, with the advice to allow more corners.
 
 ## Rules that must always hold
 1. Every exported outline is closed and never crosses itself.
@@ -25,6 +24,10 @@
 12. A loop that's closed only by going straight over the way in is never exported.
 13. Rows on either side of a break of over six hours are never one walk.
 14. A field's exported outline is always that of its newest survey.
+15. An overlap deeper than `--max-drift` is never called `drift`, and always has a row in
+    to-visit.csv.
+16. A field's newest survey is never `same` if it gained or lost ground deeper than `--max-drift`
+    since its baseline.
 
 Rules 8 to 11 have the limits that README.md gives under "Crossing the field" and "Doubling back",
 which are accepted. Where a track could be either, rules 9, 11 and 12 win over rule 10. README.md
@@ -55,6 +58,7 @@ says what rule 12 takes for a straight crossing.
   it has another fault. It doubles back if it begins with about 6 m or more of its way in. A way
   that meets it at over 20 degrees doesn't count, nor do two straight lines that draw steadily
   apart.
+- A lap that runs into its doubled stretch is a whole lap, however far that is from its turn.
 - A spur that's under 8 m wide is taken for a path, and cut off. So is a field's tip under 3 m wide.
 - A walk that stops short is `missing_side` if the opening, though within the allowed gap, is over
   8 m and over three quarters of the width of the field, or of the arm that it crosses.
@@ -81,3 +85,22 @@ says what rule 12 takes for a straight crossing.
 - A return by another route stays on the list after its field is walked again, unless the ground
   between the two routes is surveyed too.
 - A step across the 180th meridian counts as a gap.
+- A ground's depth is the greatest distance from a place in it to the farther of the two boundaries.
+  It's given and judged in tenths of a meter, up to 0.3 too great but never too small.
+- A survey's accuracy is the median of its fixes' that are within `--max-accuracy`, the larger of two
+  middle ones, or 0. Ground is in doubt if either outline is rough, or it's no deeper than the two
+  accuracies together.
+- An overlap is the first that fits of `drift` (no deeper than `--max-drift`, and at most half of the
+  smaller field), `unsure` (in doubt), `duplicate` (one farmer's) and `dispute`.
+- Ground that's gained or lost since the baseline counts if it's deeper than `--max-drift` and not in
+  doubt, which gives `grown`, `shrunk` or `moved`. Otherwise it's `unsure` if either is that deep, or
+  else `same`. The baseline is the first survey, until one is `grown`, `shrunk` or `moved`, or is
+  `unsure` and more accurate.
+- to-visit.csv has each overlap that isn't `drift`, and each newest survey's change that isn't `same`.
+- Fixes on the way from the road, and jumps, count toward a survey's accuracy. It's written in tenths,
+  but judged as the phone gave it.
+- A change's areas and depth take in all ground that's gained and lost, even if it doesn't count.
+- to-visit.csv is sorted by areas as they're written, and by ids as text, so amina-10 comes before
+  amina-2. An overlap's `field` is its `field_a` in overlaps.csv.
+- Where an outline is rough and the signal was poor too, the advice is more corners, since trying
+  that takes no visit.
