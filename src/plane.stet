@@ -162,7 +162,7 @@ fn signed_area_under_both(a: Segment, b: Segment, floor: F64) -> F64 {
   sign * lower_height * (east - west)
 }
 
-fn Segment.y_at(self, x: F64) -> F64 {
+pub fn Segment.y_at(self, x: F64) -> F64 {
   between(@start, @end, (x - @start.x) / (@end.x - @start.x)).y
 }
 

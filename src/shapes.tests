@@ -40,3 +40,21 @@ pub fn is_within_percent(actual: F64, expected: F64, percent: F64) -> Bool {
 pub fn nakuru() -> Projection {
   Projection.around([Position { longitude: 360_700_000, latitude: -3_000_000 }])
 }
+
+// A corner lies in each of eight directions from the center, so that two stars often share sides
+// and corners. Lengths are in cells.
+type Offset = Int where 0 <= it <= 6
+type Spoke = Int where 1 <= it <= 5
+pub data Star { x: Offset, y: Offset, spokes: [Spoke; 8], is_clockwise: Bool }
+
+// The cells are this many meters wide, and the grid is turned by this angle.
+pub fn Star.ring(self, meters: F64, degrees: F64) -> List<Point> {
+  compass = [(1, 0), (1, 1), (0, 1), (-1, 1), (-1, 0), (-1, -1), (0, -1), (1, -1)]
+  (sine, cosine) = (degrees.to_radians().sin(), degrees.to_radians().cos())
+  corners = List.filled_by(8, at => {
+    (x, y) = (F64(@x + compass[at].0 * @spokes[at]), F64(@y + compass[at].1 * @spokes[at]))
+    Point { x: x * cosine - y * sine, y: x * sine + y * cosine }.times(meters)
+  })
+
+  if @is_clockwise { corners.reversed() } else { corners }
+}
