@@ -1,10 +1,5 @@
 import ./plane { Point }
-import ./shapes { is_within_percent, l_shape, nakuru, points, rectangle }
-
-fn outline_of(corners: [Point]) -> Outline {
-  positions = nakuru().positions(corners) else panic("it's near Nakuru")
-  Outline.of(positions, 12) else panic("it's simple")
-}
+import ./shapes { is_within_percent, l_shape, outline_of, points, rectangle }
 
 fn overlaps_of(a: [Point], b: [Point]) -> List<Overlap> {
   find_overlaps([outline_of(a), outline_of(b)])

@@ -1,5 +1,6 @@
 // Shapes that the tests of several modules use.
 import ./earth { Position, Projection }
+import ./outline { Outline }
 import ./plane { Point }
 
 pub fn points(pairs: [(F64, F64)]) -> List<Point> { pairs.map(((x, y)) => Point { x, y }) }
@@ -39,6 +40,11 @@ pub fn is_within_percent(actual: F64, expected: F64, percent: F64) -> Bool {
 // A flat map of some farmland near Nakuru.
 pub fn nakuru() -> Projection {
   Projection.around([Position { longitude: 360_700_000, latitude: -3_000_000 }])
+}
+
+pub fn outline_of(corners: [Point]) -> Outline {
+  positions = nakuru().positions(corners) else panic("it's near Nakuru")
+  Outline.of(positions, 12) else panic("it's simple")
 }
 
 // A corner lies in each of eight directions from the center, so that two stars often share sides
