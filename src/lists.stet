@@ -11,7 +11,7 @@ import ./tracks { Walk, WalkId }
 pub fn surveys(results: Results) -> Text {
   sheet(
     "field,farmer,walk,walked_at,exported,walked_area_m2,outline_area_m2,simplifying_change_pct,"
-      + "change_since_previous_pct,corners,max_shift_m,rough,dropped_fixes",
+      + "change_since_previous_pct,corners,max_shift_m,rough,dropped_fixes,accuracy_m",
     survey_rows(results),
   )
 }
@@ -62,6 +62,7 @@ fn survey_row(field: Field, at: Size) -> List<Text> {
     "{tenths(this.shift)}",
     yes_or_no(this.is_rough),
     "{this.dropped_fixes}",
+    this.accuracy.to_fixed(1),  // A phone's figure may be too large for Tenths.
   ]
 }
 

@@ -76,9 +76,9 @@ test "the lists have each survey, overlap and plot to walk again" with scenarios
   with_village(() => {
     expect run_command("in.csv --out out").exit_code == 0
     expect rows_of("surveys.csv") == [
-      "amina-1,amina,w1,2026-01-01T08:00:00Z,no,1994.9,1991.0,-0.2,,4,0.9,no,0",
-      "amina-1,amina,w3,2026-01-03T08:00:00Z,yes,2194.8,2190.4,-0.2,10.0,4,0.9,no,0",
-      "otieno-1,otieno,w2,2026-01-02T08:00:00Z,yes,1594.3,1591.2,-0.2,,4,0.7,no,0",
+      "amina-1,amina,w1,2026-01-01T08:00:00Z,no,1994.9,1991.0,-0.2,,4,0.9,no,0,0.0",
+      "amina-1,amina,w3,2026-01-03T08:00:00Z,yes,2194.8,2190.4,-0.2,10.0,4,0.9,no,0,0.0",
+      "otieno-1,otieno,w2,2026-01-02T08:00:00Z,yes,1594.3,1591.2,-0.2,,4,0.7,no,0,0.0",
     ]
     expect rows_of("overlaps.csv") == ["amina-1,amina,otieno-1,otieno,no,193.8,8.8,12.2"]
     expect rows_of("walk-again.csv")
@@ -118,6 +118,15 @@ test "the options reach the rules" with scenarios {
     )
     expect run_command("poor.csv -o out").stdout.contains("fields:         0")
     expect run_command("poor.csv -o out --max-accuracy 25").stdout.contains("fields:         2")
+  })
+}
+
+test "any accuracy that's allowed can be written" with scenarios {
+  with_village(() => {
+    text = csv_of(village()).replace("\n", ",1e20\n").replace("lon,1e20", "lon,accuracy")
+    write_file("poor.csv", text)
+    expect run_command("poor.csv -o out --max-accuracy 1e20").exit_code == 0
+    expect aminas("surveys.csv", "accuracy_m")[0] == "100000000000000000000.0"
   })
 }
 

@@ -17,7 +17,7 @@ pub data Rules {
 }
 
 // `walked_area` is the circuit's area before it was simplified, and `shift` is the farthest that
-// simplifying moved its boundary.
+// simplifying moved its boundary. `accuracy` is the phone's usual estimate of its error.
 pub data Survey {
   walk: WalkId,
   started: Moment,
@@ -26,6 +26,7 @@ pub data Survey {
   shift: F64,
   is_rough: Bool,
   dropped_fixes: Int,
+  accuracy: F64,
 }
 
 pub table Reason | advice: Str {
@@ -103,11 +104,18 @@ pub fn survey_walk(walk: Walk, rules: Rules) -> Outcome {
     shift,
     is_rough: shift > 2 * rules.tolerance,
     dropped_fixes: walk.fixes.size - samples.size,
+    accuracy: median_accuracy(fixes),
   })
 }
 
 fn is_accurate(fix: Fix, rules: Rules) -> Bool {
   if fix.accuracy is some(meters) { meters <= rules.max_accuracy } else { true }
+}
+
+// Of two middle ones this takes the larger, and it's 0 if no fix gives one.
+fn median_accuracy(fixes: [Fix]) -> F64 {
+  given = fixes.filter_map(fix => fix.accuracy).sorted_by(meters => meters)
+  if given.is_empty() { 0 } else { given[given.size / 2] }
 }
 
 fn rejection_of(walk: Walk, reason: Reason, hole: Hole? = none) -> Rejection {

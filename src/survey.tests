@@ -49,6 +49,21 @@ test "inaccurate fixes aren't used, even if that leaves a gap" {
   expect surveyed(recorded) fails Rejection { reason: :no_signal, .. }
 }
 
+// The walk's first fixes give these accuracies, and the rest give none.
+fn accuracy_of(given: [F64], rules: Rules = usual_rules) -> F64 {
+  var recorded = walk(record(laps(l_shape(), 1)))
+  for at, meters in given { recorded.fixes[at].accuracy = meters }
+  surveyed(recorded, rules).accuracy
+}
+
+test "a survey's accuracy is the median of those that are given and good enough" {
+  expect accuracy_of([]) == 0 and accuracy_of([25]) == 0
+  expect accuracy_of([19, 2, 3.5]) == 3.5
+  expect accuracy_of([9, 2, 20, 4]) == 9
+  expect accuracy_of([30, 3, 21, 5, 4]) == 4
+  expect accuracy_of([30, 3, 21, 5, 4], Rules { ..usual_rules, max_accuracy: 30 }) == 5
+}
+
 type Coordinate = Int where 0 <= it <= 60
 type Scribble = List<(Coordinate, Coordinate)> where 1 <= it.size <= 12
 
