@@ -11,6 +11,7 @@ pub type Results {
   pub readonly overlaps: List<Overlap>,
   pub readonly to_walk_again: List<Rejection>,
   pub readonly redone: List<Rejection>,
+  pub readonly max_drift: F64,
 }
   // The overlaps are those of the outlines that are exported, all of them and no others.
   claim every found in @overlaps {
@@ -27,6 +28,10 @@ pub type Results {
 
 pub spec fn overlap(a: Field, b: Field) -> Bool {
   overlaps.overlap(a.surveys[a.surveys.size - 1].outline, b.surveys[b.surveys.size - 1].outline)
+}
+
+pub fn Results.kind_of(self, found: Overlap) -> overlaps.Kind {
+  found.kind(@fields[found.first].latest(), @fields[found.second].latest(), @max_drift)
 }
 
 pub fn process(walks: [Walk], rules: Rules) -> Results {
@@ -81,7 +86,7 @@ pub fn process(walks: [Walk], rules: Rules) -> Results {
     }
   }
 
-  Results { fields: gathered, overlaps: found, to_walk_again, redone }
+  Results { fields: gathered, overlaps: found, to_walk_again, redone, max_drift: rules.max_drift }
 }
 
 pub spec fn times_rejected(rejections: [Rejection], id: WalkId) -> Int {

@@ -24,6 +24,7 @@ data Properties {
   surveys: Int,
   change_since_previous_pct: Tenths?,
   overlaps: List<Text>,
+  disputes: List<Text>,
 }
 
 Properties is Json { writes_null = true }
@@ -52,8 +53,10 @@ fn features(results: Results) -> List<Feature> {
     }
   }
 
-  neighbors = neighbors_of(results)
-  List.filled_by(results.fields.size, at => feature(results.fields[at], neighbors[at]))
+  neighbors = neighbors_of(results.fields, results.overlaps)
+  disputes = results.overlaps.filter(overlap => results.kind_of(overlap) is :dispute)
+  rivals = neighbors_of(results.fields, disputes)
+  List.filled_by(results.fields.size, at => feature(results.fields[at], neighbors[at], rivals[at]))
 }
 
 // The feature is the field's, and its only ring is the outline of the field's last survey.
@@ -75,19 +78,17 @@ spec fn is_ring_of(ring: [List<Degrees>], shape: Outline) -> Bool {
     }
 }
 
-// Returns, for each field, the ids of those that it overlaps.
-fn neighbors_of(results: Results) -> List<List<Text>> {
-  claim result.size == results.fields.size
-  claim every overlap in results.overlaps { name_each_other(result, results.fields, overlap) }
+// Returns, for each field, the ids of those that it has one of these overlaps with.
+fn neighbors_of(all_fields: [Field], overlaps: [Overlap]) -> List<List<Text>> {
+  claim result.size == all_fields.size
+  claim every overlap in overlaps { name_each_other(result, all_fields, overlap) }
 
-  var neighbors = List.filled(results.fields.size, List<Text>())
-  for done, overlap in results.overlaps {
-    invariant every earlier in results.overlaps[..done] {
-      name_each_other(neighbors, results.fields, earlier)
-    }
+  var neighbors = List.filled(all_fields.size, List<Text>())
+  for done, overlap in overlaps {
+    invariant every earlier in overlaps[..done] { name_each_other(neighbors, all_fields, earlier) }
 
-    neighbors[overlap.first].push(results.fields[overlap.second].id())
-    neighbors[overlap.second].push(results.fields[overlap.first].id())
+    neighbors[overlap.first].push(all_fields[overlap.second].id())
+    neighbors[overlap.second].push(all_fields[overlap.first].id())
   }
 
   neighbors
@@ -98,7 +99,7 @@ spec fn name_each_other(neighbors: [List<Text>], all_fields: [Field], overlap: O
     and neighbors[overlap.second].has(all_fields[overlap.first].id())
 }
 
-fn feature(field: Field, overlaps: [Text]) -> Feature {
+fn feature(field: Field, overlaps: [Text], disputes: [Text]) -> Feature {
   claim shows(result, field) and result.properties.overlaps == overlaps
 
   latest = field.latest()
@@ -116,6 +117,7 @@ fn feature(field: Field, overlaps: [Text]) -> Feature {
     change_since_previous_pct: field.previous()
       .map(previous => { figures.percent_change(previous.outline.area(), area) }),
     overlaps,
+    disputes,
   }
 
   geometry = Polygon { kind: "Polygon", coordinates: [coordinates(latest.outline)] }

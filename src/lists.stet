@@ -69,7 +69,7 @@ fn survey_row(field: Field, at: Size) -> List<Text> {
 // The largest come first, since neighbors' outlines nearly always overlap by a sliver.
 pub fn overlaps(results: Results) -> Text {
   sheet(
-    "field_a,farmer_a,field_b,farmer_b,same_farmer,overlap_m2,pct_of_a,pct_of_b",
+    "field_a,farmer_a,field_b,farmer_b,same_farmer,overlap_m2,pct_of_a,pct_of_b,depth_m,kind",
     overlap_rows(results),
   )
 }
@@ -86,9 +86,7 @@ fn overlap_rows(results: Results) -> List<List<Text>> {
     }
   }
 
-  results.overlaps
-    .sorted_by(overlap => -overlap.area)
-    .map(overlap => overlap_row(results.fields, overlap))
+  results.overlaps.sorted_by(overlap => -overlap.area).map(overlap => overlap_row(results, overlap))
 }
 
 spec fn names_both(row: [Text], a: Field, b: Field) -> Bool {
@@ -99,11 +97,11 @@ spec fn names_both(row: [Text], a: Field, b: Field) -> Bool {
     and row[3] == b.farmer
 }
 
-fn overlap_row(all_fields: [Field], overlap: Overlap) -> List<Text> {
-  claim names_both(result, all_fields[overlap.first], all_fields[overlap.second])
+fn overlap_row(results: Results, overlap: Overlap) -> List<Text> {
+  claim names_both(result, results.fields[overlap.first], results.fields[overlap.second])
 
-  a = all_fields[overlap.first]
-  b = all_fields[overlap.second]
+  a = results.fields[overlap.first]
+  b = results.fields[overlap.second]
   [
     a.id(),
     a.farmer,
@@ -113,6 +111,8 @@ fn overlap_row(all_fields: [Field], overlap: Overlap) -> List<Text> {
     "{tenths(overlap.area)}",
     "{percent(overlap.area, a.latest().outline.area())}",
     "{percent(overlap.area, b.latest().outline.area())}",
+    "{overlap.ground.depth}",
+    results.kind_of(overlap).name,
   ]
 }
 

@@ -18,6 +18,7 @@ type Gap = F64 where 3 <= it <= 1000, "has to be from 3 to 1000 meters"
 type Tolerance = F64 where it >= 0.1, "has to be at least 0.1 meters"
 type Area = F64 where it >= 1, "has to be at least 1 square meter"
 type Accuracy = F64 where it > 0, "has to be more than 0 meters"
+type Drift = F64 where 1 <= it <= 100, "has to be from 1 to 100 meters"
 
 // Turns walks around fields into simple outlines, and lists overlaps and plots to walk again.
 data Options {
@@ -28,6 +29,7 @@ data Options {
   tolerance: Tolerance = 3,  // how far a side may stray from the track to save a corner
   min_area: Area = 200,  // a loop of less than this is removed
   max_accuracy: Accuracy = 20,  // a fix whose accuracy is worse than this is dropped
+  max_drift: Drift = 8,  // the deepest overlap or change that may be taken for GPS drift
 }
 
 Options is cli.Cli {
@@ -38,6 +40,7 @@ Options is cli.Cli {
   tolerance as "--tolerance METERS"
   min_area as "--min-area M2"
   max_accuracy as "--max-accuracy METERS"
+  max_drift as "--max-drift METERS"
 }
 
 fn Options.rules(self) -> Rules {
@@ -47,6 +50,7 @@ fn Options.rules(self) -> Rules {
     tolerance: @tolerance,
     min_area: @min_area,
     max_accuracy: @max_accuracy,
+    max_drift: @max_drift,
   }
 }
 

@@ -80,7 +80,7 @@ test "the lists have each survey, overlap and plot to walk again" with scenarios
       "amina-1,amina,w3,2026-01-03T08:00:00Z,yes,2194.8,2190.4,-0.2,10.0,4,0.9,no,0,0.0",
       "otieno-1,otieno,w2,2026-01-02T08:00:00Z,yes,1594.3,1591.2,-0.2,,4,0.7,no,0,0.0",
     ]
-    expect rows_of("overlaps.csv") == ["amina-1,amina,otieno-1,otieno,no,193.8,8.8,12.2"]
+    expect rows_of("overlaps.csv") == ["amina-1,amina,otieno-1,otieno,no,193.8,8.8,12.2,5.0,drift"]
     expect rows_of("walk-again.csv")
       == ["wanjiru,w4,2026-01-04T08:00:00Z,no,gap,30.0,-0.2990956,36.0702246,{Reason.gap.advice}"]
   })
@@ -112,6 +112,13 @@ test "the options reach the rules" with scenarios {
     expect run_command("in.csv -o out --tolerance 50").exit_code == 0
     expect output("fields.geojson").count(`"corners":3,`) == 2
 
+    expect run_command("in.csv -o out --max-drift 1").exit_code == 0
+    expect aminas("overlaps.csv", "kind") == ["dispute"]
+    expect output("fields.geojson").contains(`"overlaps":["otieno-1"],"disputes":["otieno-1"]`)
+    expect output("fields.geojson").contains(`"overlaps":["amina-1"],"disputes":["amina-1"]`)
+    expect run_command("in.csv -o out --max-drift 100").exit_code == 0
+    expect aminas("overlaps.csv", "kind") == ["drift"]
+
     write_file(
       "poor.csv",
       csv_of(village()).replace("\n", ",25\n").replace("lon,25", "lon,accuracy"),
@@ -139,6 +146,7 @@ test "bad options and bad input exit with 2, and write nothing" with scenarios {
       == CommandResult { exit_code: 2, stderr: "walk2field: x.csv: no such file or folder\n" }
     for option in [
       "--max-corners 2", "--max-gap 2", "--max-gap nan", "--tolerance 0", "--min-area 0",
+      "--max-drift 0.9", "--max-drift 100.1", "--max-drift nan", "--max-drift far",
     ] {
       expect run_command("in.csv -o out {option}").exit_code == 2
     }

@@ -1,9 +1,12 @@
-// Finds the fields that cover the same ground.
+// Finds the fields that cover the same ground, and tells which of them are in dispute.
+import ./depth { Ground }
+import ./doubt
 import ./earth { Position }
 import ./outline { Outline }
+import ./survey { Survey }
 
 // `first` and `second` are indexes of the outlines, and the area is in square meters.
-pub data Overlap { first: Size, second: Size, area: F64 }
+pub data Overlap { first: Size, second: Size, area: F64, ground: Ground }
 
 // Less than this, about the size of a hand, may just come from rounding a shared side.
 const least_overlap = 0.01
@@ -27,7 +30,10 @@ pub fn find_overlaps(outlines: [Outline]) -> List<Overlap> {
 
       if not boxes[first].meets(boxes[second]) { continue }
       area = earth.shared_area(outlines[first].corners, outlines[second].corners)
-      if area >= least_overlap { overlaps.push(Overlap { first, second, area }) }
+      if area >= least_overlap {
+        ground = depth.measure(outlines[first], outlines[second], :shared)
+        overlaps.push(Overlap { first, second, area, ground })
+      }
     }
   }
 
@@ -45,6 +51,16 @@ spec fn lists_overlaps(outlines: [Outline], overlaps: [Overlap], second: Int, co
       any found in overlaps { found.first == first and found.second == second }
     }
   }
+}
+
+pub type Kind = drift | unsure | duplicate | dispute
+
+// The surveys are those whose outlines overlap.
+pub fn Overlap.kind(self, a: Survey, b: Survey, max_drift: F64) -> Kind {
+  is_shallow = not @ground.is_deeper_than(max_drift)
+  if is_shallow and @area <= min(a.outline.area(), b.outline.area()) / 2 { return :drift }
+  if doubt.is_in_doubt(@ground, a, b) { return :unsure }
+  if a.walk.farmer == b.walk.farmer { :duplicate } else { :dispute }
 }
 
 data Bounds { west: Int, east: Int, south: Int, north: Int }

@@ -1,3 +1,5 @@
+import ./figures { Tenths }
+import ./phone { survey_of }
 import ./plane { Point }
 import ./shapes { is_within_percent, l_shape, outline_of, points, rectangle }
 
@@ -16,6 +18,30 @@ test "fields that only share a side don't overlap" {
   expect overlaps_of(l_shape(), rectangle(40, 40, 40, 40)).is_empty()
   expect overlaps_of(points([(0, 0), (70, 0), (0, 90)]), points([(70, 0), (70, 90), (0, 90)]))
     .is_empty()
+}
+
+test "an overlap gets the first kind that fits" {
+  large = Survey { ..survey_of("amina", 1, rectangle(0, 0, 80, 50)), accuracy: 4 }
+  small = Survey { ..survey_of("otieno", 1, rectangle(0, 0, 20, 20)), accuracy: 3 }
+  (own, rough) = (Survey { ..small, walk: large.walk }, Survey { ..small, is_rough: true })
+  half = small.outline.area() / 2
+  cases: List<(F64, Tenths, Survey, Kind)> = [
+    (half, 8.1, small, :drift),
+    (half, 8.1, own, :drift),
+    (half, 8.1, rough, :drift),
+    (1, 8.2, small, :dispute),
+    (1, 8.2, own, :duplicate),
+    (1, 8.2, rough, :unsure),
+    (half + 1, 7.1, small, :dispute),
+    (half + 1, 7.0, small, :unsure),
+    (half + 1, 7.0, own, :unsure),
+  ]
+
+  for (area, meters, other, kind) in cases {
+    ground = Ground { area, depth: meters, place: none }
+    found = Overlap { first: 0, second: 1, area, ground }
+    expect found.kind(large, other, 8.1) == kind and found.kind(other, large, 8.1) == kind
+  }
 }
 
 type Cell = Int where 0 <= it <= 5

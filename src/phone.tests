@@ -63,6 +63,7 @@ pub const usual_rules = Rules {
   tolerance: 3,
   min_area: 200,
   max_accuracy: 20,
+  max_drift: 8,
 }
 
 // The survey of a flawless walk around these corners. The walk is named after its day.

@@ -14,6 +14,7 @@ pub data Rules {
   tolerance: F64,
   min_area: F64,
   max_accuracy: F64,
+  max_drift: F64,
 }
 
 // `walked_area` is the circuit's area before it was simplified, and `shift` is the farthest that
