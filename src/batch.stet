@@ -1,14 +1,16 @@
 // Takes all of the walks to the results that are reported.
+import ./changes { Change }
 import ./fields { Field }
 import ./overlaps { Overlap }
 import ./survey { Rejection, Rules, Survey }
 import ./tracks { Walk, WalkId }
 
-// The overlaps refer to `fields` by index. A rejected walk is in `redone` if a later one has made
-// up for it, and otherwise in `to_walk_again`.
+// The overlaps refer to `fields` by index, and there's a history for each field. A rejected walk is
+// in `redone` if a later one has made up for it, and otherwise in `to_walk_again`.
 pub type Results {
   pub readonly fields: List<Field>,
   pub readonly overlaps: List<Overlap>,
+  pub readonly histories: List<List<Change>>,
   pub readonly to_walk_again: List<Rejection>,
   pub readonly redone: List<Rejection>,
   pub readonly max_drift: F64,
@@ -71,6 +73,7 @@ pub fn process(walks: [Walk], rules: Rules) -> Results {
 
   gathered = fields.gather(surveys)
   found = overlaps.find_overlaps(gathered.map(field => field.latest().outline))
+  histories = gathered.map(field => changes.history(field.surveys, rules.max_drift))
   var to_walk_again = List<Rejection>(), redone = List<Rejection>()
   for at, rejection in rejections {
     invariant to_walk_again.size + redone.size == at
@@ -86,7 +89,14 @@ pub fn process(walks: [Walk], rules: Rules) -> Results {
     }
   }
 
-  Results { fields: gathered, overlaps: found, to_walk_again, redone, max_drift: rules.max_drift }
+  Results {
+    fields: gathered,
+    overlaps: found,
+    histories,
+    to_walk_again,
+    redone,
+    max_drift: rules.max_drift,
+  }
 }
 
 pub spec fn times_rejected(rejections: [Rejection], id: WalkId) -> Int {

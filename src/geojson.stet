@@ -1,6 +1,7 @@
 // Writes the fields as a GeoJSON FeatureCollection (RFC 7946), with one feature on each line.
 import json { Json }
 import ./batch { Results }
+import ./changes { Change }
 import ./fields { Field }
 import ./figures { Acres, Degrees, Tenths }
 import ./outline { Outline }
@@ -25,6 +26,7 @@ data Properties {
   change_since_previous_pct: Tenths?,
   overlaps: List<Text>,
   disputes: List<Text>,
+  change: Text?,
 }
 
 Properties is Json { writes_null = true }
@@ -56,7 +58,9 @@ fn features(results: Results) -> List<Feature> {
   neighbors = neighbors_of(results.fields, results.overlaps)
   disputes = results.overlaps.filter(overlap => results.kind_of(overlap) is :dispute)
   rivals = neighbors_of(results.fields, disputes)
-  List.filled_by(results.fields.size, at => feature(results.fields[at], neighbors[at], rivals[at]))
+  List.filled_by(results.fields.size, at => {
+    feature(results.fields[at], neighbors[at], rivals[at], results.histories[at].last())
+  })
 }
 
 // The feature is the field's, and its only ring is the outline of the field's last survey.
@@ -99,7 +103,7 @@ spec fn name_each_other(neighbors: [List<Text>], all_fields: [Field], overlap: O
     and neighbors[overlap.second].has(all_fields[overlap.first].id())
 }
 
-fn feature(field: Field, overlaps: [Text], disputes: [Text]) -> Feature {
+fn feature(field: Field, overlaps: [Text], disputes: [Text], change: Change?) -> Feature {
   claim shows(result, field) and result.properties.overlaps == overlaps
 
   latest = field.latest()
@@ -118,6 +122,7 @@ fn feature(field: Field, overlaps: [Text], disputes: [Text]) -> Feature {
       .map(previous => { figures.percent_change(previous.outline.area(), area) }),
     overlaps,
     disputes,
+    change: change.map(newest => "{newest.kind.name}"),
   }
 
   geometry = Polygon { kind: "Polygon", coordinates: [coordinates(latest.outline)] }

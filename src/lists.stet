@@ -1,17 +1,19 @@
 // Writes the CSV lists that people read in a spreadsheet.
 import csv
 import ./batch { Results }
+import ./changes { Change }
 import ./fields { Field }
 import ./figures { percent, percent_change, tenths }
 import ./overlaps { Overlap }
 import ./survey { Rejection, Rules }
 import ./tracks { Walk, WalkId }
 
-// One row for each usable walk, with its changes in area.
+// One row for each usable walk, with its changes in area and since its baseline.
 pub fn surveys(results: Results) -> Text {
   sheet(
     "field,farmer,walk,walked_at,exported,walked_area_m2,outline_area_m2,simplifying_change_pct,"
-      + "change_since_previous_pct,corners,max_shift_m,rough,dropped_fixes,accuracy_m",
+      + "change_since_previous_pct,corners,max_shift_m,rough,dropped_fixes,accuracy_m,"
+      + "baseline_walked_at,gained_m2,lost_m2,change_depth_m,change",
     survey_rows(results),
   )
 }
@@ -22,8 +24,10 @@ fn survey_rows(results: Results) -> List<List<Text>> {
   }
 
   var rows = List<List<Text>>()
-  for field in results.fields {
-    for at in 0..field.surveys.size { rows.push(survey_row(field, at)) }
+  for index, field in results.fields {
+    for at in 0..field.surveys.size {
+      rows.push(survey_row(field, at, results.histories[index].get(at - 1)))
+    }
   }
 
   rows
@@ -37,7 +41,7 @@ spec fn names(row: [Text], column: Size, id: WalkId) -> Bool {
     and row[column + 2] == id.walked_at
 }
 
-fn survey_row(field: Field, at: Size) -> List<Text> {
+fn survey_row(field: Field, at: Size, since_baseline: Change?) -> List<Text> {
   claim every id: WalkId { names(result, 1, id) == (field.surveys[at].walk == id) }
 
   this = field.surveys[at]
@@ -63,6 +67,17 @@ fn survey_row(field: Field, at: Size) -> List<Text> {
     yes_or_no(this.is_rough),
     "{this.dropped_fixes}",
     this.accuracy.to_fixed(1),  // A phone's figure may be too large for Tenths.
+  ] + change_cells(field, since_baseline)
+}
+
+fn change_cells(field: Field, since_baseline: Change?) -> List<Text> {
+  change = since_baseline else return ["", "", "", "", ""]
+  [
+    field.surveys[change.baseline].walk.walked_at,
+    "{tenths(change.gained.area)}",
+    "{tenths(change.lost.area)}",
+    "{change.deeper_ground().depth}",
+    change.kind.name,
   ]
 }
 

@@ -76,9 +76,10 @@ test "the lists have each survey, overlap and plot to walk again" with scenarios
   with_village(() => {
     expect run_command("in.csv --out out").exit_code == 0
     expect rows_of("surveys.csv") == [
-      "amina-1,amina,w1,2026-01-01T08:00:00Z,no,1994.9,1991.0,-0.2,,4,0.9,no,0,0.0",
-      "amina-1,amina,w3,2026-01-03T08:00:00Z,yes,2194.8,2190.4,-0.2,10.0,4,0.9,no,0,0.0",
-      "otieno-1,otieno,w2,2026-01-02T08:00:00Z,yes,1594.3,1591.2,-0.2,,4,0.7,no,0,0.0",
+      "amina-1,amina,w1,2026-01-01T08:00:00Z,no,1994.9,1991.0,-0.2,,4,0.9,no,0,0.0,,,,,",
+      "amina-1,amina,w3,2026-01-03T08:00:00Z,yes,2194.8,2190.4,-0.2,10.0,4,0.9,no,0,0.0,"
+        + "2026-01-01T08:00:00Z,199.6,0.2,5.1,same",
+      "otieno-1,otieno,w2,2026-01-02T08:00:00Z,yes,1594.3,1591.2,-0.2,,4,0.7,no,0,0.0,,,,,",
     ]
     expect rows_of("overlaps.csv") == ["amina-1,amina,otieno-1,otieno,no,193.8,8.8,12.2,5.0,drift"]
     expect rows_of("walk-again.csv")
@@ -114,6 +115,7 @@ test "the options reach the rules" with scenarios {
 
     expect run_command("in.csv -o out --max-drift 1").exit_code == 0
     expect aminas("overlaps.csv", "kind") == ["dispute"]
+    expect aminas("surveys.csv", "change") == ["", "grown"]
     expect output("fields.geojson").contains(`"overlaps":["otieno-1"],"disputes":["otieno-1"]`)
     expect output("fields.geojson").contains(`"overlaps":["amina-1"],"disputes":["amina-1"]`)
     expect run_command("in.csv -o out --max-drift 100").exit_code == 0
