@@ -7,6 +7,7 @@ import ./figures { percent, percent_change, tenths }
 import ./overlaps { Overlap }
 import ./survey { Rejection, Rules }
 import ./tracks { Walk, WalkId }
+import ./visits { Visit }
 
 // One row for each usable walk, with its changes in area and since its baseline.
 pub fn surveys(results: Results) -> Text {
@@ -128,6 +129,33 @@ fn overlap_row(results: Results, overlap: Overlap) -> List<Text> {
     "{percent(overlap.area, b.latest().outline.area())}",
     "{overlap.ground.depth}",
     results.kind_of(overlap).name,
+  ]
+}
+
+// One row for each overlap or change that drift doesn't explain, with the most pressing first.
+pub fn to_visit(results: Results) -> Text {
+  sheet(
+    "kind,field,farmer,other_field,other_farmer,area_m2,depth_m,latitude,longitude,advice",
+    visit_rows(results),
+  )
+}
+
+fn visit_rows(results: Results) -> List<List<Text>> {
+  visits.to_visit(results).map(visit => visit_row(visit))
+}
+
+fn visit_row(visit: Visit) -> List<Text> {
+  [
+    visit.reason.kind,
+    visit.field,
+    visit.farmer,
+    visit.other_field,
+    visit.other_farmer,
+    "{visit.area}",
+    "{visit.deepest.depth}",
+    visit.deepest.place.map(place => "{figures.degrees(place.latitude)}") else "",
+    visit.deepest.place.map(place => "{figures.degrees(place.longitude)}") else "",
+    visit.reason.advice,
   ]
 }
 

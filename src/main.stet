@@ -10,6 +10,7 @@ import ./lists
 import ./outline { CornerLimit }
 import ./survey { Rules }
 import ./tracks { Tracks, Walk }
+import ./visits
 
 type Files = List<cli.File> where it.size > 0
 
@@ -74,6 +75,7 @@ table Output | file_name: Str {
   surveys    | "surveys.csv"
   overlaps   | "overlaps.csv"
   walk_again | "walk-again.csv"
+  to_visit   | "to-visit.csv"
   outlines   | "fields.geojson"
 }
 
@@ -82,6 +84,7 @@ fn Output.contents(self, results: Results) -> Text {
     :surveys => lists.surveys(results)
     :overlaps => lists.overlaps(results)
     :walk_again => lists.walk_again(results)
+    :to_visit => lists.to_visit(results)
     :outlines => geojson.feature_collection(results)
   }
 }
@@ -116,12 +119,17 @@ fn run(options: Options) {
 
 fn summary(walk_count: Int, results: Results) -> Text {
   rough = results.fields.count(field => field.latest().is_rough)
+  groups = visits.to_visit(results).map(visit => visit.reason.group)
   """
     walks read:     {walk_count}
     fields:         {results.fields.size}
     rough outlines: {rough}
     overlaps:       {results.overlaps.size}
     to walk again:  {results.to_walk_again.size}
+    disputes:       {groups.count(group => group is :disputes)}
+    duplicates:     {groups.count(group => group is :duplicates)}
+    changed:        {groups.count(group => group is :changed)}
+    unsure:         {groups.count(group => group is :unsure)}
     """
 }
 

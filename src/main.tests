@@ -55,6 +55,10 @@ test "the outlines are written as GeoJSON, with a summary" with scenarios {
         rough outlines: 0
         overlaps:       1
         to walk again:  1
+        disputes:       0
+        duplicates:     0
+        changed:        0
+        unsure:         0
 
         """,
     }
@@ -87,6 +91,22 @@ test "the lists have each survey, overlap and plot to walk again" with scenarios
   })
 }
 
+test "to-visit.csv has what drift doesn't explain" with scenarios {
+  with_village(() => {
+    header = "\u{feff}kind,field,farmer,other_field,other_farmer,area_m2,depth_m,latitude,"
+      + "longitude,advice\n"
+    expect run_command("in.csv --out out").exit_code == 0
+    expect output("to-visit.csv") == header
+
+    expect run_command("in.csv --out out --max-drift 4").exit_code == 0
+    expect rows_of("to-visit.csv") == [
+      "dispute,amina-1,amina,otieno-1,otieno,193.8,5.0,-0.2998194,36.0704496,"
+        + visits.Reason.dispute.advice,
+      "grown,amina-1,amina,,,199.8,5.1,-0.2996391,36.0704940," + visits.Reason.grown.advice,
+    ]
+  })
+}
+
 test "a plot that has been walked again is no longer asked for" with scenarios {
   with_village(() => {
     write_file("later.csv", csv_of([lap_of("wanjiru", 5, rectangle(2, 102, 50, 50))]))
@@ -101,6 +121,10 @@ test "a farmer's name can't run as a formula in a spreadsheet" with scenarios {
     write_file("in.csv", csv_of(village()).replace("wanjiru", "=1+1"))
     expect run_command("in.csv --out out").exit_code == 0
     expect rows_of("walk-again.csv")[0].contains("'=1+1")
+
+    write_file("in.csv", csv_of(village()).replace("otieno", "=1+1"))
+    expect run_command("in.csv --out out --max-drift 1").exit_code == 0
+    expect rows_of("to-visit.csv")[0].starts_with("dispute,amina-1,amina,'=1+1-1,'=1+1,")
   })
 }
 
@@ -204,7 +228,26 @@ const across_and_around: List<(F64, F64)> = [
   (40, 0),
 ]
 
-fn with_results(walks: [Walk], fields: Int, overlaps: Int, to_walk_again: Int, scene: fn()) {
+// The summary's last four lines.
+data ToVisit { disputes: Int = 0, duplicates: Int = 0, changed: Int = 0, unsure: Int = 0 }
+
+fn ToVisit.lines(self) -> Text {
+  """
+    disputes:       {@disputes}
+    duplicates:     {@duplicates}
+    changed:        {@changed}
+    unsure:         {@unsure}
+    """
+}
+
+fn with_results(
+  walks: [Walk],
+  fields: Int,
+  overlaps: Int,
+  to_walk_again: Int,
+  scene: fn(),
+  to_visit: ToVisit = ToVisit {},
+) {
   scenarios.run(main, autostart: false, () => {
     write_file("in.csv", csv_of(walks))
     expect run_command("in.csv --out out") == CommandResult {
@@ -214,6 +257,7 @@ fn with_results(walks: [Walk], fields: Int, overlaps: Int, to_walk_again: Int, s
         rough outlines: 0
         overlaps:       {overlaps}
         to walk again:  {to_walk_again}
+        {to_visit.lines()}
 
         """,
     }
@@ -240,11 +284,16 @@ fn has_whole_field() -> Bool {
     and are_near(aminas("surveys.csv", "outline_area_m2"), 4000, 2)
 }
 
+const one_dispute = ToVisit { disputes: 1 }
+
+fn expect_overlap_of_whole_field() {
+  expect has_whole_field() and are_near(aminas("overlaps.csv", "overlap_m2"), 400, 5)
+}
+
 test "a walk that crosses the field gives all of it, and its overlap" with scenarios {
   neighbor = stroll("otieno", 2, [(-30, 5), (10, 5), (10, 45), (-30, 45), (-30, 5)])
-  with_results([stroll("amina", 1, across_and_around), neighbor], 2, 1, 0, () => {
-    expect has_whole_field() and are_near(aminas("overlaps.csv", "overlap_m2"), 400, 5)
-  })
+  walk = stroll("amina", 1, across_and_around)
+  with_results([walk, neighbor], 2, 1, 0, () => expect_overlap_of_whole_field(), one_dispute)
 }
 
 test "a walk that crosses the field repeats its earlier survey" with scenarios {
@@ -314,9 +363,7 @@ test "a lap that doubles back along its way in repeats its earlier survey" with 
 test "a lap that doubles back along a whole side gives the field and its overlap" with scenarios {
   walk = stroll("amina", 1, [(0, -60), (0, 50), (0, 0), (80, 0), (80, 50), (0, 50)])
   neighbor = stroll("otieno", 2, [(-30, 5), (10, 5), (10, 45), (-30, 45), (-30, 5)])
-  with_results([walk, neighbor], 2, 1, 0, () => {
-    expect has_whole_field() and are_near(aminas("overlaps.csv", "overlap_m2"), 400, 5)
-  })
+  with_results([walk, neighbor], 2, 1, 0, () => expect_overlap_of_whole_field(), one_dispute)
 }
 
 // Expects that the walk is sent back for a gap of this many meters, whose middle is at this place.
@@ -562,6 +609,8 @@ fn shrinking_field(in_march: Str, in_june: Str) -> List<Walk> {
   ]
 }
 
+const one_change = ToVisit { changed: 1 }
+
 fn expect_junes_outline() {
   expect aminas("surveys.csv", "walked_at") == ["2026-03-14T08:00:00Z", "2026-06-14T08:00:00Z"]
   expect aminas("surveys.csv", "exported") == ["no", "yes"]
@@ -571,12 +620,13 @@ fn expect_junes_outline() {
 }
 
 test "a name that's used again months later is a new survey" with scenarios {
-  with_results(shrinking_field("plot", "plot"), 2, 0, 0, () => expect_junes_outline())
+  with_results(shrinking_field("plot", "plot"), 2, 0, 0, () => expect_junes_outline(), one_change)
 }
 
 test "the newest survey is exported, whatever the walks are called" with scenarios {
   (in_march, in_june) = each(("march", "june"), ("a", "b"))
-  with_results(shrinking_field(in_march, in_june), 2, 0, 0, () => expect_junes_outline())
+  walks = shrinking_field(in_march, in_june)
+  with_results(walks, 2, 0, 0, () => expect_junes_outline(), one_change)
 }
 
 // The agent takes a break halfway around a field of 4,000 square meters.
