@@ -648,3 +648,212 @@ test "a break of six hours is one walk, and a second more makes two" with scenar
       == [["otieno", "june", "2026-01-01T08:00:00Z"], ["otieno", "june", "2026-01-01T14:02:11Z"]]
   })
 }
+
+// A rectangle's west, south, east and north hedges.
+type Hedges = (F64, F64, F64, F64)
+
+// Returns the rows of a lap, whose fixes all give this accuracy.
+fn plot(farmer: Str, day: Int, hedges: Hedges, accuracy: Str = "") -> Text {
+  (west, south, east, north) = hedges
+  corners = [(west, south), (east, south), (east, north), (west, north), (west, south)]
+  rows_with(stroll(farmer, day, corners), accuracy)
+}
+
+fn rows_with(walk: Walk, accuracy: Str) -> Text {
+  csv_of([walk]).lines()[1..].map(row => "{row},{accuracy}\n").join("")
+}
+
+// Expects that to-visit.csv has these kinds and fields in this order, and that the summary counts
+// them.
+fn with_visits(plots: [Text], options: Str, expected: [Text], scene: fn()) {
+  scenarios.run(main, autostart: false, () => {
+    write_file("in.csv", "farmer,walk,time,lat,lon,accuracy\n" + plots.join(""))
+    summary = run_command("in.csv --out out {options}".trim()).stdout
+    rows = csv.rows(output("to-visit.csv"), ',')[1..]
+    expect rows.map(row => "{row[0]} {row[1]} {row[3]}".words().list().join(" ")) == expected
+
+    counts = ToVisit {
+      disputes: rows.count(row => row[0] == "dispute"),
+      duplicates: rows.count(row => row[0] == "duplicate"),
+      changed: rows.count(row => row[0] is "grown" | "shrunk" | "moved"),
+      unsure: rows.count(row => row[0] == "unsure"),
+    }
+
+    expect summary.ends_with("to walk again:  0\n{counts.lines()}\n")
+    scene()
+  })
+}
+
+fn column_of(name: Str, heading: Str) -> List<Text> {
+  rows = csv.rows(output(name), ',')
+  column = rows[0].find(heading) else panic("{name} has no {heading}")
+  rows[1..].map(row => row[column])
+}
+
+// Simplifying moves a hedge a little, so the depths are rounded to meters.
+fn depths_to_visit() -> List<F64> {
+  column_of("to-visit.csv", "depth_m").filter_map(text => text.to_float()).map(m => m.round())
+}
+
+test "an overlap of 7 m is drift and one of 9 m is a dispute, unless less is allowed"
+    with scenarios {
+  plots = [
+    plot("amina", 1, (0, 0, 80, 50)),
+    plot("otieno", 1, (73, 5, 113, 45)),
+    plot("wanjiru", 1, (-31, 5, 9, 45)),
+  ]
+
+  if each(true, false) {
+    with_visits(plots, "", ["dispute amina-1 wanjiru-1"], () => {
+      expect column_of("overlaps.csv", "kind") == ["dispute", "drift"] and depths_to_visit() == [9]
+      expect output("fields.geojson")
+        .contains(`"overlaps":["otieno-1","wanjiru-1"],"disputes":["wanjiru-1"],"change":null`)
+    })
+  } else {
+    expected: List<Text> = ["dispute amina-1 wanjiru-1", "dispute amina-1 otieno-1"]
+    with_visits(plots, "--max-drift 5", expected, () => expect depths_to_visit() == [9, 7])
+  }
+}
+
+test "a thin strip that reaches far in, and a small plot that's claimed twice, are disputes"
+    with scenarios {
+  plots = [
+    plot("amina", 1, (0, 0, 80, 50)),
+    plot("otieno", 1, (50, 20, 150, 27)),
+    plot("wanjiru", 1, (300, 0, 320, 14)),
+    plot("kamau", 1, (300, 0, 320, 14)),
+  ]
+
+  with_visits(plots, "", ["dispute kamau-1 wanjiru-1", "dispute amina-1 otieno-1"], () => {
+    expect depths_to_visit() == [7, 25]
+  })
+}
+
+test "half of a farmer's own field is a duplicate" with scenarios {
+  plots = [plot("amina", 1, (0, 0, 80, 50)), plot("amina", 91, (0, 0, 40, 50))]
+  with_visits(plots, "", ["duplicate amina-1 amina-2"], () => {
+    expect output("fields.geojson").count(`"disputes":[]`) == 2
+  })
+}
+
+test "a hedge that moves 12 m is a change, and one that moves 5 m isn't" with scenarios {
+  plots = [
+    plot("amina", 1, (0, 0, 80, 50)),
+    plot("amina", 91, (0, 0, 68, 50)),
+    plot("otieno", 1, (300, 0, 380, 50)),
+    plot("otieno", 91, (300, 0, 375, 50)),
+    plot("wanjiru", 1, (600, 0, 680, 50)),
+    plot("wanjiru", 91, (612, 0, 692, 50)),
+    plot("kamau", 1, (900, 0, 1000, 7)),
+    plot("kamau", 91, (900, 0, 975, 7)),
+  ]
+
+  with_visits(plots, "", ["moved wanjiru-1", "shrunk amina-1", "shrunk kamau-1"], () => {
+    expect depths_to_visit() == [12, 12, 25]
+    expect are_near(column_of("to-visit.csv", "area_m2")[..1], 1200, 2)
+    expect are_near(aminas("surveys.csv", "lost_m2")[1..], 600, 2)
+  })
+}
+
+test "a hedge that creeps is listed, and a change that has been walked again isn't" with scenarios {
+  plots = [
+    plot("amina", 1, (0, 0, 80, 50)),
+    plot("amina", 91, (0, 0, 85, 50)),
+    plot("amina", 181, (0, 0, 90, 50)),
+    plot("otieno", 1, (300, 0, 380, 50)),
+    plot("otieno", 91, (300, 0, 392, 50)),
+    plot("otieno", 181, (300, 0, 392, 50)),
+  ]
+
+  with_visits(plots, "", ["grown amina-1"], () => {
+    expect column_of("surveys.csv", "change") == ["", "same", "grown", "", "grown", "same"]
+    (january, april) = ("2026-01-01T08:00:00Z", "2026-04-01T08:00:00Z")
+    expect column_of("surveys.csv", "baseline_walked_at")
+      == ["", january, january, "", january, april]
+  })
+}
+
+test "a poor signal makes an overlap or a change unsure, until there's a better one"
+    with scenarios {
+  plots = [
+    plot("amina", 1, (0, 0, 80, 50), "7"),
+    plot("otieno", 1, (68, 5, 108, 45), "7"),
+    plot("wanjiru", 1, (-28, 5, 12, 45), "3"),
+    plot("kamau", 1, (300, 0, 380, 50), "3"),
+    plot("kamau", 91, (300, 0, 368, 50), "12"),
+    plot("njeri", 1, (600, 0, 680, 50), "3"),
+    plot("njeri", 91, (600, 0, 668, 50), "12"),
+    plot("njeri", 181, (600, 0, 668, 50), "3"),
+    plot("baraka", 1, (900, 0, 980, 50), "12"),
+    plot("baraka", 91, (900, 0, 968, 50), "3"),
+    plot("baraka", 181, (900, 0, 968, 50), "3"),
+  ]
+
+  expected: List<Text> = [
+    "dispute amina-1 wanjiru-1",
+    "shrunk njeri-1",
+    "unsure kamau-1",
+    "unsure amina-1 otieno-1",
+  ]
+
+  with_visits(plots, "", expected, () => {
+    expect column_of("to-visit.csv", "advice")[2..].all(advice => advice.contains("better signal"))
+    expect aminas("surveys.csv", "accuracy_m") == ["7.0"]
+  })
+}
+
+const large_l: List<(F64, F64)> = [
+  (0, 0),
+  (120, 0),
+  (120, 40),
+  (50, 40),
+  (50, 100),
+  (0, 100),
+  (0, 0),
+]
+
+test "an overlap with a rough outline is unsure, and asks for more corners" with scenarios {
+  plots = [rows_with(stroll("amina", 1, large_l), ""), plot("otieno", 1, (50, 40, 120, 100))]
+  with_visits(plots, "--max-corners 4", ["unsure amina-1 otieno-1"], () => {
+    expect column_of("to-visit.csv", "advice")[0].contains("more corners")
+  })
+}
+
+test "a change from a rough baseline asks for more corners, though the newest isn't rough"
+    with scenarios {
+  notched = stroll("amina", 1, [(0, 0), (90, 0), (90, 70), (45, 40), (0, 70), (0, 0)])
+  plots = [rows_with(notched, "")] + [2, 3].map(day => plot("amina", day, (0, 0, 90, 70)))
+  with_visits(plots, "--max-corners 4", ["unsure amina-1"], () => {
+    expect aminas("surveys.csv", "rough") == ["yes", "no", "no"]
+    expect column_of("to-visit.csv", "advice")[0].contains("more corners")
+  })
+}
+
+test "the list goes by kind, then by area, then by the two fields" with scenarios {
+  // The plots that are walked first have the names that sort last.
+  plots = [
+    plot("z", 1, (0, 0, 40, 40)),
+    plot("y", 2, (0, 0, 40, 40)),
+    plot("x", 3, (0, 0, 40, 40)),
+    plot("d", 4, (200, 0, 300, 50)),
+    plot("d", 5, (200, 0, 250, 50)),
+    plot("c", 6, (400, 0, 600, 100)),
+    plot("c", 7, (400, 0, 630, 100)),
+    plot("e", 8, (700, 0, 900, 100)),
+    plot("e", 9, (700, 0, 860, 100)),
+    plot("a", 10, (1000, 0, 1200, 200), "20"),
+    plot("b", 11, (1170, 0, 1400, 200), "20"),
+  ]
+
+  expected: List<Text> = [
+    "dispute y-1 x-1",
+    "dispute z-1 x-1",
+    "dispute z-1 y-1",
+    "duplicate d-1 d-2",
+    "shrunk e-1",
+    "grown c-1",
+    "unsure a-1 b-1",
+  ]
+
+  with_visits(plots, "", expected, () => {})
+}
