@@ -60,6 +60,10 @@ fn try_corners(piece: [Point], boundary: [Segment], edit farthest: Farthest) -> 
     side = boundary.min_by(side => side.distance_to(point)) else panic("an outline has sides")
     meters = side.distance_to(point)
     if meters > farthest.meters { farthest = Farthest { meters, point } }
+
+    // Most pieces lie along a hedge, and one side rules them out.
+    reach = plane.farthest_from([side], piece)
+    if reach <= farthest.meters { return reach }
     nearest.push_unique(side)
   }
 
