@@ -2,7 +2,8 @@
 
 Turns the tracks of people walking around farms into simple field outlines. It drops pauses, jumps,
 small loops, second laps and the walk from the road, recognizes repeat surveys of one field, and
-lists overlaps and the plots that have to be walked again.
+lists overlaps and the plots that have to be walked again. It tells real disputes and changes from
+GPS drift, and makes a short list of where to send someone.
 
     stet build
     tmp/main examples/village.csv --out tmp/village
@@ -14,6 +15,10 @@ That prints:
     rough outlines: 0
     overlaps:       1
     to walk again:  1
+    disputes:       0
+    duplicates:     0
+    changed:        0
+    unsure:         0
 
 ## Input
 Give it one or more UTF-8 CSV files, with a row for each fix, in any order:
@@ -36,14 +41,16 @@ use a new name, or it's read as a second lap and the old outline is kept.
 | `--tolerance` | 3 m | How far a side may stray from the track to save a corner |
 | `--min-area` | 200 m² | A smaller loop is removed, so lower this for smaller plots |
 | `--max-accuracy` | 20 m | A fix whose accuracy is worse is dropped |
+| `--max-drift` | 8 m | The deepest overlap or change that may be taken for drift, from 1 to 100 |
 
 ## Output
 | File | What it has |
 |-|-|
-| fields.geojson | Each field's latest outline, its area in m² and acres, and the fields that it overlaps |
-| surveys.csv | Each usable walk, with the change in area from simplifying, and since the previous survey |
-| overlaps.csv | Each pair of fields that overlap, largest first |
+| fields.geojson | Each field's latest outline, its area in m² and acres, the fields that it overlaps and is in dispute with, and its newest change |
+| surveys.csv | Each usable walk, with the change in area from simplifying, and since the previous survey, its accuracy, and its change since its baseline |
+| overlaps.csv | Each pair of fields that overlap, largest first, with the depth and kind |
 | walk-again.csv | Each walk that couldn't be used, with why, where its gap is, and whether it has been redone |
+| to-visit.csv | Each overlap that isn't `drift`, and each field whose newest survey isn't `same`, with a place and advice |
 
 It exits with 0 once these are written, even if there are overlaps or plots to walk again. It exits
 with 2 for a bad option or row, having changed none of them, and with 3 if it can't write them. Each
@@ -56,6 +63,60 @@ A pause rounds off a corner within 8 m of it. Stopping for half a minute at ever
 16 m plot or an 8 m strip become a second field, whose overlap with the first is listed.
 2,000 walks take about 3 seconds. One walk's time grows with the square of its length, and is about
 5 seconds for a 40 km boundary.
+
+## Disputes, changes and drift
+Two outlines have shared ground, and ground that only one has. Such ground's **depth** is the
+greatest distance from a place in it to the farther of the two boundaries. So a hedge that's moved
+10 m gives 10, and a thin strip that's cut 25 m shorter gives 25. Depths are rounded up to tenths,
+and are up to 0.3 too great.
+
+A survey's **accuracy** is the median of its fixes', leaving out those worse than `--max-accuracy`,
+or 0 if they give none. Ground is **in doubt** if either outline is rough, or it's no deeper than the
+two accuracies together. An overlap gets the first kind that fits:
+
+| Kind | |
+|-|-|
+| `drift` | It's no deeper than `--max-drift`, and at most half of the smaller field |
+| `unsure` | It's in doubt |
+| `duplicate` | Both fields are one farmer's |
+| `dispute` | Any other |
+
+Each later survey is compared with its field's **baseline**. Ground that's gained or lost counts if
+it's deeper than `--max-drift` and not in doubt, and the change is `grown`, `shrunk`, or `moved` for
+both. If neither counts, it's `unsure` when either is that deep, and otherwise `same`. The baseline
+is the first survey, so that a hedge can't creep unnoticed. A later one takes its place if it's
+`grown`, `shrunk` or `moved`, or if it's `unsure` and more accurate. So a change leaves the list once
+another walk finds the field the same. A field that changes by 40% or more is read as a second
+field, and is usually listed as a `duplicate`.
+
+to-visit.csv has disputes first, then duplicates, changes and unsure rows, each with the largest
+first. Its place is where the depth is reached. The summary's last four lines count its rows.
+
+test/hedges.py walks 1,000 plots of about 60 by 50 m twice each. They share 1,935 hedges. With the
+default options, and no hedge moved, drift is taken for these:
+
+| Drift | Accuracy given | Disputes | Changes, of 1,000 | `unsure` rows |
+|-|-|-|-|-|
+| 1 m | none | none | none | none |
+| 2 m | none | 12 | 75 | none |
+| 2 m | 5 m | 1 | 10 | 76 |
+| 3 m | none | 119 | 489 | none |
+| 3 m | 7 m | 1 | 18 | 589 |
+
+Then 500 of the farmers push a hedge 15 m into the next plot, which should give a dispute and a
+change for each:
+
+| Drift | Accuracy given | Disputes missed | Changes missed | Only `unsure`, of all 1,000 |
+|-|-|-|-|-|
+| 1 m | none | none | none | none |
+| 2 m | none | 1 | 1 | none |
+| 2 m | 5 m | 1 | 1 | 10 |
+| 3 m | none | 12 | 11 | none |
+| 3 m | 7 m | 12 | 11 | 247 |
+
+The drift is a standard deviation both east and north, and wanders over about 100 seconds. A longer
+boundary gives it more chances to pass the limit. With 3 m of it the list is no longer short, and
+raising `--max-drift` shortens it at the cost of more misses.
 
 ## Losing the signal
 A gap is measured from the last fix before it to the first one after. Under trees, the signal may be
