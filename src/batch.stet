@@ -1,5 +1,6 @@
 // Takes all of the walks to the results that are reported.
 import ./changes { Change }
+import ./depth { Ground }
 import ./fields { Field }
 import ./overlaps { Overlap }
 import ./survey { Rejection, Rules, Survey }
@@ -19,6 +20,7 @@ pub type Results {
   claim every found in @overlaps {
     found.first < found.second < @fields.size
       and overlap(@fields[found.first], @fields[found.second])
+      and identical(found.ground, shared_ground(@fields[found.first], @fields[found.second]))
   }
   claim every second in 0..@fields.size {
     every first in 0..second {
@@ -28,8 +30,33 @@ pub type Results {
     }
   }
 
+  claim @histories.size == @fields.size
+  claim every at, field in @fields {
+    changes.is_history(@histories[at], field.surveys, @max_drift)
+  }
+
 pub spec fn overlap(a: Field, b: Field) -> Bool {
   overlaps.overlap(a.surveys[a.surveys.size - 1].outline, b.surveys[b.surveys.size - 1].outline)
+}
+
+spec fn shared_ground(a: Field, b: Field) -> Ground {
+  overlaps.shared_ground(
+    a.surveys[a.surveys.size - 1].outline,
+    b.surveys[b.surveys.size - 1].outline,
+  )
+}
+
+// The exported outlines of these two fields overlap, and more deeply than drift may.
+pub spec fn Results.overlap_deeply(self, first: Int, second: Int) -> Bool {
+  overlap(@fields[first], @fields[second])
+    and shared_ground(@fields[first], @fields[second]).is_deeper_than(@max_drift)
+}
+
+// The field's newest survey gained or lost ground since its baseline, more deeply than drift may.
+pub spec fn Results.has_changed(self, at: Int) -> Bool {
+  surveys = @fields[at].surveys
+  @histories[at].last() is some(change)
+    and changes.differs(surveys[change.baseline], surveys[surveys.size - 1], @max_drift)
 }
 
 pub fn Results.kind_of(self, found: Overlap) -> overlaps.Kind {
@@ -55,6 +82,8 @@ pub fn process(walks: [Walk], rules: Rules) -> Results {
   claim every field in result.fields {
     every held in field.surveys { held.outline.corners.size <= rules.max_corners }
   }
+
+  claim identical(result.max_drift, rules.max_drift)
 
   var surveys = List<Survey>(), rejections = List<Rejection>()
   for at, walk in walks {

@@ -41,8 +41,9 @@ test "an unsure survey only becomes the baseline if it's more accurate" {
 type Step = Int where 0 <= it <= 7
 type Accuracy = Int where 0 <= it <= 4
 data Plot { west: Step, east: Step, accuracy: Accuracy, is_rough: Bool }
+type Plots = List<Plot> where it.size > 0
 
-test "the changes are those that a plain model reads off the hedges" (plots: List<Plot>) {
+test "the changes are those that a plain model reads off the hedges" (plots: Plots) {
   sound = survey_of("amina", 1, rectangle(0, 0, 40, 40))
   surveys = plots.map(plot => Survey {
     ..sound,
@@ -54,7 +55,7 @@ test "the changes are those that a plain model reads off the hedges" (plots: Lis
   })
 
   changes = history(surveys, 8)
-  expect changes.size == max(plots.size - 1, 0)
+  expect changes.size == plots.size - 1
   var baseline = 0
   for at in 1..plots.size {
     (was, now) = (plots[baseline], plots[at])

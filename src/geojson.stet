@@ -44,6 +44,11 @@ pub fn feature_collection(results: Results) -> Text {
 fn features(results: Results) -> List<Feature> {
   claim result.size == results.fields.size
   claim every at, field in results.fields { shows(result[at], field) }
+  claim every at in 0..results.fields.size {
+    if results.has_changed(at) {
+      result[at].properties.change is some(kind) and kind != "same"
+    }
+  }
 
   // Each of two fields that overlap names the other.
   claim every second in 0..results.fields.size {

@@ -44,6 +44,8 @@ spec fn names(row: [Text], column: Size, id: WalkId) -> Bool {
 
 fn survey_row(field: Field, at: Size, since_baseline: Change?) -> List<Text> {
   claim every id: WalkId { names(result, 1, id) == (field.surveys[at].walk == id) }
+  claim result.size == 19
+  claim if since_baseline is some(change) { result[18] == change.kind.name }
 
   this = field.surveys[at]
   area = this.outline.area()
@@ -115,6 +117,8 @@ spec fn names_both(row: [Text], a: Field, b: Field) -> Bool {
 
 fn overlap_row(results: Results, overlap: Overlap) -> List<Text> {
   claim names_both(result, results.fields[overlap.first], results.fields[overlap.second])
+  claim result.size == 10
+  claim if overlap.ground.is_deeper_than(results.max_drift) { result[9] != "drift" }
 
   a = results.fields[overlap.first]
   b = results.fields[overlap.second]
@@ -141,10 +145,34 @@ pub fn to_visit(results: Results) -> Text {
 }
 
 fn visit_rows(results: Results) -> List<List<Text>> {
+  // No overlap or change that's deeper than drift is left off the list.
+  claim every second in 0..results.fields.size {
+    every first in 0..second {
+      if results.overlap_deeply(first, second) {
+        any row in result {
+          sends_to(row, results.fields[first].id(), results.fields[second].id())
+        }
+      }
+    }
+  }
+
+  claim every at, field in results.fields {
+    if results.has_changed(at) {
+      any row in result { sends_to(row, field.id(), "") }
+    }
+  }
+
   visits.to_visit(results).map(visit => visit_row(visit))
 }
 
+spec fn sends_to(row: [Text], field: Str, other_field: Str) -> Bool {
+  row.size > 3 and row[1] == field and row[3] == other_field
+}
+
 fn visit_row(visit: Visit) -> List<Text> {
+  claim sends_to(result, visit.field, visit.other_field)
+  claim result[0] != "drift" and result[0] != "same"
+
   [
     visit.reason.kind,
     visit.field,

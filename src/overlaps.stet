@@ -17,6 +17,7 @@ pub fn find_overlaps(outlines: [Outline]) -> List<Overlap> {
   claim every found in result {
     found.first < found.second < outlines.size
       and overlap(outlines[found.first], outlines[found.second])
+      and identical(found.ground, shared_ground(outlines[found.first], outlines[found.second]))
   }
 
   boxes = outlines.map(box_around)
@@ -44,6 +45,8 @@ pub spec fn overlap(a: Outline, b: Outline) -> Bool {
   box_around(a).meets(box_around(b)) and earth.shared_area(a.corners, b.corners) >= least_overlap
 }
 
+pub spec fn shared_ground(a: Outline, b: Outline) -> Ground { depth.measure(a, b, :shared) }
+
 // The outline's overlaps with the first `count` outlines are all listed.
 spec fn lists_overlaps(outlines: [Outline], overlaps: [Overlap], second: Int, count: Int) -> Bool {
   every first in 0..count {
@@ -57,6 +60,13 @@ pub type Kind = drift | unsure | duplicate | dispute
 
 // The surveys are those whose outlines overlap.
 pub fn Overlap.kind(self, a: Survey, b: Survey, max_drift: F64) -> Kind {
+  claim if @ground.is_deeper_than(max_drift) { result is not :drift }
+
+  // Nobody is said to be in dispute with themselves, or on the word of a rough outline.
+  claim if result is :dispute {
+    a.walk.farmer != b.walk.farmer and not (a.is_rough or b.is_rough)
+  }
+
   is_shallow = not @ground.is_deeper_than(max_drift)
   if is_shallow and @area <= min(a.outline.area(), b.outline.area()) / 2 { return :drift }
   if doubt.is_in_doubt(@ground, a, b) { return :unsure }

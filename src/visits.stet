@@ -32,12 +32,32 @@ pub data Visit {
 }
 
 pub fn to_visit(results: Results) -> List<Visit> {
+  claim every overlap in results.overlaps {
+    if overlap.ground.is_deeper_than(results.max_drift) {
+      any visit in result {
+        is_between(visit, results.fields[overlap.first], results.fields[overlap.second])
+      }
+    }
+  }
+
+  claim every at, field in results.fields {
+    if results.has_changed(at) {
+      any visit in result { is_change_of(visit, field) }
+    }
+  }
+
   var visits = List<Visit>()
   for overlap in results.overlaps {
     if visit_for_overlap(results, overlap) is some(visit) { visits.push(visit) }
   }
 
   for at, field in results.fields {
+    invariant every done in 0..at {
+      if results.has_changed(done) {
+        any visit in visits { is_change_of(visit, results.fields[done]) }
+      }
+    }
+
     change = results.histories[at].last() else continue
     if visit_for_change(field, change) is some(visit) { visits.push(visit) }
   }
@@ -47,6 +67,14 @@ pub fn to_visit(results: Results) -> List<Visit> {
   })
 
   visits
+}
+
+pub spec fn is_between(visit: Visit, a: Field, b: Field) -> Bool {
+  visit.field == a.id() and visit.other_field == b.id()
+}
+
+pub spec fn is_change_of(visit: Visit, field: Field) -> Bool {
+  visit.field == field.id() and visit.other_field == ""
 }
 
 fn visit_for_overlap(results: Results, overlap: Overlap) -> Visit? {
