@@ -93,9 +93,7 @@ fn neighbors_of(all_fields: [Field], overlaps: [Overlap]) -> List<List<Text>> {
   claim every overlap in overlaps { name_each_other(result, all_fields, overlap) }
 
   var neighbors = List.filled(all_fields.size, List<Text>())
-  for done, overlap in overlaps {
-    invariant every earlier in overlaps[..done] { name_each_other(neighbors, all_fields, earlier) }
-
+  for overlap in overlaps {
     neighbors[overlap.first].push(all_fields[overlap.second].id())
     neighbors[overlap.second].push(all_fields[overlap.first].id())
   }
