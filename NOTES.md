@@ -85,21 +85,10 @@ says what rule 12 takes for a straight crossing.
 - A return by another route stays on the list after its field is walked again, unless the ground
   between the two routes is surveyed too.
 - A step across the 180th meridian counts as a gap.
-- A ground's depth is the greatest distance from a place in it to the farther of the two boundaries.
-  It's given and judged in tenths of a meter, up to 0.3 too great but never too small.
-- A survey's accuracy is the median of its fixes' that are within `--max-accuracy`, the larger of two
-  middle ones, or 0. Ground is in doubt if either outline is rough, or it's no deeper than the two
-  accuracies together.
-- An overlap is the first that fits of `drift` (no deeper than `--max-drift`, and at most half of the
-  smaller field), `unsure` (in doubt), `duplicate` (one farmer's) and `dispute`.
-- Ground that's gained or lost since the baseline counts if it's deeper than `--max-drift` and not in
-  doubt, which gives `grown`, `shrunk` or `moved`. Otherwise it's `unsure` if either is that deep, or
-  else `same`. The baseline is the first survey, until one is `grown`, `shrunk` or `moved`, or is
-  `unsure` and more accurate.
-- to-visit.csv has each overlap that isn't `drift`, and each newest survey's change that isn't `same`.
-- Fixes on the way from the road, and jumps, count toward a survey's accuracy. It's written in tenths,
-  but judged as the phone gave it.
-- A change's areas and depth take in all ground that's gained and lost, even if it doesn't count.
+- Fixes on the way from the road, and jumps, count toward a survey's accuracy. Of two middle ones,
+  the larger is taken. It's written in tenths, but judged as the phone gave it.
+- A change's area is all that's gained and lost, even ground that doesn't count, and its depth is
+  the greater one.
 - to-visit.csv is sorted by areas as they're written, and by ids as text, so amina-10 comes before
   amina-2. An overlap's `field` is its `field_a` in overlaps.csv.
 - Where an outline is rough and the signal was poor too, the advice is more corners, since trying

@@ -86,8 +86,8 @@ it's deeper than `--max-drift` and not in doubt, and the change is `grown`, `shr
 both. If neither counts, it's `unsure` when either is that deep, and otherwise `same`. The baseline
 is the first survey, so that a hedge can't creep unnoticed. A later one takes its place if it's
 `grown`, `shrunk` or `moved`, or if it's `unsure` and more accurate. So a change leaves the list once
-another walk finds the field the same. A field that changes by 40% or more is read as a second
-field, and is usually listed as a `duplicate`.
+another walk finds the field the same. A survey that's too unlike its field, as when 40% of the
+ground is lost, is read as a second field, and is usually listed as a `duplicate`.
 
 to-visit.csv has disputes first, then duplicates, changes and unsure rows, each with the largest
 first. Its place is where the depth is reached. The summary's last four lines count its rows.
@@ -272,6 +272,19 @@ the options on from the command line.
 - **Overlaps are flagged.** It's proved that two exported outlines whose bounding boxes meet, and
   whose measured overlap is at least 0.01 m², have a row of overlaps.csv and name each other in
   their features. The measuring is only tested, against a model that shares no code with it.
+- **An overlap deeper than `--max-drift` is never `drift`, and is always in to-visit.csv.** It's
+  proved that if the measured depth of two exported outlines' overlap is over the limit, its row of
+  overlaps.csv doesn't say `drift`, and a row of to-visit.csv names both fields. It's also proved
+  that a `dispute` is between two farmers, neither of whose outlines is rough.
+- **A newest survey that gained or lost ground deeper than `--max-drift` is never `same`.** It's
+  proved that the baseline follows the rule above, and that a survey is `same` just when neither
+  measured depth is over the limit. If one is, for a newest survey, it's proved that the field's
+  feature doesn't say `same` and that to-visit.csv has a row for the field. That each row of
+  surveys.csv gets its own survey's change is only tested.
+- **Measuring a depth is only tested,** against a model that shares no code with it. So are its
+  place, comparing it with a limit, accuracy and doubt, the choice among the other kinds, and the
+  order and counts of to-visit.csv. test/hedges.py fails if a mistake under "Disputes, changes and
+  drift" becomes commoner.
 - **No walk disappears.** It's proved that a row of input which is accepted is kept, that the fix of
   each row that's kept is in a walk with its farmer and name, and that no walk is made twice. It's
   proved that each walk has exactly one row of surveys.csv and walk-again.csv together, with its

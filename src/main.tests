@@ -440,7 +440,7 @@ fn columns_of(name: Str, columns: [Size]) -> List<List<Text>> {
   csv.rows(output(name), ',')[1..].map(row => columns.map(column => row[column])).sorted()
 }
 
-data Listed { farmer: Text, walk: Text, overlaps: List<Text> }
+data Listed { farmer: Text, walk: Text, overlaps: List<Text>, disputes: List<Text>, change: Text? }
 data WrittenFeature { id: Text, properties: Listed }
 data WrittenCollection { features: List<WrittenFeature> }
 WrittenCollection is Json
@@ -479,6 +479,8 @@ test "the files have each walk, field and overlap that a plain model has" (jobs:
       farmer: farmers[job.farmer],
       walk: "{day}",
       overlaps: near.map(plot => plot.0),
+      disputes: near.filter(plot => plot.1.farmer != job.farmer).map(plot => plot.0),
+      change: if surveys.count(row => row[0] == id) > 1 { "same" } else { none },
     }
 
     WrittenFeature { id, properties }
@@ -500,6 +502,15 @@ test "the files have each walk, field and overlap that a plain model has" (jobs:
     listed = columns_of("overlaps.csv", [0, 2]) + columns_of("overlaps.csv", [2, 0])
     pairs = expected.flat_map(one => one.properties.overlaps.map(other => "{one.id} {other}"))
     expect listed.map(pair => pair.join(" ")).sorted() == pairs.sorted()
+
+    // Each overlap is at least 10 m deep, and no field changes.
+    kinds = expected.flat_map(one => one.properties.overlaps.map(other => {
+      kind = if one.properties.disputes.has(other) { "dispute" } else { "duplicate" }
+      "{kind} {one.id} {other}"
+    }))
+
+    to_visit = columns_of("to-visit.csv", [0, 1, 3]) + columns_of("to-visit.csv", [0, 3, 1])
+    expect to_visit.map(row => row.join(" ")).sorted() == kinds.sorted()
   })
 }
 
