@@ -1,12 +1,12 @@
 # Notes
 
 ## Open questions
-- **Should a walk that gives no accuracy count as the most accurate?** Its accuracy is 0, as the
-  ticket says. So its drift is never in doubt by itself, and when it's `unsure` it replaces any
-  baseline that does give one. For now that stands.
-- **Should roughness count in choosing a baseline?** Only accuracy does, as the ticket says. So a
-  rough baseline stays until a more accurate walk comes, and till then even a large change is only
-  `unsure`. It's still listed, with the advice to allow more corners.
+- **What should become of an outline that rounding spoils?** With few decimals its sides can cross
+  or touch, or it can be left with no area. Rule 1 then outranks the ticket. For now its walk is
+  reported as `too_few_decimals` and isn't a survey, so an older outline of the field may be exported
+  in its place. No corner is moved to anywhere but its nearest place to save it.
+- **Should the advice for a rough outline mention decimals?** It still asks for more corners, which
+  won't help if it's the rounding that made the outline rough.
 
 ## Rules that must always hold
 1. Every exported outline is closed and never crosses itself.
@@ -28,6 +28,9 @@
     to-visit.csv.
 16. A field's newest survey is never `same` if it gained or lost ground deeper than `--max-drift`
     since its baseline.
+17. No corner in fields.geojson has more decimals than were asked for.
+18. A field's area is that of its outline as written.
+19. Without `--decimals`, every file is as it was before there was such an option.
 
 Rules 8 to 11 have the limits that README.md gives under "Crossing the field" and "Doubling back",
 which are accepted. Where a track could be either, rules 9, 11 and 12 win over rule 10. README.md
@@ -71,8 +74,14 @@ says what rule 12 takes for a straight crossing.
   and back beyond one end, since that may be more of the field.
 - Corners are fitted to the walked sides, so they needn't be recorded fixes. The ring runs
   counterclockwise, and its repeated first corner doesn't count toward the limit.
+- Every survey's corners are rounded from seven decimals to `--decimals`, with halves going away from
+  zero. All that's reported or decided about an outline goes by the rounded one. Fixes and the places
+  in the lists aren't rounded.
+- A rounded corner that's no longer a turn is left out: one that falls on the next, one on a straight
+  side, or the tip of a spike with no width. That changes no ground. A ring that rounding turns over
+  is reversed.
 - An outline that's anywhere more than twice the tolerance from its circuit is exported, but marked
-  as rough. Walking again wouldn't help, but a higher corner limit may.
+  as rough. Walking again wouldn't help, but a higher corner limit or more decimals may.
 - A survey repeats one of the same farmer's fields if it shares over 60% of the larger of itself and
   that field's latest outline. Outlines are never averaged. The newest survey is the one that began
   last, and of two that began together, the one whose name sorts last.
