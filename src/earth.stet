@@ -1,7 +1,7 @@
 // Positions on the earth, and their conversion to and from flat ground.
 import ./plane { Point }
 
-// Positions are whole numbers of 1e-7 degrees, about a centimeter, exactly as they're exported.
+// Positions are whole numbers of 1e-7 degrees, about a centimeter. No export is finer.
 const units_per_degree = 10_000_000
 
 pub type Longitude = Int where -180 * units_per_degree <= it <= 180 * units_per_degree
@@ -14,6 +14,29 @@ pub fn Position.from_degrees(longitude: F64, latitude: F64) -> Position? {
     longitude: try Longitude.of(try (longitude * units_per_degree).round().to_int()),
     latitude: try Latitude.of(try (latitude * units_per_degree).round().to_int()),
   }
+}
+
+// How many decimals of a degree are kept.
+pub type Decimals = Int where 4 <= it <= 7, "has to be from 4 to 7"
+pub const all_decimals = 7
+
+// How many units the last decimal is worth.
+pub table spacing(decimals: Decimals) -> Int {
+  4    => 1000
+  5    => 100
+  6    => 10
+  else => 1
+}
+
+pub fn Position.rounded(self, decimals: Decimals) -> Position {
+  Position { longitude: nearest(@longitude, decimals), latitude: nearest(@latitude, decimals) }
+}
+
+// Halves go away from zero.
+fn nearest(units: Longitude, decimals: Decimals) -> Int {
+  step = spacing(decimals)
+  size = (units.abs() + step / 2) / step * step
+  if units < 0 { -size } else { size }
 }
 
 // The WGS 84 ellipsoid, which GPS uses.

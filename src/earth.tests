@@ -22,3 +22,21 @@ test "a position comes back from any map unchanged" (origin: Position, position:
   projection = Projection.around([origin])
   expect projection.position(projection.point(position)) == position
 }
+
+test "a position is rounded to the nearest, and halves go away from zero" {
+  (units, decimals, expected) = each(
+    (3_000_050, 5, 3_000_100),
+    (3_000_049, 5, 3_000_000),
+    (3_000_150, 5, 3_000_200),
+    (3_000_499, 4, 3_000_000),
+    (3_000_500, 4, 3_001_000),
+    (3_000_005, 6, 3_000_010),
+    (3_000_005, 7, 3_000_005),
+    (49, 5, 0),
+    (899_999_999, 4, 900_000_000),
+  )
+
+  sign = each(1, -1)
+  expect Position { longitude: sign * units, latitude: -sign * units }.rounded(decimals)
+    == Position { longitude: sign * expected, latitude: -sign * expected }
+}

@@ -1,10 +1,14 @@
 // The outline that's exported for a field. Its rules are stated on the whole numbers that are
 // written out, so no rounding can break them afterward.
-import ./earth { Position }
+import ./earth { Decimals, Position, all_decimals }
 
 pub type CornerLimit = Int where it >= 3, "an outline needs at least 3 corners"
 
-pub type Outline { pub readonly corners: List<Position>, pub readonly limit: CornerLimit }
+pub type Outline {
+  pub readonly corners: List<Position>,
+  pub readonly limit: CornerLimit,
+  pub readonly decimals: Decimals,
+}
   claim 3 <= @corners.size <= @limit
   claim is_simple(@corners)
 
@@ -18,7 +22,39 @@ pub fn Outline.of(corners: [Position], limit: CornerLimit) -> Outline? {
     if not is_clear_side(corners, i) { return none }
   }
 
-  Outline { corners, limit }
+  Outline { corners, limit, decimals: all_decimals }
+}
+
+// Returns none if the rounded sides cross or touch, or have no ground between them.
+pub fn Outline.rounded(self, decimals: Decimals) -> Outline? {
+  if decimals >= @decimals { return self }
+
+  turns = only_turns(@corners.map(corner => corner.rounded(decimals)))
+  simple = try Outline.of(if is_clockwise(turns) { turns.reversed() } else { turns }, @limit)
+  Outline { ..simple, decimals }
+}
+
+// Leaves out each corner that's in line with its neighbors, which changes no ground. It may be the
+// same as one of them, on a straight side, or the tip of a spike with no width.
+fn only_turns(take corners: List<Position>) -> List<Position> {
+  while corner_in_line(corners) is some(at) { corners.remove(at) }
+  corners
+}
+
+fn corner_in_line(corners: [Position]) -> Size? {
+  for i in 0..corners.size {
+    at = next(corners, i)
+    if side(corners, i).turn_to(side(corners, at).end) == 0 { return at }
+  }
+
+  none
+}
+
+// Rounding can turn a thin outline over, by moving a corner past the opposite side.
+fn is_clockwise(corners: [Position]) -> Bool {
+  var twice_area: i128 = 0
+  for i in 0..corners.size { twice_area += side(corners, i).turn_to(corners[0]) }
+  twice_area < 0
 }
 
 // Returns the corners, and then the first one again.
