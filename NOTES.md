@@ -3,7 +3,7 @@
 ## Open questions
 - **What should become of an outline that rounding spoils?** With few decimals its sides can cross
   or touch, or it can be left with no area. Rule 1 then outranks the ticket. For now its walk is
-  reported as `too_few_decimals` and isn't a survey, so an older outline of the field may be exported
+  reported as `needs_decimals` and isn't a survey, so an older outline of the field may be exported
   in its place. No corner is moved to anywhere but its nearest place to save it.
 - **Should the advice for a rough outline mention decimals?** It still asks for more corners, which
   won't help if it's the rounding that made the outline rough.

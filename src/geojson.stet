@@ -2,6 +2,7 @@
 import json { Json }
 import ./batch { Results }
 import ./changes { Change }
+import ./earth { Decimals, all_decimals }
 import ./fields { Field }
 import ./figures { Acres, Degrees, Tenths }
 import ./outline { Outline }
@@ -10,8 +11,20 @@ import ./overlaps { Overlap }
 data Feature { kind: Text, id: Text, properties: Properties, geometry: Polygon }
 Feature is Json { kind as "type" }
 
-data Polygon { kind: Text, coordinates: List<List<List<Degrees>>> }
+data Polygon { kind: Text, coordinates: List<List<List<Coordinate>>> }
 Polygon is Json { kind as "type" }
+
+// It's written with exactly this many decimals. Those that are cut off are all zeros.
+data Coordinate { degrees: Degrees, decimals: Decimals }
+
+Coordinate is StandIn {
+  fn stand_in(self) -> json.Number {
+    text = @degrees.text()
+    json.Number.of(text[..text.size - (all_decimals - @decimals)]) else panic("it's a number")
+  }
+
+  fn from_stand_in(take _: json.Number) -> Coordinate? { none }  // Nothing reads these back.
+}
 
 data Properties {
   field: Text,
@@ -76,15 +89,19 @@ spec fn shows(written: Feature, field: Field) -> Bool {
     and is_ring_of(written.geometry.coordinates[0], field.surveys[field.surveys.size - 1].outline)
 }
 
-// The ring is closed, and has the outline's own corners, with nothing rounded.
-spec fn is_ring_of(ring: [List<Degrees>], shape: Outline) -> Bool {
+// The ring is closed, and has the outline's own corners and decimals, with nothing more rounded.
+spec fn is_ring_of(ring: [List<Coordinate>], shape: Outline) -> Bool {
   ring.size == shape.corners.size + 1
     and ring[ring.size - 1] == ring[0]
     and every at, corner in shape.corners {
       ring[at].size == 2
-        and ring[at][0].units == corner.longitude
-        and ring[at][1].units == corner.latitude
+        and ring[at][0].is_exactly(corner.longitude, shape.decimals)
+        and ring[at][1].is_exactly(corner.latitude, shape.decimals)
     }
+}
+
+spec fn Coordinate.is_exactly(self, units: Int, decimals: Int) -> Bool {
+  @degrees.units == units and @decimals == decimals
 }
 
 // Returns, for each field, the ids of those that it has one of these overlaps with.
@@ -132,9 +149,15 @@ fn feature(field: Field, overlaps: [Text], disputes: [Text], change: Change?) ->
   Feature { kind: "Feature", id: field.id(), properties, geometry }
 }
 
-fn coordinates(shape: Outline) -> List<List<Degrees>> {
+fn coordinates(shape: Outline) -> List<List<Coordinate>> {
   claim is_ring_of(result, shape)
 
-  shape.closed_ring()
-    .map(corner => [figures.degrees(corner.longitude), figures.degrees(corner.latitude)])
+  shape.closed_ring().map(corner => {
+    [coordinate(corner.longitude, shape.decimals), coordinate(corner.latitude, shape.decimals)]
+  })
+}
+
+// `units` is a Position's latitude or longitude, which has been rounded to these decimals.
+fn coordinate(units: Int, decimals: Decimals) -> Coordinate {
+  Coordinate { degrees: figures.degrees(units), decimals }
 }

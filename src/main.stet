@@ -5,6 +5,7 @@ import cli
 import io
 import system
 import ./batch { Results }
+import ./earth { Decimals }
 import ./geojson
 import ./lists
 import ./outline { CornerLimit }
@@ -31,6 +32,7 @@ data Options {
   min_area: Area = 200,  // a loop of less than this is removed
   max_accuracy: Accuracy = 20,  // a fix whose accuracy is worse than this is dropped
   max_drift: Drift = 8,  // the deepest overlap or change that may be taken for GPS drift
+  decimals: Decimals = 7,  // how many decimals of a degree each corner keeps, from 4 to 7
 }
 
 Options is cli.Cli {
@@ -42,6 +44,7 @@ Options is cli.Cli {
   min_area as "--min-area M2"
   max_accuracy as "--max-accuracy METERS"
   max_drift as "--max-drift METERS"
+  decimals as "--decimals N"
 }
 
 fn Options.rules(self) -> Rules {
@@ -52,6 +55,7 @@ fn Options.rules(self) -> Rules {
     min_area: @min_area,
     max_accuracy: @max_accuracy,
     max_drift: @max_drift,
+    decimals: @decimals,
   }
 }
 

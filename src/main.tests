@@ -868,3 +868,53 @@ test "the list goes by kind, then by area, then by the two fields" with scenario
 
   with_visits(plots, "", expected, () => {})
 }
+
+// Returns the ring of each feature, as it's written.
+fn written_rings() -> List<Text> {
+  output("fields.geojson").lines().filter_map(line => {
+    "{(try line.cut_text(`"coordinates":[[`).1).cut_text("]]}").0}"
+  })
+}
+
+test "corners are written with exactly as many decimals as were asked for" with scenarios {
+  (decimals, expected) = each(
+    (4, "[36.0700,-0.3000],[36.0705,-0.3000],[36.0705,-0.2996],[36.0700,-0.2996],"),
+    (5, "[36.07000,-0.30000],[36.07049,-0.30000],[36.07049,-0.29964],[36.07000,-0.29964],"),
+    (6, "[36.069999,-0.300000],[36.070492,-0.300000],[36.070494,-0.299639],[36.070002,-0.299638],"),
+  )
+
+  with_village(() => {
+    expect run_command("in.csv -o out --decimals {decimals}").exit_code == 0
+    expect written_rings()[0].starts_with(expected)
+  })
+}
+
+test "seven decimals change nothing" with scenarios {
+  with_village(() => {
+    expect run_command("in.csv -o out --decimals 7").exit_code == 0
+    expect output("fields.geojson") == village_geojson
+  })
+}
+
+test "--decimals has to be a whole number from 4 to 7" with scenarios {
+  with_village(() => {
+    result = run_command("in.csv -o out --decimals {each("3", "8", "-5", "5.5", "five")}")
+    expect result.exit_code == 2 and result.stdout == "" and result.stderr.contains("--decimals")
+    expect read_file("out/fields.geojson") is none
+  })
+}
+
+test "a plot that rounding flattens is reported, and not exported" with scenarios {
+  // With four decimals, both of the strip's long sides go to one line.
+  strip = lap_of("amina", 1, rectangle(0, -4, 100, 8))
+  with_results([strip], 1, 0, 0, () => {
+    expect run_command("in.csv -o out --decimals 4").stdout.contains("to walk again:  1")
+    expect written_rings().is_empty() and rows_of("surveys.csv").is_empty()
+    expect rows_of("walk-again.csv")
+      == ["amina,w1,2026-01-01T08:00:00Z,no,needs_decimals,,,,{Reason.needs_decimals.advice}"]
+
+    write_file("later.csv", csv_of([lap_of("amina", 2, rectangle(0, -8, 100, 16))]))
+    expect run_command("in.csv later.csv -o out --decimals 4").exit_code == 0
+    expect aminas("walk-again.csv", "redone") == ["yes"]
+  })
+}

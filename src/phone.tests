@@ -64,6 +64,7 @@ pub const usual_rules = Rules {
   min_area: 200,
   max_accuracy: 20,
   max_drift: 8,
+  decimals: 7,
 }
 
 // The survey of a flawless walk around these corners. The walk is named after its day.

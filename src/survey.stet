@@ -1,7 +1,7 @@
 // Takes one walk from its fixes to an outline, or to the reason that it has none.
 import ./circuit { NoCircuit }
 import ./cleaning { Sample }
-import ./earth { Position, Projection }
+import ./earth { Decimals, Position, Projection }
 import ./outline { CornerLimit, Outline }
 import ./plane { Point, Segment }
 import ./simplify
@@ -15,10 +15,12 @@ pub data Rules {
   min_area: F64,
   max_accuracy: F64,
   max_drift: F64,
+  decimals: Decimals,
 }
 
 // `walked_area` is the circuit's area before it was simplified, and `shift` is the farthest that
-// simplifying moved its boundary. `accuracy` is the phone's usual estimate of its error.
+// simplifying and rounding moved its boundary. `accuracy` is the phone's usual estimate of its
+// error.
 pub data Survey {
   walk: WalkId,
   started: Moment,
@@ -39,6 +41,7 @@ pub table Reason | advice: Str {
   too_narrow     | "The field is too narrow to measure with a phone."
   two_circuits   | "The track goes around two different areas. Record just the one boundary."
   tangled        | "The track is too tangled to outline. Walk the boundary once, steadily."
+  needs_decimals | "Rounding the corners spoils the outline. Run again with more decimals."
 }
 
 // A part of the boundary that wasn't recorded.
@@ -67,7 +70,9 @@ pub fn survey_walk(walk: Walk, rules: Rules) -> Outcome {
   // The outline is of a circuit that was held to the user's own limit on gaps, and that was found
   // in the fixes that are left once the jumps are dropped.
   claim if result is :surveyed(survey) {
-    any simplify.simplify(_, _, _, _) returned simple { simple == survey.outline }
+    any simplify.simplify(_, _, _, _) returned some(simple) {
+      simple.rounded(rules.decimals) == survey.outline
+    }
   }
 
   claim before circuit.find_circuit(given, _, _) {
@@ -95,12 +100,17 @@ pub fn survey_walk(walk: Walk, rules: Rules) -> Outcome {
 
   simple = simplify.simplify(lap.ring, projection, rules.max_corners, rules.tolerance)
     else return :rejected(rejection_of(walk, :tangled))
-  shift = simplify.greatest_shift(lap.ring, projection.points(simple.corners))
+  rounded = simple.rounded(rules.decimals) else return :rejected(Rejection {
+    ..rejection_of(walk, :needs_decimals),
+    ground: [simple.corners],
+  })
+
+  shift = simplify.greatest_shift(lap.ring, projection.points(rounded.corners))
 
   :surveyed(Survey {
     walk: walk.id,
     started: walk.started,
-    outline: simple,
+    outline: rounded,
     walked_area: plane.area(lap.ring),
     shift,
     is_rough: shift > 2 * rules.tolerance,
