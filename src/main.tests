@@ -3,6 +3,7 @@ import csv
 import json { Json }
 import server/scenarios { CommandResult, check_concurrent, read_file, run_command, write_file }
 import ./cleaning { Sample }
+import ./earth { Position }
 import ./figures
 import ./phone { record, walk_of, with_hole }
 import ./plane { Point }
@@ -916,5 +917,86 @@ test "a plot that rounding flattens is reported, and not exported" with scenario
     write_file("later.csv", csv_of([lap_of("amina", 2, rectangle(0, -8, 100, 16))]))
     expect run_command("in.csv later.csv -o out --decimals 4").exit_code == 0
     expect aminas("walk-again.csv", "redone") == ["yes"]
+  })
+}
+
+// A rectangle's west, south, east and north hedges, in 1e-7 degrees from 36 east on the equator.
+type Lines = (Int, Int, Int, Int)
+
+// Returns the waypoints of a lap from the southwest corner.
+fn around(lines: Lines) -> List<(F64, F64)> {
+  (west, south, east, north) = lines
+  [(west, south), (east, south), (east, north), (west, north), (west, south)].map(((x, y)) => {
+    point = shapes.nakuru().point(Position { longitude: 360_000_000 + x, latitude: y })
+    (point.x, point.y)
+  })
+}
+
+// Expects a summary with these numbers, in its order.
+fn with_summary(walks: [Walk], options: Str, expected: [Int], scene: fn()) {
+  scenarios.run(main, autostart: false, () => {
+    write_file("in.csv", csv_of(walks))
+    result = run_command("in.csv --out out {options}")
+    expect result.exit_code == 0
+    expect result.stdout.lines().filter_map(line => line.words().last()?.to_int()) == expected
+    scene()
+  })
+}
+
+test "a sliver of overlap goes when both hedges round to one line" with scenarios {
+  walks = [
+    stroll("amina", 1, around((0, -6000, 7030, -1000))),
+    stroll("otieno", 1, around((6970, -6000, 12_000, -1000))),
+  ]
+
+  (decimals, overlaps) = each((7, 1), (5, 0))
+  with_summary(walks, "--decimals {decimals}", [2, 2, 0, overlaps, 0, 0, 0, 0, 0], () => {})
+}
+
+test "areas go by the rounded outline, but fixes and places aren't rounded" with scenarios {
+  lap = around((0, -6000, 7000, -1000))
+  var stops_short = stroll("wanjiru", 1, around((30_000, -6000, 37_000, -1000)))
+  stops_short.fixes.truncate(47)
+  walks = [
+    stroll("amina", 1, lap + lap[1..]),
+    stroll("otieno", 1, around((5600, -5500, 12_000, -1500))),
+    stops_short,
+  ]
+
+  with_summary(walks, "--decimals 5", [3, 2, 0, 1, 1, 1, 0, 0, 0], () => {
+    // These are 0.0007 by 0.0005 degrees, 0.00064 by 0.0004, and 0.00014 by 0.0004.
+    expect column_of("surveys.csv", "outline_area_m2") == ["4308.2", "3151.1"]
+    expect column_of("overlaps.csv", "overlap_m2") == ["689.3"]
+    expect output("fields.geojson").contains(`"area_m2":4308.2,`)
+    places = column_of("to-visit.csv", "latitude") + column_of("to-visit.csv", "longitude")
+    expect places.map(place => place.cut('.').1?.size) == [7, 7]
+
+    (walked, gaps) = (column_of("surveys.csv", "walked_area_m2"), output("walk-again.csv"))
+    expect run_command("in.csv --out out").exit_code == 0
+    expect column_of("surveys.csv", "walked_area_m2") == walked and output("walk-again.csv") == gaps
+  })
+}
+
+test "disputes and changes go by the rounded outlines, older ones too" with scenarios {
+  walks = [
+    stroll("amina", 1, around((0, -6000, 7070, -1000))),
+    stroll("otieno", 1, around((6620, -5500, 12_000, -1500))),
+    stroll("kamau", 1, around((30_000, -6000, 37_030, -1000))),
+    stroll("kamau", 91, around((30_000, -6000, 37_470, -1000))),
+  ]
+
+  (decimals, deep) = each((6, 0), (5, 1))
+  options = "--decimals {decimals} --max-drift 5.4"
+  with_summary(walks, options, [4, 3, 0, 1, 0, deep, 0, deep, 0], () => {})
+}
+
+test "an outline that rounding moves far is rough" with scenarios {
+  walks = [
+    stroll("amina", 1, around((100, -6100, 7100, -1100))),
+    stroll("otieno", 1, around((30_460, -5540, 37_460, -540))),
+  ]
+
+  with_summary(walks, "--decimals 4", [2, 2, 1, 0, 0, 0, 0, 0, 0], () => {
+    expect column_of("surveys.csv", "rough") == ["no", "yes"]
   })
 }
