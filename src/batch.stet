@@ -78,9 +78,9 @@ pub fn process(walks: [Walk], rules: Rules) -> Results {
       == walks.count(walk => walk.id == id)
   }
 
-  // The limit that the outlines keep to is the user's.
+  // The limit and the decimals that the outlines keep to are the user's, in older surveys too.
   claim every field in result.fields {
-    every held in field.surveys { held.outline.corners.size <= rules.max_corners }
+    every held in field.surveys { keeps_to(held, rules) }
   }
 
   claim identical(result.max_drift, rules.max_drift)
@@ -89,6 +89,7 @@ pub fn process(walks: [Walk], rules: Rules) -> Results {
   for at, walk in walks {
     invariant surveys.size + rejections.size == at
     invariant every found in surveys { at > 0 and found.started <= walks[at - 1].started }
+    invariant every found in surveys { keeps_to(found, rules) }
     invariant every id: WalkId {
       surveys.count(found => found.walk == id) + times_rejected(rejections, id)
         == walks[..at].count(earlier => earlier.id == id)
@@ -126,6 +127,10 @@ pub fn process(walks: [Walk], rules: Rules) -> Results {
     redone,
     max_drift: rules.max_drift,
   }
+}
+
+spec fn keeps_to(held: Survey, rules: Rules) -> Bool {
+  held.outline.corners.size <= rules.max_corners and held.outline.decimals == rules.decimals
 }
 
 pub spec fn times_rejected(rejections: [Rejection], id: WalkId) -> Int {

@@ -21,7 +21,7 @@ pub type Decimals = Int where 4 <= it <= 7, "has to be from 4 to 7"
 pub const all_decimals = 7
 
 // How many units the last decimal is worth.
-pub table spacing(decimals: Decimals) -> Int {
+table spacing(decimals: Decimals) -> Int {
   4    => 1000
   5    => 100
   6    => 10
@@ -29,14 +29,33 @@ pub table spacing(decimals: Decimals) -> Int {
 }
 
 pub fn Position.rounded(self, decimals: Decimals) -> Position {
+  claim is_nearest(result.longitude, @longitude, decimals)
+  claim is_nearest(result.latitude, @latitude, decimals)
+
   Position { longitude: nearest(@longitude, decimals), latitude: nearest(@latitude, decimals) }
 }
 
-// Halves go away from zero.
 fn nearest(units: Longitude, decimals: Decimals) -> Int {
+  claim is_nearest(result, units, decimals)
+
   step = spacing(decimals)
   size = (units.abs() + step / 2) / step * step
   if units < 0 { -size } else { size }
+}
+
+// The number of units is a number of degrees with no more than these decimals.
+pub spec fn fits(units: Int, decimals: Int) -> Bool { units % last_place(decimals) == 0 }
+
+spec fn last_place(decimals: Int) -> Int {
+  if decimals <= 4 { 1000 } else if decimals == 5 { 100 } else if decimals == 6 { 10 } else { 1 }
+}
+
+// Halves go away from zero.
+spec fn is_nearest(rounded: Int, units: Int, decimals: Int) -> Bool {
+  twice_the_move = 2 * (rounded - units).abs()
+  fits(rounded, decimals)
+    and twice_the_move <= last_place(decimals)
+    and (twice_the_move < last_place(decimals) or rounded.abs() > units.abs())
 }
 
 // The WGS 84 ellipsoid, which GPS uses.

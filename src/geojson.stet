@@ -2,7 +2,7 @@
 import json { Json }
 import ./batch { Results }
 import ./changes { Change }
-import ./earth { Decimals, all_decimals }
+import ./earth { Decimals, Position, all_decimals }
 import ./fields { Field }
 import ./figures { Acres, Degrees, Tenths }
 import ./outline { Outline }
@@ -81,12 +81,19 @@ fn features(results: Results) -> List<Feature> {
   })
 }
 
-// The feature is the field's, and its only ring is the outline of the field's last survey.
+// The feature is the field's, and its only ring and its area are those of the last survey's
+// outline.
 spec fn shows(written: Feature, field: Field) -> Bool {
   written.id == field.id()
     and written.properties.farmer == field.farmer
     and written.geometry.coordinates.size == 1
     and is_ring_of(written.geometry.coordinates[0], field.surveys[field.surveys.size - 1].outline)
+    and has_area_of(written.properties, field.surveys[field.surveys.size - 1].outline.corners)
+}
+
+spec fn has_area_of(written: Properties, corners: [Position]) -> Bool {
+  written.area_m2 == figures.tenths(earth.area(corners))
+    and written.area_acres == figures.acres(earth.area(corners))
 }
 
 // The ring is closed, and has the outline's own corners and decimals, with nothing more rounded.
@@ -101,7 +108,7 @@ spec fn is_ring_of(ring: [List<Coordinate>], shape: Outline) -> Bool {
 }
 
 spec fn Coordinate.is_exactly(self, units: Int, decimals: Int) -> Bool {
-  @degrees.units == units and @decimals == decimals
+  @degrees.units == units and @decimals == decimals and earth.fits(units, decimals)
 }
 
 // Returns, for each field, the ids of those that it has one of these overlaps with.

@@ -11,11 +11,15 @@ pub type Outline {
 }
   claim 3 <= @corners.size <= @limit
   claim is_simple(@corners)
+  claim every corner in @corners {
+    earth.fits(corner.longitude, @decimals) and earth.fits(corner.latitude, @decimals)
+  }
 
 // Returns none if the corners break a rule.
 pub fn Outline.of(corners: [Position], limit: CornerLimit) -> Outline? {
   claim (result is not none) == (3 <= corners.size <= limit and is_simple(corners))
   claim if result is some(outline) { outline.corners == corners and outline.limit == limit }
+  claim if result is some(outline) { outline.decimals == all_decimals }
 
   if corners.size < 3 or corners.size > limit { return none }
   for i in 0..corners.size {
@@ -27,6 +31,16 @@ pub fn Outline.of(corners: [Position], limit: CornerLimit) -> Outline? {
 
 // Returns none if the rounded sides cross or touch, or have no ground between them.
 pub fn Outline.rounded(self, decimals: Decimals) -> Outline? {
+  claim if decimals == all_decimals { result == self }
+  claim if result is some(outline) {
+    outline.decimals == min(decimals, @decimals) and outline.limit == @limit
+  }
+
+  // No corner is made up, or moved to anywhere but its nearest place.
+  claim if result is some(outline) and decimals < @decimals {
+    every kept in outline.corners { @corners.any(corner => corner.rounded(decimals) == kept) }
+  }
+
   if decimals >= @decimals { return self }
 
   turns = only_turns(@corners.map(corner => corner.rounded(decimals)))
@@ -37,6 +51,8 @@ pub fn Outline.rounded(self, decimals: Decimals) -> Outline? {
 // Leaves out each corner that's in line with its neighbors, which changes no ground. It may be the
 // same as one of them, on a straight side, or the tip of a spike with no width.
 fn only_turns(take corners: List<Position>) -> List<Position> {
+  claim every kept in result { (old corners).has(kept) }
+
   while corner_in_line(corners) is some(at) { corners.remove(at) }
   corners
 }

@@ -11,7 +11,9 @@ pub fn simplify(
   limit: CornerLimit,
   tolerance: F64,
 ) -> Outline? {
-  claim if result is some(simple) { simple.limit == limit }
+  claim if result is some(simple) {
+    simple.limit == limit and simple.decimals == earth.all_decimals
+  }
 
   sides = fewest_sides(ring, limit, tolerance)
   to_outline(fitted_corners(sides), projection, limit)

@@ -66,6 +66,7 @@ pub fn survey_walk(walk: Walk, rules: Rules) -> Outcome {
   }
 
   claim if result is :surveyed(survey) { survey.started == walk.started }
+  claim if result is :surveyed(survey) { survey.outline.decimals == rules.decimals }
 
   // The outline is of a circuit that was held to the user's own limit on gaps, and that was found
   // in the fixes that are left once the jumps are dropped.
