@@ -74,12 +74,8 @@ says what rule 12 takes for a straight crossing.
   and back beyond one end, since that may be more of the field.
 - Corners are fitted to the walked sides, so they needn't be recorded fixes. The ring runs
   counterclockwise, and its repeated first corner doesn't count toward the limit.
-- Every survey's corners are rounded from seven decimals to `--decimals`, with halves going away from
-  zero. All that's reported or decided about an outline goes by the rounded one. Fixes and the places
-  in the lists aren't rounded.
-- A rounded corner that's no longer a turn is left out: one that falls on the next, one on a straight
-  side, or the tip of a spike with no width. That changes no ground. A ring that rounding turns over
-  is reversed.
+- A ring that rounding turns over is reversed, so that it still runs counterclockwise.
+- A `needs_decimals` walk is redone once later outlines cover its unrounded one.
 - An outline that's anywhere more than twice the tolerance from its circuit is exported, but marked
   as rough. Walking again wouldn't help, but a higher corner limit or more decimals may.
 - A survey repeats one of the same farmer's fields if it shares over 60% of the larger of itself and

@@ -42,12 +42,13 @@ use a new name, or it's read as a second lap and the old outline is kept.
 | `--min-area` | 200 m² | A smaller loop is removed, so lower this for smaller plots |
 | `--max-accuracy` | 20 m | A fix whose accuracy is worse is dropped |
 | `--max-drift` | 8 m | The deepest overlap or change that may be taken for drift, from 1 to 100 |
+| `--decimals` | 7 | How many decimals of a degree each corner keeps, from 4 to 7 |
 
 ## Output
 | File | What it has |
 |-|-|
 | fields.geojson | Each field's latest outline, its area in m² and acres, the fields that it overlaps and is in dispute with, and its newest change |
-| surveys.csv | Each usable walk, with the change in area from simplifying, and since the previous survey, its accuracy, and its change since its baseline |
+| surveys.csv | Each usable walk, with the change in area from simplifying and rounding, and since the previous survey, its accuracy, and its change since its baseline |
 | overlaps.csv | Each pair of fields that overlap, largest first, with the depth and kind |
 | walk-again.csv | Each walk that couldn't be used, with why, where its gap is, and whether it has been redone |
 | to-visit.csv | Each overlap that isn't `drift`, and each field whose newest survey isn't `same`, with a place and advice |
@@ -63,6 +64,38 @@ A pause rounds off a corner within 8 m of it. Stopping for half a minute at ever
 16 m plot or an 8 m strip become a second field, whose overlap with the first is listed.
 2,000 walks take about 3 seconds. One walk's time grows with the square of its length, and is about
 5 seconds for a 40 km boundary.
+
+## Fewer decimals
+For a database that keeps fewer than seven decimals, pass `--decimals`. Each survey's corners are
+rounded to the nearest, with halves going away from zero, and fields.geojson has exactly that many
+decimals. Areas, shifts, roughness, repeats, overlaps and changes all go by the rounded outlines.
+`walked_area_m2` and gaps don't, and the places in the lists keep seven decimals.
+
+**With five decimals a corner can move 0.8 m, and with four, 7.9 m.** That's 0.56 m or 5.6 m both
+east and north, at the equator. The smaller the plot, the more that does to its area.
+test/decimals.py rounds 500 plots of each shape, and their areas change by this much:
+
+| Plot | Five decimals, usually | At most | Four decimals, usually | At most |
+|-|-|-|-|-|
+| 100 by 100 m | 0.3% | 1.2% | 3% | 16% |
+| 50 by 50 m | 0.6% | 3.4% | 6% | 32% |
+| 20 by 20 m | 1.6% | 7% | 19% | 63% |
+| 60 by 8 m | 2.7% | 15% | 34% | 126% |
+
+So use five if you can. Four also has these costs:
+
+- **About 4 in 10 outlines are rough,** since rounding alone can move them over twice the default
+  `--tolerance`. Their disputes and changes are then only `unsure`. The advice is more corners, but
+  it takes more decimals, or a larger `--tolerance`.
+- **A corner's places are 11 m apart,** which is over the default `--max-drift`. So drift
+  is often listed as a dispute or a change, and a repeat survey may become a second field.
+- **A narrow plot may not be exported.** If its rounded sides cross or touch, or have no ground
+  between them, its walk is in walk-again.csv as `needs_decimals`. It isn't a survey, so it has no
+  overlaps, and an older outline of the field may be exported. That happened to 31 of the 500 strips
+  above, and to none with five decimals. Run again with more, rather than sending someone.
+
+A corner that's no longer a turn once it's rounded is left out, as when two become one. So is an arm
+or a notch that's left with no width.
 
 ## Disputes, changes and drift
 Two outlines have shared ground, and ground that only one has. Such ground's **depth** is the
@@ -247,6 +280,14 @@ the options on from the command line.
   corners, and that all of a run's outlines keep to its limit. It's also proved that each field's
   feature has the outline of its last survey, as a closed ring. That simplifying finds an outline is
   only tested.
+- **No corner has more decimals than were asked for.** It's proved that every survey's outline has
+  the run's decimals and no more, and that a feature's ring has its outline's. It's proved that each
+  corner is one of the simplified outline's, rounded to the nearest with halves away from zero, and
+  that seven decimals leave an outline as it was. Only tested are that exactly that many digits are
+  written, that leaving corners out changes no ground, and that no sound outline is refused.
+- **A field's area is that of its outline as written.** It's proved that a feature's `area_m2` and
+  `area_acres` are measured from the corners of its ring. The measuring is only tested, as is that
+  the lists go by the rounded outlines.
 - **A field's exported outline is that of its newest survey.** It's proved that a field's surveys are
   in the order that their walks began, so none is newer than the last, whose outline is exported.
   The `exported` column of surveys.csv and the change in area are only tested.
