@@ -270,69 +270,62 @@ In exact walks around the same shapes:
 The way from the road may cross the field in these. test/visits.py has the figures with drift.
 
 ## What's proved, and what's tested
-The proofs about output end at the rows of each list and the features of fields.geojson. Turning
-those into CSV and JSON, and saving them, is only tested, by reading the files back. So is passing
-the options on from the command line.
+*Proved* means that it holds for every input. *Checked* means that the program tests its own answer
+on every run. *Tested* means that it held on simulated walks. No test has used a real phone's track.
 
-- **Outlines are closed, never cross themselves, and keep to the corner limit.** Each is checked on
-  every run, in the exact coordinates that are written, and one that fails is not exported. It's
-  proved that no outline skips the check, that sides which pass it meet only at their shared
-  corners, and that all of a run's outlines keep to its limit. It's also proved that each field's
-  feature has the outline of its last survey, as a closed ring. That simplifying finds an outline is
-  only tested.
-- **No corner has more decimals than were asked for.** It's proved that every survey's outline has
-  the run's decimals and no more, and that a feature's ring has its outline's. It's proved that each
-  corner is one of the simplified outline's, rounded to the nearest with halves away from zero, and
-  that seven decimals leave an outline as it was. Only tested are that exactly that many digits are
-  written, that leaving corners out changes no ground, and that no sound outline is refused.
-- **A field's area is that of its outline as written.** It's proved that a feature's `area_m2` and
-  `area_acres` are measured from the corners of its ring. The measuring is only tested, as is that
-  the lists go by the rounded outlines.
-- **A field's exported outline is that of its newest survey.** It's proved that a field's surveys are
-  in the order that their walks began, so none is newer than the last, whose outline is exported.
-  The `exported` column of surveys.csv and the change in area are only tested.
-- **A gap beyond the allowed distance is never closed.** It's proved that dropping jumps adds and
-  changes no fix, that each gap between the remaining fixes is still a single step of the cleaned
-  path, and that a circuit has only that path's points. It's checked on every run that a circuit has
-  no longer step, and proved that no survey skips that check. Only tested are that fixes are put on
-  flat ground correctly, that only jumps are dropped, and that the points filled in between gaps
-  stay near the fixes. So is that the circuit is the whole boundary, and doesn't get around a gap by
-  a way, a spur or a short step across a strip. That has the limits above.
+These are only tested, and every rule below depends on some of them:
+
+- **Reading and writing:** reading the options and the CSV, and writing the results as CSV and JSON.
+- **Finding the boundary:** that an outline follows the field that was walked, and is found whenever
+  it can be. That has the limits above, and REVIEWS.md has the known bugs.
+- **Measuring:** putting fixes on flat ground, and measuring areas, overlaps and depths. Overlaps
+  and depths are compared with separate models.
+
+The rules:
+
+- **Outlines are closed, never cross themselves, and keep to the corner limit.** Each outline is
+  checked in the exact coordinates that are written, and isn't exported if it fails. It's proved that
+  none skips the check, that one which passes can't cross or touch itself, and that its ring is
+  closed.
+- **No corner has more decimals than were asked for.** It's proved that each corner is rounded to the
+  nearest, with halves away from zero, and that seven decimals change nothing. It's only tested that
+  leaving out a corner that's no longer a turn changes no ground.
+- **A field's area is that of its outline as written.** It's proved that `area_m2` and `area_acres`
+  in fields.geojson are measured from the corners there. It's only tested that the lists use the
+  same rounded outlines.
+- **A field's exported outline is that of its newest survey.** This is proved for fields.geojson. A
+  walk that's sent back isn't a survey, so an older outline may be exported though there's a newer
+  walk. The `exported` column of surveys.csv and the change in area are only tested.
+- **A gap beyond the allowed distance is never closed.** Each lap is checked for a step longer than
+  `--max-gap`. It's proved that no survey skips the check, that dropping jumps adds or moves no fix,
+  and that cleaning the track leaves each gap as one step. It's only tested that nothing but jumps
+  is dropped, and that the cleaned track stays near the fixes. So is that a path, a spur or a step
+  across a strip doesn't stand in for the missing boundary, which has the limits above.
 - **A second lap never doubles the area.** An outline that went around twice would cross itself, so
-  it can't be exported. That one lap is found, and has the right area, is only tested.
-- **A way across the field doesn't cut it short, or stand in for a gap.** This is only tested,
-  within the limits above.
-- **A loop that's closed only by going straight over the way in is never exported.** This is only
-  tested, within the limits above.
-- **A lap that doubles back is judged without its way in, and walking a stretch twice closes no
-  gap.** This is only tested, within the limits above. For this rule and the two before it,
-  test/visits.py makes 20,000 walks, half of them with drift, and fails if any kind of mistake
-  becomes commoner than it is today.
-- **Different farmers' fields are never merged.** It's proved that all of a field's surveys have its
-  farmer. Recognizing a repeat survey is only tested.
-- **Overlaps are flagged.** It's proved that two exported outlines whose bounding boxes meet, and
-  whose measured overlap is at least 0.01 m², have a row of overlaps.csv and name each other in
-  their features. The measuring is only tested, against a model that shares no code with it.
-- **An overlap deeper than `--max-drift` is never `drift`, and is always in to-visit.csv.** It's
-  proved that if the measured depth of two exported outlines' overlap is over the limit, its row of
-  overlaps.csv doesn't say `drift`, and a row of to-visit.csv names both fields. It's also proved
-  that a `dispute` is between two farmers, neither of whose outlines is rough.
+  it can't be exported. Picking out one lap is only tested.
+- **The way in is no part of the boundary.** A way across the field doesn't cut it short, and a loop
+  that's closed only by going straight over the way in isn't exported. A lap that doubles back is
+  judged without its way in, and walking a stretch twice closes no gap. All of this is only tested,
+  within the limits above. test/visits.py makes 20,000 walks, half of them with drift, and fails if
+  any kind of mistake becomes commoner.
+- **Different farmers' fields are never merged.** It's proved that all of a field's surveys have the
+  same farmer. Recognizing a repeat survey is only tested.
+- **Overlaps are flagged.** It's proved that two exported outlines whose overlap measures at least
+  0.01 m² have a row in overlaps.csv, and name each other in fields.geojson. Older outlines, and
+  walks that are sent back, aren't compared.
+- **An overlap deeper than `--max-drift` is never `drift`, and is always in to-visit.csv.** This is
+  proved, for the depth as it's measured. It's also proved that an overlap is only judged a `dispute`
+  between two farmers, neither of whose outlines is rough. The rest of choosing between `dispute`,
+  `duplicate` and `unsure` is only tested, as is that each file shows the kind that was chosen.
 - **A newest survey that gained or lost ground deeper than `--max-drift` is never `same`.** It's
-  proved that the baseline follows the rule above, and that a survey is `same` just when neither
-  measured depth is over the limit. If one is, for a newest survey, it's proved that the field's
-  feature doesn't say `same` and that to-visit.csv has a row for the field. That each row of
-  surveys.csv gets its own survey's change is only tested.
-- **Measuring a depth is only tested,** against a model that shares no code with it. So are its
-  place, comparing it with a limit, accuracy and doubt, the choice among the other kinds, and the
-  order and counts of to-visit.csv. test/hedges.py fails if a mistake under "Disputes, changes and
-  drift" becomes commoner.
-- **No walk disappears.** It's proved that a row of input which is accepted is kept, that the fix of
-  each row that's kept is in a walk with its farmer and name, and that no walk is made twice. It's
-  proved that each walk has exactly one row of surveys.csv and walk-again.csv together, with its
-  farmer, name and `walked_at`. Splitting the input into rows, reading their times and places, and
-  passing each of them on, is only tested.
-- **Rows on either side of a break of over six hours are never one walk.** It's proved that every
-  walk is made from rows with no such break between them. That rows are parted nowhere else is proved
-  of the splitting itself, and tested from the input on, against a plain model.
-
-All tests use simulated walks. None has used a real phone's track.
+  proved that fields.geojson doesn't say `same` for it, and that the field is in to-visit.csv. The
+  depth is measured against the baseline, which is proved to be chosen as described above. Choosing
+  between `grown`, `shrunk`, `moved` and `unsure` is only tested. So are the changes in surveys.csv,
+  and the order, places and counts of to-visit.csv. test/hedges.py fails if a mistake under
+  "Disputes, changes and drift" becomes commoner.
+- **No walk disappears.** It's proved that every fix that's read goes into a walk with its farmer and
+  name, and that each walk has exactly one row, in either surveys.csv or walk-again.csv. That's about
+  walks, and not plots. Noticing a second plot in a walk, and whether a walk is `redone`, are only
+  tested, and both have known bugs. So give each plot a walk of its own.
+- **Rows on either side of a break of over six hours are never one walk.** This is proved. It's also
+  proved that the step which splits a walk's rows does so nowhere else.
