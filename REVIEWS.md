@@ -83,3 +83,81 @@ These follow the rules as written, or limits that README.md names. Each could st
   | A way in across the mouth of a U-shaped field | 5,392 m² | 4,000 |
   | No signal beyond a neck that's 10 m wide | 4,002 m² | 7,100 |
   | A field that's cut to 80 by 35 m, and walked an hour later under the same name | 3,965 m² | 2,800 |
+
+## 2027-01-09, a second review, of f0e0c8e
+Four more bugs, all in walks around a single plot. The three above weren't tried again.
+
+**Tried, with no bug found:** laps that are reversed, repeated in part, walked in two halves or
+retraced midway, and two laps with a gap in either or both. Strolls inside the field, and ways of up
+to 1 km from the road. Slow walking, running, ten fixes a second, shared times, and 0,0 for a lost
+signal. Odd times, accuracies and names, other line endings and encodings, pipes, and an output as
+input. The slowest inputs were a phone that lay drifting for ten hours (11 seconds) and one farmer
+with 3,000 fields (2 seconds). Nothing panicked. No real phone's track was tried.
+
+Points, walks and options are as in the review above.
+
+### Bugs
+**1. A whole lap is exported as part of its field, with the way out as one side.**
+- Input: (90,60) (120,40) (120,0) (0,0) (0,80) (120,80) (120,40) (14,15). The agent starts inside a
+  field of 120 by 80 m, makes a whole lap, and stops recording on the way back across it.
+- Right answer: about 9,600 m², as it is without either the first point or the last. Rule 8 of
+  NOTES.md says that a way across a field never cuts a whole lap short. README.md's limits only
+  allow a strip of up to 12 m to be lost.
+- What it did: exported (120,40) (120,80) (0,80) (0,12) as 6,479 m², not rough, with nothing to walk
+  again. The corner at (120,0) is 39 m outside. Another farmer's plot, (80,-20) (120,-20) (120,20)
+  (80,20), should be a `dispute` of 792 m², and no overlap was listed.
+- Turned to 100 bearings, it was over 15% too small in all of them, and in 43 with 1.5 m of drift.
+  Of 2,000 exact walks that begin and end at random places inside that field, 13 lost over 10%.
+- In an L-shaped field, a way out is enough. Both of these are 9,000 m², and the second goes on to
+  the road. README.md lets a way across a hollow make a field too large, but not too small.
+
+  | Walk | Exported |
+  |-|-|
+  | (60,70) (60,50) (120,50) (120,0) (0,0) (0,100) (60,100) (60,70) (75,12) | 6,607 m² |
+  | (0,20) (0,100) (60,100) (60,50) (120,50) (120,0) (0,0) (0,20) (30,70) (220,20) | 6,563 m² |
+
+**2. A wide field with a gap is called too narrow to measure, and stays on the list.**
+- Input: (-150,0) (0,0) (80,0) (80,50) (0,50) (0,0) (-10,4) (-140,4) (-150,0), with no fixes after
+  170 seconds and before 210. That's a field of 80 by 50 m with a 40 m gap, and a way back that's
+  4 m from the way in. A day later, another walk makes a whole lap of the field.
+- Right answer: `gap`, of 40 m at (40,0), and `redone` as `yes`. That's the answer if the way back
+  is exactly on the way in. NOTES.md keeps `too_narrow` for fields under 12 m wide.
+- What it did: `too_narrow`, with no gap or place, and "The field is too narrow to measure with a
+  phone", so nobody would be sent back. With the later walk, `redone` is still `no`.
+- Drift alone does it. With 1.5 m of it and the same straight way in and out, this happened to 7 of
+  100 walks whose way was 200 m long, and 19 of 100 at 400 m.
+
+**3. A sound lap of a pointed plot is refused as `too_narrow`.**
+- Input: (0,0) (200,10) (0,20) (0,0), a triangle of 2,000 m² that's 20 m wide at its base.
+- Right answer: an outline, less at most the tip that's under 3 m wide. Even on average it's 10 m
+  wide, and NOTES.md only refuses that if the walk goes out and back beyond one end. This walk never
+  leaves the boundary. A strip of 100 by 10 m is exported.
+- What it did: `too_narrow`, and no outline. An exact second try can't help, since it was refused at
+  all of 100 bearings. With 1.5 m of drift it was at 60. So was each triangle that was tried with a
+  base of 14 to 20 m and a length of 100 to 200 m.
+
+**4. An outline that's far from its circuit isn't marked as rough.**
+- Input: (0,0) (100,0) (100,110) (84,110) (84,16) (16,16) (16,110) (0,110) (0,0), a U of 4,608 m²,
+  with `--tolerance 10 --max-corners 4`.
+- Right answer: rough. The middle of the exported north side is 34 m from the circuit, and NOTES.md
+  marks an outline that's "anywhere more than twice the tolerance" from it.
+- What it did: exported 9,124 m², with `rough` as `no` and `max_shift_m` as 15.6. It takes unusual
+  options: none of 300 such shapes did it with the default tolerance.
+
+### For the owner to decide
+- **Should an old outline stay once a field is divided?** A farmer gives half of a field of 80 by
+  50 m to a neighbor, and both halves are walked. The old whole is still exported, so 7,972 m² are
+  listed for 4,000, with a `duplicate` and a `dispute`. Walking again doesn't clear them. Only taking
+  the old walk out of the input does.
+- **Should simplifying be allowed to take so much off a pointed plot?** The triangle (0,0) (60,0)
+  (0,15) is 450 m², and is exported as 364, not rough. Losing the tip costs 20 m², and simplifying
+  costs 66. One of 200 by 30 m loses 9%.
+- **Should a fuller second lap win on a small plot?** A first lap of 20 by 20 m, and then one of 31
+  by 20 m, is exported as 391 m² with no warning, since the second is within 12 m of the first.
+- **Should a small plot's change be judged by its share too?** A plot that shrinks from 20 by 20 m to
+  13 by 20 m has lost 35%, and is `same`.
+- **Should a bend in the road be taken for boundary?** (30,-110) (-25,-20) (0,0) (0,80) (90,80)
+  (90,0) lacks one side. Its gap is placed 41 m outside the field, and it isn't `redone` after a
+  whole lap. Of 500 short laps after a bent way, 14 were a `gap` that stayed on the list like this.
+- **Should names that look the same be one farmer?** "Wanjirũ" can be stored with ũ as one character
+  or as two. One field under both is exported twice, with a `dispute` between ids that look alike.
