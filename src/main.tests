@@ -1000,3 +1000,43 @@ test "an outline that rounding moves far is rough" with scenarios {
     expect column_of("surveys.csv", "rough") == ["no", "yes"]
   })
 }
+
+// A walk with a fix every meter and every second.
+fn steady(farmer: Str, day: Int, waypoints: [(F64, F64)]) -> Walk {
+  walk_of(farmer, "w{day}", day, record(points(waypoints)))
+}
+
+fn expect_whole_field_in_dispute(walk: Walk, area: F64, neighbor: [Point]) {
+  with_summary([walk, lap_of("otieno", 1, neighbor)], "", [2, 2, 0, 1, 0, 1, 0, 0, 0], () => {
+    expect are_near(aminas("surveys.csv", "outline_area_m2"), area, 1)
+  })
+}
+
+test "a walk that begins and ends inside its field gives all of it" with scenarios {
+  walk = steady("amina", 1, [
+    (66, 58),
+    (43, 80),
+    (0, 80),
+    (0, 0),
+    (120, 0),
+    (120, 80),
+    (43, 80),
+    (18, 13),
+  ])
+  expect_whole_field_in_dispute(walk, 9600, rectangle(-20, 60, 40, 40))
+}
+
+test "a way out across an L isn't one of its sides" with scenarios {
+  lap: List<(F64, F64)> = [
+    (0, 20),
+    (0, 100),
+    (60, 100),
+    (60, 50),
+    (120, 50),
+    (120, 0),
+    (0, 0),
+    (0, 20),
+  ]
+  walk = steady("amina", 1, lap + [(30.0, 70.0), (220.0, 20.0)])
+  expect_whole_field_in_dispute(walk, 9000, rectangle(-20, 80, 40, 40))
+}
