@@ -142,6 +142,8 @@ type East = Int where 1 <= it <= 7
 type North = Int where 1 <= it <= 4
 data Place { east: East, north: North }
 
+fn Place.point(self) -> Point { Point { x: F64(10 * @east), y: F64(10 * @north) } }
+
 // The agent comes from the road to the start, straight through a place.
 data Visit { start: Start, is_clockwise: Bool, through: Place }
 
@@ -155,7 +157,7 @@ fn Visit.boundary(self, meters: Int) -> List<Point> { boundary_from(@start, @is_
 
 fn Visit.road_beyond(self, place: Place) -> Point {
   start = @boundary(0)[0]
-  heading = Point { x: F64(10 * place.east), y: F64(10 * place.north) }.minus(start)
+  heading = place.point().minus(start)
   start.plus(heading.times(120 / heading.length()))
 }
 
@@ -181,6 +183,20 @@ test "whole laps give the whole field, wherever the ways in and out cross it" (
   if plane.distance(visit.road_beyond(way_out), visit.road()) >= 60 {
     expect is_the_field(record_path(visit.path(boundary, visit.road_beyond(way_out))))
   }
+}
+
+test "a whole lap keeps every corner, wherever in the field the walk begins and ends" (
+  visit: Visit,
+  end: Place,
+) {
+  lap = visit.boundary(260)
+  path = path_through([visit.through.point(), lap[0]])
+    + lap[1..]
+    + path_through([lap[0], end.point()])[1..]
+  ring = find_circuit(record_path(path), 15, 200).ring catch NoCircuit { .. } { return }
+
+  // README.md lets a way this near to the boundary be taken for it.
+  expect plane.farthest_from(plane.sides(ring), field()) <= 12
 }
 
 test "a lap that stops a little short is closed, wherever a way crosses it" (

@@ -1,5 +1,5 @@
 #!/usr/bin/env python3
-"""Runs the built program on many kinds of visit, for rules 3, 4 and 8 to 12 of NOTES.md.
+"""Runs the built program on many kinds of visit, for rules 3, 4, 8 to 12 and 20 of NOTES.md.
 
 The fields have six shapes and lie at any angle. Each visit is recorded exactly, and with drift.
 Some tracks can be read two ways (README.md gives the limits), so a few come out wrong. The table
@@ -92,6 +92,15 @@ def road(rng, field, point):
             return place
 
 
+def within(rng, field):
+    """Returns any place inside the field."""
+    xs, ys = zip(*field.ring)
+    while True:
+        place = (rng.uniform(min(xs), max(xs)), rng.uniform(min(ys), max(ys)))
+        if field.clearance(place) == 0:
+            return place
+
+
 def unwalked(rng, field, first=None):
     """Returns a part of the boundary whose ends are over 22 m apart. By default it ends the lap."""
     while True:
@@ -135,7 +144,24 @@ def way_along_hedge(rng, field):
     return rng.choice([[], [road(rng, field, hedge[0])]]) + hedge
 
 
-WAYS = {"straight": straight_way, "bent": bent_way, "hollow": way_over_hollow, "hedge": way_along_hedge}
+def way_from_inside(rng, field):
+    return [within(rng, field)]
+
+
+def way_through_inside(rng, field):
+    """Comes from the road to any place inside the field, and turns there."""
+    place = within(rng, field)
+    return [road(rng, field, place), place]
+
+
+WAYS = {
+    "straight": straight_way,
+    "bent": bent_way,
+    "hollow": way_over_hollow,
+    "hedge": way_along_hedge,
+    "inside": way_from_inside,
+    "through": way_through_inside,
+}
 
 
 def visit(rng, kind):
@@ -151,6 +177,10 @@ def visit(rng, kind):
         return field, with_gap(rng, field, way_in)
     if rest == "far short":
         return field, [way_in + field.along(0, unwalked(rng, field)[0])]
+
+    if rest.startswith("out "):
+        way_out = WAYS[rest.removeprefix("out ")](rng, field)[::-1]
+        return field, [(way_in + field.along(0, field.perimeter) + way_out)[:: rng.choice([1, -1])]]
 
     if rest == "overlap":
         lap = field.along(0, field.perimeter + rng.uniform(25, 120))
@@ -228,6 +258,10 @@ WHOLE = {
     "hedge, short": {"sent back": (135, 143), "too small": (0, 1)},
     "hedge, other way out": {"sent back": (27, 32), "too large": (2, 3)},
     "spur": {"sent back": (9, 11)},
+    "inside, out inside": {"sent back": (10, 12), "too large": (4, 4)},
+    "inside, out straight": {"sent back": (13, 19), "too large": (1, 1)},
+    "inside, out through": {"sent back": (26, 25), "too large": (2, 2)},
+    "through, out through": {"sent back": (22, 27), "too large": (2, 2)},
 }
 
 # These all leave over 22 m unrecorded, and should be sent back.
