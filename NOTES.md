@@ -30,9 +30,10 @@
     since its baseline.
 17. No corner in fields.geojson has more decimals than were asked for.
 18. A field's area is that of its outline as written.
-19. Without `--decimals`, every file is as it was before there was such an option.
+19. Without `--decimals`, nothing is rounded to fewer than seven decimals.
+20. A lap that closes is never exported as part of its field, with the way in or out as a side.
 
-Rules 8 to 11 have the limits that README.md gives under "Crossing the field" and "Doubling back",
+Rules 8 to 11 and 20 have the limits that README.md gives under "Crossing the field" and "Doubling back",
 which are accepted. Where a track could be either, rules 9, 11 and 12 win over rule 10. README.md
 says what rule 12 takes for a straight crossing.
 
@@ -54,6 +55,10 @@ says what rule 12 takes for a straight crossing.
   skips along a straight way in. A way out that keeps within 6 m of the way in hasn't gone over it.
   A gap that cuts a bend of the road matters too, if the other way goes around that bend, since the
   ground between them could be a plot.
+- A lap's start and the way out may join the same two places. If the way out cuts across the field,
+  the longer route is the boundary, and so is one that bends over 24 m outside the other's lap. If
+  that doesn't settle it, and the longer reaches over 12 m outside, the walk is `two_circuits`. The
+  same goes for a lap's end and the way in.
 - A pass is straight at a crossing if it keeps within 3 m of the line from 12 m before it to 12 m
   after. One that begins or ends sooner isn't. Signal that's lost there counts as a straight line.
 - `unfinished` is only given to a walk with no other fault. It's redone once its loop is covered.

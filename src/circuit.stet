@@ -109,8 +109,10 @@ pub fn find_circuit(samples: [Sample], max_gap: F64, min_area: F64) -> Circuit {
   }
 
   for way in [way_in, way_out] {
-    if way.rivals.first_where(other => adds_ground(other, chosen, max_gap)) is some(rival) {
-      fail refusal(gap_in(rival, max_gap) else :two_circuits, all_loops)
+    for rival in way.rivals {
+      if adds_ground(rival, chosen, max_gap) or cuts_short(chosen, rival, max_gap, min_area) {
+        fail refusal(gap_in(rival, max_gap) else :two_circuits, all_loops)
+      }
     }
 
     if way.gap is some(side) { fail refusal(:gap(side), all_loops) }
@@ -263,6 +265,17 @@ fn adds_ground(other: Loop, chosen: Loop, max_gap: F64) -> Bool {
   sides = plane.sides(chosen.ring)
   other.ring.any(point => sides.all(side => side.distance_to(point) > lap_drift))
     and extent.area - plane.shared_area(other.ring, chosen.ring) > explained
+}
+
+// Tests whether the chosen loop takes a shortcut past a corner of another reading of the same lap.
+// They share their other sides, so drift explains none of the difference, however small it is.
+fn cuts_short(chosen: Loop, other: Loop, max_gap: F64, min_area: F64) -> Bool {
+  sides = plane.sides(chosen.ring)
+  trimmed_loops(other.ring, max_gap, min_area).any(lap => {
+    lap.closes_within(necks.drift)
+      and lap.extent().perimeter > chosen.extent().perimeter
+      and lap.ring.any(point => ways.is_beyond(point, sides, lap_drift))
+  })
 }
 
 // The two sides of a narrow strip can drift together, so that the rest of it looks like a path.

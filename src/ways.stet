@@ -22,14 +22,15 @@ pub data Way {
 
 // The size is 0 if the way in doesn't cross the field, since that does no harm.
 pub fn way_in(path: [Point], max_gap: F64, min_area: F64) -> Way {
-  var size = 0
+  var size = 0, rivals = List<Loop>()
   loop {
     next = first_crossing(path[size..], max_gap, min_area)
-    if next.size == 0 { return Way { ..next, size } }
+    rivals.extend(next.rivals)
+    if next.size == 0 { return Way { ..next, size, rivals } }
     size += next.size
 
     // A way out across the same hollow would make its sides look like more of the way in.
-    if next.spans_hollow { return Way { size } }
+    if next.spans_hollow { return Way { size, rivals } }
   }
 }
 
@@ -59,7 +60,7 @@ fn first_crossing(path: [Point], max_gap: F64, min_area: F64) -> Way {
         :lap(lap) if is_outdone(lap, plots) => {}
         :lap(lap) if lap.extent().area >= min_area => {
           spans_hollow = is_hollow(part, lap, min_area)
-          return Way { size: lap.span.first, spans_hollow }
+          return Way { size: lap.span.first, rivals, spans_hollow }
         }
         :rival(lap) if trip.reach > lap_drift => rivals.push(lap)
         :lap(_) | :rival(_) | :stray => {}
@@ -160,12 +161,18 @@ fn read_trip(
     if not is_direct { return :rival(lap) }
   }
 
+  // The lap gives up the start of the part for the trip. One of those two routes is a way.
+  given_up = trail.marks[part.first..lap.span.first + 1]
+  taken = trail.marks[part.last..lap.span.last + 1]
+  if is_way_out(taken, trail.loop_of(part.first, part.last), given_up, sides) { return :stray }
+
   // A way out that spans a hollow in the field also comes back to it, but doesn't stop there. A
   // real way in runs straight into the field, and turns where the lap begins.
   if passes_by(trail, lap.span, if is_direct { lap_drift } else { min_width }) {
     turns = not goes_straight(trail, lap.span.first)
     if not (cuts_in and turns) {
-      return if cuts_in or turns { :rival(lap) } else { :stray }
+      is_detour = is_straight(given_up, min_width) and not is_straight(taken, min_width)
+      return if cuts_in or turns or is_detour { :rival(lap) } else { :stray }
     }
   }
 
@@ -180,6 +187,19 @@ fn read_trip(
 
   if lap.closes_within(max_gap) { :lap(lap) } else { :rival(lap) }
 }
+
+// Tests whether a route cuts across the part, where the other is more like a boundary. It is if
+// it's the longer, or if it goes around ground that's well outside the lap with these sides.
+fn is_way_out(route: [Mark], part: Loop, other: [Mark], sides: [Segment]) -> Bool {
+  goes_around =
+    not is_straight(other, min_width) and other.any(mark => is_beyond(mark.point, sides, 2 * arm))
+  if length(other) < length(route) and not goes_around { return false }
+
+  part_sides = plane.sides(part.ring)
+  route.any(mark => is_deep(mark.point, part_sides, thinnest_strip))
+}
+
+fn length(marks: [Mark]) -> F64 { marks[marks.size - 1].walked - marks[0].walked }
 
 // Tests whether a part that could pass for a plot lies outside a larger lap, between its arms.
 fn is_hollow(part: Loop, lap: Loop, min_area: F64) -> Bool {
@@ -217,6 +237,10 @@ fn without_notch(trail: Trail, lap: Span, middle: Size, max_gap: F64) -> Loop {
 
 pub fn is_deep(point: Point, sides: [Segment], depth: F64) -> Bool {
   plane.is_inside(point, sides) and plane.farthest_from(sides, [point]) > depth
+}
+
+pub fn is_beyond(point: Point, sides: [Segment], meters: F64) -> Bool {
+  not plane.is_inside(point, sides) and plane.farthest_from(sides, [point]) > meters
 }
 
 // Tests whether the way keeps to a ring for a while, before it heads into it.

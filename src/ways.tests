@@ -153,3 +153,27 @@ test "other ground still makes two circuits" {
 
   expect area_of(record(walk)) fails NoCircuit { fault: :two_circuits, .. }
 }
+
+test "a lap is sent back, and not cut short, if its way in could be a side" {
+  // Each way in begins on the boundary. What the first would cut off is small beside the field.
+  walk = each(
+    points([(0, 19), (20, 0), (80, 0), (80, 48), (0, 48), (0, 0), (20, 0), (47, 15), (38, 69)]),
+    points([(16, 2), (100, 50), (120, 50), (120, 0), (0, 0), (0, 100), (60, 100), (60, 50)])
+      + points([(100, 50), (169, 98)]),
+  )
+
+  expect area_of(record(walk)) fails NoCircuit { fault: :two_circuits, .. }
+}
+
+test "a thin arm that's cut off isn't ground that another reading of the lap adds" {
+  once = points([(0, 0), (120, 0), (120, 7.5), (40, 7.5), (40, 50), (0, 50), (0, 0)])
+  walk = record(once + once[1..])
+  seen = walk.filter(sample => sample.point.x <= 70 or sample.seconds < F64(walk.size / 2))
+  expect is_within_percent(area_of(seen), 2000, 3)
+}
+
+test "a way across the second of two plots isn't a side that joins them" {
+  first = points([(80, -6), (0, -6), (0, -56), (80, -56), (80, -6)])
+  walk = first + points([(0, 50), (0, 0), (80, 0), (80, 50), (0, 50)])
+  expect area_of(record(walk)) fails NoCircuit { fault: :two_circuits, .. }
+}
