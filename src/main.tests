@@ -1040,3 +1040,11 @@ test "a way out across an L isn't one of its sides" with scenarios {
   walk = steady("amina", 1, lap + [(30.0, 70.0), (220.0, 20.0)])
   expect_whole_field_in_dispute(walk, 9000, rectangle(-20, 80, 40, 40))
 }
+
+test "a small plot that's 5 m short isn't left out for a larger one" with scenarios {
+  small: List<(F64, F64)> = [(200, 0), (220, 0), (220, 20), (200, 20), (200, 5)]
+  large: List<(F64, F64)> = [(80, 0), (80, 50), (0, 50), (0, 0), (80, 0)]
+  with_results([steady("amina", 1, each(small + large, large + small))], 0, 0, 1, () => {
+    expect aminas("walk-again.csv", "reason") == ["two_circuits"]
+  })
+}
