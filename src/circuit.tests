@@ -377,6 +377,33 @@ test "neither of two plots is left out, however their laps end" (start: Start, i
   expect area_of(record_path(path)) fails NoCircuit { fault: :two_circuits, .. }
 }
 
+// A square plot lies 200 m from the middle of the field, and its lap stops some tenths of a side
+// short.
+type SmallSide = Int where 18 <= it <= 36
+type Tenths = Int where 0 <= it <= 4
+data Neighbor { side: SmallSide, bearing: u16, start: u8, short: Tenths, is_first: Bool }
+
+fn Neighbor.corners(self) -> List<Point> {
+  angle = F64(@bearing).to_radians()
+  rectangle(40 + 200 * angle.cos(), 25 + 200 * angle.sin(), F64(@side), F64(@side))
+}
+
+// Returns a walk around both the neighbor and the field.
+fn Neighbor.walk_with(self, lap: [Point]) -> List<Sample> {
+  around = path_through(laps(@corners(), 2))[Int(@start) % (4 * @side)..]
+  own = around[..4 * @side - @short * @side / 10 + 1]
+  record(if @is_first { own + lap } else { lap + own })
+}
+
+test "a plot is never left out for a larger one, in either order, wherever it lies" (
+  neighbor: Neighbor,
+  start: Start,
+  is_clockwise: Bool,
+) {
+  walk = neighbor.walk_with(boundary_from(start, is_clockwise, 260))
+  expect area_of(walk) fails NoCircuit { fault: :two_circuits, .. }
+}
+
 // The agent rides a bending road to a place 30 m from the lap's start, and goes back the same way.
 type Bend = Int where -3 <= it <= 3
 type Bends = List<Bend> where 1 <= it.size <= 6

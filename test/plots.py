@@ -1,0 +1,106 @@
+#!/usr/bin/env python3
+"""Runs the built program on walks where a plot could go missing, or be refused for a wrong reason.
+
+Each is recorded exactly, and with drift. The table at the end has how many come out wrong today,
+and any more is a failure. Lower its figures as they improve.
+"""
+import math
+import os
+import random
+import subprocess
+import sys
+from collections import Counter
+from concurrent.futures import ProcessPoolExecutor
+
+sys.dont_write_bytecode = True
+from visits import EAST, NORTH, Field, bearing, length, read_list, record, sides, step
+
+WALKS = 300  # of each kind
+
+
+class Plot(Field):
+    """A field with these corners, which is turned to any angle and moved to a place."""
+
+    def __init__(self, rng, ring, place=(0, 0)):
+        angle = rng.uniform(0, math.tau)
+        self.ring = [step(place, math.hypot(*point), bearing((0, 0), point) + angle) for point in ring]
+        self.ring = self.ring[:: rng.choice([1, -1])]
+        self.perimeter = length(self.ring + self.ring[:1])
+        self.corners = [length(self.ring[: i + 1]) for i in range(len(ring))]
+        self.area = abs(sum(p[0] * q[1] - p[1] * q[0] for p, q in sides(self.ring))) / 2
+        self.start = rng.choice(self.corners) if rng.random() < 0.5 else rng.uniform(0, self.perimeter)
+
+    def lap(self, short=0):
+        return self.along(0, self.perimeter - short)
+
+
+def rectangle(width, height):
+    return [(0, 0), (width, 0), (width, height), (0, height)]
+
+
+def two_plots(rng, short):
+    """Returns the plots, and a walk around both. The smaller's lap is short by a share of its width."""
+    width, height = rng.uniform(20, 60), rng.uniform(18, 30)
+    large = Plot(rng, rectangle(80, 50))
+    small = Plot(rng, rectangle(width, height), step((0, 0), rng.uniform(180, 260), rng.uniform(0, math.tau)))
+    first, second = rng.sample([large.lap(), small.lap(short * min(width, height))], 2)
+    return [large, small], first + second
+
+
+# A kind of walk returns the recorded parts of each day's walk, and a function that names what's
+# wrong with the first one's row, if anything.
+
+
+def second_plot(rng):
+    _, walk = two_plots(rng, rng.uniform(0, 0.45))
+    return [[walk]], lambda row: {None: "exported", "two_circuits": None}.get(row.get("reason"), "other reason")
+
+
+def mistakes(kind, drift):
+    """Returns the name and the waypoints of each mistake."""
+    name = kind.__name__
+    rng, noise = random.Random(name), random.Random(1)
+    cases = [kind(rng) for _ in range(WALKS)]
+    out = f"{name} {drift}"
+    with open(f"{out}.csv", "w") as file:
+        file.write("farmer,walk,time,lat,lon\n")
+        for number, (walks, _) in enumerate(cases):
+            for day, parts in enumerate(walks, 1):
+                for s, x, y in record(noise, parts, drift if day == 1 else 0):
+                    when = f"2026-01-{day:02}T{s // 3600:02}:{s // 60 % 60:02}:{s % 60:02}Z"
+                    file.write(f"{number},{day},{when},{y / NORTH:.7f},{36 + (number * 1000 + x) / EAST:.7f}\n")
+
+    subprocess.run([os.environ["PROGRAM"], f"{out}.csv", "--out", out], check=True, stdout=subprocess.DEVNULL)
+    os.remove(f"{out}.csv")
+    rows = read_list(f"{out}/surveys.csv") + read_list(f"{out}/walk-again.csv")
+    firsts = {int(row["farmer"]): row for row in rows if row["walk"] == "1"}
+    judged = [(judge(firsts[number]), walks[0]) for number, (walks, judge) in enumerate(cases)]
+    return [(mistake, parts) for mistake, parts in judged if mistake]
+
+
+# For each kind of walk, how many mistakes are made when it's exact, and with 1.5 m of drift.
+# A mistake that isn't named is never made.
+LIMITS = {
+    second_plot: {},
+}
+
+
+def check(kind):
+    """Returns a report of each mistake that's made too often."""
+    reports = []
+    for column, drift in enumerate([0, 1.5]):
+        made = mistakes(kind, drift)
+        for mistake, count in Counter(name for name, _ in made).items():
+            limit = LIMITS[kind].get(mistake, (0, 0))[column]
+            if count > limit:
+                reports.append(f"{kind.__name__}, with {drift} m of drift: {count} {mistake}, and not {limit}. They include:")
+                for parts in [parts for name, parts in made if name == mistake][:3]:
+                    reports.append(f"    {[[(round(x, 1), round(y, 1)) for x, y in part] for part in parts]}")
+    return reports
+
+
+if __name__ == "__main__":
+    with ProcessPoolExecutor(4) as pool:
+        lines = [line for reports in pool.map(check, LIMITS) for line in reports]
+    print(*lines, sep="\n")
+    sys.exit(1 if lines else 0)
