@@ -74,7 +74,8 @@ says what rule 12 takes for a straight crossing.
   if at 1 m a second there was time to go `--max-gap` out of the way, and no lap recorded that end.
 - A walk is `two_circuits` if it also goes around other ground, over 12 m from its first lap, or if
   its lap is two areas with a neck of 8 m or less. That includes a return to the road by another
-  route that encloses other ground. A plot counts though its lap is open, by up to half its width.
+  route that encloses other ground. A plot counts though its lap is open, by up to half its width,
+  or by as much as it could be and still be exported. If that's over `--max-gap`, the reason is `gap`.
 - A field is `too_narrow` if it's under 6 m wide. So is one under 12 m wide whose walk goes both out
   and back beyond one end, since that may be more of the field.
 - Corners are fitted to the walked sides, so they needn't be recorded fixes. The ring runs

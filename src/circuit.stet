@@ -5,6 +5,7 @@ import ./dropouts { Steps }
 import ./loops { Loop, Trail, lap_drift }
 import ./necks
 import ./plane { Point, Segment }
+import ./plots
 import ./turns
 import ./ways
 
@@ -118,6 +119,12 @@ pub fn find_circuit(samples: [Sample], max_gap: F64, min_area: F64) -> Circuit {
     if way.gap is some(side) { fail refusal(:gap(side), all_loops) }
   }
 
+  other_plots = plots.beside(whole_path, chosen.span.moved(start), max_gap, min_area)
+    .filter(plot => adds_ground(plot, chosen, max_gap))
+  if other_plots.first() is some(plot) {
+    fail refusal(gap_in(plot, max_gap) else :two_circuits, all_loops)
+  }
+
   // If it was a lap after all, then the chosen loop is only what a way cut off it.
   if to_turn.doubtful.first_where(lap => lap.dwarfs(chosen) and adds_ground(lap, chosen, max_gap))
       is some(lap) {
@@ -223,9 +230,8 @@ fn fault_in(found: Loop, steps: Steps, max_gap: F64, min_area: F64) -> Fault? {
   width = found.extent().width()
   if width < loops.min_width { return :too_narrow }
 
-  // On a strip, even a short line can stand for a whole side, and the strip may go on beyond it.
   opening = found.longest_side()
-  if found.is_open() and opening.length() > max(0.75 * width, necks.drift) {
+  if found.is_open() and opening.length() > plots.widest_opening(width) {
     return :missing_side(opening)
   }
 

@@ -1,0 +1,52 @@
+// Finds each plot that a walk goes around, without choosing between them.
+//
+// The search for a field's lap takes off ways, cuts out small loops and keeps only the best of the
+// open ones, so it can lose a plot. This one leaves the path whole.
+import ./loops { Loop, Span, Trail, lap_drift }
+import ./necks { drift }
+import ./plane { Point, distance }
+
+// Returns the plots that are walked before a lap of the path begins, or after it ends.
+pub fn beside(path: [Point], lap: Span, max_gap: F64, min_area: F64) -> List<Loop> {
+  find_plots(path[..lap.first + 1], max_gap, min_area)
+    + find_plots(path[lap.last..], max_gap, min_area)
+}
+
+// Returns the plots in the order that they were walked. Each begins after the last has ended.
+fn find_plots(path: [Point], max_gap: F64, min_area: F64) -> List<Loop> {
+  trail = Trail.of(path)
+  var plots = List<Loop>(), from = 0, best: Span? = none, best_score = 0.0
+  for end in trail.marks {
+    var first = from
+    while first < end.at {
+      (extent, opening) = (trail.extent(first, end.at), distance(path[first], end.point))
+      score = loops.score(extent.area, opening)
+      if score > best_score
+          and extent.area >= min_area
+          and is_plot(extent.width(), opening, max_gap) {
+        (best, best_score) = (Span { first, last: end.at }, score)
+      }
+
+      // This only saves time. A loop that's so far from closing has no plot just after it.
+      is_far = opening * opening > 3 * extent.area
+      first = if is_far { trail.skip(first, opening / 4) } else { first + 1 }
+    }
+
+    // A plot is finished once the walk has gone on a little, without closing it any better.
+    span = best else continue
+    if end.at == path.size - 1 or end.walked > trail.marks[span.last].walked + lap_drift {
+      plots.push(trail.loop_of(span.first, span.last))
+      (from, best, best_score) = (span.last, none, 0)
+    }
+  }
+
+  plots
+}
+
+// A plot may be open by half its width, or by as much as a lap that's exported.
+fn is_plot(width: F64, opening: F64, max_gap: F64) -> Bool {
+  width > drift and (opening <= width / 2 or opening <= min(max_gap, widest_opening(width)))
+}
+
+// On a strip, even a short line can stand for a whole side, and the strip may go on beyond it.
+pub fn widest_opening(width: F64) -> F64 { max(0.75 * width, drift) }
