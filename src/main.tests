@@ -1048,3 +1048,17 @@ test "a small plot that's 5 m short isn't left out for a larger one" with scenar
     expect aminas("walk-again.csv", "reason") == ["two_circuits"]
   })
 }
+
+test "a walk isn't redone until its second plot is, though that lap was 5 m short" with scenarios {
+  first: List<(F64, F64)> = [(80, 0), (80, 50), (0, 50), (0, 0), (80, 0)]
+  second: List<(F64, F64)> = [(200, 0), (260, 0), (260, 40), (200, 40), (200, 5)]
+  walks = [
+    steady("amina", 1, first + second),
+    steady("amina", 2, first),
+    steady("amina", 3, second),
+  ]
+  (count, left, redone) = each((2, 1, "no"), (3, 0, "yes"))
+  with_results(walks[..count], count - 1, 0, left, () => {
+    expect aminas("walk-again.csv", "redone") == [redone]
+  })
+}
