@@ -1,7 +1,7 @@
 import ./cleaning { Sample }
 import ./phone { record, survey_of, usual_rules, walk_of, with_hole }
-import ./shapes { laps, rectangle }
-import ./plane
+import ./shapes { laps, path_through, points, rectangle }
+import ./plane { Point }
 
 fn summary(surveys: [Survey]) -> List<Text> {
   gather(surveys).map(field => "{field.id()}: {field.surveys.map(s => s.walk.name).join(" ")}")
@@ -60,6 +60,37 @@ test "a walk around two plots is redone only when both are" {
   expect is_redone(both, gather([plot("amina", 6, 0), plot("amina", 7, -70)]))
 }
 
+// A walk goes around a field of 80 by 50 m, and a smaller square that's 30 m to the east of it.
+type Side = Int where 18 <= it <= 40
+type Tenths = Int where 0 <= it <= 4
+type Route = small_first(short: Tenths) | small_last(short: Tenths) | hole_in_small | by_a_neck
+data Pair { side: Side, route: Route }
+
+fn large() -> List<Point> { rectangle(-80, -25, 80, 50) }
+fn Pair.small(self) -> List<Point> { rectangle(30, -F64(@side) / 2, F64(@side), F64(@side)) }
+
+fn Pair.walk(self) -> List<Sample> {
+  (field, small) = (laps(large(), 1), path_through(laps(@small(), 1)))
+  match @route {
+    :small_first(short) => record(small[..small.size - short * @side / 10] + field)
+    :small_last(short) => record(field + small[..small.size - short * @side / 10])
+    :hole_in_small => record(field + small).filter(sample => sample.point.x < F64(29 + @side))
+    :by_a_neck => {
+      (out, back) = (points([(0, -2), (30, -2)]), points([(30, 2), (0, 2)]))
+      record(large()[..2] + out + @small() + back + field[2..])
+    }
+  }
+}
+
+test "a walk around two plots is redone just when both are, however it went around them" (
+  pair: Pair,
+) {
+  both = rejection_of(pair.walk())
+  (first, second) = (survey_of("amina", 6, large()), survey_of("amina", 7, pair.small()))
+  expect not is_redone(both, gather([first])) and not is_redone(both, gather([second]))
+  expect is_redone(both, gather([first, second]))
+}
+
 // These count in 20 m, from the west end of a plot that's 100 m long.
 type Edge = Int where -1 <= it <= 4
 type Length = Int where 1 <= it <= 3
@@ -74,7 +105,7 @@ test "a plot that's walked again in parts is redone once they cover it" (parts: 
   // How many of the exported outlines have each 20 m of the ground, from -20 to 140.
   layers = List.filled_by(8, at => later.count(field => {
     sides = plane.sides(shapes.nakuru().points(field.latest().outline.corners))
-    plane.is_inside(plane.Point { x: F64(20 * at - 10), y: 20 }, sides)
+    plane.is_inside(Point { x: F64(20 * at - 10), y: 20 }, sides)
   }))
 
   fifths = layers[1..6].count(count => count > 0)

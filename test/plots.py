@@ -56,6 +56,16 @@ def second_plot(rng):
     return [[walk]], lambda row: {None: "exported", "two_circuits": None}.get(row.get("reason"), "other reason")
 
 
+def one_redone(rng):
+    plots, walk = two_plots(rng, rng.choice([0, rng.uniform(0, 0.45)]))
+    return [[walk], [rng.choice(plots).lap()]], lambda row: row.get("redone") != "no" and "off the list"
+
+
+def both_redone(rng):
+    plots, walk = two_plots(rng, rng.choice([0, rng.uniform(0, 0.45)]))
+    return [[walk], *([plot.lap()] for plot in plots)], lambda row: row.get("redone") != "yes" and "not redone"
+
+
 def mistakes(kind, drift):
     """Returns the name and the waypoints of each mistake."""
     name = kind.__name__
@@ -82,6 +92,8 @@ def mistakes(kind, drift):
 # A mistake that isn't named is never made.
 LIMITS = {
     second_plot: {},
+    one_redone: {},
+    both_redone: {},
 }
 
 
