@@ -32,10 +32,11 @@
 18. A field's area is that of its outline as written.
 19. Without `--decimals`, nothing is rounded to fewer than seven decimals.
 20. A lap that closes is never exported as part of its field, with the way in or out as a side.
+21. A walk is never `redone` while a plot that it went around has no later outline.
 
 Rules 8 to 11 and 20 have the limits that README.md gives under "Crossing the field" and "Doubling back",
 which are accepted. Where a track could be either, rules 9, 11 and 12 win over rule 10. README.md
-says what rule 12 takes for a straight crossing.
+says what rule 12 takes for a straight crossing, and what rule 21 takes for a plot.
 
 ## Other rules
 - Farmers and walks are compared exactly, apart from surrounding spaces. So "Amina" and "amina" are
@@ -91,8 +92,9 @@ says what rule 12 takes for a straight crossing.
   changing the options, can change the numbers.
 - Overlaps between one farmer's own fields are listed too. No outline is trimmed to remove one.
 - A rejected walk is redone once the same farmer's later exported outlines together cover 70% of
-  each plot that it went around. One that enclosed nothing, or is `tangled`, stays on the list until
-  it's taken out of the input.
+  each plot that it went around. Each area that a neck joins is a plot, and so is a loop that the
+  walk was sent back for, however far it is from closing. A walk that enclosed nothing, or is
+  `tangled`, stays on the list until it's taken out of the input.
 - A return by another route stays on the list after its field is walked again, unless the ground
   between the two routes is surveyed too.
 - A step across the 180th meridian counts as a gap.

@@ -44,9 +44,10 @@ pub type Fault =
 // `ground` has a ring for each plot that the walk seems to have been meant for.
 pub data NoCircuit { fault: Fault, ground: List<List<Point>> }
 
-fn refusal(fault: Fault, found: [Loop]) -> NoCircuit {
+// The walk is known to have gone around the `known` plots, and the rest are picked from `found`.
+fn refusal(fault: Fault, found: [Loop], known: [Loop]) -> NoCircuit {
+  var ground = known.map(plot => plot.ring)
   likeliest = found.find_max_by(each_loop => each_loop.likelihood())
-  var ground = List<List<Point>>()
   for at, each_loop in found {
     is_plot = not each_loop.is_open() and each_loop.extent().width() > necks.drift
     if is_plot or likeliest == at { ground.push(each_loop.ring) }
@@ -80,9 +81,15 @@ pub fn find_circuit(samples: [Sample], max_gap: F64, min_area: F64) -> Circuit {
 
   candidates = laps.filter(lap => not lap.is_open()) + all_loops.filter(found => found.is_open())
   steps = Steps.of(samples, max_gap)
-  chosen = candidates.first_where(found => fault_in(found, steps, max_gap, min_area) is none) else {
-    likeliest = all_loops.max_by(found => found.likelihood()) else fail refusal(:no_circuit, [])
-    fail refusal(fault_in(likeliest, steps, max_gap, min_area) else :no_circuit, all_loops)
+  sound = candidates.first_where(found => fault_in(found, steps, max_gap, min_area) is none)
+  chosen =
+    sound else all_loops.max_by(found => found.likelihood()) else fail refusal(:no_circuit, [], [])
+
+  other_plots = plots.beside(whole_path, chosen.span.moved(start), max_gap, min_area)
+    .filter(plot => adds_ground(plot, chosen, max_gap))
+  known = other_plots + plots.within(chosen, all_loops, min_area)
+  if sound is none {
+    fail refusal(fault_in(chosen, steps, max_gap, min_area) else :no_circuit, all_loops, known)
   }
 
   prove loops.are_from(judged, whole_path)
@@ -99,48 +106,46 @@ pub fn find_circuit(samples: [Sample], max_gap: F64, min_area: F64) -> Circuit {
   }
 
   if rivals.min_by(other => other.longest_side().length()) is some(rival) {
-    fail refusal(gap_in(rival, max_gap) else :two_circuits, ground)
+    fail refusal(gap_in(rival, max_gap) else :two_circuits, ground, known + [rival])
   }
 
   if judged.size < whole_path.size {
     detours = loops_between_ways(whole_path, start, all_loops, max_gap, min_area)
     if detours.any(other => adds_ground(other, chosen, max_gap)) {
-      fail refusal(:two_circuits, all_loops + detours)
+      fail refusal(:two_circuits, all_loops + detours, known)
     }
   }
 
   for way in [way_in, way_out] {
     for rival in way.rivals {
       if adds_ground(rival, chosen, max_gap) or cuts_short(chosen, rival, max_gap, min_area) {
-        fail refusal(gap_in(rival, max_gap) else :two_circuits, all_loops)
+        fail refusal(gap_in(rival, max_gap) else :two_circuits, all_loops, known)
       }
     }
 
-    if way.gap is some(side) { fail refusal(:gap(side), all_loops) }
+    if way.gap is some(side) { fail refusal(:gap(side), all_loops, known) }
   }
 
-  other_plots = plots.beside(whole_path, chosen.span.moved(start), max_gap, min_area)
-    .filter(plot => adds_ground(plot, chosen, max_gap))
   if other_plots.first() is some(plot) {
-    fail refusal(gap_in(plot, max_gap) else :two_circuits, all_loops)
+    fail refusal(gap_in(plot, max_gap) else :two_circuits, all_loops, known)
   }
 
   // If it was a lap after all, then the chosen loop is only what a way cut off it.
   if to_turn.doubtful.first_where(lap => lap.dwarfs(chosen) and adds_ground(lap, chosen, max_gap))
       is some(lap) {
-    fail refusal(gap_in(lap, max_gap) else :two_circuits, all_loops + [lap])
+    fail refusal(gap_in(lap, max_gap) else :two_circuits, all_loops + [lap], known)
   }
 
   if turns.unfinished_field(whole_path, chosen, max_gap, min_area) is some(field) {
-    fail refusal(:gap(field.longest_side()), [field])
+    fail refusal(:gap(field.longest_side()), [field], known)
   }
 
-  if may_run_on(chosen, whole_path) { fail refusal(:too_narrow, all_loops) }
+  if may_run_on(chosen, whole_path) { fail refusal(:too_narrow, all_loops, known) }
 
   // A wide field's narrow arm may go on beyond the opening, just as a strip may.
   opening = chosen.longest_side()
   if opening.length() > necks.drift and dropouts.is_end_of(opening, chosen.ring) {
-    fail refusal(:missing_side(opening), all_loops)
+    fail refusal(:missing_side(opening), all_loops, known)
   }
 
   trail = Trail.of(whole_path)
@@ -151,12 +156,12 @@ pub fn find_circuit(samples: [Sample], max_gap: F64, min_area: F64) -> Circuit {
         and not is_closed_by_crossing(later, trail, start)
     })
 
-    if not is_closed_again { fail refusal(:unfinished, [chosen]) }
+    if not is_closed_again { fail refusal(:unfinished, [chosen], known) }
   }
 
   if chosen.is_open()
       and turns.short_of_turn(trail, chosen.span.moved(start), max_gap) is some(side) {
-    fail refusal(:gap(side), [chosen])
+    fail refusal(:gap(side), [chosen], known)
   }
 
   Circuit.of(chosen.ring, max_gap) else panic("a loop with no fault has no gap")

@@ -33,6 +33,9 @@ pub fn Span.moved(self, offset: Size) -> Span {
   Span { first: offset + @first, last: offset + @last }
 }
 
+// Tests whether this span begins before the other, and ends after it.
+pub fn Span.encloses(self, other: Span) -> Bool { @first < other.first and other.last < @last }
+
 // If the walk only came near its earlier track, and didn't touch it, `opening` is how near.
 pub data Loop { ring: List<Point>, span: Span, opening: F64? = none }
 

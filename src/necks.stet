@@ -19,6 +19,12 @@ fn Neck.thinness(self, ring: [Point]) -> F64 {
   (@lobe.perimeter - 2 * across) * drift / 2 - @lobe.area
 }
 
+fn Neck.body_of(self, ring: [Point]) -> List<Point> {
+  claim loops.are_from(result, ring)
+
+  List.filled_by(@first + ring.size + 1 - @last, at => ring[(@last + at) % ring.size])
+}
+
 // Cuts off each spur, by a line that's no longer than `max_gap`.
 pub fn without_spurs(take ring: List<Point>, max_gap: F64) -> List<Point> {
   claim loops.are_from(result, old ring)
@@ -26,19 +32,25 @@ pub fn without_spurs(take ring: List<Point>, max_gap: F64) -> List<Point> {
   var rest = ring
   while necks(rest, min(drift, max_gap)).max_by(neck => neck.thinness(rest)) is some(spur)
       and spur.thinness(rest) > 0 {
-    body_size = spur.first + rest.size + 1 - spur.last
-    rest = List.filled_by(body_size, at => rest[(spur.last + at) % rest.size])
+    rest = spur.body_of(rest)
   }
 
   rest
 }
 
 // Tests whether the ring is really two areas that are joined by a path.
-pub fn is_pinched(ring: [Point], min_area: F64) -> Bool {
+pub fn is_pinched(ring: [Point], min_area: F64) -> Bool { not pinches(ring, min_area).is_empty() }
+
+// Returns those areas. Each may come several times, cut off at slightly different places.
+pub fn pinched_parts(ring: [Point], min_area: F64) -> List<List<Point>> {
+  pinches(ring, min_area).map(neck => neck.body_of(ring))
+}
+
+fn pinches(ring: [Point], min_area: F64) -> List<Neck> {
   whole = plane.area(ring)
 
   // A lobe that points inward is ground that's left out, and makes the body larger than the whole.
-  necks(ring, drift).any(neck => [neck.lobe, neck.body].all(part => {
+  necks(ring, drift).filter(neck => [neck.lobe, neck.body].all(part => {
     min_area <= part.area < whole and part.width() > drift
   }))
 }

@@ -12,6 +12,17 @@ pub fn beside(path: [Point], lap: Span, max_gap: F64, min_area: F64) -> List<Loo
     + find_plots(path[lap.last..], max_gap, min_area)
 }
 
+// Returns the plots that a lap goes around, of the loops that were found. That's the lap itself,
+// and each area that a neck joins. But a thin loop around another is just the ways to that and
+// back.
+pub fn within(lap: Loop, found: [Loop], min_area: F64) -> List<Loop> {
+  if lap.extent().width() <= drift and found.any(other => lap.span.encloses(other.span)) {
+    return []
+  }
+
+  [lap] + necks.pinched_parts(lap.ring, min_area).map(ring => Loop { ..lap, ring })
+}
+
 // Returns the plots in the order that they were walked. Each begins after the last has ended.
 fn find_plots(path: [Point], max_gap: F64, min_area: F64) -> List<Loop> {
   trail = Trail.of(path)
