@@ -1062,3 +1062,14 @@ test "a walk isn't redone until its second plot is, though that lap was 5 m shor
     expect aminas("walk-again.csv", "redone") == [redone]
   })
 }
+
+test "a wide field has a gap, and is then redone, though its ways are 4 m apart" with scenarios {
+  way_back = points([(-10, 4), (-140, 4), (-150, 0)])
+  samples = record(points([(-150, 0)]) + laps(rectangle(0, 0, 80, 50), 1) + way_back)
+  walk = walk_of("amina", "w1", 1, with_hole(samples, 171, 39))
+  if each(true, false) { return expect_gap(walk, 40, Point { x: 40, y: 0 }) }
+
+  with_results([walk, lap_of("amina", 2, rectangle(0, 0, 80, 50))], 1, 0, 0, () => {
+    expect aminas("walk-again.csv", "redone") == ["yes"]
+  })
+}
