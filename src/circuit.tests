@@ -430,6 +430,32 @@ test "gaps on the road never matter, if the agent leaves by the same road" (ride
   expect is_within_percent(area_of(samples), 4000, 5)
 }
 
+// The agent comes straight from the road, and goes back a few meters to one side of that way.
+type WayLength = Int where 10 <= it <= 40  // in tens of meters
+type Apart = Int where -7 <= it <= 7
+type LostFixes = Int where 24 <= it <= 160
+data Return { start: Start, is_clockwise: Bool, length: WayLength, apart: Apart }
+
+fn Return.walk(self, lost_at: Size, lost: Size) -> List<Sample> {
+  lap = boundary_from(@start, @is_clockwise, 260)
+  (near, road) = (beyond(lap[0], 10), beyond(lap[0], F64(10 * @length)))
+  aside = Point { x: lap[0].y - near.y, y: near.x - lap[0].x }.times(F64(@apart) / 10)
+  way_in = path_through([road, lap[0]])
+  way_out = path_through([lap[0], near.plus(aside), road.plus(aside), road])
+  with_hole(record_path(way_in + lap[1..] + way_out[1..]), way_in.size + lost_at, lost)
+}
+
+test "the gap in a wide field is reported, however the ways in and out run beside each other" (
+  trip: Return,
+  first_gap: FirstGap,
+  lost: LostFixes,
+) {
+  lap = boundary_from(trip.start, trip.is_clockwise, 260)
+  at = 20 + 2 * first_gap
+  gap = Segment { start: lap[at], end: lap[at + lost + 1] }
+  expect is_same_gap(reported_gap(trip.walk(at, lost)), gap)
+}
+
 // Two straight passes cross at the origin, with a plot in the angle between them. The walk comes in
 // along one, goes around the plot, and leaves along the other.
 type Angle = Int where 25 <= it <= 135

@@ -13,7 +13,7 @@ from collections import Counter
 from concurrent.futures import ProcessPoolExecutor
 
 sys.dont_write_bytecode = True
-from visits import EAST, NORTH, Field, bearing, length, read_list, record, sides, step
+from visits import EAST, NORTH, Field, bearing, between, length, read_list, record, sides, step, with_gap
 
 WALKS = 300  # of each kind
 
@@ -66,6 +66,22 @@ def both_redone(rng):
     return [[walk], *([plot.lap()] for plot in plots)], lambda row: row.get("redone") != "yes" and "not redone"
 
 
+def gap_and_long_way(rng):
+    """The way back is along the way in, or up to 6 m beside it. The field is then walked again."""
+    field = Plot(rng, rectangle(80, 50))
+    start = field.at(0)
+    angle = bearing(between(field.ring[0], field.ring[2], 0.5), start) + rng.uniform(-0.5, 0.5)
+    aside = step(start, rng.choice([0, rng.uniform(-6, 6)]), angle + math.pi / 2)
+    road = step(start, 400, angle)
+    before, after = with_gap(rng, field, [road])
+    walk = [before, after + [step(aside, 10, angle), step(aside, 390, angle), road]]
+
+    def judge(row):
+        return row.get("reason", "exported") if row.get("reason") != "gap" else row["redone"] == "no" and "not redone"
+
+    return [walk, [field.lap()]], judge
+
+
 def mistakes(kind, drift):
     """Returns the name and the waypoints of each mistake."""
     name = kind.__name__
@@ -94,6 +110,7 @@ LIMITS = {
     second_plot: {},
     one_redone: {},
     both_redone: {},
+    gap_and_long_way: {"not redone": (0, 1)},
 }
 
 
