@@ -33,6 +33,7 @@
 19. Without `--decimals`, nothing is rounded to fewer than seven decimals.
 20. A lap that closes is never exported as part of its field, with the way in or out as a side.
 21. A walk is never `redone` while a plot that it went around has no later outline.
+22. A gap never makes a wide field `too_narrow`.
 
 Rules 8 to 11 and 20 have the limits that README.md gives under "Crossing the field" and "Doubling back",
 which are accepted. Where a track could be either, rules 9, 11 and 12 win over rule 10. README.md
@@ -79,6 +80,9 @@ says what rule 12 takes for a straight crossing, and what rule 21 takes for a pl
   or by as much as it could be and still be exported. If that's over `--max-gap`, the reason is `gap`.
 - A field is `too_narrow` if it's under 6 m wide. So is one under 12 m wide whose walk goes both out
   and back beyond one end, since that may be more of the field.
+- A loop under 8 m wide is only a path, and gives no reason, if the walk goes around a wider plot too.
+  A narrow loop's walk is a `gap` if the signal is lost anywhere between that loop's start and end.
+  One that may run on is a `gap` too, if the walk goes most of the way around much wider ground.
 - Corners are fitted to the walked sides, so they needn't be recorded fixes. The ring runs
   counterclockwise, and its repeated first corner doesn't count toward the limit.
 - A ring that rounding turns over is reversed, so that it still runs counterclockwise.

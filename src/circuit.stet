@@ -47,13 +47,33 @@ pub data NoCircuit { fault: Fault, ground: List<List<Point>> }
 // The walk is known to have gone around the `known` plots, and the rest are picked from `found`.
 fn refusal(fault: Fault, found: [Loop], known: [Loop]) -> NoCircuit {
   var ground = known.map(plot => plot.ring)
-  likeliest = found.find_max_by(each_loop => each_loop.likelihood())
-  for at, each_loop in found {
-    is_plot = not each_loop.is_open() and each_loop.extent().width() > necks.drift
-    if is_plot or likeliest == at { ground.push(each_loop.ring) }
+  if likeliest(found) is some(lap) { ground.push(lap.ring) }
+  for lap in found {
+    if not lap.is_open() and lap.extent().width() > necks.drift { ground.push(lap.ring) }
   }
 
   NoCircuit { fault, ground }
+}
+
+// Returns the loop that looks most like an attempt at a field.
+fn likeliest(found: [Loop]) -> Loop? {
+  found.filter(lap => not is_path(lap, found)).max_by(lap => lap.likelihood())
+}
+
+// Tests whether a thin loop is only a path that was walked both ways, in a walk that was meant for
+// wider ground. That's a plot, or else more than a corner that the path leads to and back from.
+fn is_path(thin: Loop, found: [Loop]) -> Bool {
+  thin.extent().width() <= necks.drift and found.any(other => {
+    (extent, opening) = (other.extent(), other.opening else 0)
+    is_led_to = thin.span.encloses(other.span) and extent.area > opening * opening / 3
+    extent.width() > necks.drift and (opening <= extent.width() / 2 or is_led_to)
+  })
+}
+
+// A gap on the way around a narrow loop may hide a wide field, and then that's the fault.
+fn narrow_or_gap(found: Loop, path: [Point], max_gap: F64) -> Fault {
+  steps = plane.sides(path)[found.span.first..found.span.last]
+  widest_gap(steps, max_gap) else :too_narrow
 }
 
 // The samples have to be in order of time. Distances are in meters, and areas in square meters.
@@ -82,14 +102,18 @@ pub fn find_circuit(samples: [Sample], max_gap: F64, min_area: F64) -> Circuit {
   candidates = laps.filter(lap => not lap.is_open()) + all_loops.filter(found => found.is_open())
   steps = Steps.of(samples, max_gap)
   sound = candidates.first_where(found => fault_in(found, steps, max_gap, min_area) is none)
-  chosen =
-    sound else all_loops.max_by(found => found.likelihood()) else fail refusal(:no_circuit, [], [])
+  chosen = sound else likeliest(all_loops) else fail refusal(:no_circuit, [], [])
 
   other_plots = plots.beside(whole_path, chosen.span.moved(start), max_gap, min_area)
     .filter(plot => adds_ground(plot, chosen, max_gap))
   known = other_plots + plots.within(chosen, all_loops, min_area)
   if sound is none {
-    fail refusal(fault_in(chosen, steps, max_gap, min_area) else :no_circuit, all_loops, known)
+    fault = fault_in(chosen, steps, max_gap, min_area) else :no_circuit
+    if fault is :too_narrow {
+      fail refusal(narrow_or_gap(chosen, judged, max_gap), all_loops, known)
+    }
+
+    fail refusal(fault, all_loops, known)
   }
 
   prove loops.are_from(judged, whole_path)
@@ -140,7 +164,14 @@ pub fn find_circuit(samples: [Sample], max_gap: F64, min_area: F64) -> Circuit {
     fail refusal(:gap(field.longest_side()), [field], known)
   }
 
-  if may_run_on(chosen, whole_path) { fail refusal(:too_narrow, all_loops, known) }
+  if may_run_on(chosen, whole_path) {
+    // What runs on may be a wide field that was never finished, whose corner the way in cut off.
+    if plots.unfinished(whole_path, max_gap, min_area) is some(field) and field.dwarfs(chosen) {
+      fail refusal(:gap(field.longest_side()), [field], known)
+    }
+
+    fail refusal(narrow_or_gap(chosen, judged, max_gap), all_loops, known)
+  }
 
   // A wide field's narrow arm may go on beyond the opening, just as a strip may.
   opening = chosen.longest_side()
@@ -245,9 +276,11 @@ fn fault_in(found: Loop, steps: Steps, max_gap: F64, min_area: F64) -> Fault? {
   if necks.is_pinched(found.ring, min_area) { :two_circuits } else { none }
 }
 
-fn gap_in(found: Loop, max_gap: F64) -> Fault? {
-  side = plane.sides(found.ring).filter(side => is_gap(side.start, side.end, max_gap))
-  :gap(try side.max_by(gap => gap.length()))
+fn gap_in(found: Loop, max_gap: F64) -> Fault? { widest_gap(plane.sides(found.ring), max_gap) }
+
+fn widest_gap(steps: [Segment], max_gap: F64) -> Fault? {
+  gaps = steps.filter(step => is_gap(step.start, step.end, max_gap))
+  :gap(try gaps.max_by(gap => gap.length()))
 }
 
 fn is_later_lap(other: Loop, chosen: Loop) -> Bool {

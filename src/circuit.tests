@@ -456,6 +456,22 @@ test "the gap in a wide field is reported, however the ways in and out run besid
   expect is_same_gap(reported_gap(trip.walk(at, lost)), gap)
 }
 
+test "a wide field isn't too narrow because a way makes a thin loop, or a gap hides it" {
+  // The way in cuts a thin corner off a field that's never finished.
+  unfinished = points([(25, 84), (80, 39), (79, 58), (22, 67), (0, 0), (84, -12), (84, -7)])
+
+  // Only 12 m of each end of the lap is recorded.
+  way_back = points([(-10, 4), (-140, 4), (-150, 0)])
+  hidden = with_hole(record(points([(-150, 0)]) + laps(field(), 1) + way_back), 163, 235)
+  expect area_of(each(record(unfinished), hidden)) fails NoCircuit { fault: :gap(_), .. }
+}
+
+test "a narrow strip is too narrow, whatever the road does" {
+  road = points([each((-100.0, 0.0), (0.0, -100.0), (100.0, -60.0))])
+  walk = record(road + laps(rectangle(0, 0, 150, 5), 1) + road)
+  expect area_of(each(walk, with_hole(walk, 20, 40))) fails NoCircuit { fault: :too_narrow, .. }
+}
+
 // Two straight passes cross at the origin, with a plot in the angle between them. The walk comes in
 // along one, goes around the plot, and leaves along the other.
 type Angle = Int where 25 <= it <= 135

@@ -23,8 +23,19 @@ pub fn within(lap: Loop, found: [Loop], min_area: F64) -> List<Loop> {
   [lap] + necks.pinched_parts(lap.ring, min_area).map(ring => Loop { ..lap, ring })
 }
 
-// Returns the plots in the order that they were walked. Each begins after the last has ended.
+// Returns wide ground that the path goes most of the way around, and leaves a gap in.
+pub fn unfinished(path: [Point], max_gap: F64, min_area: F64) -> Loop? {
+  search(path, min_area, (width, _) => width > lap_drift)
+    .first_where(field => not field.closes_within(max_gap))
+}
+
 fn find_plots(path: [Point], max_gap: F64, min_area: F64) -> List<Loop> {
+  search(path, min_area, (width, opening) => is_plot(width, opening, max_gap))
+}
+
+// Returns the loops whose width and opening will do, and whose area is over that opening's square.
+// They're in the order that they were walked, and each begins after the last has ended.
+fn search(path: [Point], min_area: F64, will_do: fn(F64, F64) -> Bool) -> List<Loop> {
   trail = Trail.of(path)
   var plots = List<Loop>(), from = 0, best: Span? = none, best_score = 0.0
   for end in trail.marks {
@@ -33,8 +44,8 @@ fn find_plots(path: [Point], max_gap: F64, min_area: F64) -> List<Loop> {
       (extent, opening) = (trail.extent(first, end.at), distance(path[first], end.point))
       score = loops.score(extent.area, opening)
       if score > best_score
-          and extent.area >= min_area
-          and is_plot(extent.width(), opening, max_gap) {
+          and extent.area >= max(min_area, opening * opening)
+          and will_do(extent.width(), opening) {
         (best, best_score) = (Span { first, last: end.at }, score)
       }
 
