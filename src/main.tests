@@ -1073,3 +1073,10 @@ test "a wide field has a gap, and is then redone, though its ways are 4 m apart"
     expect aminas("walk-again.csv", "redone") == ["yes"]
   })
 }
+
+test "simplifying doesn't shrink a pointed plot" with scenarios {
+  with_results([steady("amina", 1, [(0, 0), (60, 0), (0, 15), (0, 0)])], 1, 0, 0, () => {
+    expect are_near(aminas("surveys.csv", "walked_area_m2"), 431, 1)
+    expect are_near(aminas("surveys.csv", "outline_area_m2"), 431, 5)
+  })
+}
