@@ -284,3 +284,46 @@ test "a walk with a jump gives what it would without those fixes, wherever they 
   expect is_within_percent(survey.outline.area(), expected.outline.area(), 1)
   expect survey.dropped_fixes == wild.size - sound.size
 }
+
+// A plot comes to a point in the east, and may in the west too. Its lap starts anywhere.
+type Base = Int where 14 <= it <= 60
+type Length = Int where 35 <= it <= 200
+type Quarters = Int where 0 <= it <= 4
+type WestEnd = square | pointed | with_a_body
+
+data Pointed {
+  base: Base,
+  length: Length,
+  tip_at: Quarters,
+  west: WestEnd,
+  bearing: u16,
+  start: u16,
+  is_clockwise: Bool,
+}
+
+fn Pointed.corners(self) -> List<Point> {
+  (base, length) = (F64(@base), F64(@length))
+  west = match @west {
+    :square => points([])
+    :pointed => points([(-50, base / 2)])
+    :with_a_body => points([(-30, base), (-30, 0)])
+  }
+
+  (sine, cosine) = (F64(@bearing).to_radians().sin(), F64(@bearing).to_radians().cos())
+  (points([(0, 0), (length, base * F64(@tip_at) / 4), (0, base)]) + west).map(at => Point {
+    x: at.x * cosine - at.y * sine,
+    y: at.x * sine + at.y * cosine,
+  })
+}
+
+fn Pointed.walk(self) -> Walk {
+  ring = path_through(laps(@corners(), 1))[1..]
+  start = Int(@start) % ring.size
+  lap = ring[start..] + ring[..start + 1]
+  walk(record_path(if @is_clockwise { lap.reversed() } else { lap }))
+}
+
+test "a pointed plot's outline has its circuit's area, and isn't rough" (plot: Pointed) {
+  :surveyed(survey) = survey_walk(plot.walk(), usual_rules) else return
+  expect is_within_percent(survey.outline.area(), survey.walked_area, 5) and not survey.is_rough
+}
