@@ -85,6 +85,8 @@ says what rule 12 takes for a straight crossing, and what rule 21 takes for a pl
   One that may run on is a `gap` too, if the walk goes most of the way around much wider ground.
 - Corners are fitted to the walked sides, so they needn't be recorded fixes. The ring runs
   counterclockwise, and its repeated first corner doesn't count toward the limit.
+- A tip that's sharper than 45 degrees keeps two corners, about 3 m apart, if the outline would
+  otherwise be rough or over 4% off its circuit's area, and the corner limit has room.
 - A ring that rounding turns over is reversed, so that it still runs counterclockwise.
 - A `needs_decimals` walk is redone once later outlines cover its unrounded one.
 - An outline that's anywhere more than twice the tolerance from its circuit is exported, but marked

@@ -16,7 +16,13 @@ pub fn simplify(
   }
 
   sides = fewest_sides(ring, limit, tolerance)
-  to_outline(fitted_corners(sides), projection, limit)
+  fitted = fitted_corners(sides)
+  if not is_close(fitted, ring, tolerance)
+      and to_outline(with_blunt_tips(sides, limit, tolerance), projection, limit) is some(blunt) {
+    return blunt
+  }
+
+  to_outline(fitted, projection, limit)
     else to_outline(sides.map(side => side.points[0]), projection, limit)
 }
 
@@ -24,6 +30,17 @@ pub fn simplify(
 pub fn greatest_shift(first: [Point], second: [Point]) -> F64 {
   max(farthest_from(plane.sides(first), second), farthest_from(plane.sides(second), first))
 }
+
+// This is a share of the ring's area.
+const most_area_change = 0.04
+
+// Tests whether the corners keep nearly all of the ring's area, and wouldn't be rough.
+fn is_close(corners: [Point], ring: [Point], tolerance: F64) -> Bool {
+  (plane.area(corners) - plane.area(ring)).abs() <= most_area_change * plane.area(ring)
+    and not is_rough(greatest_shift(ring, corners), tolerance)
+}
+
+pub fn is_rough(shift: F64, tolerance: F64) -> Bool { shift > 2 * tolerance }
 
 fn to_outline(corners: [Point], projection: Projection, limit: CornerLimit) -> Outline? {
   positions = try projection.positions(corners)
@@ -36,6 +53,8 @@ data Side { points: List<Point> }
 fn Side.chord(self) -> Segment {
   Segment { start: @points[0], end: @points[@points.size - 1] }
 }
+
+fn Side.heading(self) -> Point { @chord().end.minus(@chord().start) }
 
 fn Side.error(self) -> F64 { farthest_from([@chord()], @points) }
 
@@ -93,4 +112,27 @@ fn fitted_corner(before: Side, after: Side) -> Point {
   }
 
   plane.mean([first.nearest_to(corner), second.nearest_to(corner)])
+}
+
+// In degrees. The ring turns by more than this at a tip.
+const tip_turn = 135.0
+
+// A ring ends where its tip is 3 m wide. One corner there would pull both long sides in, or else
+// lie far beyond the ring. So each tip gets a corner for each side, as far as the limit allows.
+fn with_blunt_tips(sides: [Side], limit: CornerLimit, tolerance: F64) -> List<Point> {
+  var corners = List<Point>()
+  for at, after in sides {
+    before = sides[(at - 1).floor_mod(sides.size)]
+    (first, second, tip) = (best_line(before.points), best_line(after.points), after.points[0])
+    is_tip = plane.degrees_between(before.heading(), after.heading()) > tip_turn
+    is_pointed = first.meeting(second) is some(meeting) and distance(meeting, tip) <= tolerance
+    has_room = corners.size + sides.size - at < limit
+    if is_tip and not is_pointed and has_room {
+      corners.extend([first.nearest_to(tip), second.nearest_to(tip)])
+    } else {
+      corners.push(fitted_corner(before, after))
+    }
+  }
+
+  corners
 }

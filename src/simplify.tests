@@ -28,6 +28,16 @@ test "corners that were rounded off don't shrink the field" {
   expect corners.size == 4 and is_within_percent(plane.area(corners), 892, 1)
 }
 
+test "a blunt tip keeps both of its corners, if that matters and the limit allows" {
+  blunt = points([(0, 0), (48, 0), (48, 2.9), (0, 15)])
+  corners = simplified(ring_through(blunt), 4)
+  expect corners.size == 4 and is_within_percent(plane.area(corners), plane.area(blunt), 2)
+  expect simplified(ring_through(blunt), 3).size == 3
+
+  on_a_field = points([(0, 0), (148, 0), (148, 2.9), (100, 15), (100, 100), (0, 100)])
+  expect simplified(ring_through(on_a_field), 12).size == 5
+}
+
 test "a round field keeps about its area under a tight limit" {
   limit = each(4, 6, 8)
   corners = simplified(star(List.filled(200, 80.0)), limit)

@@ -114,7 +114,7 @@ pub fn survey_walk(walk: Walk, rules: Rules) -> Outcome {
     outline: rounded,
     walked_area: plane.area(lap.ring),
     shift,
-    is_rough: shift > 2 * rules.tolerance,
+    is_rough: simplify.is_rough(shift, rules.tolerance),
     dropped_fixes: walk.fixes.size - samples.size,
     accuracy: median_accuracy(fixes),
   })
