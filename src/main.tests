@@ -1080,3 +1080,16 @@ test "simplifying doesn't shrink a pointed plot" with scenarios {
     expect are_near(aminas("surveys.csv", "outline_area_m2"), 431, 5)
   })
 }
+
+test "a long pointed plot is exported, and a 5 m strip isn't" with scenarios {
+  walks = [
+    steady("amina", 1, [(0, 0), (200, 10), (0, 20), (0, 0)]),
+    lap_of("otieno", 1, rectangle(0, 100, 100, 5)),
+  ]
+
+  with_results(walks, 1, 0, 1, () => {
+    expect aminas("surveys.csv", "outline_area_m2")[0].to_float() is some(area)
+      and 1850 <= area <= 2000
+    expect column_of("walk-again.csv", "reason") == ["too_narrow"]
+  })
+}
