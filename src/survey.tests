@@ -327,3 +327,13 @@ test "a pointed plot's outline has its circuit's area, and isn't rough" (plot: P
   :surveyed(survey) = survey_walk(plot.walk(), usual_rules) else return
   expect is_within_percent(survey.outline.area(), survey.walked_area, 5) and not survey.is_rough
 }
+
+test "a pointed plot is exported, less at most the tips that are under 3 m wide" (plot: Pointed) {
+  // A tip's width grows evenly, so its first 3 m are this share of its triangle.
+  share = (3 / F64(plot.base)).powi(2)
+  tips = share * F64(plot.base * (plot.length + if plot.west is :pointed { 50 } else { 0 })) / 2
+
+  // Smoothing rounds the other corners a little.
+  whole = plane.area(plot.corners())
+  expect 0.97 * (whole - tips) <= surveyed(plot.walk()).walked_area <= whole
+}

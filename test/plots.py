@@ -4,6 +4,7 @@
 Each is recorded exactly, and with drift. The table at the end has how many come out wrong today,
 and any more is a failure. Lower its figures as they improve.
 """
+import json
 import math
 import os
 import random
@@ -13,9 +14,9 @@ from collections import Counter
 from concurrent.futures import ProcessPoolExecutor
 
 sys.dont_write_bytecode = True
-from visits import EAST, NORTH, Field, bearing, between, length, read_list, record, sides, step, with_gap
+from visits import EAST, NORTH, Field, bearing, between, length, read_list, record, road, sides, step, with_gap
 
-WALKS = 300  # of each kind
+WALKS = 300  # of each kind, except that strips are so seldom cut short that they take more
 
 
 class Plot(Field):
@@ -72,9 +73,9 @@ def gap_and_long_way(rng):
     start = field.at(0)
     angle = bearing(between(field.ring[0], field.ring[2], 0.5), start) + rng.uniform(-0.5, 0.5)
     aside = step(start, rng.choice([0, rng.uniform(-6, 6)]), angle + math.pi / 2)
-    road = step(start, 400, angle)
-    before, after = with_gap(rng, field, [road])
-    walk = [before, after + [step(aside, 10, angle), step(aside, 390, angle), road]]
+    far = step(start, 400, angle)
+    before, after = with_gap(rng, field, [far])
+    walk = [before, after + [step(aside, 10, angle), step(aside, 390, angle), far]]
 
     def judge(row):
         return row.get("reason", "exported") if row.get("reason") != "gap" else row["redone"] == "no" and "not redone"
@@ -82,11 +83,41 @@ def gap_and_long_way(rng):
     return [walk, [field.lap()]], judge
 
 
+def with_ways(rng, plot):
+    way = [road(rng, plot, plot.at(0))]
+    return way + plot.lap() + rng.choice([[], way])
+
+
+def triangle(rng, walk=lambda rng, plot: plot.lap()):
+    long, wide = rng.uniform(100, 200), rng.uniform(14, 20)
+    plot = Plot(rng, [(0, 0), (long, rng.uniform(0, wide)), (0, wide)])
+
+    def judge(row):
+        return "sent back" if "reason" in row else float(row["outline_area_m2"]) < 0.85 * plot.area and "too small"
+
+    return [[walk(rng, plot)]], judge
+
+
+def triangle_with_ways(rng):
+    return triangle(rng, with_ways)
+
+
+def strip(rng):
+    """It may be refused. It's cut short if one of its corners is over 18 m from any that's exported."""
+    plot = Plot(rng, rectangle(rng.uniform(60, 220), rng.uniform(5, 12)))
+
+    def judge(row):
+        outline = row.get("outline", plot.ring)
+        return any(min(math.dist(corner, near) for near in outline) > 18 for corner in plot.ring) and "cut short"
+
+    return [[rng.choice([plot.lap(), with_ways(rng, plot)])]], judge
+
+
 def mistakes(kind, drift):
     """Returns the name and the waypoints of each mistake."""
     name = kind.__name__
     rng, noise = random.Random(name), random.Random(1)
-    cases = [kind(rng) for _ in range(WALKS)]
+    cases = [kind(rng) for _ in range(3 * WALKS if kind is strip else WALKS)]
     out = f"{name} {drift}"
     with open(f"{out}.csv", "w") as file:
         file.write("farmer,walk,time,lat,lon\n")
@@ -100,6 +131,13 @@ def mistakes(kind, drift):
     os.remove(f"{out}.csv")
     rows = read_list(f"{out}/surveys.csv") + read_list(f"{out}/walk-again.csv")
     firsts = {int(row["farmer"]): row for row in rows if row["walk"] == "1"}
+    with open(f"{out}/fields.geojson") as file:
+        for feature in json.load(file)["features"]:
+            number = int(feature["properties"]["farmer"])
+            [ring] = feature["geometry"]["coordinates"]
+            if "reason" not in firsts[number]:
+                firsts[number]["outline"] = [((lon - 36) * EAST - number * 1000, lat * NORTH) for lon, lat in ring]
+
     judged = [(judge(firsts[number]), walks[0]) for number, (walks, judge) in enumerate(cases)]
     return [(mistake, parts) for mistake, parts in judged if mistake]
 
@@ -111,6 +149,9 @@ LIMITS = {
     one_redone: {},
     both_redone: {},
     gap_and_long_way: {"not redone": (0, 1)},
+    triangle: {"sent back": (0, 150), "too small": (0, 12)},
+    triangle_with_ways: {"sent back": (10, 162), "too small": (0, 15)},
+    strip: {},
 }
 
 
