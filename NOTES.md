@@ -79,7 +79,10 @@ says what rule 12 takes for a straight crossing, and what rule 21 takes for a pl
   route that encloses other ground. A plot counts though its lap is open, by up to half its width,
   or by as much as it could be and still be exported. If that's over `--max-gap`, the reason is `gap`.
 - A field is `too_narrow` if it's under 6 m wide. So is one under 12 m wide whose walk goes both out
-  and back beyond one end, since that may be more of the field.
+  and back beyond one end, since that may be more of the field. These widths are averages.
+- A plot is pointed if both sides run straight for 24 m or more, from where it's 12 m wide to a tip.
+  Its end is then where those sides meet, and its ways in and out may each pass either end. A side
+  is straight if it's within 0.4 m of a line, on average.
 - A loop under 8 m wide is only a path, and gives no reason, if the walk goes around a wider plot too.
   A narrow loop's walk is a `gap` if the signal is lost anywhere between that loop's start and end.
   One that may run on is a `gap` too, if the walk goes most of the way around much wider ground.

@@ -6,6 +6,7 @@ import ./loops { Loop, Trail, lap_drift }
 import ./necks
 import ./plane { Point, Segment }
 import ./plots
+import ./strips
 import ./turns
 import ./ways
 
@@ -164,7 +165,7 @@ pub fn find_circuit(samples: [Sample], max_gap: F64, min_area: F64) -> Circuit {
     fail refusal(:gap(field.longest_side()), [field], known)
   }
 
-  if may_run_on(chosen, whole_path) {
+  if strips.may_run_on(chosen, whole_path, start) {
     // What runs on may be a wide field that was never finished, whose corner the way in cut off.
     if plots.unfinished(whole_path, max_gap, min_area) is some(field) and field.dwarfs(chosen) {
       fail refusal(:gap(field.longest_side()), [field], known)
@@ -319,20 +320,5 @@ fn cuts_short(chosen: Loop, other: Loop, max_gap: F64, min_area: F64) -> Bool {
     lap.closes_within(necks.drift)
       and lap.extent().perimeter > chosen.extent().perimeter
       and lap.ring.any(point => ways.is_beyond(point, sides, lap_drift))
-  })
-}
-
-// The two sides of a narrow strip can drift together, so that the rest of it looks like a path.
-// This tests whether the walk goes both out and back beyond one of such a strip's ends.
-fn may_run_on(chosen: Loop, path: [Point]) -> Bool {
-  width = chosen.extent().width()
-  if width >= lap_drift { return false }
-
-  axis = plane.best_line(chosen.ring)
-  along = chosen.ring.map(point => axis.how_far_along(point)).sorted_by(meters => meters)
-  across = Point { x: -axis.direction.y, y: axis.direction.x }.times(width / 2 + necks.drift)
-  [along[0] - lap_drift, along[along.size - 1] + lap_drift].any(beyond => {
-    gate = Segment { start: axis.at(beyond).minus(across), end: axis.at(beyond).plus(across) }
-    plane.sides(path)[..path.size - 1].count(step => step.crosses(gate)) >= 2
   })
 }
