@@ -16,13 +16,13 @@ pub fn simplify(
   }
 
   sides = fewest_sides(ring, limit, tolerance)
-  fitted = fitted_corners(sides)
-  if not is_close(fitted, ring, tolerance)
-      and to_outline(with_blunt_tips(sides, limit, tolerance), projection, limit) is some(blunt) {
-    return blunt
+  fitted = to_outline(fitted_corners(sides), projection, limit)
+  if fitted is some(simple) and is_close(projection.points(simple.corners), ring, tolerance) {
+    return simple
   }
 
-  to_outline(fitted, projection, limit)
+  to_outline(with_blunt_tips(sides, limit, tolerance), projection, limit)
+    else fitted
     else to_outline(sides.map(side => side.points[0]), projection, limit)
 }
 

@@ -337,3 +337,17 @@ test "a pointed plot is exported, less at most the tips that are under 3 m wide"
   whole = plane.area(plot.corners())
   expect 0.97 * (whole - tips) <= surveyed(plot.walk()).walked_area <= whole
 }
+
+test "a tip isn't left rough by the centimeter that writing it moves it" {
+  plot = Pointed {
+    base: 15,
+    length: 35,
+    tip_at: 4,
+    west: :with_a_body,
+    bearing: 2,
+    start: 1,
+    is_clockwise: true,
+  }
+
+  expect not surveyed(plot.walk()).is_rough
+}
