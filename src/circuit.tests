@@ -385,7 +385,14 @@ data Neighbor { side: SmallSide, bearing: u16, start: u8, short: Tenths, is_firs
 
 fn Neighbor.corners(self) -> List<Point> {
   angle = F64(@bearing).to_radians()
-  rectangle(40 + 200 * angle.cos(), 25 + 200 * angle.sin(), F64(@side), F64(@side))
+
+  // With whole meters, each step of its lap is exactly a meter.
+  rectangle(
+    (40 + 200 * angle.cos()).round(),
+    (25 + 200 * angle.sin()).round(),
+    F64(@side),
+    F64(@side),
+  )
 }
 
 // Returns a walk around both the neighbor and the field.
@@ -401,7 +408,10 @@ test "a plot is never left out for a larger one, in either order, wherever it li
   is_clockwise: Bool,
 ) {
   walk = neighbor.walk_with(boundary_from(start, is_clockwise, 260))
-  expect area_of(walk) fails NoCircuit { fault: :two_circuits, .. }
+
+  // A sharp turn beside an opening is wound up like a spur, which can make that a gap.
+  max_gap = max(15, F64(neighbor.short * neighbor.side / 10) + loops.touching)
+  expect find_circuit(walk, max_gap, 200) fails NoCircuit { fault: :two_circuits, .. }
 }
 
 // The agent rides a bending road to a place 30 m from the lap's start, and goes back the same way.
