@@ -108,6 +108,18 @@ pub fn find_circuit(samples: [Sample], max_gap: F64, min_area: F64) -> Circuit {
   other_plots = plots.beside(whole_path, chosen.span.moved(start), max_gap, min_area)
     .filter(plot => adds_ground(plot, chosen, max_gap))
   known = other_plots + plots.within(chosen, all_loops, min_area)
+
+  var rivals = to_turn.rivals.filter(other => adds_ground(other, chosen, max_gap))
+  ground = all_loops + rivals
+  if all_loops.first_where(other => is_rival(other, chosen, max_gap)) is some(rival) {
+    rivals.push(rival)
+  }
+
+  // The way between two plots can give either a gap that isn't there, so this comes first.
+  if other_plots.any(plot => gap_in(plot, max_gap) is none) {
+    fail refusal(:two_circuits, ground, known + rivals)
+  }
+
   if sound is none {
     fault = fault_in(chosen, steps, max_gap, min_area) else :no_circuit
     if fault is :too_narrow {
@@ -124,12 +136,6 @@ pub fn find_circuit(samples: [Sample], max_gap: F64, min_area: F64) -> Circuit {
 
   // A second plot that doubles back is in `all_loops` with a gap that isn't there, so the rival
   // that's most complete gives the reason.
-  var rivals = to_turn.rivals.filter(other => adds_ground(other, chosen, max_gap))
-  ground = all_loops + rivals
-  if all_loops.first_where(other => is_rival(other, chosen, max_gap)) is some(rival) {
-    rivals.push(rival)
-  }
-
   if rivals.min_by(other => other.longest_side().length()) is some(rival) {
     fail refusal(gap_in(rival, max_gap) else :two_circuits, ground, known + [rival])
   }
@@ -151,8 +157,8 @@ pub fn find_circuit(samples: [Sample], max_gap: F64, min_area: F64) -> Circuit {
     if way.gap is some(side) { fail refusal(:gap(side), all_loops, known) }
   }
 
-  if other_plots.first() is some(plot) {
-    fail refusal(gap_in(plot, max_gap) else :two_circuits, all_loops, known)
+  if other_plots.filter_map(plot => gap_in(plot, max_gap)).first() is some(gap) {
+    fail refusal(gap, all_loops, known)
   }
 
   // If it was a lap after all, then the chosen loop is only what a way cut off it.

@@ -414,6 +414,16 @@ test "a plot is never left out for a larger one, in either order, wherever it li
   expect find_circuit(walk, max_gap, 200) fails NoCircuit { fault: :two_circuits, .. }
 }
 
+test "two whole laps have no gap, though the way to the second runs beside it" {
+  walk = each(
+    laps(rectangle(220, 113, 18, 18), 1) + boundary_from(25, true, 260),
+    laps(points([(238, 66), (238, 53), (261, 53), (261, 76), (238, 76)]), 1)
+      + boundary_from(0, true, 260),
+  )
+
+  expect area_of(record(walk)) fails NoCircuit { fault: :two_circuits, .. }
+}
+
 // The agent rides a bending road to a place 30 m from the lap's start, and goes back the same way.
 type Bend = Int where -3 <= it <= 3
 type Bends = List<Bend> where 1 <= it.size <= 6
