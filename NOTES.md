@@ -1,12 +1,7 @@
 # Notes
 
 ## Open questions
-- **What should become of an outline that rounding spoils?** With few decimals its sides can cross
-  or touch, or it can be left with no area. Rule 1 then outranks the ticket. For now its walk is
-  reported as `needs_decimals` and isn't a survey, so an older outline of the field may be exported
-  in its place. No corner is moved to anywhere but its nearest place to save it.
-- **Should the advice for a rough outline mention decimals?** It still asks for more corners, which
-  won't help if it's the rounding that made the outline rough.
+None.
 
 ## Rules that must always hold
 1. Every exported outline is closed and never crosses itself.
@@ -91,6 +86,7 @@ says what rule 12 takes for a straight crossing, and what rule 21 takes for a pl
 - A tip that's sharper than 45 degrees keeps two corners, about 3 m apart, if the outline would
   otherwise be rough or over 4% off its circuit's area, and the corner limit has room.
 - A ring that rounding turns over is reversed, so that it still runs counterclockwise.
+- No corner is moved to anywhere but its nearest place, even to save an outline that rounding spoils.
 - A `needs_decimals` walk is redone once later outlines cover its unrounded one.
 - An outline that's anywhere more than twice the tolerance from its circuit is exported, but marked
   as rough. Walking again wouldn't help, but a higher corner limit or more decimals may.
@@ -114,4 +110,4 @@ says what rule 12 takes for a straight crossing, and what rule 21 takes for a pl
 - to-visit.csv is sorted by areas as they're written, and by ids as text, so amina-10 comes before
   amina-2. An overlap's `field` is its `field_a` in overlaps.csv.
 - Where an outline is rough and the signal was poor too, the advice is more corners, since trying
-  that takes no visit.
+  that takes no visit. With fewer than seven decimals, it's more corners or more decimals.

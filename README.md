@@ -85,8 +85,8 @@ test/decimals.py rounds 500 plots of each shape, and their areas change by this 
 So use five if you can. Four also has these costs:
 
 - **About 4 in 10 outlines are rough,** since rounding alone can move them over twice the default
-  `--tolerance`. Their disputes and changes are then only `unsure`. The advice is more corners, but
-  it takes more decimals, or a larger `--tolerance`.
+  `--tolerance`. Their disputes and changes are then only `unsure`. The advice is more corners or
+  more decimals. A larger `--tolerance` works too.
 - **A corner's places are 11 m apart,** which is over the default `--max-drift`. So drift
   is often listed as a dispute or a change, and a repeat survey may become a second field.
 - **A narrow plot may not be exported.** If its rounded sides cross or touch, or have no ground

@@ -1093,3 +1093,26 @@ test "a long pointed plot is exported, and a 5 m strip isn't" with scenarios {
     expect column_of("walk-again.csv", "reason") == ["too_narrow"]
   })
 }
+
+test "the advice for a rough outline mentions decimals, just if there are fewer than seven"
+    with scenarios {
+  (decimals, more) = each((7, ""), (6, " or more decimals"), (4, " or more decimals"))
+  plots = [rows_with(stroll("amina", 1, large_l), ""), plot("otieno", 1, (50, 40, 120, 100))]
+  with_visits(plots, "--max-corners 4 --decimals {decimals}", ["unsure amina-1 otieno-1"], () => {
+    expect column_of("to-visit.csv", "advice")
+      == ["An outline is rough. Run again with more corners{more}."]
+  })
+}
+
+test "an overlap with an outline that only rounding made rough asks for more decimals"
+    with scenarios {
+  walks = [
+    steady("amina", 1, around((460, 460, 7460, 5460))),
+    stroll("otieno", 1, around((5100, 1100, 12_100, 4100))),
+  ]
+
+  with_summary(walks, "--decimals 4", [2, 2, 1, 1, 0, 0, 0, 0, 1], () => {
+    expect column_of("to-visit.csv", "advice")
+      == ["An outline is rough. Run again with more corners or more decimals."]
+  })
+}

@@ -2,6 +2,7 @@
 import ./batch { Results }
 import ./changes { Change }
 import ./depth { Ground }
+import ./earth
 import ./fields { Field }
 import ./figures { Tenths, tenths }
 import ./overlaps { Overlap }
@@ -17,6 +18,7 @@ pub table Reason | kind: Str   | group: Group | advice: Str {
   shrunk         | "shrunk"    | :changed     | "Ask the farmer whether this ground was given up."
   moved          | "moved"     | :changed     | "Check with the farmer where the boundary runs now."
   rough          | "unsure"    | :unsure      | "An outline is rough. Run again with more corners."
+  rough_rounded  | "unsure"    | :unsure      | "An outline is rough. Run again with more corners or more decimals."
   poor_signal    | "unsure"    | :unsure      | "GPS error may explain it. Walk with a better signal."
 }
 
@@ -116,7 +118,8 @@ fn visit_for_change(field: Field, change: Change) -> Visit? {
   }
 }
 
-// Roughness goes first, since trying more corners takes no walk.
+// Roughness goes first, since running again takes no walk.
 fn why_unsure(a: Survey, b: Survey) -> Reason {
-  if a.is_rough or b.is_rough { :rough } else { :poor_signal }
+  if not a.is_rough and not b.is_rough { return :poor_signal }
+  if a.outline.decimals < earth.all_decimals { :rough_rounded } else { :rough }
 }
