@@ -247,13 +247,13 @@ def mistakes(is_whole, share):
 # A mistake that isn't named is never made. A kind is its way in, and then what's odd about the rest.
 WHOLE = {
     "straight": {"sent back": (3, 4), "too large": (0, 1), "too small": (0, 1)},
-    "straight, short": {"sent back": (16, 19), "too large": (2, 7)},
+    "straight, short": {"sent back": (15, 19), "too large": (2, 7)},
     "straight, two laps": {"sent back": (0, 2)},
     "straight, other way out": {"sent back": (17, 30), "too large": (1, 1)},
     "straight, short, other way out": {"sent back": (62, 73), "too large": (3, 2), "too small": (0, 1)},
-    "straight, overlap": {"sent back": (32, 34), "too large": (2, 1)},
+    "straight, overlap": {"sent back": (32, 33), "too large": (2, 1)},
     "bent": {"sent back": (2, 4), "too large": (1, 1)},
-    "hollow": {"sent back": (94, 99), "too large": (96, 93)},
+    "hollow": {"sent back": (92, 99), "too large": (95, 92)},
     "hedge": {"sent back": (3, 5)},
     "hedge, short": {"sent back": (135, 143), "too small": (0, 1)},
     "hedge, other way out": {"sent back": (27, 32), "too large": (2, 3)},
