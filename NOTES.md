@@ -1,7 +1,10 @@
 # Notes
 
 ## Open questions
-None.
+- **Is what's left of rules 20 to 22 acceptable?** Some tracks can be read two ways, so each rule
+  still fails now and then. For rule 20 that's 2 of 16,500 exact walks whose ways turn or end in the
+  field, and 9 with drift. README.md gives the limits. Sending back every walk that could be read
+  two ways would refuse many more sound ones.
 
 ## Rules that must always hold
 1. Every exported outline is closed and never crosses itself.
@@ -30,9 +33,10 @@ None.
 21. A walk is never `redone` while a plot that it went around has no later outline.
 22. A gap never makes a wide field `too_narrow`.
 
-Rules 8 to 11 and 20 have the limits that README.md gives under "Crossing the field" and "Doubling back",
+Rules 8 to 11 have the limits that README.md gives under "Crossing the field" and "Doubling back",
 which are accepted. Where a track could be either, rules 9, 11 and 12 win over rule 10. README.md
-says what rule 12 takes for a straight crossing, and what rule 21 takes for a plot.
+says what rule 12 takes for a straight crossing, what rule 21 takes for a plot, and what the limits
+of rules 20 to 22 are.
 
 ## Other rules
 - Farmers and walks are compared exactly, apart from surrounding spaces. So "Amina" and "amina" are
@@ -72,21 +76,23 @@ says what rule 12 takes for a straight crossing, and what rule 21 takes for a pl
 - A walk is `two_circuits` if it also goes around other ground, over 12 m from its first lap, or if
   its lap is two areas with a neck of 8 m or less. That includes a return to the road by another
   route that encloses other ground. A plot counts though its lap is open, by up to half its width,
-  or by as much as it could be and still be exported. If that's over `--max-gap`, the reason is `gap`.
+  or by as much as it could be and still be exported. If that's over `--max-gap`, the reason is
+  `gap`.
 - A field is `too_narrow` if it's under 6 m wide. So is one under 12 m wide whose walk goes both out
   and back beyond one end, since that may be more of the field. These widths are averages.
 - A plot is pointed if both sides run straight for 24 m or more, from where it's 12 m wide to a tip.
   Its end is then where those sides meet, and its ways in and out may each pass either end. A side
   is straight if it's within 0.4 m of a line, on average.
-- A loop under 8 m wide is only a path, and gives no reason, if the walk goes around a wider plot too.
-  A narrow loop's walk is a `gap` if the signal is lost anywhere between that loop's start and end.
-  One that may run on is a `gap` too, if the walk goes most of the way around much wider ground.
+- A loop under 8 m wide is only a path, and gives no reason, if the walk goes around a wider plot
+  too. A narrow loop's walk is a `gap` if the signal is lost anywhere between that loop's start and
+  end. One that may run on is a `gap` too, if the walk goes most of the way around much wider
+  ground.
 - Corners are fitted to the walked sides, so they needn't be recorded fixes. The ring runs
   counterclockwise, and its repeated first corner doesn't count toward the limit.
 - A tip that's sharper than 45 degrees keeps two corners, about 3 m apart, if the outline would
   otherwise be rough or over 4% off its circuit's area, and the corner limit has room.
 - A ring that rounding turns over is reversed, so that it still runs counterclockwise.
-- No corner is moved to anywhere but its nearest place, even to save an outline that rounding spoils.
+- No corner is moved to anywhere but its nearest place to save an outline that rounding spoils.
 - A `needs_decimals` walk is redone once later outlines cover its unrounded one.
 - An outline that's anywhere more than twice the tolerance from its circuit is exported, but marked
   as rough. Walking again wouldn't help, but a higher corner limit or more decimals may.
@@ -97,8 +103,8 @@ says what rule 12 takes for a straight crossing, and what rule 21 takes for a pl
   changing the options, can change the numbers.
 - Overlaps between one farmer's own fields are listed too. No outline is trimmed to remove one.
 - A rejected walk is redone once the same farmer's later exported outlines together cover 70% of
-  each plot that it went around. Each area that a neck joins is a plot, and so is a loop that the
-  walk was sent back for, however far it is from closing. A walk that enclosed nothing, or is
+  each plot that it went around. Each area that a neck joins is a plot, and so is a second loop that
+  the walk was sent back for, however far it is from closing. A walk that enclosed nothing, or is
   `tangled`, stays on the list until it's taken out of the input.
 - A return by another route stays on the list after its field is walked again, unless the ground
   between the two routes is surveyed too.

@@ -177,7 +177,7 @@ it costs:
 | make a whole lap, and leave in any direction | 14 | 20 |
 | do so, but stop 3 to 12 m short | 41 | 48 |
 | double back, and leave in any direction | 6 | 6 |
-| come straight over a hollow | 13 | 19 |
+| come straight over a hollow | 12 | 18 |
 | go on past their start, and then leave | 1 | 1 |
 
 A piece of a field is still exported in these cases:
@@ -195,8 +195,8 @@ taken off, and the lap is judged without them. A track doesn't say where its lap
 limits:
 
 - **A way within 4 m of the boundary is taken for the boundary,** and the strip beyond it is lost.
-  That's 8 m if the way bends or begins less than 12 m outside the field, and 12 m if it first follows
-  the boundary, or meets it at a glancing angle.
+  That's 8 m if the way bends or begins less than 12 m outside the field, and 12 m if it first
+  follows the boundary, or meets it at a glancing angle.
 - **A walk that crosses the field and stops more than `--max-gap` short** is sent back if the ground
   beyond the crossing is large beside the opening: over twice its square, plus an allowance for
   drift. Otherwise it's read as a lap of the part that it did close, and a way out, which is
@@ -208,6 +208,12 @@ limits:
   other, are read as one field. That takes sides within 8 m, or `--max-gap` after a straight way in.
 - **A way across a hollow in the boundary** can look like the boundary. If it begins, ends or turns
   there, the walk may be sent back, or the hollow may be counted in the field.
+- **A way that cuts across the field and comes near the boundary again** could be a side itself. Of
+  the two routes between those places, the longer is taken for the boundary. If the track can still
+  be read two ways, and the longer lap reaches over 12 m outside the other, it's sent back as
+  `two_circuits`. That costs about 1 in 1,000 whole laps whose ways begin, end or turn anywhere in
+  the field. A way that bends, or begins on the boundary, is still taken for a side now and then:
+  in 2 of 16,500 such walks, and 9 with 1.5 m of drift.
 - **A path just outside an unrecorded side can be taken for that side,** and the walk is then
   exported in spite of its gap.
 
@@ -216,7 +222,9 @@ These limits aren't all rare. In exact walks around six shapes, with the road in
 | Of 500 walks that | Sent back | Exported wrongly |
 |-|-|-|
 | make a whole lap | 3 | none off by 15% |
-| make a whole lap, coming straight over a hollow | 94 | 96 too large |
+| make a whole lap, coming straight over a hollow | 92 | 95 too large |
+| make a whole lap, and begin and end inside the field | 10 | 4 too large |
+| make a whole lap, and turn inside the field on both ways | 22 | 2 too large |
 | have a gap of over 22 m | all | none |
 | have such a gap, coming straight over a hollow | 472 | 28 |
 | stop over 22 m short | 436 | 64, and 7 of those as under half of the field |
@@ -269,6 +277,61 @@ In exact walks around the same shapes:
 
 The way from the road may cross the field in these. test/visits.py has the figures with drift.
 
+## Two plots in one walk
+A walk that goes around other ground is `two_circuits`, in either order, and is only `redone` once
+later outlines cover 70% of each plot. A **plot** is a loop of at least `--min-area` that's over 8 m
+wide. It may be open by half its width, or by as much as a lap that's exported. It's still best to
+give each plot a walk of its own, since there are limits:
+
+- **A plot that's thinner or more open than that may go unmentioned.** A strip of 7.5 m is taken
+  for a path, though it's exported if it's walked alone. So is a plot within 12 m of the other.
+- **Plots that touch, or nearly do, may be joined,** with ground that's in neither. And with drift,
+  a small plot behind a long neck is sometimes cut off with it, or forgotten once the large one is
+  redone.
+- **Ground between the ways can pass for a plot.** The walk then stays on the list until it's taken
+  out of the input. That happens to about 1 in 8 of the sound walks that are sent back.
+
+## Narrow and pointed plots
+A field that's under 6 m wide on average is `too_narrow`. So is one under 12 m whose walk goes out
+and back beyond an end, since drift may have closed a longer strip there. A thin loop between the
+ways in and out is only a path, so a wide field with a gap is a `gap`.
+
+A circuit stops where a tip is 3 m wide. The plot counts as **pointed** if both sides run straight
+to that tip for 24 m or more, from where it's 12 m wide, and it then ends where they would meet.
+Straight means within 0.4 m of a line, on average. A looser rule would cut more strips short. The
+tip keeps two corners if one would make the outline rough, or change its area by over 4%, and
+`--max-corners` has room. There are limits:
+
+- **A plot that's nowhere 12 m wide isn't pointed,** and a long one is refused.
+- **Drift bends the sides,** and a way across the thin part can cut it. test/plots.py walks triangles
+  that are 100 to 200 m long and 14 to 20 m wide:
+
+  | Of 300 triangles | Sent back | With 1.5 m of drift |
+  |-|-|-|
+  | with no way in | none | 150 |
+  | with the road in any direction | 10 | 162 |
+
+- **A lap that stops far short and comes back beside itself** can look like a bent strip. With drift,
+  about 1 in 40 such walks is `too_narrow`, and 1 in 20 is exported as that strip.
+
+## Other limits
+REVIEWS.md has an input for each of these.
+
+- **A change can skip to-visit.csv.** An `unsure` survey that's more accurate becomes the baseline,
+  so if another arrives before the next run, the field is `same`.
+- **A small plot's change goes by depth alone,** so a 20 m plot can lose a third and be `same`. A
+  fuller second lap that's within 12 m of the first is ignored too.
+- **A divided field keeps its old outline,** with a `duplicate` and a `dispute`, until the old walk
+  is taken out of the input.
+- **A jump that lasts over a minute** is usually sent back, but may be exported as a smaller field.
+- **Two phones with one farmer and walk** lose one plot as jumps. Only `dropped_fixes` shows it.
+- **A date in the future isn't refused,** so that survey stays the exported one.
+- **A bend in the road can be taken for boundary** when a side is missing. The gap is then misplaced,
+  and the walk may never be `redone`.
+- **Names that look alike may be two farmers,** as when ũ is stored as one character or as two.
+- **An outline's shift isn't measured along its sides.** With a
+  large `--tolerance` and few corners, a side across a hollow may not be marked as rough.
+
 ## What's proved, and what's tested
 *Proved* means that it holds for every input. *Checked* means that the program tests its own answer
 on every run. *Tested* means that it held on simulated walks. No test has used a real phone's track.
@@ -277,7 +340,7 @@ These are only tested, and every rule below depends on some of them:
 
 - **Reading and writing:** reading the options and the CSV, and writing the results as CSV and JSON.
 - **Finding the boundary:** that an outline follows the field that was walked, and is found whenever
-  it can be. That has the limits above, and REVIEWS.md has the known bugs.
+  it can be. That has the limits above.
 - **Measuring:** putting fixes on flat ground, and measuring areas, overlaps and depths. Overlaps
   and depths are compared with separate models.
 
@@ -303,11 +366,11 @@ The rules:
   across a strip doesn't stand in for the missing boundary, which has the limits above.
 - **A second lap never doubles the area.** An outline that went around twice would cross itself, so
   it can't be exported. Picking out one lap is only tested.
-- **The way in is no part of the boundary.** A way across the field doesn't cut it short, and a loop
-  that's closed only by going straight over the way in isn't exported. A lap that doubles back is
-  judged without its way in, and walking a stretch twice closes no gap. All of this is only tested,
-  within the limits above. test/visits.py makes 20,000 walks, half of them with drift, and fails if
-  any kind of mistake becomes commoner.
+- **The way in is no part of the boundary.** A way across the field, in or out, doesn't cut it
+  short, and a loop that's closed only by going straight over the way in isn't exported. A lap that
+  doubles back is judged without its way in, and walking a stretch twice closes no gap. All of this
+  is only tested, within the limits above. test/visits.py makes 24,000 walks, half of them with
+  drift, and fails if any kind of mistake becomes commoner.
 - **Different farmers' fields are never merged.** It's proved that all of a field's surveys have the
   same farmer. Recognizing a repeat survey is only tested.
 - **Overlaps are flagged.** It's proved that two exported outlines whose overlap measures at least
@@ -326,6 +389,8 @@ The rules:
 - **No walk disappears.** It's proved that every fix that's read goes into a walk with its farmer and
   name, and that each walk has exactly one row, in either surveys.csv or walk-again.csv. That's about
   walks, and not plots. Noticing a second plot in a walk, and whether a walk is `redone`, are only
-  tested, and both have known bugs. So give each plot a walk of its own.
+  tested, within the limits above.
+- **A gap doesn't make a wide field `too_narrow`, and a pointed plot keeps its area.** These are only
+  tested too. test/plots.py fails if a mistake with them, or with two plots, becomes commoner.
 - **Rows on either side of a break of over six hours are never one walk.** This is proved. It's also
   proved that the step which splits a walk's rows does so nowhere else.
