@@ -315,8 +315,6 @@ tip keeps two corners if one would make the outline rough, or change its area by
   about 1 in 40 such walks is `too_narrow`, and 1 in 20 is exported as that strip.
 
 ## Other limits
-REVIEWS.md has an input for each of these.
-
 - **A change can skip to-visit.csv.** An `unsure` survey that's more accurate becomes the baseline,
   so if another arrives before the next run, the field is `same`.
 - **A small plot's change goes by depth alone,** so a 20 m plot can lose a third and be `same`. A

@@ -1,5 +1,5 @@
 #!/usr/bin/env python3
-"""Runs the built program on many kinds of visit, for rules 3, 4, 8 to 12 and 20 of NOTES.md.
+"""Runs the built program on many kinds of visit, for the rules on laps in NOTES.md.
 
 The fields have six shapes and lie at any angle. Each visit is recorded exactly, and with drift.
 Some tracks can be read two ways (README.md gives the limits), so a few come out wrong. The table
