@@ -630,3 +630,14 @@ test "a lap that doesn't double back may still stop as far short as is allowed" 
   expect is_the_field(record(lap[..1] + points([(40, -30)]) + lap))
   expect is_the_field(record(lap + lap[2..5].reversed()))
 }
+
+test "a thin loop between the ways may be kept as ground, beside the lap" {
+  lap = points([(0, 0), (65, -66), (57, -74), (62, -69), (70, -62), (5, 5), (13, 1)])
+  walk = lap + points([(46, 74), (38, 78), (10, 17), (72, -66), (6, 1), (0, 0)])
+  _ = area_of(record(walk)) catch NoCircuit { fault: :two_circuits, ground } {
+    expect ground.map(ring => plane.area(ring).round()) == [620, 380]
+    return
+  }
+
+  panic("it was exported")
+}
