@@ -2,7 +2,8 @@
 import ./cleaning { Sample, is_gap }
 import ./crossings { is_closed_by_crossing }
 import ./dropouts { Steps }
-import ./loops { Loop, Trail, lap_drift }
+import ./loops { Loop, Trail }
+import ./measures { lap_drift, min_width, widest_path }
 import ./necks
 import ./plane { Point, Segment }
 import ./plots
@@ -50,7 +51,7 @@ fn refusal(fault: Fault, found: [Loop], known: [Loop]) -> NoCircuit {
   var ground = known.map(plot => plot.ring)
   if likeliest(found) is some(lap) { ground.push(lap.ring) }
   for lap in found {
-    if not lap.is_open() and lap.extent().width() > necks.drift { ground.push(lap.ring) }
+    if not lap.is_open() and lap.extent().width() > widest_path { ground.push(lap.ring) }
   }
 
   NoCircuit { fault, ground }
@@ -64,10 +65,10 @@ fn likeliest(found: [Loop]) -> Loop? {
 // Tests whether a thin loop is only a path that was walked both ways, in a walk that was meant for
 // wider ground. That's a plot, or else more than a corner that the path leads to and back from.
 fn is_path(thin: Loop, found: [Loop]) -> Bool {
-  thin.extent().width() <= necks.drift and found.any(other => {
+  thin.extent().width() <= widest_path and found.any(other => {
     (extent, opening) = (other.extent(), other.opening else 0)
     is_led_to = thin.span.encloses(other.span) and extent.area > opening * opening / 3
-    extent.width() > necks.drift and (opening <= extent.width() / 2 or is_led_to)
+    extent.width() > widest_path and (opening <= extent.width() / 2 or is_led_to)
   })
 }
 
@@ -182,7 +183,7 @@ pub fn find_circuit(samples: [Sample], max_gap: F64, min_area: F64) -> Circuit {
 
   // A wide field's narrow arm may go on beyond the opening, just as a strip may.
   opening = chosen.longest_side()
-  if opening.length() > necks.drift and dropouts.is_end_of(opening, chosen.ring) {
+  if opening.length() > widest_path and dropouts.is_end_of(opening, chosen.ring) {
     fail refusal(:missing_side(opening), all_loops, known)
   }
 
@@ -271,7 +272,7 @@ fn loops_between_ways(
 fn fault_in(found: Loop, steps: Steps, max_gap: F64, min_area: F64) -> Fault? {
   if gap_in(found, max_gap) is some(fault) { return fault }
   width = found.extent().width()
-  if width < loops.min_width { return :too_narrow }
+  if width < min_width { return :too_narrow }
 
   opening = found.longest_side()
   if found.is_open() and opening.length() > plots.widest_opening(width) {
@@ -304,10 +305,10 @@ fn is_rival(other: Loop, chosen: Loop, max_gap: F64) -> Bool {
 
 fn adds_ground(other: Loop, chosen: Loop, max_gap: F64) -> Bool {
   extent = other.extent()
-  if extent.width() <= min(necks.drift, chosen.extent().width() / 2) { return false }
+  if extent.width() <= min(widest_path, chosen.extent().width() / 2) { return false }
 
   // A lap that has drifted sticks out along about half of its length.
-  var explained = extent.perimeter / 2 * (necks.drift / 2)
+  var explained = extent.perimeter / 2 * (widest_path / 2)
 
   // Any winding path encloses something, if its ends are joined by a long enough line.
   if other.opening is some(opening) and opening > max_gap { explained += 2 * opening * opening }
@@ -323,8 +324,8 @@ fn adds_ground(other: Loop, chosen: Loop, max_gap: F64) -> Bool {
 fn cuts_short(chosen: Loop, other: Loop, max_gap: F64, min_area: F64) -> Bool {
   sides = plane.sides(chosen.ring)
   trimmed_loops(other.ring, max_gap, min_area).any(lap => {
-    lap.closes_within(necks.drift)
+    lap.closes_within(widest_path)
       and lap.extent().perimeter > chosen.extent().perimeter
-      and lap.ring.any(point => ways.is_beyond(point, sides, lap_drift))
+      and lap.ring.any(point => plane.is_beyond(point, sides, lap_drift))
   })
 }

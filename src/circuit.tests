@@ -410,7 +410,7 @@ test "a plot is never left out for a larger one, in either order, wherever it li
   walk = neighbor.walk_with(boundary_from(start, is_clockwise, 260))
 
   // A sharp turn beside an opening is wound up like a spur, which can make that a gap.
-  max_gap = max(15, F64(neighbor.short * neighbor.side / 10) + loops.touching)
+  max_gap = max(15, F64(neighbor.short * neighbor.side / 10) + measures.touching)
   expect find_circuit(walk, max_gap, 200) fails NoCircuit { fault: :two_circuits, .. }
 }
 

@@ -2,10 +2,10 @@
 //
 // An agent who finishes a lap stops or turns. One who goes straight on may just have met the way
 // that they came across the field, and then the loop is only the piece that it cut off.
-import ./loops { Loop, Trail, touching }
-import ./necks { drift }
+import ./loops { Loop, Trail }
+import ./measures { arm, touching, widest_path }
 import ./plane { Point, Segment, distance }
-import ./ways { arm, goes_straight }
+import ./ways { goes_straight }
 
 // The loop's span counts from `offset` in the trail.
 pub fn is_closed_by_crossing(found: Loop, trail: Trail, offset: Size) -> Bool {
@@ -64,7 +64,7 @@ fn Crossing.closes(self, trail: Trail, boundary: Boundary) -> Bool {
   while trail.line_along(@way_in - reach, @way_in + reach, touching) is some(first)
       and trail.line_along(@way_out - reach, @way_out + reach, touching) is some(second) {
     // Laps that drift over each other cross at a shallow angle, and never get far apart.
-    if first.has_on_either_side(second, min(reach / 3, drift))
+    if first.has_on_either_side(second, min(reach / 3, widest_path))
         and not @keeps_together(trail, 2 * reach)
         and @is_at_corner(trail, boundary, reach) {
       return true
@@ -86,5 +86,5 @@ fn Crossing.is_at_corner(self, trail: Trail, boundary: Boundary, reach: F64) -> 
 fn Crossing.keeps_together(self, trail: Trail, meters: F64) -> Bool {
   trail.place(@way_in + meters) is some(first)
     and trail.place(@way_out + meters) is some(second)
-    and distance(first, second) <= drift
+    and distance(first, second) <= widest_path
 }

@@ -3,10 +3,9 @@
 // Where a strip runs in under trees, the signal is lost on one long side and found again on the
 // other. Those two fixes are close together, so only the time between them shows what was missed.
 import ./cleaning { Sample }
-import ./loops { Trail, touching }
-import ./necks { drift }
+import ./loops { Trail }
+import ./measures { arm, touching, widest_path }
 import ./plane { Point, Segment, degrees_between, distance }
-import ./ways { arm }
 
 // A walk's steps from fix to fix. In a dropout, the agent had time to go well out of the way.
 pub type Steps { recorded: List<Segment> = [], dropouts: List<Segment> = [] }
@@ -53,8 +52,8 @@ fn gate_at_end(step: Segment, ring: [Point]) -> Segment? {
 
   // The sides are measured from a little way back, since cleaning rounds their corners.
   (trail, at) = (Trail.of(ring + ring + ring), ring.size + nearest)
-  before = try trail.behind(at, (step.length() + drift) / 2)
-  after = try trail.ahead(at, (step.length() + drift) / 2)
+  before = try trail.behind(at, (step.length() + widest_path) / 2)
+  after = try trail.ahead(at, (step.length() + widest_path) / 2)
   (arriving, leaving) = (trail.heading(before.at, -arm), trail.heading(after.at, arm))
   if degrees_between(arriving, leaving) < least_turn { return none }
 

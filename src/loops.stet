@@ -3,16 +3,8 @@
 // The path is followed like a trail of string. Whenever it comes back to the string, the loop that
 // it made is cut out, and the trail goes on from there. So each lap is a loop of its own, and a
 // stretch that's walked out and back is wound up as loops with next to no area.
+import ./measures { min_width, touching }
 import ./plane { Point, Segment, distance }
-
-// Two places that are this many meters apart are the same place, as far as a phone can tell.
-pub const touching = 3.0
-
-// In meters. Anything narrower could be one path that was walked both ways.
-pub const min_width = 6.0
-
-// In meters. A lap that never gets farther than this from another is the same boundary.
-pub const lap_drift = 12.0
 
 // The path's points have to be closer than `touching`, or a crossing could slip between them.
 pub const path_spacing = 2.0

@@ -4,19 +4,17 @@
 // ring as a spur. What tells a spur from the tip of a pointed field is that the ring opens out
 // suddenly at its base.
 import ./loops { Extent, Trail }
+import ./measures { widest_path }
 import ./plane { Point, distance }
-
-// In meters. The way out and the way back can seem to be this far apart.
-pub const drift = 8.0
 
 // Corners `first` and `last` are close together, with the lobe between them. The rest of the ring
 // is the body. `last` counts on past the end of the ring.
 data Neck { first: Size, last: Size, lobe: Extent, body: Extent }
 
-// This is positive for a lobe that's thinner than the drift.
+// This is positive for a lobe that's thinner than `widest_path`.
 fn Neck.thinness(self, ring: [Point]) -> F64 {
   across = distance(ring[@first], ring[@last % ring.size])
-  (@lobe.perimeter - 2 * across) * drift / 2 - @lobe.area
+  (@lobe.perimeter - 2 * across) * widest_path / 2 - @lobe.area
 }
 
 fn Neck.body_of(self, ring: [Point]) -> List<Point> {
@@ -30,7 +28,7 @@ pub fn without_spurs(take ring: List<Point>, max_gap: F64) -> List<Point> {
   claim loops.are_from(result, old ring)
 
   var rest = ring
-  while necks(rest, min(drift, max_gap)).max_by(neck => neck.thinness(rest)) is some(spur)
+  while necks(rest, min(widest_path, max_gap)).max_by(neck => neck.thinness(rest)) is some(spur)
       and spur.thinness(rest) > 0 {
     rest = spur.body_of(rest)
   }
@@ -50,8 +48,8 @@ fn pinches(ring: [Point], min_area: F64) -> List<Neck> {
   whole = plane.area(ring)
 
   // A lobe that points inward is ground that's left out, and makes the body larger than the whole.
-  necks(ring, drift).filter(neck => [neck.lobe, neck.body].all(part => {
-    min_area <= part.area < whole and part.width() > drift
+  necks(ring, widest_path).filter(neck => [neck.lobe, neck.body].all(part => {
+    min_area <= part.area < whole and part.width() > widest_path
   }))
 }
 
@@ -79,7 +77,7 @@ fn necks(ring: [Point], max_across: F64) -> List<Neck> {
 // Tests whether the two ends of this part of the trail lead well away from each other.
 fn opens_out(trail: Trail, first: Size, last: Size) -> Bool {
   marks = trail.marks[first..last + 1]
-  reach = 2 * drift
+  reach = 2 * widest_path
   after = marks.first_where(mark => mark.walked >= marks[0].walked + reach) else return false
   before =
     marks.last_where(mark => mark.walked <= trail.marks[last].walked - reach) else return false

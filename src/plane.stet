@@ -121,6 +121,16 @@ pub fn is_inside(point: Point, boundary: [Segment]) -> Bool {
   above % 2 == 1
 }
 
+// Tests whether the point is inside the boundary, and over this far from it.
+pub fn is_deep(point: Point, boundary: [Segment], meters: F64) -> Bool {
+  is_inside(point, boundary) and farthest_from(boundary, [point]) > meters
+}
+
+// Tests whether the point is outside the boundary, and over this far from it.
+pub fn is_beyond(point: Point, boundary: [Segment], meters: F64) -> Bool {
+  not is_inside(point, boundary) and farthest_from(boundary, [point]) > meters
+}
+
 // Tests whether a band stretched around the others would have the point inside it.
 pub fn is_among(point: Point, others: [Point]) -> Bool {
   bearings = others

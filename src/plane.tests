@@ -64,3 +64,10 @@ test "a point in a ring's hollow is among its corners, and one beyond the hollow
     .any(point => is_among(point, l_shape()))
   expect not is_among(Point { x: 0, y: 0 }, [])
 }
+
+test "a point is deep in a ring, or beyond it, only if it's over that far from the boundary" {
+  (boundary, inside, outside) = (sides(l_shape()), Point { x: 20, y: 5 }, Point { x: 20, y: -5 })
+  expect is_deep(inside, boundary, 4) and not is_deep(inside, boundary, 5)
+  expect is_beyond(outside, boundary, 4) and not is_beyond(outside, boundary, 5)
+  expect not is_deep(outside, boundary, 4) and not is_beyond(inside, boundary, 4)
+}

@@ -2,8 +2,9 @@
 //
 // The search for a field's lap takes off ways, cuts out small loops and keeps only the best of the
 // open ones, so it can lose a plot. This one leaves the path whole.
-import ./loops { Loop, Span, Trail, lap_drift }
-import ./necks { drift }
+import ./loops { Loop, Span, Trail }
+import ./measures { lap_drift, widest_path }
+import ./necks
 import ./plane { Point, distance }
 
 // Returns the plots that are walked before a lap of the path begins, or after it ends.
@@ -16,7 +17,7 @@ pub fn beside(path: [Point], lap: Span, max_gap: F64, min_area: F64) -> List<Loo
 // and each area that a neck joins. But a thin loop around another is just the ways to that and
 // back.
 pub fn within(lap: Loop, found: [Loop], min_area: F64) -> List<Loop> {
-  if lap.extent().width() <= drift and found.any(other => lap.span.encloses(other.span)) {
+  if lap.extent().width() <= widest_path and found.any(other => lap.span.encloses(other.span)) {
     return []
   }
 
@@ -67,8 +68,8 @@ fn search(path: [Point], min_area: F64, will_do: fn(F64, F64) -> Bool) -> List<L
 
 // A plot may be open by half its width, or by as much as a lap that's exported.
 fn is_plot(width: F64, opening: F64, max_gap: F64) -> Bool {
-  width > drift and (opening <= width / 2 or opening <= min(max_gap, widest_opening(width)))
+  width > widest_path and (opening <= width / 2 or opening <= min(max_gap, widest_opening(width)))
 }
 
 // On a strip, even a short line can stand for a whole side, and the strip may go on beyond it.
-pub fn widest_opening(width: F64) -> F64 { max(0.75 * width, drift) }
+pub fn widest_opening(width: F64) -> F64 { max(0.75 * width, widest_path) }

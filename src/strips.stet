@@ -2,8 +2,8 @@
 //
 // The two sides of a strip can drift together, so that the rest of it looks like a path. A pointed
 // plot's sides come together too, but in straight lines, and the walk turns where those meet.
-import ./loops { Loop, Trail, lap_drift, touching }
-import ./necks { drift }
+import ./loops { Loop, Trail }
+import ./measures { lap_drift, touching, widest_path }
 import ./plane { Line, Point, Segment, distance }
 
 // Tests whether the walk goes both out and back beyond one of a narrow loop's ends. The loop's span
@@ -28,7 +28,7 @@ pub fn may_run_on(found: Loop, path: [Point], offset: Size) -> Bool {
 
 // Tests whether the path goes out and back, well beyond an end that's this far along the line.
 fn passes_twice(path: [Point], line: Line, end: F64, width: F64) -> Bool {
-  across = Point { x: -line.direction.y, y: line.direction.x }.times(width / 2 + drift)
+  across = Point { x: -line.direction.y, y: line.direction.x }.times(width / 2 + widest_path)
   middle = line.at(end + lap_drift)
   gate = Segment { start: middle.minus(across), end: middle.plus(across) }
   plane.sides(path)[..path.size - 1].count(step => step.crosses(gate)) >= 2

@@ -5,10 +5,10 @@
 // the walk goes around some ground and comes back to the stretch, without any other loop that
 // explains it as well.
 import ./cleaning { is_gap }
-import ./loops { Loop, Mark, Span, Trail, min_width, touching }
-import ./necks { drift }
+import ./loops { Loop, Mark, Span, Trail }
+import ./measures { arm, min_width, touching, widest_path }
 import ./plane { Point, Segment, degrees_between, distance }
-import ./ways { Way, arm }
+import ./ways { Way }
 
 // The way ends where the agent turned round. Its size is 0 if no lap doubles back, or if another
 // lap comes first. The rivals are the laps that double back, and any wider loops that the way was
@@ -42,7 +42,7 @@ fn first_way(path: [Point], max_gap: F64, min_area: F64) -> Way {
     // These would be lost with the way in. Drift can open a sliver between the way and the lap.
     lost = found.filter(other => {
       other.span.first < turn
-        and other.extent().width() > min(drift, lap.extent().width() / 2)
+        and other.extent().width() > min(widest_path, lap.extent().width() / 2)
         and not is_cut_off(trail, other, lap, max_gap)
     })
 
@@ -67,12 +67,12 @@ fn turning_points(trail: Trail) -> List<Size> {
   for next in 1..trail.marks.size {
     // A short leg finds a turn that's soon after a corner, and a longer one finds a wide turn.
     at = next - 1
-    var spread = min(spread_at(trail, at, drift / 2), spread_at(trail, at, drift))
+    var spread = min(spread_at(trail, at, widest_path / 2), spread_at(trail, at, widest_path))
 
     // If the signal is lost at a turn, only the far end of the gap shows it.
     step = trail.marks[next].walked - trail.marks[at].walked
     since_turn = trail.marks[at].walked - trail.marks[turns.last() else 0].walked
-    if drift < step < since_turn { spread = min(spread, spread_at(trail, at, step)) }
+    if widest_path < step < since_turn { spread = min(spread, spread_at(trail, at, step)) }
 
     if spread < least { (sharpest, least) = (at, spread) }
     if spread >= 1 and sharpest.take() is some(turn) {
@@ -96,7 +96,9 @@ fn retraced(trail: Trail, span: Span) -> Span {
   var beside = trail.marks[span.first]
   for mark in trail.marks[span.first + 1..span.last + 1] {
     beside = trail.nearest(Span { first: 0, last: beside.at }, mark.point, guess: beside.at)
-    if distance(beside.point, mark.point) > drift { return Span { ..span, last: mark.at - 1 } }
+    if distance(beside.point, mark.point) > widest_path {
+      return Span { ..span, last: mark.at - 1 }
+    }
   }
 
   span
@@ -135,7 +137,7 @@ fn is_cut_off(trail: Trail, part: Loop, lap: Loop, max_gap: F64) -> Bool {
   if has_gap(lap, max_gap) or not ways.goes_straight(trail, part.span.first) { return false }
   inside = trail.ahead(part.span.first, 2 * arm) else return false
   sides = plane.sides(lap.ring)
-  trail.marks[part.span.first..inside.at].any(mark => ways.is_deep(mark.point, sides, touching))
+  trail.marks[part.span.first..inside.at].any(mark => plane.is_deep(mark.point, sides, touching))
 }
 
 // In degrees. Two headings that differ by less than this are in line.
@@ -153,7 +155,7 @@ fn is_spur(trail: Trail, lap: Loop, around: [Loop], max_gap: F64) -> Bool {
   (leaving, arriving) = (trail.heading(start.at, arm), trail.heading(end.at, -arm))
 
   // A spur's tip may just happen to be near the end of a lap that stops far short.
-  is_whole = lap.closes_within(min(drift, max_gap))
+  is_whole = lap.closes_within(min(widest_path, max_gap))
   bend = closing_bend(trail, lap.span)
   most_bend = min(sharpest_closing, degrees_between(arriving, leaving) + 2 * widest_zigzag)
   if not is_whole and lap.closes_within(max_gap) and bend > most_bend { return true }
@@ -184,7 +186,7 @@ pub fn short_of_turn(trail: Trail, lap: Span, max_gap: F64) -> Segment? {
     .last_where(at => at < second_half.first and doubles_back(trail, at, start))
   tip = trail.marks[turn].point
   nearest = trail.nearest(second_half, tip, guess: end.at)
-  if distance(nearest.point, tip) <= min(drift, max_gap) { return none }
+  if distance(nearest.point, tip) <= min(widest_path, max_gap) { return none }
   Segment { start: end.point, end: tip }
 }
 
@@ -197,7 +199,7 @@ fn doubles_back(trail: Trail, turn: Size, start: Mark) -> Bool {
 
   // Drift can part the passes by a meter in three. Any more, and they only meet at an angle.
   way = plane.sides(trail.marks[..turn + 1].map(mark => mark.point))[..turn]
-  [drift, 2 * drift, 3 * drift].any(leg => {
+  [widest_path, 2 * widest_path, 3 * widest_path].any(leg => {
     plane.farthest_from(way, trail.between(sets_off, sets_off + leg)) <= leg / 3
   })
 }

@@ -4,8 +4,8 @@
 // part of the field. What gives that away is that the walk then goes around more ground and comes
 // back to the part, so that it has made a lap with the way in inside it.
 import ./cleaning { is_gap }
-import ./loops { Loop, Mark, Span, Trail, lap_drift, min_width, touching }
-import ./necks { drift }
+import ./loops { Loop, Mark, Span, Trail }
+import ./measures { arm, lap_drift, min_width, touching, widest_path }
 import ./plane { Point, Segment, distance }
 
 // The first `size` points of the path are no part of the boundary. Each of the `rivals` is a wider
@@ -87,13 +87,13 @@ fn trips(trail: Trail, part: Span, max_gap: F64) -> List<Trip> {
   halfway = end.walked + (end.walked - trail.marks[part.first].walked) / 2 + min_width
 
   // A road that runs beside the field seems to come and go by as much as the drift.
-  least_approach = if goes_straight(trail, part.first) { touching } else { drift }
+  least_approach = if goes_straight(trail, part.first) { touching } else { widest_path }
   var found = List<Trip>(), best: Trip? = none, best_away = 0.0, reach = 0.0, nearest = end
   for mark in trail.marks[part.last + 1..] {
     nearest = trail.nearest(part, mark.point, guess: nearest.at)
     away = distance(nearest.point, mark.point)
     lap = Span { first: nearest.at, last: mark.at }
-    if away > best_away + drift and best.take() is some(trip) {
+    if away > best_away + widest_path and best.take() is some(trip) {
       found.push(trip)
       reach = 0
     }
@@ -102,7 +102,7 @@ fn trips(trail: Trail, part: Span, max_gap: F64) -> List<Trip> {
     previous = trail.marks[mark.at - 1]
     is_blind =
       is_gap(previous.point, mark.point, max_gap) and previous.walked <= end.walked + 2 * arm
-    if is_blind and away <= drift { found.push(Trip { lap, reach, is_blind }) }
+    if is_blind and away <= widest_path { found.push(Trip { lap, reach, is_blind }) }
 
     // Beside a thin strip, a lap that stops short never gets any nearer to the way in.
     if reach > thinnest_strip and (best is none or away < best_away) {
@@ -150,12 +150,12 @@ fn read_trip(
   }
 
   // A second lap drifts this far from the first.
-  if trip.reach <= drift and not is_direct { return :stray }
+  if trip.reach <= widest_path and not is_direct { return :stray }
 
   lap = without_notch(trail, trip.lap, part.last, max_gap)
   way = trail.marks[..lap.span.first]
   sides = plane.sides(lap.ring)
-  if not way.any(mark => is_deep(mark.point, sides, touching)) {
+  if not way.any(mark => plane.is_deep(mark.point, sides, touching)) {
     // A way that spans a hollow closes a loop too. If it bends, that may be a plot of its own.
     if not is_hollow(trail.loop_of(part.first, part.last), lap, min_area) { return :stray }
     if not is_direct { return :rival(lap) }
@@ -180,7 +180,7 @@ fn read_trip(
   if later.last() is some(last) and not is_direct {
     if follows(way, sides) { return :rival(lap) }
     if not cuts_in
-        and (ends_as_second_lap(trail, part, lap, last) or not lap.closes_within(drift)) {
+        and (ends_as_second_lap(trail, part, lap, last) or not lap.closes_within(widest_path)) {
       return :rival(lap)
     }
   }
@@ -191,12 +191,12 @@ fn read_trip(
 // Tests whether a route cuts across the part, where the other is more like a boundary. It is if
 // it's the longer, or if it goes around ground that's well outside the lap with these sides.
 fn is_way_out(route: [Mark], part: Loop, other: [Mark], sides: [Segment]) -> Bool {
-  goes_around =
-    not is_straight(other, min_width) and other.any(mark => is_beyond(mark.point, sides, 2 * arm))
+  goes_around = not is_straight(other, min_width)
+    and other.any(mark => plane.is_beyond(mark.point, sides, 2 * arm))
   if length(other) < length(route) and not goes_around { return false }
 
   part_sides = plane.sides(part.ring)
-  route.any(mark => is_deep(mark.point, part_sides, thinnest_strip))
+  route.any(mark => plane.is_deep(mark.point, part_sides, thinnest_strip))
 }
 
 fn length(marks: [Mark]) -> F64 { marks[marks.size - 1].walked - marks[0].walked }
@@ -235,19 +235,11 @@ fn without_notch(trail: Trail, lap: Span, middle: Size, max_gap: F64) -> Loop {
   if notched.is_open() or filled.closes_within(max_gap) { filled } else { notched }
 }
 
-pub fn is_deep(point: Point, sides: [Segment], depth: F64) -> Bool {
-  plane.is_inside(point, sides) and plane.farthest_from(sides, [point]) > depth
-}
-
-pub fn is_beyond(point: Point, sides: [Segment], meters: F64) -> Bool {
-  not plane.is_inside(point, sides) and plane.farthest_from(sides, [point]) > meters
-}
-
 // Tests whether the way keeps to a ring for a while, before it heads into it.
 fn follows(way: [Mark], sides: [Segment]) -> Bool {
   var followed = 0.0
   for at in 1..way.size {
-    if is_deep(way[at].point, sides, min_width) { break }
+    if plane.is_deep(way[at].point, sides, min_width) { break }
     if plane.farthest_from(sides, [way[at - 1].point, way[at].point]) <= min_width {
       followed += way[at].walked - way[at - 1].walked
     }
@@ -277,9 +269,6 @@ fn goes_back_along_way(trail: Trail, part: Span) -> Bool {
   plane.farthest_from(way, trail.marks[part.last..ahead.at + 1].map(mark => mark.point))
     <= min_width
 }
-
-// In meters. Whether the walk turns at a place is judged this far before and after it.
-pub const arm = 12.0
 
 // Tests whether the walk comes into the part in a straight line, and keeps to that as far as `at`.
 fn is_straight_way(trail: Trail, part: Span, at: Size) -> Bool {
