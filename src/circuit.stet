@@ -2,12 +2,13 @@
 import ./cleaning { Sample, is_gap }
 import ./crossings { is_closed_by_crossing }
 import ./dropouts { Steps }
-import ./loops { Loop, Trail }
+import ./loops { Loop }
 import ./measures { lap_drift, min_width, widest_path }
 import ./necks
 import ./plane { Point, Segment }
 import ./plots
 import ./strips
+import ./trails { Trail }
 import ./turns
 import ./ways
 

@@ -2,17 +2,17 @@
 //
 // An agent who finishes a lap stops or turns. One who goes straight on may just have met the way
 // that they came across the field, and then the loop is only the piece that it cut off.
-import ./loops { Loop, Trail }
+import ./loops { Loop }
 import ./measures { arm, touching, widest_path }
 import ./plane { Point, Segment, distance }
-import ./ways { goes_straight }
+import ./trails { Trail }
 
 // The loop's span counts from `offset` in the trail.
 pub fn is_closed_by_crossing(found: Loop, trail: Trail, offset: Size) -> Bool {
   (start, end) = (trail.marks[offset + found.span.first], trail.marks[offset + found.span.last])
   boundary = Boundary {
     sides: plane.sides(found.ring),
-    may_cut_across: found.is_open() and [start, end].any(mark => goes_straight(trail, mark.at)),
+    may_cut_across: found.is_open() and [start, end].any(mark => trail.goes_straight(mark.at)),
   }
 
   // Passes that are nearer than this along the trail have only gone around a corner.

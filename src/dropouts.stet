@@ -3,9 +3,9 @@
 // Where a strip runs in under trees, the signal is lost on one long side and found again on the
 // other. Those two fixes are close together, so only the time between them shows what was missed.
 import ./cleaning { Sample }
-import ./loops { Trail }
 import ./measures { arm, touching, widest_path }
 import ./plane { Point, Segment, degrees_between, distance }
+import ./trails { Trail }
 
 // A walk's steps from fix to fix. In a dropout, the agent had time to go well out of the way.
 pub type Steps { recorded: List<Segment> = [], dropouts: List<Segment> = [] }

@@ -40,10 +40,6 @@ test "a straight walk has no loop" {
   expect loops_of(points([(0, 0), (300, 0), (0, 0)])).is_empty()
 }
 
-test "a rectangle's width is its short side" {
-  expect Extent { area: 1000, perimeter: 220 }.width() == 10
-}
-
 test "a loop knows which part of the path made it" {
   path = path_through(points([(0, -40)]) + laps(rectangle(0, 0, 50, 50), each(1, 2)))
   for found in find_loops(path, 200) {
@@ -57,20 +53,4 @@ test "a search can close loops sooner, and ignore wide openings" {
   expect find_loops(path, 200, Search { max_opening: 11 }) == find_loops(path, 200)
   expect find_loops(path, 200, Search { max_opening: 9 }).is_empty()
   expect not find_loops(path, 200, Search { closing: 11 })[0].is_open()
-}
-
-type Scribble = List<(u8, u8)> where 1 <= it.size <= 8
-
-test "skipping along a trail misses nothing" (scribble: Scribble, x: u8, y: u8) {
-  // The scribble's own corners come last, as steps that are as long as gaps.
-  corners = scribble.map(corner => Point { x: F64(corner.0), y: F64(corner.1) })
-  path = path_through(corners) + corners
-  (trail, point) = (Trail.of(path), Point { x: F64(x), y: F64(y) })
-  nearest = trail.nearest(Span { first: 0, last: path.size - 1 }, point, guess: 0)
-  expect path.all(other => distance(other, point) > distance(nearest.point, point) - 1e-9)
-
-  // No point is exactly this far away, so rounding can't matter.
-  meters = 9.87654321
-  expect trail.first_within(meters, point)
-    == path.find_where(other => distance(other, point) <= meters)
 }

@@ -3,9 +3,11 @@
 // The GPS drifts, so a path that's walked out and back may never touch itself, and is left on the
 // ring as a spur. What tells a spur from the tip of a pointed field is that the ring opens out
 // suddenly at its base.
-import ./loops { Extent, Trail }
+import ./extents { Extent }
+import ./loops
 import ./measures { widest_path }
 import ./plane { Point, distance }
+import ./trails { Trail }
 
 // Corners `first` and `last` are close together, with the lobe between them. The rest of the ring
 // is the body. `last` counts on past the end of the ring.

@@ -2,10 +2,11 @@
 //
 // The search for a field's lap takes off ways, cuts out small loops and keeps only the best of the
 // open ones, so it can lose a plot. This one leaves the path whole.
-import ./loops { Loop, Span, Trail }
+import ./loops { Loop }
 import ./measures { lap_drift, widest_path }
 import ./necks
 import ./plane { Point, distance }
+import ./trails { Span, Trail }
 
 // Returns the plots that are walked before a lap of the path begins, or after it ends.
 pub fn beside(path: [Point], lap: Span, max_gap: F64, min_area: F64) -> List<Loop> {
@@ -58,7 +59,7 @@ fn search(path: [Point], min_area: F64, will_do: fn(F64, F64) -> Bool) -> List<L
     // A plot is finished once the walk has gone on a little, without closing it any better.
     span = best else continue
     if end.at == path.size - 1 or end.walked > trail.marks[span.last].walked + lap_drift {
-      plots.push(trail.loop_of(span.first, span.last))
+      plots.push(Loop.along(trail, span.first, span.last))
       (from, best, best_score) = (span.last, none, 0)
     }
   }

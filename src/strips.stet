@@ -2,9 +2,10 @@
 //
 // The two sides of a strip can drift together, so that the rest of it looks like a path. A pointed
 // plot's sides come together too, but in straight lines, and the walk turns where those meet.
-import ./loops { Loop, Trail }
+import ./loops { Loop }
 import ./measures { lap_drift, touching, widest_path }
 import ./plane { Line, Point, Segment, distance }
+import ./trails { Trail }
 
 // Tests whether the walk goes both out and back beyond one of a narrow loop's ends. The loop's span
 // counts from `offset` in the path.

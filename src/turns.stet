@@ -5,9 +5,10 @@
 // the walk goes around some ground and comes back to the stretch, without any other loop that
 // explains it as well.
 import ./cleaning { is_gap }
-import ./loops { Loop, Mark, Span, Trail }
+import ./loops { Loop }
 import ./measures { arm, min_width, touching, widest_path }
 import ./plane { Point, Segment, degrees_between, distance }
+import ./trails { Mark, Span, Trail }
 import ./ways { Way }
 
 // The way ends where the agent turned round. Its size is 0 if no lap doubles back, or if another
@@ -114,7 +115,7 @@ fn lap_from(trail: Trail, back: Span, min_area: F64) -> Loop? {
     for start in [nearest, turn] {
       (extent, opening) = (trail.extent(start.at, end.at), distance(start.point, end.point))
       if extent.area < min_area or extent.width() < min_width { continue }
-      if opening <= touching { return trail.loop_of(start.at, end.at) }
+      if opening <= touching { return Loop.along(trail, start.at, end.at) }
       score = loops.score(extent.area, opening)
       if score > best_score {
         (best, best_score) = (Span { first: start.at, last: end.at }, score)
@@ -123,7 +124,7 @@ fn lap_from(trail: Trail, back: Span, min_area: F64) -> Loop? {
   }
 
   span = try best
-  trail.loop_of(span.first, span.last)
+  Loop.along(trail, span.first, span.last)
 }
 
 // Tests whether the lap is far from closing, and the walk has yet to begin a likelier one.
@@ -134,7 +135,7 @@ fn is_on_the_way(lap: Loop, found: [Loop], max_gap: F64) -> Bool {
 
 // Tests whether a loop is just the part of a sound lap that its way in cut off, by crossing it.
 fn is_cut_off(trail: Trail, part: Loop, lap: Loop, max_gap: F64) -> Bool {
-  if has_gap(lap, max_gap) or not ways.goes_straight(trail, part.span.first) { return false }
+  if has_gap(lap, max_gap) or not trail.goes_straight(part.span.first) { return false }
   inside = trail.ahead(part.span.first, 2 * arm) else return false
   sides = plane.sides(lap.ring)
   trail.marks[part.span.first..inside.at].any(mark => plane.is_deep(mark.point, sides, touching))
@@ -172,7 +173,7 @@ fn is_spur(trail: Trail, lap: Loop, around: [Loop], max_gap: F64) -> Bool {
   if not is_whole { return passes or not is_better }
   opening = other.opening else 0
   passes
-    and ways.goes_straight(trail, end.at)
+    and trail.goes_straight(end.at)
     and degrees_between(arriving, leaving) > in_line
     and other.extent().area - lap.extent().area > opening * opening / 3
 }

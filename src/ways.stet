@@ -4,9 +4,10 @@
 // part of the field. What gives that away is that the walk then goes around more ground and comes
 // back to the part, so that it has made a lap with the way in inside it.
 import ./cleaning { is_gap }
-import ./loops { Loop, Mark, Span, Trail }
+import ./loops { Loop }
 import ./measures { arm, lap_drift, min_width, touching, widest_path }
 import ./plane { Point, Segment, distance }
+import ./trails { Mark, Span, Trail, is_straight }
 
 // The first `size` points of the path are no part of the boundary. Each of the `rivals` is a wider
 // lap that the rest might be read as, and `gap` may hide the end of one. A `doubtful` lap closes,
@@ -87,7 +88,7 @@ fn trips(trail: Trail, part: Span, max_gap: F64) -> List<Trip> {
   halfway = end.walked + (end.walked - trail.marks[part.first].walked) / 2 + min_width
 
   // A road that runs beside the field seems to come and go by as much as the drift.
-  least_approach = if goes_straight(trail, part.first) { touching } else { widest_path }
+  least_approach = if trail.goes_straight(part.first) { touching } else { widest_path }
   var found = List<Trip>(), best: Trip? = none, best_away = 0.0, reach = 0.0, nearest = end
   for mark in trail.marks[part.last + 1..] {
     nearest = trail.nearest(part, mark.point, guess: nearest.at)
@@ -140,13 +141,13 @@ fn read_trip(
   max_gap: F64,
   min_area: F64,
 ) -> Reading {
-  cuts_in = goes_straight(trail, part.first)
+  cuts_in = trail.goes_straight(part.first)
   is_direct = is_straight_way(trail, part, trip.lap.first)
 
   // Nothing shows how much ground a gap went around. It may also be just the start of a second lap.
   if trip.is_blind {
-    skips_way = is_direct and (later.is_empty() or not goes_straight(trail, trip.lap.first))
-    return if skips_way { :lap(trail.loop_of(trip.lap.first, trip.lap.last)) } else { :stray }
+    skips_way = is_direct and (later.is_empty() or not trail.goes_straight(trip.lap.first))
+    return if skips_way { :lap(Loop.along(trail, trip.lap.first, trip.lap.last)) } else { :stray }
   }
 
   // A second lap drifts this far from the first.
@@ -157,19 +158,19 @@ fn read_trip(
   sides = plane.sides(lap.ring)
   if not way.any(mark => plane.is_deep(mark.point, sides, touching)) {
     // A way that spans a hollow closes a loop too. If it bends, that may be a plot of its own.
-    if not is_hollow(trail.loop_of(part.first, part.last), lap, min_area) { return :stray }
+    if not is_hollow(Loop.along(trail, part.first, part.last), lap, min_area) { return :stray }
     if not is_direct { return :rival(lap) }
   }
 
   // The lap gives up the start of the part for the trip. One of those two routes is a way.
   given_up = trail.marks[part.first..lap.span.first + 1]
   taken = trail.marks[part.last..lap.span.last + 1]
-  if is_way_out(taken, trail.loop_of(part.first, part.last), given_up, sides) { return :stray }
+  if is_way_out(taken, Loop.along(trail, part.first, part.last), given_up, sides) { return :stray }
 
   // A way out that spans a hollow in the field also comes back to it, but doesn't stop there. A
   // real way in runs straight into the field, and turns where the lap begins.
   if passes_by(trail, lap.span, if is_direct { lap_drift } else { min_width }) {
-    turns = not goes_straight(trail, lap.span.first)
+    turns = not trail.goes_straight(lap.span.first)
     if not (cuts_in and turns) {
       is_detour = is_straight(given_up, min_width) and not is_straight(taken, min_width)
       return if cuts_in or turns or is_detour { :rival(lap) } else { :stray }
@@ -231,7 +232,8 @@ fn without_notch(trail: Trail, lap: Span, middle: Size, max_gap: F64) -> Loop {
     }
   }
 
-  (notched, filled) = (trail.loop_of(lap.first, lap.last), trail.loop_of(best.first, best.last))
+  (notched, filled) =
+    (Loop.along(trail, lap.first, lap.last), Loop.along(trail, best.first, best.last))
   if notched.is_open() or filled.closes_within(max_gap) { filled } else { notched }
 }
 
@@ -253,7 +255,7 @@ fn follows(way: [Mark], sides: [Segment]) -> Bool {
 // A walk that goes straight over its own way in hasn't finished its lap. If it never closes
 // another loop, this returns the first gap in which it might have.
 fn gap_after_crossing(trail: Trail, part: Span, max_gap: F64) -> Segment? {
-  if not (goes_straight(trail, part.first) and passes_by(trail, part, min_width)) { return none }
+  if not (trail.goes_straight(part.first) and passes_by(trail, part, min_width)) { return none }
   if goes_back_along_way(trail, part) { return none }
 
   // A way out that keeps to one line, gap and all, can't have gone around anything.
@@ -272,31 +274,20 @@ fn goes_back_along_way(trail: Trail, part: Span) -> Bool {
 
 // Tests whether the walk comes into the part in a straight line, and keeps to that as far as `at`.
 fn is_straight_way(trail: Trail, part: Span, at: Size) -> Bool {
-  goes_straight(trail, part.first) and is_straight(trail.marks[part.first..at + 1], min_width)
+  trail.goes_straight(part.first) and is_straight(trail.marks[part.first..at + 1], min_width)
 }
 
 // Tests whether a lap runs from the end of a straight way in, to where the walk stops or turns.
 fn runs_between_turns(trail: Trail, part: Span, lap: Span) -> Bool {
-  not goes_straight(trail, lap.last)
-    and not goes_straight(trail, lap.first)
+  not trail.goes_straight(lap.last)
+    and not trail.goes_straight(lap.first)
     and is_straight_way(trail, part, lap.first)
 }
 
 // Tests whether the walk goes straight on from the end of the span, and this far away from it.
 fn passes_by(trail: Trail, span: Span, meters: F64) -> Bool {
   ahead = trail.ahead(span.last, 2 * arm) else trail.marks[trail.marks.size - 1]
-  goes_straight(trail, span.last)
+  trail.goes_straight(span.last)
     and is_straight(trail.marks[span.last..ahead.at + 1], touching)
     and distance(trail.nearest(span, ahead.point, guess: span.last).point, ahead.point) > meters
-}
-
-pub fn goes_straight(trail: Trail, at: Size) -> Bool {
-  before = trail.behind(at, arm) else return false
-  after = trail.ahead(at, arm) else return false
-  is_straight(trail.marks[before.at..after.at + 1], touching)
-}
-
-fn is_straight(marks: [Mark], within: F64) -> Bool {
-  line = Segment { start: marks[0].point, end: marks[marks.size - 1].point }
-  marks.all(mark => line.distance_to(mark.point) <= within)
 }
