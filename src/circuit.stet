@@ -2,6 +2,7 @@
 import ./cleaning { Sample, is_gap }
 import ./crossings { is_closed_by_crossing }
 import ./dropouts { Steps }
+import ./extents { corner_area }
 import ./loops { Loop }
 import ./measures { lap_drift, min_width, widest_path }
 import ./necks
@@ -52,7 +53,7 @@ fn refusal(fault: Fault, found: [Loop], known: [Loop]) -> NoCircuit {
   var ground = known.map(plot => plot.ring)
   if likeliest(found) is some(lap) { ground.push(lap.ring) }
   for lap in found {
-    if not lap.is_open() and lap.extent().width() > widest_path { ground.push(lap.ring) }
+    if not lap.is_open() and lap.extent().is_wider_than_path() { ground.push(lap.ring) }
   }
 
   NoCircuit { fault, ground }
@@ -66,10 +67,10 @@ fn likeliest(found: [Loop]) -> Loop? {
 // Tests whether a thin loop is only a path that was walked both ways, in a walk that was meant for
 // wider ground. That's a plot, or else more than a corner that the path leads to and back from.
 fn is_path(thin: Loop, found: [Loop]) -> Bool {
-  thin.extent().width() <= widest_path and found.any(other => {
+  not thin.extent().is_wider_than_path() and found.any(other => {
     (extent, opening) = (other.extent(), other.opening else 0)
-    is_led_to = thin.span.encloses(other.span) and extent.area > opening * opening / 3
-    extent.width() > widest_path and (opening <= extent.width() / 2 or is_led_to)
+    is_led_to = thin.span.encloses(other.span) and extent.area > corner_area(opening)
+    extent.is_wider_than_path() and (extent.is_nearly_closed(opening) or is_led_to)
   })
 }
 
@@ -267,16 +268,16 @@ fn loops_between_ways(
 
   // Two ways that run side by side enclose nothing.
   trimmed_loops(path[..start] + path[end..], max_gap, min_area)
-    .filter(found => found.closes_within(found.extent().width() / 2))
+    .filter(found => found.is_nearly_closed())
 }
 
 fn fault_in(found: Loop, steps: Steps, max_gap: F64, min_area: F64) -> Fault? {
   if gap_in(found, max_gap) is some(fault) { return fault }
-  width = found.extent().width()
-  if width < min_width { return :too_narrow }
+  extent = found.extent()
+  if extent.width() < min_width { return :too_narrow }
 
   opening = found.longest_side()
-  if found.is_open() and opening.length() > plots.widest_opening(width) {
+  if found.is_open() and opening.length() > extent.widest_opening() {
     return :missing_side(opening)
   }
 
@@ -306,7 +307,7 @@ fn is_rival(other: Loop, chosen: Loop, max_gap: F64) -> Bool {
 
 fn adds_ground(other: Loop, chosen: Loop, max_gap: F64) -> Bool {
   extent = other.extent()
-  if extent.width() <= min(widest_path, chosen.extent().width() / 2) { return false }
+  if extent.is_sliver_beside(chosen.extent()) { return false }
 
   // A lap that has drifted sticks out along about half of its length.
   var explained = extent.perimeter / 2 * (widest_path / 2)

@@ -3,6 +3,7 @@
 // Where a strip runs in under trees, the signal is lost on one long side and found again on the
 // other. Those two fixes are close together, so only the time between them shows what was missed.
 import ./cleaning { Sample }
+import ./extents { side_share }
 import ./measures { arm, touching, widest_path }
 import ./plane { Point, Segment, degrees_between, distance }
 import ./trails { Trail }
@@ -61,6 +62,6 @@ fn gate_at_end(step: Segment, ring: [Point]) -> Segment? {
   axis = plane.Line { center: middle, direction: outward.times(1 / outward.length()) }
   spanned = step.end.minus(step.start).cross(axis.direction).abs()
   width = after.point.minus(before.point).cross(axis.direction).abs()
-  if spanned <= max(0.75 * width, touching) { return none }
+  if spanned <= max(side_share * width, touching) { return none }
   Segment { start: axis.at(-reach), end: axis.at(reach) }
 }

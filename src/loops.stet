@@ -4,7 +4,7 @@
 // it made is cut out, and the trail goes on from there. So each lap is a loop of its own, and a
 // stretch that's walked out and back is wound up as loops with next to no area.
 import ./extents { Extent }
-import ./measures { min_width, touching }
+import ./measures { touching }
 import ./plane { Point, Segment, distance }
 import ./trails { Span, Trail }
 
@@ -31,6 +31,8 @@ pub fn Loop.is_open(self) -> Bool { @opening is not none }
 pub fn Loop.closes_within(self, meters: F64) -> Bool {
   if @opening is some(opening) { opening <= meters } else { true }
 }
+
+pub fn Loop.is_nearly_closed(self) -> Bool { @extent().is_nearly_closed(@opening else 0) }
 
 pub fn Loop.extent(self) -> Extent {
   Extent { area: plane.area(@ring), perimeter: plane.perimeter(@ring) }
@@ -65,7 +67,7 @@ pub data Search { closing: F64 = touching, max_opening: F64 = F64.infinity() }
 
 // Returns the loops of at least `min_area`, in the order that they ended. Beside each loop that the
 // path closes, and after the last, it gives the one that the path came nearest to closing. It
-// also gives each plot that was all but closed before the path went on to another.
+// also gives each loop that was nearly closed before the path went on to another.
 pub fn find_loops(path: [Point], min_area: F64, search: Search = Search {}) -> List<Loop> {
   claim every found in result { are_from(found.ring, path) }
 
@@ -86,11 +88,11 @@ pub fn find_loops(path: [Point], min_area: F64, search: Search = Search {}) -> L
       trail.push(point, at)
     }
 
-    // A plot that was all but closed doesn't compete with a later one on other ground.
+    // A loop that was nearly closed doesn't compete with a later one on other ground.
     if nearest is some(near)
-        and near.is_plot
+        and near.is_nearly_closed
         and near_loop(trail, near.found.span.last, min_area, search.max_opening, 0) is some(next)
-        and next.is_plot
+        and next.is_nearly_closed
         and not near.found.surrounds(next.found) {
       loops.push(near.found)
       nearest = next
@@ -112,8 +114,7 @@ spec fn is_from(point: Point, path: [Point]) -> Bool {
   any other in path { identical(other, point) }
 }
 
-// A plot is open by at most half of its width, which a bend in a road never is.
-data NearLoop { found: Loop, score: F64, is_plot: Bool }
+data NearLoop { found: Loop, score: F64, is_nearly_closed: Bool }
 
 // Returns the best loop that a straight line from the end of the trail would close, of those that
 // begin at or after the path's point `from`.
@@ -136,7 +137,7 @@ fn near_loop(
 
     extent = trail.extent(first, last)
     this_score = score(extent.area, opening)
-    if this_score > best_score and extent.area >= min_area and extent.width() >= min_width {
+    if this_score > best_score and extent.could_be_field(min_area) {
       (best, best_score) = (first, this_score)
     }
 
@@ -151,6 +152,6 @@ fn near_loop(
   NearLoop {
     found: Loop { ..found, opening: opening.length() },
     score: best_score,
-    is_plot: opening.length() <= trail.extent(start, last).width() / 2,
+    is_nearly_closed: trail.extent(start, last).is_nearly_closed(opening.length()),
   }
 }

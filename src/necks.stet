@@ -51,7 +51,7 @@ fn pinches(ring: [Point], min_area: F64) -> List<Neck> {
 
   // A lobe that points inward is ground that's left out, and makes the body larger than the whole.
   necks(ring, widest_path).filter(neck => [neck.lobe, neck.body].all(part => {
-    min_area <= part.area < whole and part.width() > widest_path
+    min_area <= part.area < whole and part.is_wider_than_path()
   }))
 }
 

@@ -2,8 +2,9 @@
 //
 // The search for a field's lap takes off ways, cuts out small loops and keeps only the best of the
 // open ones, so it can lose a plot. This one leaves the path whole.
+import ./extents { Extent }
 import ./loops { Loop }
-import ./measures { lap_drift, widest_path }
+import ./measures { lap_drift }
 import ./necks
 import ./plane { Point, distance }
 import ./trails { Span, Trail }
@@ -18,7 +19,7 @@ pub fn beside(path: [Point], lap: Span, max_gap: F64, min_area: F64) -> List<Loo
 // and each area that a neck joins. But a thin loop around another is just the ways to that and
 // back.
 pub fn within(lap: Loop, found: [Loop], min_area: F64) -> List<Loop> {
-  if lap.extent().width() <= widest_path and found.any(other => lap.span.encloses(other.span)) {
+  if not lap.extent().is_wider_than_path() and found.any(other => lap.span.encloses(other.span)) {
     return []
   }
 
@@ -27,17 +28,17 @@ pub fn within(lap: Loop, found: [Loop], min_area: F64) -> List<Loop> {
 
 // Returns wide ground that the path goes most of the way around, and leaves a gap in.
 pub fn unfinished(path: [Point], max_gap: F64, min_area: F64) -> Loop? {
-  search(path, min_area, (width, _) => width > lap_drift)
+  search(path, min_area, (extent, _) => extent.width() > lap_drift)
     .first_where(field => not field.closes_within(max_gap))
 }
 
 fn find_plots(path: [Point], max_gap: F64, min_area: F64) -> List<Loop> {
-  search(path, min_area, (width, opening) => is_plot(width, opening, max_gap))
+  search(path, min_area, (extent, opening) => extent.is_plot(opening, max_gap))
 }
 
-// Returns the loops whose width and opening will do, and whose area is over that opening's square.
+// Returns the loops whose extent and opening will do, and whose area is over that opening's square.
 // They're in the order that they were walked, and each begins after the last has ended.
-fn search(path: [Point], min_area: F64, will_do: fn(F64, F64) -> Bool) -> List<Loop> {
+fn search(path: [Point], min_area: F64, will_do: fn(Extent, F64) -> Bool) -> List<Loop> {
   trail = Trail.of(path)
   var plots = List<Loop>(), from = 0, best: Span? = none, best_score = 0.0
   for end in trail.marks {
@@ -47,7 +48,7 @@ fn search(path: [Point], min_area: F64, will_do: fn(F64, F64) -> Bool) -> List<L
       score = loops.score(extent.area, opening)
       if score > best_score
           and extent.area >= max(min_area, opening * opening)
-          and will_do(extent.width(), opening) {
+          and will_do(extent, opening) {
         (best, best_score) = (Span { first, last: end.at }, score)
       }
 
@@ -66,11 +67,3 @@ fn search(path: [Point], min_area: F64, will_do: fn(F64, F64) -> Bool) -> List<L
 
   plots
 }
-
-// A plot may be open by half its width, or by as much as a lap that's exported.
-fn is_plot(width: F64, opening: F64, max_gap: F64) -> Bool {
-  width > widest_path and (opening <= width / 2 or opening <= min(max_gap, widest_opening(width)))
-}
-
-// On a strip, even a short line can stand for a whole side, and the strip may go on beyond it.
-pub fn widest_opening(width: F64) -> F64 { max(0.75 * width, widest_path) }

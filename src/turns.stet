@@ -5,6 +5,7 @@
 // the walk goes around some ground and comes back to the stretch, without any other loop that
 // explains it as well.
 import ./cleaning { is_gap }
+import ./extents { corner_area }
 import ./loops { Loop }
 import ./measures { arm, min_width, touching, widest_path }
 import ./plane { Point, Segment, degrees_between, distance }
@@ -43,7 +44,7 @@ fn first_way(path: [Point], max_gap: F64, min_area: F64) -> Way {
     // These would be lost with the way in. Drift can open a sliver between the way and the lap.
     lost = found.filter(other => {
       other.span.first < turn
-        and other.extent().width() > min(widest_path, lap.extent().width() / 2)
+        and not other.extent().is_sliver_beside(lap.extent())
         and not is_cut_off(trail, other, lap, max_gap)
     })
 
@@ -114,7 +115,7 @@ fn lap_from(trail: Trail, back: Span, min_area: F64) -> Loop? {
     if end.at > back.last { nearest = trail.nearest(back, end.point, guess: nearest.at) }
     for start in [nearest, turn] {
       (extent, opening) = (trail.extent(start.at, end.at), distance(start.point, end.point))
-      if extent.area < min_area or extent.width() < min_width { continue }
+      if not extent.could_be_field(min_area) { continue }
       if opening <= touching { return Loop.along(trail, start.at, end.at) }
       score = loops.score(extent.area, opening)
       if score > best_score {
@@ -175,7 +176,7 @@ fn is_spur(trail: Trail, lap: Loop, around: [Loop], max_gap: F64) -> Bool {
   passes
     and trail.goes_straight(end.at)
     and degrees_between(arriving, leaving) > in_line
-    and other.extent().area - lap.extent().area > opening * opening / 3
+    and other.extent().area - lap.extent().area > corner_area(opening)
 }
 
 // A stretch that's walked twice is only known to be boundary if the lap comes back to its far end.
@@ -248,7 +249,7 @@ fn spur_at(trail: Trail, tip: Size) -> Spur? {
 fn outweighs(trail: Trail, wider: Loop, lap: Loop) -> Bool {
   (area, opening) = (lap.extent().area, wider.opening else 0)
   beyond = wider.extent().area - area
-  if beyond <= opening * opening / 3 { return false }
+  if beyond <= corner_area(opening) { return false }
 
   // Ways that draw together lack a corner at most, and ways that run side by side lack a side.
   bend = closing_bend(trail, wider.span)

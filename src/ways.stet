@@ -4,6 +4,7 @@
 // part of the field. What gives that away is that the walk then goes around more ground and comes
 // back to the part, so that it has made a lap with the way in inside it.
 import ./cleaning { is_gap }
+import ./extents { corner_area }
 import ./loops { Loop }
 import ./measures { arm, lap_drift, min_width, touching, widest_path }
 import ./plane { Point, Segment, distance }
@@ -35,7 +36,7 @@ pub fn way_in(path: [Point], max_gap: F64, min_area: F64) -> Way {
   }
 }
 
-// In square meters. A way in can cut off a corner that's too small to be a plot.
+// In square meters. A way in can cut off a corner that's too small to be a field.
 const least_corner = 25.0
 
 // In meters. A way in that's nearer than this to the boundary is on it.
@@ -47,18 +48,17 @@ fn first_crossing(path: [Point], max_gap: F64, min_area: F64) -> Way {
   // This closes a little early, so that reading backward misses no loop that reading forward finds.
   search = loops.Search { closing: thinnest_strip, max_opening: max_gap }
   parts = loops.find_loops(path, min(least_corner, min_area), search)
-  plots =
-    parts.filter(part => part.extent().area >= min_area and part.extent().width() >= min_width)
-  laps = plots.filter(plot => not plot.is_open()).map(plot => plot.span)
+  fields = parts.filter(part => part.extent().could_be_field(min_area))
+  laps = fields.filter(field => not field.is_open()).map(field => field.span)
 
   var rivals = List<Loop>()
   for part in parts {
     // A way in is over by the end of the first lap, and a loop that closes is preferred.
     if laps.first() is some(lap) and (lap.last < part.span.last or part.is_open()) { continue }
-    later = plots.filter(plot => plot.span.last > part.span.last)
+    later = fields.filter(field => field.span.last > part.span.last)
     for trip in trips(trail, part.span, max_gap) {
       match read_trip(trail, part.span, trip, later, max_gap, min_area) {
-        :lap(lap) if is_outdone(lap, plots) => {}
+        :lap(lap) if is_outdone(lap, fields) => {}
         :lap(lap) if lap.extent().area >= min_area => {
           spans_hollow = is_hollow(part, lap, min_area)
           return Way { size: lap.span.first, rivals, spans_hollow }
@@ -73,10 +73,10 @@ fn first_crossing(path: [Point], max_gap: F64, min_area: F64) -> Way {
   Way { size: 0, rivals, gap }
 }
 
-// Tests whether the lap's way in would be the boundary of a much larger plot. A way out that
+// Tests whether the lap's way in would be the boundary of a much larger field. A way out that
 // crosses a field can make a part of it look like a lap.
-fn is_outdone(lap: Loop, plots: [Loop]) -> Bool {
-  plots.any(plot => plot.span.first < lap.span.first and plot.dwarfs(lap))
+fn is_outdone(lap: Loop, fields: [Loop]) -> Bool {
+  fields.any(field => field.span.first < lap.span.first and field.dwarfs(lap))
 }
 
 // The walk leaves a part, gets `reach` meters from it, and comes back. The lap runs from where it
@@ -132,7 +132,7 @@ type Reading = lap(Loop) | rival(Loop) | stray
 // In meters. A way in that follows the boundary for longer than this may be a first lap.
 const longest_approach = 20.0
 
-// `later` has the plots that the walk goes around after the part.
+// `later` has the possible fields that the walk goes around after the part.
 fn read_trip(
   trail: Trail,
   part: Span,
@@ -202,14 +202,14 @@ fn is_way_out(route: [Mark], part: Loop, other: [Mark], sides: [Segment]) -> Boo
 
 fn length(marks: [Mark]) -> F64 { marks[marks.size - 1].walked - marks[0].walked }
 
-// Tests whether a part that could pass for a plot lies outside a larger lap, between its arms.
+// Tests whether a part that could pass for a field lies outside a larger lap, between its arms.
 fn is_hollow(part: Loop, lap: Loop, min_area: F64) -> Bool {
   min_area <= part.extent().area < lap.extent().area
     and not lap.surrounds(part)
     and plane.is_among(plane.mean(part.ring), lap.ring)
 }
 
-// Tests whether the last plot is all of the lap, and the walk never gets back to the lap's start.
+// Tests whether the last loop is all of the lap, and the walk never gets back to the lap's start.
 fn ends_as_second_lap(trail: Trail, part: Span, lap: Loop, last: Loop) -> Bool {
   last.extent().area > lap.extent().area - trail.extent(part.first, part.last).area / 2
     and trail.marks[last.span.last..].all(mark => distance(mark.point, lap.ring[0]) > lap_drift)
@@ -223,7 +223,7 @@ fn without_notch(trail: Trail, lap: Span, middle: Size, max_gap: F64) -> Loop {
     var last = middle
     while last <= lap.last {
       opening = distance(trail.marks[first].point, trail.marks[last].point)
-      worth = trail.extent(first, last).area - opening * opening / 3
+      worth = trail.extent(first, last).area - corner_area(opening)
       if opening <= 2 * max_gap and worth > best_worth {
         (best, best_worth) = (Span { first, last }, worth)
       }
