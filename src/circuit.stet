@@ -90,10 +90,10 @@ pub fn find_circuit(samples: [Sample], max_gap: F64, min_area: F64) -> Circuit {
   }
 
   whole_path = cleaning.walked_path(samples, max_gap, loops.path_spacing)
-  to_turn = turns.way_in(whole_path, max_gap, min_area)
+  to_turn = turns.way_to_turn(whole_path, max_gap, min_area)
   way_in = ways.way_in(whole_path[to_turn.size..], max_gap, min_area)
   start = to_turn.size + way_in.size
-  way_out = ways.way_in(whole_path[start..].reversed(), max_gap, min_area)
+  way_out = ways.way_out(whole_path[start..], max_gap, min_area)
   judged = whole_path[start..whole_path.size - way_out.size]
 
   // These may reach across gaps. That's only to see what the walk was meant to enclose.
@@ -112,7 +112,7 @@ pub fn find_circuit(samples: [Sample], max_gap: F64, min_area: F64) -> Circuit {
     .filter(plot => adds_ground(plot, chosen, max_gap))
   known = other_plots + plots.within(chosen, all_loops, min_area)
 
-  var rivals = to_turn.rivals.filter(other => adds_ground(other, chosen, max_gap))
+  var rivals = to_turn.laps.filter(other => adds_ground(other, chosen, max_gap))
   ground = all_loops + rivals
   if all_loops.first_where(other => is_rival(other, chosen, max_gap)) is some(rival) {
     rivals.push(rival)
@@ -151,7 +151,7 @@ pub fn find_circuit(samples: [Sample], max_gap: F64, min_area: F64) -> Circuit {
   }
 
   for way in [way_in, way_out] {
-    for rival in way.rivals {
+    for rival in way.other_readings {
       if adds_ground(rival, chosen, max_gap) or cuts_short(chosen, rival, max_gap, min_area) {
         fail refusal(gap_in(rival, max_gap) else :two_circuits, all_loops, known)
       }
@@ -165,8 +165,9 @@ pub fn find_circuit(samples: [Sample], max_gap: F64, min_area: F64) -> Circuit {
   }
 
   // If it was a lap after all, then the chosen loop is only what a way cut off it.
-  if to_turn.doubtful.first_where(lap => lap.dwarfs(chosen) and adds_ground(lap, chosen, max_gap))
-      is some(lap) {
+  if to_turn.doubtful_laps.first_where(
+    lap => lap.dwarfs(chosen) and adds_ground(lap, chosen, max_gap)
+  ) is some(lap) {
     fail refusal(gap_in(lap, max_gap) else :two_circuits, all_loops + [lap], known)
   }
 

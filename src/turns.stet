@@ -10,29 +10,30 @@ import ./loops { Loop }
 import ./measures { arm, min_width, touching, widest_path }
 import ./plane { Point, Segment, degrees_between, distance }
 import ./trails { Mark, Span, Trail }
-import ./ways { Way }
 
-// The way ends where the agent turned round. Its size is 0 if no lap doubles back, or if another
-// lap comes first. The rivals are the laps that double back, and any wider loops that the way was
-// in.
-pub fn way_in(path: [Point], max_gap: F64, min_area: F64) -> Way {
-  var size = 0, rivals = List<Loop>(), doubtful = List<Loop>()
+// `size` counts the points before the agent turned round. It's 0 if no lap doubles back, or if
+// another lap comes first. `laps` has each lap that doubles back, and any wider loop that's lost
+// with the way. A doubtful lap closes, but only by a stretch that was taken for a spur.
+pub data WayToTurn { size: Size, laps: List<Loop> = [], doubtful_laps: List<Loop> = [] }
+
+pub fn way_to_turn(path: [Point], max_gap: F64, min_area: F64) -> WayToTurn {
+  var way = WayToTurn { size: 0 }
   loop {
-    next = first_way(path[size..], max_gap, min_area)
-    rivals.extend(next.rivals)
-    doubtful.extend(next.doubtful)
-    if next.size == 0 { return Way { size, rivals, doubtful } }
-    size += next.size
+    next = first_way(path[way.size..], max_gap, min_area)
+    way.laps.extend(next.laps)
+    way.doubtful_laps.extend(next.doubtful_laps)
+    way.size += next.size
+    if next.size == 0 { return way }
   }
 }
 
-fn first_way(path: [Point], max_gap: F64, min_area: F64) -> Way {
+fn first_way(path: [Point], max_gap: F64, min_area: F64) -> WayToTurn {
   trail = Trail.of(path)
   turns = turning_points(trail)
-  if turns.is_empty() { return Way { size: 0 } }
+  if turns.is_empty() { return WayToTurn { size: 0 } }
 
   found = loops.find_loops(path, min_area)
-  var rivals = List<Loop>(), doubtful = List<Loop>()
+  var laps = List<Loop>(), doubtful_laps = List<Loop>()
   for at, turn in turns {
     back = retraced(trail, Span { first: turn, last: turns.get(at + 1) else path.size - 1 })
     lap = lap_from(trail, back, min_area) else continue
@@ -49,18 +50,18 @@ fn first_way(path: [Point], max_gap: F64, min_area: F64) -> Way {
     })
 
     if is_spur(trail, lap, lost.filter(other => other.span.last > back.last), max_gap) {
-      if lap.closes_within(max_gap) { doubtful.push(lap) }
+      if lap.closes_within(max_gap) { doubtful_laps.push(lap) }
       continue
     }
 
-    rivals.push(lap)
+    laps.push(lap)
     if not lost.any(other => other.span.last <= back.last and comes_first(other, lap, max_gap)) {
       wider = lost.filter(other => other.extent().area > lap.extent().area)
-      return Way { size: turn, rivals: rivals + wider, doubtful }
+      return WayToTurn { size: turn, laps: laps + wider, doubtful_laps }
     }
   }
 
-  Way { size: 0, rivals, doubtful }
+  WayToTurn { size: 0, laps, doubtful_laps }
 }
 
 // Returns each place where the walk turns by more than 120 degrees.

@@ -19,8 +19,8 @@ fn lap() -> List<Point> {
 }
 
 test "a way in ends where the agent turns round, and only counts if the lap doubles back" {
-  expect way_in(path_through(hedge() + lap()), 15, 200).size == 100
-  expect way_in(path_through(hedge() + lap().reversed()), 15, 200) == Way { size: 0 }
+  expect way_to_turn(path_through(hedge() + lap()), 15, 200).size == 100
+  expect way_to_turn(path_through(hedge() + lap().reversed()), 15, 200) == WayToTurn { size: 0 }
 }
 
 test "the agent may wander, or find the farmer outside the field" {

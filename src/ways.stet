@@ -10,30 +10,26 @@ import ./measures { arm, lap_drift, min_width, touching, widest_path }
 import ./plane { Point, Segment, distance }
 import ./trails { Mark, Span, Trail, is_straight }
 
-// The first `size` points of the path are no part of the boundary. Each of the `rivals` is a wider
-// lap that the rest might be read as, and `gap` may hide the end of one. A `doubtful` lap closes,
-// but only by a stretch that was taken for a spur. `spans_hollow` says that the way ends by
-// crossing a hollow in the boundary.
-pub data Way {
-  size: Size,
-  rivals: List<Loop> = [],
-  doubtful: List<Loop> = [],
-  gap: Segment? = none,
-  spans_hollow: Bool = false,
-}
+// `size` counts the points that are no part of the boundary. It's 0 if the way doesn't cross the
+// field, since that does no harm. Each of the `other_readings` is a wider lap that the rest might
+// be read as, and `gap` may hide the end of one.
+pub data WayAcross { size: Size, other_readings: List<Loop> = [], gap: Segment? = none }
 
-// The size is 0 if the way in doesn't cross the field, since that does no harm.
-pub fn way_in(path: [Point], max_gap: F64, min_area: F64) -> Way {
-  var size = 0, rivals = List<Loop>()
+pub fn way_in(path: [Point], max_gap: F64, min_area: F64) -> WayAcross {
+  var way = WayAcross { size: 0 }
   loop {
-    next = first_crossing(path[size..], max_gap, min_area)
-    rivals.extend(next.rivals)
-    if next.size == 0 { return Way { ..next, size, rivals } }
-    size += next.size
+    (next, spans_hollow) = first_crossing(path[way.size..], max_gap, min_area)
+    way.other_readings.extend(next.other_readings)
+    way.size += next.size
+    way.gap = next.gap
 
     // A way out across the same hollow would make its sides look like more of the way in.
-    if next.spans_hollow { return Way { size, rivals } }
+    if next.size == 0 or spans_hollow { return way }
   }
+}
+
+pub fn way_out(path: [Point], max_gap: F64, min_area: F64) -> WayAcross {
+  way_in(path.reversed(), max_gap, min_area)
 }
 
 // In square meters. A way in can cut off a corner that's too small to be a field.
@@ -42,7 +38,8 @@ const least_corner = 25.0
 // In meters. A way in that's nearer than this to the boundary is on it.
 const thinnest_strip = 4.0
 
-fn first_crossing(path: [Point], max_gap: F64, min_area: F64) -> Way {
+// Returns the way as far as its first crossing, and whether that spans a hollow in the boundary.
+fn first_crossing(path: [Point], max_gap: F64, min_area: F64) -> (WayAcross, Bool) {
   trail = Trail.of(path)
 
   // This closes a little early, so that reading backward misses no loop that reading forward finds.
@@ -51,7 +48,7 @@ fn first_crossing(path: [Point], max_gap: F64, min_area: F64) -> Way {
   fields = parts.filter(part => part.extent().could_be_field(min_area))
   laps = fields.filter(field => not field.is_open()).map(field => field.span)
 
-  var rivals = List<Loop>()
+  var other_readings = List<Loop>()
   for part in parts {
     // A way in is over by the end of the first lap, and a loop that closes is preferred.
     if laps.first() is some(lap) and (lap.last < part.span.last or part.is_open()) { continue }
@@ -60,17 +57,17 @@ fn first_crossing(path: [Point], max_gap: F64, min_area: F64) -> Way {
       match read_trip(trail, part.span, trip, later, max_gap, min_area) {
         :lap(lap) if is_outdone(lap, fields) => {}
         :lap(lap) if lap.extent().area >= min_area => {
-          spans_hollow = is_hollow(part, lap, min_area)
-          return Way { size: lap.span.first, rivals, spans_hollow }
+          way = WayAcross { size: lap.span.first, other_readings }
+          return (way, is_hollow(part, lap, min_area))
         }
-        :rival(lap) if trip.reach > lap_drift => rivals.push(lap)
-        :lap(_) | :rival(_) | :stray => {}
+        :maybe_lap(lap) if trip.reach > lap_drift => other_readings.push(lap)
+        :lap(_) | :maybe_lap(_) | :stray => {}
       }
     }
   }
 
   gap = if laps is [only] { gap_after_crossing(trail, only, max_gap) } else { none }
-  Way { size: 0, rivals, gap }
+  (WayAcross { size: 0, other_readings, gap }, false)
 }
 
 // Tests whether the lap's way in would be the boundary of a much larger field. A way out that
@@ -127,7 +124,7 @@ fn trips(trail: Trail, part: Span, max_gap: F64) -> List<Trip> {
 }
 
 // A trip finishes the real lap, finishes what may be a lap, or has nothing to do with a way in.
-type Reading = lap(Loop) | rival(Loop) | stray
+type Reading = lap(Loop) | maybe_lap(Loop) | stray
 
 // In meters. A way in that follows the boundary for longer than this may be a first lap.
 const longest_approach = 20.0
@@ -159,7 +156,7 @@ fn read_trip(
   if not way.any(mark => plane.is_deep(mark.point, sides, touching)) {
     // A way that spans a hollow closes a loop too. If it bends, that may be a plot of its own.
     if not is_hollow(Loop.along(trail, part.first, part.last), lap, min_area) { return :stray }
-    if not is_direct { return :rival(lap) }
+    if not is_direct { return :maybe_lap(lap) }
   }
 
   // The lap gives up the start of the part for the trip. One of those two routes is a way.
@@ -173,20 +170,20 @@ fn read_trip(
     turns = not trail.goes_straight(lap.span.first)
     if not (cuts_in and turns) {
       is_detour = is_straight(given_up, min_width) and not is_straight(taken, min_width)
-      return if cuts_in or turns or is_detour { :rival(lap) } else { :stray }
+      return if cuts_in or turns or is_detour { :maybe_lap(lap) } else { :stray }
     }
   }
 
   // The part may be a first lap that left ground out, or one of two plots with a lane between them.
   if later.last() is some(last) and not is_direct {
-    if follows(way, sides) { return :rival(lap) }
+    if follows(way, sides) { return :maybe_lap(lap) }
     if not cuts_in
         and (ends_as_second_lap(trail, part, lap, last) or not lap.closes_within(widest_path)) {
-      return :rival(lap)
+      return :maybe_lap(lap)
     }
   }
 
-  if lap.closes_within(max_gap) { :lap(lap) } else { :rival(lap) }
+  if lap.closes_within(max_gap) { :lap(lap) } else { :maybe_lap(lap) }
 }
 
 // Tests whether a route cuts across the part, where the other is more like a boundary. It is if
