@@ -86,6 +86,14 @@ pub fn Trail.goes_straight(self, at: Size) -> Bool {
   is_straight(@marks[before.at..after.at + 1], touching)
 }
 
+// Tests whether the trail goes straight on from the end of the span, and this far away from it.
+pub fn Trail.passes_by(self, span: Span, meters: F64) -> Bool {
+  ahead = @ahead(span.last, 2 * arm) else @marks[@marks.size - 1]
+  @goes_straight(span.last)
+    and is_straight(@marks[span.last..ahead.at + 1], touching)
+    and distance(@nearest(span, ahead.point, guess: span.last).point, ahead.point) > meters
+}
+
 // Tests whether the marks keep this near to the line from the first to the last.
 pub fn is_straight(marks: [Mark], within: F64) -> Bool {
   line = Segment { start: marks[0].point, end: marks[marks.size - 1].point }
