@@ -8,10 +8,10 @@ import ./measures { lap_drift, min_width, widest_path }
 import ./necks
 import ./plane { Point, Segment }
 import ./plots
+import ./routes { Route }
 import ./strips
 import ./trails { Trail }
 import ./turns
-import ./ways
 
 // One lap of a field.
 pub type Circuit { pub readonly ring: List<Point>, pub readonly max_gap: F64 }
@@ -66,10 +66,14 @@ fn likeliest(found: [Loop]) -> Loop? {
 
 // Tests whether a thin loop is only a path that was walked both ways, in a walk that was meant for
 // wider ground. That's a plot, or else more than a corner that the path leads to and back from.
+//
+// Loops from two searches are compared as if both searches began at one place. `span` would be
+// sounder, but would change which ground a few rejected walks keep.
 fn is_path(thin: Loop, found: [Loop]) -> Bool {
   not thin.extent().is_wider_than_path() and found.any(other => {
     (extent, opening) = (other.extent(), other.opening else 0)
-    is_led_to = thin.span.encloses(other.span) and extent.area > corner_area(opening)
+    is_led_to =
+      thin.span_in_search.encloses(other.span_in_search) and extent.area > corner_area(opening)
     extent.is_wider_than_path() and (extent.is_nearly_closed(opening) or is_led_to)
   })
 }
@@ -89,26 +93,13 @@ pub fn find_circuit(samples: [Sample], max_gap: F64, min_area: F64) -> Circuit {
     loops.are_from(result.ring, cleaning.walked_path(samples, max_gap, loops.path_spacing))
   }
 
-  whole_path = cleaning.walked_path(samples, max_gap, loops.path_spacing)
-  to_turn = turns.way_to_turn(whole_path, max_gap, min_area)
-  way_in = ways.way_in(whole_path[to_turn.size..], max_gap, min_area)
-  start = to_turn.size + way_in.size
-  way_out = ways.way_out(whole_path[start..], max_gap, min_area)
-  judged = whole_path[start..whole_path.size - way_out.size]
-
-  // These may reach across gaps. That's only to see what the walk was meant to enclose.
-  all_loops = trimmed_loops(judged, max_gap, min_area)
-
-  // Following each stretch alone finds a lap that begins just after a gap.
-  paths = recorded_parts(judged, max_gap)
-  laps = if paths.size == 1 { copy all_loops } else { loops_of_parts(paths, max_gap, min_area) }
-
-  candidates = laps.filter(lap => not lap.is_open()) + all_loops.filter(found => found.is_open())
+  route = Route.of(cleaning.walked_path(samples, max_gap, loops.path_spacing), max_gap, min_area)
+  Route { path: whole_path, to_turn, way_in, way_out, all_loops, candidates, .. } = route
   steps = Steps.of(samples, max_gap)
   sound = candidates.first_where(found => fault_in(found, steps, max_gap, min_area) is none)
   chosen = sound else likeliest(all_loops) else fail refusal(:no_circuit, [], [])
 
-  other_plots = plots.beside(whole_path, chosen.span.moved(start), max_gap, min_area)
+  other_plots = plots.beside(whole_path, chosen.span, max_gap, min_area)
     .filter(plot => adds_ground(plot, chosen, max_gap))
   known = other_plots + plots.within(chosen, all_loops, min_area)
 
@@ -126,16 +117,11 @@ pub fn find_circuit(samples: [Sample], max_gap: F64, min_area: F64) -> Circuit {
   if sound is none {
     fault = fault_in(chosen, steps, max_gap, min_area) else :no_circuit
     if fault is :too_narrow {
-      fail refusal(narrow_or_gap(chosen, judged, max_gap), all_loops, known)
+      fail refusal(narrow_or_gap(chosen, whole_path, max_gap), all_loops, known)
     }
 
     fail refusal(fault, all_loops, known)
   }
-
-  prove loops.are_from(judged, whole_path)
-  prove every lap in laps { loops.are_from(lap.ring, judged) }
-  prove loops.are_from(chosen.ring, judged)
-  prove loops.are_from(chosen.ring, whole_path)
 
   // A second plot that doubles back is in `all_loops` with a gap that isn't there, so the rival
   // that's most complete gives the reason.
@@ -143,11 +129,9 @@ pub fn find_circuit(samples: [Sample], max_gap: F64, min_area: F64) -> Circuit {
     fail refusal(gap_in(rival, max_gap) else :two_circuits, ground, known + [rival])
   }
 
-  if judged.size < whole_path.size {
-    detours = loops_between_ways(whole_path, start, all_loops, max_gap, min_area)
-    if detours.any(other => adds_ground(other, chosen, max_gap)) {
-      fail refusal(:two_circuits, all_loops + detours, known)
-    }
+  detours = route.loops_between_ways()
+  if detours.any(other => adds_ground(other, chosen, max_gap)) {
+    fail refusal(:two_circuits, all_loops + detours, known)
   }
 
   for way in [way_in, way_out] {
@@ -175,13 +159,13 @@ pub fn find_circuit(samples: [Sample], max_gap: F64, min_area: F64) -> Circuit {
     fail refusal(:gap(field.longest_side()), [field], known)
   }
 
-  if strips.may_run_on(chosen, whole_path, start) {
+  if strips.may_run_on(chosen, whole_path) {
     // What runs on may be a wide field that was never finished, whose corner the way in cut off.
     if plots.unfinished(whole_path, max_gap, min_area) is some(field) and field.dwarfs(chosen) {
       fail refusal(:gap(field.longest_side()), [field], known)
     }
 
-    fail refusal(narrow_or_gap(chosen, judged, max_gap), all_loops, known)
+    fail refusal(narrow_or_gap(chosen, whole_path, max_gap), all_loops, known)
   }
 
   // A wide field's narrow arm may go on beyond the opening, just as a strip may.
@@ -191,85 +175,21 @@ pub fn find_circuit(samples: [Sample], max_gap: F64, min_area: F64) -> Circuit {
   }
 
   trail = Trail.of(whole_path)
-  if is_closed_by_crossing(chosen, trail, start) {
+  if is_closed_by_crossing(chosen, trail) {
     is_closed_again = candidates.any(later => {
       is_later_lap(later, chosen)
         and fault_in(later, steps, max_gap, min_area) is none
-        and not is_closed_by_crossing(later, trail, start)
+        and not is_closed_by_crossing(later, trail)
     })
 
     if not is_closed_again { fail refusal(:unfinished, [chosen], known) }
   }
 
-  if chosen.is_open()
-      and turns.short_of_turn(trail, chosen.span.moved(start), max_gap) is some(side) {
+  if chosen.is_open() and turns.short_of_turn(trail, chosen.span, max_gap) is some(side) {
     fail refusal(:gap(side), [chosen], known)
   }
 
   Circuit.of(chosen.ring, max_gap) else panic("a loop with no fault has no gap")
-}
-
-// Splits the path at its gaps.
-fn recorded_parts(path: [Point], max_gap: F64) -> List<List<Point>> {
-  claim every part in result { loops.are_from(part, path) }
-
-  var paths = List<List<Point>>()
-  for at, point in path {
-    if at == 0 or is_gap(path[at - 1], point, max_gap) { paths.push([]) }
-    paths[paths.size - 1].push(point)
-  }
-
-  paths
-}
-
-// The spans count from the start of the first part.
-fn loops_of_parts(parts: [List<Point>], max_gap: F64, min_area: F64) -> List<Loop> {
-  claim every lap in result {
-    any part in parts { loops.are_from(lap.ring, part) }
-  }
-
-  var laps = List<Loop>(), offset = 0
-  for part in parts {
-    for lap in trimmed_loops(part, max_gap, min_area) {
-      laps.push(Loop { ..lap, span: lap.span.moved(offset) })
-    }
-
-    offset += part.size
-  }
-
-  laps
-}
-
-fn trimmed_loops(path: [Point], max_gap: F64, min_area: F64) -> List<Loop> {
-  claim every trimmed in result { loops.are_from(trimmed.ring, path) }
-
-  var found = loops.find_loops(path, min_area)
-  for edit each_loop in found {
-    // Trimming a pinched loop could take away the field and leave the other part.
-    if not necks.is_pinched(each_loop.ring, min_area) {
-      each_loop.ring = necks.without_spurs(each_loop.ring, max_gap)
-    }
-  }
-
-  found.filter(trimmed => trimmed.extent().area >= min_area)
-}
-
-// Returns what the way in and the way out enclose between them. The spans of the laps count from
-// `offset` in the path.
-fn loops_between_ways(
-  path: [Point],
-  offset: Size,
-  laps: [Loop],
-  max_gap: F64,
-  min_area: F64,
-) -> List<Loop> {
-  spans = laps.filter(lap => lap.closes_within(max_gap)).map(lap => lap.span)
-  start = spans.map(span => offset + span.first).min() else return []
-  end = spans.map(span => offset + span.last).max() else return []
-
-  // Two ways that run side by side enclose nothing.
-  trimmed_loops(path[..start] + path[end..], max_gap, min_area)
-    .filter(found => found.is_nearly_closed())
 }
 
 fn fault_in(found: Loop, steps: Steps, max_gap: F64, min_area: F64) -> Fault? {
@@ -326,7 +246,7 @@ fn adds_ground(other: Loop, chosen: Loop, max_gap: F64) -> Bool {
 // They share their other sides, so drift explains none of the difference, however small it is.
 fn cuts_short(chosen: Loop, other: Loop, max_gap: F64, min_area: F64) -> Bool {
   sides = plane.sides(chosen.ring)
-  trimmed_loops(other.ring, max_gap, min_area).any(lap => {
+  routes.trimmed_loops(other.ring, max_gap, min_area).any(lap => {
     lap.closes_within(widest_path)
       and lap.extent().perimeter > chosen.extent().perimeter
       and lap.ring.any(point => plane.is_beyond(point, sides, lap_drift))

@@ -7,9 +7,8 @@ import ./measures { arm, touching, widest_path }
 import ./plane { Point, Segment, distance }
 import ./trails { Trail }
 
-// The loop's span counts from `offset` in the trail.
-pub fn is_closed_by_crossing(found: Loop, trail: Trail, offset: Size) -> Bool {
-  (start, end) = (trail.marks[offset + found.span.first], trail.marks[offset + found.span.last])
+pub fn is_closed_by_crossing(found: Loop, trail: Trail) -> Bool {
+  (start, end) = (trail.marks[found.span.first], trail.marks[found.span.last])
   boundary = Boundary {
     sides: plane.sides(found.ring),
     may_cut_across: found.is_open() and [start, end].any(mark => trail.goes_straight(mark.at)),

@@ -12,17 +12,30 @@ import ./trails { Span, Trail }
 pub const path_spacing = 2.0
 
 // If the walk only came near its earlier track, and didn't touch it, `opening` is how near.
-pub data Loop { ring: List<Point>, span: Span, opening: F64? = none }
+//
+// `span` counts in the path that the caller gave. So a function that searches a piece of that path,
+// or reads it backward, has to place each loop before returning it. `span_in_search` stays as it
+// was found, and only `is_path` uses it.
+pub data Loop { ring: List<Point>, span: Span, span_in_search: Span, opening: F64? }
 
 // Returns the loop that follows the trail from `first` to `last`, and goes straight back.
 pub fn Loop.along(trail: Trail, first: Size, last: Size) -> Loop {
   (from, to) = (trail.marks[first], trail.marks[last])
   opening = distance(from.point, to.point)
+  span = Span { first: from.at, last: to.at }
   Loop {
     ring: trail.marks[first..last + 1].map(mark => mark.point),
-    span: Span { first: from.at, last: to.at },
+    span,
+    span_in_search: span,
     opening: if opening > touching { opening } else { none },
   }
+}
+
+// Places the loop in a path that has this many more points at its start.
+pub fn Loop.moved(self, offset: Size) -> Loop { @placed(offset + @span.first, offset + @span.last) }
+
+pub fn Loop.placed(self, first: Size, last: Size) -> Loop {
+  Loop { ..self, span: Span { first, last } }
 }
 
 pub fn Loop.is_open(self) -> Bool { @opening is not none }

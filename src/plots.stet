@@ -12,7 +12,7 @@ import ./trails { Span, Trail }
 // Returns the plots that are walked before a lap of the path begins, or after it ends.
 pub fn beside(path: [Point], lap: Span, max_gap: F64, min_area: F64) -> List<Loop> {
   find_plots(path[..lap.first + 1], max_gap, min_area)
-    + find_plots(path[lap.last..], max_gap, min_area)
+    + find_plots(path[lap.last..], max_gap, min_area).map(plot => plot.moved(lap.last))
 }
 
 // Returns the plots that a lap goes around, of the loops that were found. That's the lap itself,

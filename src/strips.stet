@@ -7,23 +7,23 @@ import ./measures { lap_drift, touching, widest_path }
 import ./plane { Line, Point, Segment, distance }
 import ./trails { Trail }
 
-// Tests whether the walk goes both out and back beyond one of a narrow loop's ends. The loop's span
-// counts from `offset` in the path.
-pub fn may_run_on(found: Loop, path: [Point], offset: Size) -> Bool {
+// Tests whether the walk goes both out and back beyond one of a narrow loop's ends.
+pub fn may_run_on(found: Loop, path: [Point]) -> Bool {
   width = found.extent().width()
   if width >= lap_drift { return false }
 
   axis = plane.best_line(found.ring)
   outward = [axis, Line { ..axis, direction: axis.direction.times(-1) }]
   is_pointed = outward.any(line => point_along(line, found.ring) is not none)
-  lap = found.span.moved(offset)
   outward.any(line => {
     end = point_along(line, found.ring)
       else line.how_far_along(found.ring[end_along(line, found.ring)])
     if not is_pointed { return passes_twice(path, line, end, width) }
 
     // A pointed plot's ways in and out may pass its ends, once each.
-    [path[..lap.last + 1], path[lap.first..]].any(part => passes_twice(part, line, end, width))
+    [path[..found.span.last + 1], path[found.span.first..]].any(
+      part => passes_twice(part, line, end, width)
+    )
   })
 }
 

@@ -6,11 +6,6 @@ import ./plane { Point, Segment, distance }
 // The part of a path from one of its points to a later one, including both.
 pub data Span { first: Size, last: Size }
 
-// Counts the span from this many points earlier.
-pub fn Span.moved(self, offset: Size) -> Span {
-  Span { first: offset + @first, last: offset + @last }
-}
-
 // Tests whether this span begins before the other, and ends after it.
 pub fn Span.encloses(self, other: Span) -> Bool { @first < other.first and other.last < @last }
 

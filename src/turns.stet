@@ -19,9 +19,10 @@ pub data WayToTurn { size: Size, laps: List<Loop> = [], doubtful_laps: List<Loop
 pub fn way_to_turn(path: [Point], max_gap: F64, min_area: F64) -> WayToTurn {
   var way = WayToTurn { size: 0 }
   loop {
-    next = first_way(path[way.size..], max_gap, min_area)
-    way.laps.extend(next.laps)
-    way.doubtful_laps.extend(next.doubtful_laps)
+    start = way.size
+    next = first_way(path[start..], max_gap, min_area)
+    way.laps.append(next.laps.map(lap => lap.moved(start)))
+    way.doubtful_laps.append(next.doubtful_laps.map(lap => lap.moved(start)))
     way.size += next.size
     if next.size == 0 { return way }
   }
@@ -226,13 +227,15 @@ pub fn unfinished_field(path: [Point], lap: Loop, max_gap: F64, min_area: F64) -
 
   rest = trail.marks.filter(mark => not spurs.any(spur => spur.from < mark.walked < spur.to))
   direct = rest.map(mark => mark.point)
-  loops.find_loops(direct, min_area).first_where(wider => {
+  field = try loops.find_loops(direct, min_area).first_where(wider => {
     (first, last) = (rest[wider.span.first], rest[wider.span.last])
     not wider.closes_within(max_gap)
       and spurs.any(spur => first.walked <= spur.from and spur.to <= last.walked)
       and wider.surrounds(lap)
       and outweighs(Trail.of(direct), wider, lap)
   })
+
+  field.placed(rest[field.span.first].at, rest[field.span.last].at)
 }
 
 // A stretch that's walked out and back, in meters along the trail.

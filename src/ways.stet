@@ -15,11 +15,13 @@ import ./trips { is_hollow, read_trip, thinnest_strip, trips_from }
 // be read as, and `gap` may hide the end of one.
 pub data WayAcross { size: Size, other_readings: List<Loop> = [], gap: Segment? = none }
 
-pub fn way_in(path: [Point], max_gap: F64, min_area: F64) -> WayAcross {
+// The way begins at the path's point `from`.
+pub fn way_in(path: [Point], from: Size, max_gap: F64, min_area: F64) -> WayAcross {
   var way = WayAcross { size: 0 }
   loop {
-    (next, spans_hollow) = first_crossing(path[way.size..], max_gap, min_area)
-    way.other_readings.extend(next.other_readings)
+    start = from + way.size
+    (next, spans_hollow) = first_crossing(path[start..], max_gap, min_area)
+    way.other_readings.append(next.other_readings.map(lap => lap.moved(start)))
     way.size += next.size
     way.gap = next.gap
 
@@ -28,8 +30,13 @@ pub fn way_in(path: [Point], max_gap: F64, min_area: F64) -> WayAcross {
   }
 }
 
-pub fn way_out(path: [Point], max_gap: F64, min_area: F64) -> WayAcross {
-  way_in(path.reversed(), max_gap, min_area)
+// The way ends the path, and the points before `from` are left out of the search.
+pub fn way_out(path: [Point], from: Size, max_gap: F64, min_area: F64) -> WayAcross {
+  way = way_in(path[from..].reversed(), 0, max_gap, min_area)
+  end = path.size - 1
+  other_readings =
+    way.other_readings.map(lap => lap.placed(end - lap.span.last, end - lap.span.first))
+  WayAcross { ..way, other_readings }
 }
 
 // In square meters. A way in can cut off a corner that's too small to be a field.

@@ -18,8 +18,8 @@ fn lap() -> List<Point> {
 fn road() -> List<Point> { points([(40, 90)]) }
 
 test "a way in ends where the lap begins, and only counts if it crosses the field" {
-  expect 88 <= way_in(path_through(road() + lap()), 15, 200).size <= 92
-  expect way_in(path_through(points([(40, -90)]) + lap()), 15, 200) == WayAcross { size: 0 }
+  expect 88 <= way_in(path_through(road() + lap()), 0, 15, 200).size <= 92
+  expect way_in(path_through(points([(40, -90)]) + lap()), 0, 15, 200) == WayAcross { size: 0 }
 }
 
 test "a way in may bend, begin on the boundary or follow it" {
