@@ -1,4 +1,6 @@
+import ./measures
 import ./phone { record, record_path, with_hole, with_noise }
+import ./plane { Segment }
 import ./shapes { is_within_percent, l_shape, laps, path_through, points, rectangle }
 
 fn area_of(samples: [Sample]) -> F64 { plane.area(find_circuit(samples, 15, 200).ring) }

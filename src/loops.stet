@@ -15,7 +15,7 @@ pub const path_spacing = 2.0
 //
 // `span` counts in the path that the caller gave. So a function that searches a piece of that path,
 // or reads it backward, has to place each loop before returning it. `span_in_search` stays as it
-// was found, and only `is_path` uses it.
+// was found, and only `is_path` in choices.stet uses it.
 pub data Loop { ring: List<Point>, span: Span, span_in_search: Span, opening: F64? }
 
 // Returns the loop that follows the trail from `first` to `last`, and goes straight back.
@@ -63,6 +63,8 @@ pub fn Loop.surrounds(self, other: Loop) -> Bool {
 pub fn Loop.longest_side(self) -> Segment {
   plane.sides(@ring).max_by(side => side.length()) else panic("a loop has sides")
 }
+
+pub fn Loop.has_gap(self, max_gap: F64) -> Bool { @longest_side().length() > max_gap }
 
 // Ranks loops by how much they look like an attempt at a field.
 pub fn Loop.likelihood(self) -> F64 { score(plane.area(@ring), @longest_side().length()) }

@@ -138,7 +138,7 @@ fn is_on_the_way(lap: Loop, found: [Loop], max_gap: F64) -> Bool {
 
 // Tests whether a loop is just the part of a sound lap that its way in cut off, by crossing it.
 fn is_cut_off(trail: Trail, part: Loop, lap: Loop, max_gap: F64) -> Bool {
-  if has_gap(lap, max_gap) or not trail.goes_straight(part.span.first) { return false }
+  if lap.has_gap(max_gap) or not trail.goes_straight(part.span.first) { return false }
   inside = trail.ahead(part.span.first, 2 * arm) else return false
   sides = plane.sides(lap.ring)
   trail.marks[part.span.first..inside.at].any(mark => plane.is_deep(mark.point, sides, touching))
@@ -289,7 +289,5 @@ fn comes_first(earlier: Loop, lap: Loop, max_gap: F64) -> Bool {
   if is_likelier or earlier.is_open() { return is_likelier }
 
   // The walk may have gone on to cover a gap in the earlier lap.
-  not has_gap(earlier, max_gap) or (has_gap(lap, max_gap) and earlier.span.last <= lap.span.first)
+  not earlier.has_gap(max_gap) or (lap.has_gap(max_gap) and earlier.span.last <= lap.span.first)
 }
-
-fn has_gap(found: Loop, max_gap: F64) -> Bool { found.longest_side().length() > max_gap }
