@@ -2,8 +2,9 @@ import ./measures
 import ./phone { record, record_path, with_hole, with_noise }
 import ./plane { Segment }
 import ./shapes { is_within_percent, l_shape, laps, path_through, points, rectangle }
-
-fn area_of(samples: [Sample]) -> F64 { plane.area(find_circuit(samples, 15, 200).ring) }
+import ./verdicts {
+  area_of, is_same_gap, is_the_field, refusal_of, reported_gap, ring_of, rounding,
+}
 
 fn square(count: Int) -> List<Point> { laps(rectangle(0, 0, 50, 50), count) }
 
@@ -125,18 +126,11 @@ test "a strip whose sides drift together isn't cut short where they touch" {
 
 test "the gap that's reported is the field's, and not a bend in the road" {
   walk = record(square(1) + points([(0, -150), (-150, -150)]))
-  _ = area_of(with_hole(walk, 11, 29)) catch NoCircuit { fault: :gap(side), .. } {
-    expect is_within_percent(side.length(), 30, 1)
-    return
-  }
-
-  panic("the gap was closed")
+  expect is_within_percent(reported_gap(with_hole(walk, 11, 29)).length(), 30, 1)
 }
 
 // The tests below draw visits to this field, by ways that cross it.
 fn field() -> List<Point> { rectangle(0, 0, 80, 50) }
-
-fn is_the_field(samples: [Sample]) -> Bool { is_within_percent(area_of(samples), 4000, 2) }
 
 // These count in tens of meters. A start is along the boundary, and a place is inside the field.
 type Start = Int where 0 <= it <= 25
@@ -195,7 +189,7 @@ test "a whole lap keeps every corner, wherever in the field the walk begins and 
   path = path_through([visit.through.point(), lap[0]])
     + lap[1..]
     + path_through([lap[0], end.point()])[1..]
-  ring = find_circuit(record_path(path), 15, 200).ring catch NoCircuit { .. } { return }
+  ring = ring_of(record_path(path)) catch NoCircuit { .. } { return }
 
   // README.md lets a way this near to the boundary be taken for it.
   expect plane.farthest_from(plane.sides(ring), field()) <= 12
@@ -276,18 +270,6 @@ test "a whole lap gives the field, however far it doubles back along its way in"
 
 test "a lap that doubles back and stops a little short is closed" (errand: Errand) {
   expect is_the_field(record_path(errand.way_in() + errand.boundary(255)))
-}
-
-fn reported_gap(samples: [Sample]) -> Segment {
-  area = area_of(samples) catch NoCircuit { fault: :gap(side), .. } { return side }
-  panic("it was exported, with {area} square meters")
-}
-
-// Smoothing takes up to this many meters off the place where an agent turns round.
-const rounding = 1.5
-
-fn is_same_gap(a: Segment, b: Segment) -> Bool {
-  plane.distance(a.start, b.start) <= rounding and plane.distance(a.end, b.end) <= rounding
 }
 
 test "a lap that doubles back has the gap that it would have without its way in" (
@@ -413,7 +395,7 @@ test "a plot is never left out for a larger one, in either order, wherever it li
 
   // A sharp turn beside an opening is wound up like a spur, which can make that a gap.
   max_gap = max(15, F64(neighbor.short * neighbor.side / 10) + measures.touching)
-  expect find_circuit(walk, max_gap, 200) fails NoCircuit { fault: :two_circuits, .. }
+  expect area_of(walk, max_gap) fails NoCircuit { fault: :two_circuits, .. }
 }
 
 test "two whole laps have no gap, though the way to the second runs beside it" {
@@ -597,9 +579,9 @@ test "a lap that doubles back is exported just if it finishes near its turn" (
   (left, limit) = (plane.distance(lap[0], lap[lap.size - 1]), F64(min(8, allowed)))
   samples = record_path(errand.way_in() + lap)
   if left > limit {
-    expect find_circuit(samples, F64(allowed), 200) fails NoCircuit { fault: :gap(_), .. }
+    expect area_of(samples, F64(allowed)) fails NoCircuit { fault: :gap(_), .. }
   } else if left < limit - rounding {
-    expect is_within_percent(plane.area(find_circuit(samples, F64(allowed), 200).ring), 4000, 2)
+    expect is_within_percent(area_of(samples, F64(allowed)), 4000, 2)
   }
 }
 
@@ -636,10 +618,7 @@ test "a lap that doesn't double back may still stop as far short as is allowed" 
 test "a thin loop between the ways may be kept as ground, beside the lap" {
   lap = points([(0, 0), (65, -66), (57, -74), (62, -69), (70, -62), (5, 5), (13, 1)])
   walk = lap + points([(46, 74), (38, 78), (10, 17), (72, -66), (6, 1), (0, 0)])
-  _ = area_of(record(walk)) catch NoCircuit { fault: :two_circuits, ground } {
-    expect ground.map(ring => plane.area(ring).round()) == [620, 380]
-    return
-  }
-
-  panic("it was exported")
+  refusal = refusal_of(record(walk))
+  expect refusal.fault is :two_circuits
+  expect refusal.ground.map(ring => plane.area(ring).round()) == [620, 380]
 }

@@ -1,14 +1,10 @@
 import random
+import ./phone { record_path }
 import ./shapes { points }
-
-// One fix each second.
-fn samples_of(path: [Point]) -> List<Sample> {
-  List.filled_by(path.size, at => Sample { seconds: F64(at), point: path[at] })
-}
 
 // A walk east at a meter a second. `north` gives each fix's error.
 fn eastward(size: Size, north: fn(Int) -> F64) -> List<Sample> {
-  samples_of(List.filled_by(size, at => Point { x: F64(at), y: north(at) }))
+  record_path(List.filled_by(size, at => Point { x: F64(at), y: north(at) }))
 }
 
 test "a jump is dropped, and nothing else" {
@@ -28,7 +24,7 @@ test "a leap that's never undone is kept" {
 }
 
 test "a track is split where a step is beyond the allowed gap, and only there" {
-  track = samples_of(points([(0, 0), (15, 0), (30.01, 0), (40, 0), (40, 90)]))
+  track = record_path(points([(0, 0), (15, 0), (30.01, 0), (40, 0), (40, 90)]))
   expect split_at_gaps(track, 15).map(stretch => stretch.samples.size) == [2, 2, 1]
   expect split_at_gaps([], 15).is_empty()
 }
@@ -44,7 +40,7 @@ test "a long pause leaves no scribble" {
   var rng = random.new(each(0..256))
   standing = List.filled_by(600, _ => Point { x: 46 + rng.float() * 8, y: rng.float() * 8 - 4 })
   line = eastward(100, _ => 0).map(sample => sample.point)
-  path = split_at_gaps(samples_of(line[..50] + standing + line[50..]), 15)[0].path(2)
+  path = split_at_gaps(record_path(line[..50] + standing + line[50..]), 15)[0].path(2)
   expect path.all(point => point.y.abs() < 1)
 }
 

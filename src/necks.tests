@@ -1,12 +1,8 @@
-import ./shapes { is_within_percent, laps, path_through, points }
-
-fn ring_through(corners: [(F64, F64)]) -> List<Point> {
-  path_through(laps(points(corners), 1))[1..]
-}
+import ./shapes { is_within_percent, points, ring_through }
 
 // A square of 2,500 square meters, with something added to its south side.
 fn square_with(detour: [(F64, F64)]) -> List<Point> {
-  ring_through(detour + [(50.0, 0.0), (50.0, 50.0), (0.0, 50.0), (0.0, 0.0)])
+  ring_through(points(detour + [(50.0, 0.0), (50.0, 50.0), (0.0, 50.0), (0.0, 0.0)]))
 }
 
 test "a spur is cut off, whichever way it points and wherever the ring begins" {
@@ -25,10 +21,10 @@ test "a spur isn't cut by a line beyond the allowed gap" {
 
 test "squares, strips and pointed fields are left alone" {
   ring = each(
-    ring_through([(0, 0), (50, 0), (50, 50), (0, 50)]),
-    ring_through([(0, 0), (150, 0), (150, 7), (0, 7)]),
-    ring_through([(0, 0), (200, 0), (200, 30)]),
-    ring_through([(0, 0), (60, 0), (60, 35)]),
+    ring_through(points([(0, 0), (50, 0), (50, 50), (0, 50)])),
+    ring_through(points([(0, 0), (150, 0), (150, 7), (0, 7)])),
+    ring_through(points([(0, 0), (200, 0), (200, 30)])),
+    ring_through(points([(0, 0), (60, 0), (60, 35)])),
   )
   expect without_spurs(ring, 15) == ring and not is_pinched(ring, 200)
 }

@@ -33,6 +33,9 @@ pub fn laps(ring: [Point], count: Int) -> List<Point> {
   List.filled_by(ring.size * count + 1, i => ring[i % ring.size])
 }
 
+// Returns a point for each meter of the boundary.
+pub fn ring_through(corners: [Point]) -> List<Point> { path_through(laps(corners, 1))[1..] }
+
 pub fn is_within_percent(actual: F64, expected: F64, percent: F64) -> Bool {
   (actual - expected).abs() <= expected * percent / 100
 }

@@ -1,7 +1,5 @@
 import math { pi, tau }
-import ./shapes { is_within_percent, l_shape, laps, nakuru, path_through, points, rectangle }
-
-fn ring_through(corners: [Point]) -> List<Point> { path_through(laps(corners, 1))[1..] }
+import ./shapes { is_within_percent, l_shape, nakuru, points, rectangle, ring_through }
 
 fn simplified(ring: [Point], limit: CornerLimit) -> List<Point> {
   simple = simplify(ring, nakuru(), limit, 3) else panic("the ring doesn't cross itself")

@@ -2,10 +2,7 @@
 import ./circuit { NoCircuit }
 import ./phone { record }
 import ./shapes { is_within_percent, laps, points }
-
-fn area_of(waypoints: [Point]) -> F64 {
-  plane.area(circuit.find_circuit(record(waypoints), 15, 200).ring)
-}
+import ./verdicts { area_of }
 
 // It's 1,564 square meters without its tip.
 fn wedge() -> List<Point> { points([(0, 0), (160, 0), (0, 20)]) }
@@ -18,12 +15,12 @@ test "a pointed plot's ways may pass either end, and it may be walked twice" {
     laps(wedge(), 2),
   )
 
-  expect is_within_percent(area_of(walk), 1564, 2)
+  expect is_within_percent(area_of(record(walk)), 1564, 2)
 }
 
 test "a field that narrows isn't pointed, if the walk goes on well beyond where its sides meet" {
   walk = points([(0, 0), (220, 0), (220, 2), (144, 2), (0, 20), (0, 0)])
-  expect area_of(walk) fails NoCircuit { fault: :too_narrow, .. }
+  expect area_of(record(walk)) fails NoCircuit { fault: :too_narrow, .. }
 }
 
 test "a strip isn't pointed because its sides draw together, straight or not" {
@@ -32,5 +29,5 @@ test "a strip isn't pointed because its sides draw together, straight or not" {
     points([(0, 0), (200, 0), (130, 4), (90, 11), (40, 9), (0, 14), (0, 0)]),
   )
 
-  expect area_of(walk) fails NoCircuit { fault: :too_narrow, .. }
+  expect area_of(record(walk)) fails NoCircuit { fault: :too_narrow, .. }
 }

@@ -1,14 +1,8 @@
 // These judge whole walks, since what counts is the field that's left once the way is gone.
 import ./circuit { NoCircuit }
-import ./cleaning { Sample }
 import ./phone { record, record_path, with_hole }
 import ./shapes { is_within_percent, laps, path_through, points, rectangle }
-
-fn area_of(samples: [Sample], max_gap: F64 = 15) -> F64 {
-  plane.area(circuit.find_circuit(samples, max_gap, 200).ring)
-}
-
-fn is_the_field(samples: [Sample]) -> Bool { is_within_percent(area_of(samples), 4000, 2) }
+import ./verdicts { area_of, is_the_field, refusal_of, reported_gap }
 
 // From the road, and along the south side of a field of 4,000 square meters.
 fn hedge() -> List<Point> { points([(0, -60), (0, 0)]) }
@@ -62,13 +56,9 @@ test "a short stretch counts if little may be closed, or if it's the end of a st
 
 test "a gap that begins at the turn keeps its place" {
   walk = record(points([(80, 30), (80, 0), (70, 0), (80, 0), (80, 50), (0, 50), (0, 0), (70, 0)]))
-  _ = area_of(with_hole(walk, 41, 28)) catch NoCircuit { fault: :gap(side), .. } {
-    expect plane.distance(side.start, Point { x: 70, y: 0 }) < 1
-    expect plane.distance(side.end, Point { x: 80, y: 19 }) < 1
-    return
-  }
-
-  panic("the gap was closed")
+  side = reported_gap(with_hole(walk, 41, 28))
+  expect plane.distance(side.start, Point { x: 70, y: 0 }) < 1
+  expect plane.distance(side.end, Point { x: 80, y: 19 }) < 1
 }
 
 test "a gap that ends beside a way across the field isn't a turn" {
@@ -98,15 +88,11 @@ test "a return by another route makes two circuits, and isn't added to the field
 
 test "both of two plots have to be walked again" {
   first = laps(rectangle(-140, -60, 80, 50), 1)
-  _ = area_of(record(first + hedge() + lap())) catch NoCircuit { fault: :two_circuits, ground } {
-    for middle in points([(-100, -35), (40, 25)]) {
-      expect ground.any(ring => plane.is_inside(middle, plane.sides(ring)))
-    }
-
-    return
+  refusal = refusal_of(record(first + hedge() + lap()))
+  expect refusal.fault is :two_circuits
+  for middle in points([(-100, -35), (40, 25)]) {
+    expect refusal.ground.any(ring => plane.is_inside(middle, plane.sides(ring)))
   }
-
-  panic("one plot was exported")
 }
 
 test "a spur doesn't close a gap because its tip is near the end of the walk" {
@@ -130,14 +116,6 @@ test "a way out may go straight on from a corner, unless it goes around more gro
   expect area_of(record(to_corner + points([(80, -60)]))) fails NoCircuit { fault: :gap(_), .. }
 }
 
-fn reported_gap(waypoints: [Point]) -> F64 {
-  area = area_of(record(waypoints)) catch NoCircuit { fault: :gap(side), .. } {
-    return side.length()
-  }
-
-  panic("it was exported, with {area} square meters")
-}
-
 test "a spur that closes part of an unfinished field leaves the gap as it was" {
   // Each is what comes before the spur, its tip, and what comes after it.
   (before, tip, after) = each(
@@ -159,9 +137,9 @@ test "a spur that closes part of an unfinished field leaves the gap as it was" {
     ),
   )
 
-  gap = reported_gap(before + after)
-  expect is_within_percent(reported_gap(before + tip + after), gap, 1)
-  expect is_within_percent(reported_gap((before + tip + after).reversed()), gap, 1)
+  gap = reported_gap(record(before + after)).length()
+  expect is_within_percent(reported_gap(record(before + tip + after)).length(), gap, 1)
+  expect is_within_percent(reported_gap(record((before + tip + after).reversed())).length(), gap, 1)
 }
 
 test "a spur that passes an end of the walk doesn't leave just the corner that it cuts off" {
@@ -171,7 +149,7 @@ test "a spur that passes an end of the walk doesn't leave just the corner that i
     points([(80, 0), (80, 50), (62, 50), (71, 3), (62, 50), (0, 50), (0, 0), (32, 0)]),
   )
 
-  expect reported_gap(walk) >= 43
+  expect reported_gap(record(walk)).length() >= 43
 }
 
 test "a lap that may be a spur isn't exported as the part that its way in cuts off" {
@@ -190,7 +168,7 @@ test "a zigzag doesn't join the end of the walk to a spur's tip" {
   // The walk stops 51 m short, heading west. It would turn left to the tip, and then right.
   before = points([(0, 39), (0, 31)])
   after = points([(0, 31), (0, 0), (77, 0), (77, 52), (50, 52)])
-  expect reported_gap(before + points([(44, 43)]) + after) >= 51
+  expect reported_gap(record(before + points([(44, 43)]) + after)).length() >= 51
 }
 
 // A lap of the field of 4,000 square meters that stops 30 to 50 m short, and so over 21 m from its

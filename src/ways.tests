@@ -1,10 +1,8 @@
 // These judge whole walks, since what counts is the field that's left once the ways are gone.
 import ./circuit { NoCircuit }
-import ./cleaning { Sample }
 import ./phone { record, record_path, with_hole }
 import ./shapes { is_within_percent, l_shape, laps, path_through, points, rectangle }
-
-fn area_of(samples: [Sample]) -> F64 { plane.area(circuit.find_circuit(samples, 15, 200).ring) }
+import ./verdicts { area_of }
 
 fn gives(waypoints: [Point], area: F64) -> Bool {
   is_within_percent(area_of(record(waypoints)), area, 2)
