@@ -1,7 +1,7 @@
 // These judge whole walks, since a loop's ends are wherever the walk first touched itself.
 import ./circuit { NoCircuit }
 import ./phone { record }
-import ./shapes { is_within_percent, laps, points }
+import ./shapes { is_within_percent, laps, points, rectangle }
 import ./verdicts { area_of }
 
 // It's 1,564 square meters without its tip.
@@ -30,4 +30,15 @@ test "a strip isn't pointed because its sides draw together, straight or not" {
   )
 
   expect area_of(record(walk)) fails NoCircuit { fault: :too_narrow, .. }
+}
+
+test "a strip whose sides drift together isn't cut short where they touch" {
+  far_end = points([(90, 0), (150, 0), (150, 10), (90, 10), (80, 2)])
+  walk = points([(0, 0)]) + far_end + points([(0, 2)])
+  expect area_of(record(walk)) fails NoCircuit { fault: :too_narrow, .. }
+
+  // A path that only leads to the strip, or comes from the side, leaves no doubt.
+  strip = laps(rectangle(0, 0, 150, 10), 1)
+  (in_line, aside) = (points([(-80, 0)]), points([(-10, -80)]))
+  expect is_within_percent(area_of(record(each(in_line + strip, aside + strip + aside))), 1500, 2)
 }

@@ -1,8 +1,9 @@
 // These judge whole walks, since what counts is the field that's left once the way is gone.
 import ./circuit { NoCircuit }
-import ./phone { record, record_path, with_hole }
+import ./phone { record, record_path, with_hole, with_noise }
 import ./shapes { is_within_percent, laps, path_through, points, rectangle }
-import ./verdicts { area_of, is_the_field, refusal_of, reported_gap }
+import ./usual_field { FirstGap, GapSize, Start, beyond, boundary_from }
+import ./verdicts { area_of, is_same_gap, is_the_field, refusal_of, reported_gap, rounding }
 
 // From the road, and along the south side of a field of 4,000 square meters.
 fn hedge() -> List<Point> { points([(0, -60), (0, 0)]) }
@@ -173,7 +174,6 @@ test "a zigzag doesn't join the end of the walk to a spur's tip" {
 
 // A lap of the field of 4,000 square meters that stops 30 to 50 m short, and so over 21 m from its
 // start. It begins some tens of meters along the boundary, and has a spur in any direction.
-type Start = Int where 0 <= it <= 25
 type Shortfall = Int where 30 <= it <= 50
 type Base = Int where 0 <= it <= 210
 type Bearing = Int where 0 <= it < 30
@@ -200,4 +200,156 @@ test "a spur in any direction only closes a gap if it comes near other track" (d
       expect area > 4000 / 4
     }
   }
+}
+
+// The agent follows the hedge for some tens of meters, and turns round where the lap starts.
+type Doubled = Int where 1 <= it <= 23
+data Errand { start: Start, is_clockwise: Bool, doubled: Doubled, is_from_road: Bool }
+
+fn Errand.boundary(self, meters: Int) -> List<Point> {
+  boundary_from(@start, @is_clockwise, meters)
+}
+
+// It stops a step before the lap's start.
+fn Errand.way_in(self) -> List<Point> {
+  hedge = @boundary(10 * @doubled)[1..].reversed()
+  if @is_from_road { path_through([beyond(hedge[0], 60), hedge[0]]) + hedge[1..] } else { hedge }
+}
+
+test "a whole lap gives the field, however far it doubles back along its way in" (errand: Errand) {
+  (way_in, lap) = (errand.way_in(), errand.boundary(260))
+  for way_out in [
+    points([]),
+    way_in.reversed(),
+    lap[1..],
+    lap[200..260].reversed(),
+    path_through([lap[0], beyond(lap[0], 60)])[1..],
+  ] {
+    expect is_the_field(record_path(way_in + lap + way_out))
+  }
+}
+
+test "a lap that doubles back and stops a little short is closed" (errand: Errand) {
+  expect is_the_field(record_path(errand.way_in() + errand.boundary(255)))
+}
+
+test "a lap that doubles back has the gap that it would have without its way in" (
+  errand: Errand,
+  first_gap: FirstGap,
+  size: GapSize,
+) {
+  way_in = errand.way_in()
+  walk = record_path(way_in + errand.boundary(260))
+  for at in way_in.size + first_gap..=way_in.size + 200 by 50 {
+    samples = with_hole(walk, at, size)
+    expect is_same_gap(reported_gap(samples), reported_gap(samples[way_in.size..]))
+  }
+}
+
+type FarShort = Int where 24 <= it <= 49
+
+test "a lap that doubles back and stops far short is sent back for what nobody walked" (
+  errand: Errand,
+  short: FarShort,
+) {
+  way_in = errand.way_in()
+  samples = record_path(way_in + errand.boundary(260 - short))
+  gap = reported_gap(samples)
+
+  // A way in that's nearly as long as the lap is as good an attempt at the field.
+  if errand.doubled <= 17 {
+    expect is_same_gap(gap, reported_gap(samples[way_in.size..]))
+  }
+}
+
+test "neither of two plots is left out because its lap doubles back" (errand: Errand) {
+  walk = errand.way_in() + errand.boundary(260)
+  for (corner, is_first) in [(walk[0], true), (walk[walk.size - 1], false)] {
+    far = beyond(corner, 100)
+    other = path_through([corner] + laps(rectangle(far.x, far.y, 40, 40), 1))[1..]
+    path = if is_first { other.reversed() + walk } else { walk + other }
+    expect area_of(record_path(path)) fails NoCircuit { fault: :two_circuits, .. }
+  }
+}
+
+test "a drifting lap that doubles back has the area that it would have without its way in" {
+  errand = Errand { start: 22, is_clockwise: true, doubled: 4, is_from_road: true }
+  way_in = errand.way_in()
+  samples = with_noise(record_path(way_in + errand.boundary(260)), each(0..200), 1.5)
+  expect is_within_percent(area_of(samples), area_of(samples[way_in.size..]), 2)
+}
+
+// These are meters along the boundary, and leave out at least 25 of its 260.
+type Stop = Int where 0 <= it <= 235
+type Stops = List<Stop> where it.size <= 5
+
+test "walking to and fro never closes a gap that nobody walked" (errand: Errand, stops: Stops) {
+  boundary = errand.boundary(235)
+  var path = errand.way_in() + boundary[..1], at = 0
+  for stop in stops + [235, 0] {
+    path += if stop > at { copy boundary[at + 1..stop + 1] } else { boundary[stop..at].reversed() }
+    at = stop
+    expect area_of(record_path(path)) fails NoCircuit { .. }
+  }
+}
+
+// A spur goes straight out from the south side or straight in, as far as the other side.
+type Depth = Int where -10 <= it <= 10
+type SpurEast = Int where 2 <= it <= 6
+
+test "a spur is cut off, and never stands in for a missing side" (east: SpurEast, depth: Depth) {
+  (x, y) = (F64(10 * east), F64(5 * depth))
+  three_sides = points([(0, 0), (x, 0), (x, y), (x, 0), (80, 0), (80, 50), (0, 50)])
+  expect is_the_field(record(three_sides + points([(0, 0)])))
+  expect is_the_field(record(three_sides + points([(0, 10)])))
+  expect area_of(record(three_sides + points([(0, 30)]))) fails NoCircuit { fault: :gap(_), .. }
+  expect area_of(record(three_sides)) fails NoCircuit { fault: :gap(_), .. }
+}
+
+type Short = Int where 0 <= it <= 23
+type AllowedGap = Int where 4 <= it <= 30
+
+test "a lap that doubles back is exported just if it finishes near its turn" (
+  errand: Errand,
+  short: Short,
+  allowed: AllowedGap,
+) {
+  lap = errand.boundary(260 - short)
+  (left, limit) = (plane.distance(lap[0], lap[lap.size - 1]), F64(min(8, allowed)))
+  samples = record_path(errand.way_in() + lap)
+  if left > limit {
+    expect area_of(samples, F64(allowed)) fails NoCircuit { fault: :gap(_), .. }
+  } else if left < limit - rounding {
+    expect is_within_percent(area_of(samples, F64(allowed)), 4000, 2)
+  }
+}
+
+test "it's the turn that counts, wherever it is, and however wide" {
+  rest = points([(0, 0), (0, 50), (80, 50)])
+  walk = each(
+    // The turn is 30 m beyond the corner that the walk stops short of.
+    points([(0, -60), (0, 0), (110, 0)]) + rest + points([(80, each(6.0, 12.0))]),
+    // The way in is 5 m outside the hedge.
+    points([(0, -60), (0, -5), (40, -5), (40, 0)]) + rest + points([(80, 0), (52, 0)]),
+  )
+
+  expect area_of(record(walk)) fails NoCircuit { fault: :gap(_), .. }
+}
+
+type Approach = Int where 25 <= it <= 155
+type Opening = Int where 9 <= it <= 13
+
+test "a lap that doesn't double back may still stop as far short as is allowed" (
+  approach: Approach,
+  opening: Opening,
+) {
+  // The road is this many degrees from the way that the lap sets off.
+  angle = F64(approach).to_radians()
+  road = points([(40 - 60 * angle.cos(), -60 * angle.sin())])
+  lap = points([(40, 0), (0, 0), (0, 50), (80, 50), (80, 0), (F64(40 + opening), 0)])
+  expect is_the_field(record(road + lap))
+
+  // The agent fetches the farmer first, or goes home back around the field.
+  expect is_the_field(record(lap[..1] + points([(40, -30)]) + lap))
+  expect is_the_field(record(lap + lap[2..5].reversed()))
 }

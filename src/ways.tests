@@ -1,8 +1,9 @@
 // These judge whole walks, since what counts is the field that's left once the ways are gone.
 import ./circuit { NoCircuit }
-import ./phone { record, record_path, with_hole }
+import ./phone { record, record_path, with_hole, with_noise }
 import ./shapes { is_within_percent, l_shape, laps, path_through, points, rectangle }
-import ./verdicts { area_of }
+import ./usual_field { FirstGap, GapSize, Place, Visit, field }
+import ./verdicts { area_of, is_the_field, ring_of }
 
 fn gives(waypoints: [Point], area: F64) -> Bool {
   is_within_percent(area_of(record(waypoints)), area, 2)
@@ -174,4 +175,72 @@ test "a way across the second of two plots isn't a side that joins them" {
   first = points([(80, -6), (0, -6), (0, -56), (80, -56), (80, -6)])
   walk = first + points([(0, 50), (0, 0), (80, 0), (80, 50), (0, 50)])
   expect area_of(record(walk)) fails NoCircuit { fault: :two_circuits, .. }
+}
+
+type OneOrTwo = Int where 1 <= it <= 2
+
+test "whole laps give the whole field, wherever the ways in and out cross it" (
+  visit: Visit,
+  count: OneOrTwo,
+  way_out: Place,
+) {
+  boundary = visit.boundary(260 * count)
+  expect is_the_field(record_path(visit.path(boundary, none)))
+  expect is_the_field(record_path(visit.path(boundary, visit.road())))
+
+  // A way out that ends near the way in has gone around other ground, which makes two circuits.
+  if plane.distance(visit.road_beyond(way_out), visit.road()) >= 60 {
+    expect is_the_field(record_path(visit.path(boundary, visit.road_beyond(way_out))))
+  }
+}
+
+test "a whole lap keeps every corner, wherever in the field the walk begins and ends" (
+  visit: Visit,
+  end: Place,
+) {
+  lap = visit.boundary(260)
+  path = path_through([visit.through.point(), lap[0]])
+    + lap[1..]
+    + path_through([lap[0], end.point()])[1..]
+  ring = ring_of(record_path(path)) catch NoCircuit { .. } { return }
+
+  // README.md lets a way this near to the boundary be taken for it.
+  expect plane.farthest_from(plane.sides(ring), field()) <= 12
+}
+
+test "a lap that stops a little short is closed, wherever a way crosses it" (
+  visit: Visit,
+  short: OneOrTwo,
+) {
+  lap = visit.boundary(260 - 5 * short)
+  expect is_the_field(record_path(visit.path(lap, none)))
+  expect is_the_field(record_path(visit.path(lap, none).reversed()))
+  expect is_the_field(record_path(visit.path(lap, visit.road())))
+}
+
+test "a way across the field never stands in for a gap" (
+  visit: Visit,
+  first_gap: FirstGap,
+  size: GapSize,
+  goes_back: Bool,
+  is_backward: Bool,
+) {
+  lap = visit.boundary(260)
+  path = visit.path(lap, if goes_back { visit.road() } else { none })
+  way_size = path_through([visit.road(), lap[0]]).size - 1
+  for at in way_size + first_gap..=way_size + 200 by 25 {
+    samples = if is_backward {
+      with_hole(record_path(path.reversed()), path.size - at - size, size)
+    } else {
+      with_hole(record_path(path), at, size)
+    }
+
+    expect area_of(samples) fails NoCircuit { fault: :gap(_), .. }
+  }
+}
+
+test "a drifting lap has the area that it would have without its way in" {
+  visit = Visit { start: 4, is_clockwise: false, through: Place { east: 4, north: 1 } }
+  samples = with_noise(record_path(visit.path(visit.boundary(260), none)), each(0..200), 1.5)
+  expect is_within_percent(area_of(samples), area_of(samples[120..]), 2)
 }
