@@ -37,8 +37,8 @@ test "a survey that's like two fields joins the one that it's most like" {
 
 // Amina's walk on day 5.
 fn rejection_of(samples: [Sample]) -> Rejection {
-  :rejected(rejection) = survey.survey_walk(walk_of("amina", "5", 5, samples), usual_rules)
-    else panic("the walk is flawed")
+  :rejected(rejection) =
+    survey.survey_walk(walk_of("amina", 5, samples), usual_rules) else panic("the walk is flawed")
   rejection
 }
 

@@ -141,7 +141,7 @@ fn report_error(exit_code: u8, message: Str) -> u8 {
   io.report(exit_code, "walk2field: {system.unquoted_line(message)}")
 }
 
-fn main() -> u8 {
+pub fn main() -> u8 {
   options = cli.read<Options>("walk2field") catch e { return cli.report(e) }
   run(options) catch failure {
     return match failure {

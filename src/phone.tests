@@ -14,6 +14,20 @@ pub fn record_path(path: [Point]) -> List<Sample> {
   List.filled_by(path.size, at => Sample { seconds: F64(at), point: path[at] })
 }
 
+// Records a walk through the waypoints, with a fix every 5 m or so, and every 4 seconds.
+pub fn stroll(waypoints: [Point]) -> List<Sample> {
+  var samples: List<Sample> = [Sample { seconds: 0, point: waypoints[0] }]
+  for side in plane.sides(waypoints)[..waypoints.size - 1] {
+    steps = (side.length() / 5).round().to_int() else panic("a test's walk is short")
+    for step in 1..=steps {
+      point = plane.between(side.start, side.end, F64(step) / F64(steps))
+      samples.push(Sample { seconds: F64(4 * samples.size), point })
+    }
+  }
+
+  samples
+}
+
 // The agent walks the path's short steps, and rides the long ones at 8 m a second.
 pub fn record_ride(path: [Point]) -> List<Sample> {
   var samples = record_path(path)
@@ -46,15 +60,23 @@ pub fn with_hole(samples: [Sample], at: Size, size: Size) -> List<Sample> {
   samples[..at] + samples[at + size..]
 }
 
-// A walk near Nakuru, on this day of 2026.
-pub fn walk_of(farmer: Str, name: Str, day: Int, samples: [Sample]) -> Walk {
+// A walk near Nakuru, on this day of 2026. Unless it's given a name, it's named after its day.
+pub fn walk_of(
+  farmer: Str,
+  day: Int,
+  samples: [Sample],
+  name: Str? = none,
+  accuracy: F64? = none,
+) -> Walk {
   started = Moment.from_seconds(1_767_254_400 + (day - 1) * 86_400)
   fixes = samples.map(sample => Fix {
     time: started + Duration.from_ms((sample.seconds * 1000).to_int() else panic("it's finite")),
     position: nakuru().position(sample.point) else panic("a test's walk is near Nakuru"),
+    accuracy,
   })
 
-  Walk { id: WalkId { farmer, name, walked_at: figures.timestamp(started) }, started, fixes }
+  id = WalkId { farmer, name: name else "w{day}", walked_at: figures.timestamp(started) }
+  Walk { id, started, fixes }
 }
 
 pub const usual_rules = Rules {
@@ -70,7 +92,7 @@ pub const usual_rules = Rules {
 // The survey of a flawless walk around these corners. The walk is named after its day.
 pub fn survey_of(farmer: Str, day: Int, corners: [Point]) -> Survey {
   :surveyed(found) = survey.survey_walk(
-    walk_of(farmer, "{day}", day, record(laps(corners, 1))),
+    walk_of(farmer, day, record(laps(corners, 1)), name: "{day}"),
     usual_rules,
   ) else panic("a flawless walk is accepted")
   found

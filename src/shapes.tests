@@ -33,6 +33,11 @@ pub fn laps(ring: [Point], count: Int) -> List<Point> {
   List.filled_by(ring.size * count + 1, i => ring[i % ring.size])
 }
 
+// One lap of a rectangle with these hedges, from its southwest corner.
+pub fn around(west: F64, south: F64, east: F64, north: F64) -> List<Point> {
+  points([(west, south), (east, south), (east, north), (west, north), (west, south)])
+}
+
 // Returns a point for each meter of the boundary.
 pub fn ring_through(corners: [Point]) -> List<Point> { path_through(laps(corners, 1))[1..] }
 

@@ -2,7 +2,7 @@ import ./phone { record, record_path, usual_rules, walk_of, with_hole, with_nois
 import ./plane { Point }
 import ./shapes { is_within_percent, l_shape, laps, nakuru, path_through, points }
 
-fn walk(samples: [Sample]) -> Walk { walk_of("amina", "1", 1, samples) }
+fn walk(samples: [Sample]) -> Walk { walk_of("amina", 1, samples) }
 
 fn surveyed(recorded: Walk, rules: Rules = usual_rules) -> Survey {
   match survey_walk(recorded, rules) {
