@@ -3,6 +3,8 @@
 import server/scenarios { CommandResult, check_concurrent, read_file, run_command, write_file }
 import ./command/runs { Summary, csv_of, output, sheet, with_input, with_run }
 import ./command/samples { village, village_geojson }
+import ./phone { record, stroll, walk_of, with_hole }
+import ./shapes { around, points }
 import ./survey { Reason }
 
 test "the outlines are written as GeoJSON, with a summary" with scenarios {
@@ -40,6 +42,21 @@ test "to-visit.csv has what drift doesn't explain" with scenarios {
         + visits.Reason.dispute.advice,
       "grown,amina-1,amina,,,199.8,5.1,-0.2996391,36.0704940," + visits.Reason.grown.advice,
     ]
+  })
+}
+
+test "each walk that's sent back has its own reason" with scenarios {
+  strip = stroll(around(0, 0, 120, 12)).filter(sample => sample.point.x <= 60)
+  walks = [
+    walk_of("amina", 1, strip, accuracy: 4),
+    walk_of("kamau", 1, stroll(around(300, 0, 380, 50)), accuracy: 21),
+    walk_of("otieno", 1, stroll(points([(600, 0), (700, 0), (600, 0)])), accuracy: 4),
+    walk_of("wanjiru", 1, stroll(around(900, 0, 980, 50)), accuracy: 20),
+  ]
+
+  with_run(walks, Summary { fields: 1, to_walk_again: 3 }, () => {
+    expect sheet("walk-again.csv").cells(["farmer", "reason"])
+      == [["amina", "missing_side"], ["kamau", "no_signal"], ["otieno", "no_circuit"]]
   })
 }
 
@@ -81,6 +98,18 @@ test "the options reach the rules" with scenarios {
   })
 }
 
+test "wider limits let in a long gap, a poor signal and a small plot" with scenarios {
+  walks = [
+    walk_of("amina", 1, with_hole(record(around(0, 0, 80, 50)), 26, 29), accuracy: 4),
+    walk_of("kamau", 1, stroll(around(300, 0, 380, 50)), accuracy: 25),
+    walk_of("otieno", 1, record(around(600, 0, 612, 12)), accuracy: 4),
+  ]
+
+  with_run(walks, Summary { fields: 3 }, "--max-gap 31 --max-accuracy 25 --min-area 100", () => {
+    expect run_command("in.csv --out out") == Summary { to_walk_again: 3 }.printed(3)
+  })
+}
+
 test "any accuracy that's allowed can be written" with scenarios {
   with_input(village(), () => {
     text = csv_of(village()).replace("\n", ",1e20\n").replace("lon,1e20", "lon,accuracy")
@@ -105,6 +134,29 @@ test "bad options and bad input exit with 2, and write nothing" with scenarios {
     }
 
     expect read_file("out/fields.geojson") is none
+  })
+}
+
+fn written_files() -> List<Str> {
+  Output.all.map(file => file.file_name).filter(name => read_file("out/{name}") is not none)
+}
+
+test "a time with no offset stops the run, though an earlier file was sound" with scenarios {
+  with_input(village(), () => {
+    rows = "otieno,1,2026-03-14T09:30:00+03:00,0,36\notieno,1,2026-03-14T09:30:04,0,36\n"
+    write_file("late.csv", csv_of([]) + rows)
+    result = run_command("in.csv late.csv --out out")
+    expect result.exit_code == 2 and result.stdout == "" and result.stderr.contains("late.csv:3")
+    expect written_files().is_empty()
+  })
+}
+
+test "no file is written if one of them would overwrite an input" with scenarios {
+  with_input([], () => {
+    write_file("out/surveys.csv", csv_of(village()))
+    result = run_command("out/surveys.csv --out out")
+    expect result.exit_code == 2 and result.stdout == "" and result.stderr.contains("overwritten")
+    expect written_files() == ["surveys.csv"] and output("surveys.csv") == csv_of(village())
   })
 }
 

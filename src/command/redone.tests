@@ -1,6 +1,6 @@
 // A walk around two plots is sent back, and any walk is redone once its ground is surveyed.
 import server/scenarios { run_command, write_file }
-import ../phone { record, stroll, walk_of }
+import ../phone { record, stroll, walk_of, with_hole }
 import ../plane { Point }
 import ../shapes { around, laps, points }
 import ./runs { Summary, csv_of, sheet, with_input, with_run }
@@ -62,5 +62,17 @@ test "a walk isn't redone until its second plot is, though that lap was 5 m shor
   (count, left, redone) = each((2, 1, "no"), (3, 0, "yes"))
   with_run(walks[..count], Summary { fields: count - 1, to_walk_again: left }, () => {
     expect sheet("walk-again.csv").of("amina").column("redone") == [redone]
+  })
+}
+
+test "a walk with a gap is redone by two later fields that cover it together" with scenarios {
+  walks = [
+    walk_of("amina", 1, with_hole(record(around(0, 0, 100, 40)), 26, 29)),
+    walk_of("amina", 2, stroll(around(0, 0, 48, 40))),
+    walk_of("amina", 3, stroll(around(52, 0, 100, 40))),
+  ]
+
+  with_run(walks, Summary { fields: 2 }, () => {
+    expect sheet("walk-again.csv").cells(["reason", "redone"]) == [["gap", "yes"]]
   })
 }

@@ -1,7 +1,8 @@
 // Which rows are one walk, and which survey of a field is exported.
-import server/scenarios { run_command }
+import server/scenarios { run_command, write_file }
 import ../cleaning { Sample }
-import ../phone { record, walk_of }
+import ../figures
+import ../phone { record, stroll, walk_of }
 import ../shapes { around }
 import ../tracks { Walk }
 import ./runs { Summary, are_near, output, sheet, with_input, with_run }
@@ -49,5 +50,28 @@ test "a break of six hours is one walk, and a second more makes two" with scenar
     expect are_near(sheet("surveys.csv").of("amina").column("outline_area_m2"), 4000, 2)
     expect sheet("walk-again.csv").cells(["farmer", "walk", "walked_at"]).sorted()
       == [["otieno", "june", "2026-01-01T08:00:00Z"], ["otieno", "june", "2026-01-01T14:02:11Z"]]
+  })
+}
+
+test "a walk may be spread over files of any layout, and a capital makes another farmer"
+    with scenarios {
+  lap = stroll(around(0, 0, 80, 50))
+
+  // The second file has every other fix of one walk, backward, and in Kenya's time.
+  var walk = walk_of("amina", 1, lap), other_file = "note,LNG,Latitude,Time,Walk,Farmer\n"
+  for at in reverse 0..walk.fixes.size / 2 {
+    fix = walk.fixes.remove(2 * at + 1)
+    place = "{figures.degrees(fix.position.longitude)},{figures.degrees(fix.position.latitude)}"
+    time = "{fix.time + 3h}".replace("Z", "+03:00")
+    other_file.add("\"dry, sunny\",{place},{time},w1, amina \n")
+  }
+
+  with_input([walk_of("Amina", 2, lap), walk], () => {
+    write_file("other.csv", other_file)
+    summary = Summary { fields: 2, overlaps: 1, disputes: 1 }
+    expect run_command("in.csv other.csv --out out") == summary.printed(2)
+    surveys = sheet("surveys.csv")
+    expect surveys.cells(["field", "dropped_fixes"]) == [["amina-1", "0"], ["Amina-1", "0"]]
+    expect are_near(surveys.column("outline_area_m2"), 4000, 2)
   })
 }
