@@ -275,7 +275,7 @@ In exact walks around the same shapes:
 | stop over 22 m short, with such a spur near the start | 487 | 13, and 3 of those as under half |
 | double back, and stop over 22 m short | 481 | 19, and 12 of those as under half |
 
-The way from the road may cross the field in these. test/visits.py has the figures with drift.
+The way from the road may cross the field in these. test/laps.py has the figures with drift.
 
 ## Two plots in one walk
 A walk that goes around other ground is `two_circuits`, in either order, and is only `redone` once
@@ -367,7 +367,7 @@ The rules:
 - **The way in is no part of the boundary.** A way across the field, in or out, doesn't cut it
   short, and a loop that's closed only by going straight over the way in isn't exported. A lap that
   doubles back is judged without its way in, and walking a stretch twice closes no gap. All of this
-  is only tested, within the limits above. test/visits.py makes 24,000 walks, half of them with
+  is only tested, within the limits above. test/laps.py makes 24,000 walks, half of them with
   drift, and fails if any kind of mistake becomes commoner.
 - **Different farmers' fields are never merged.** It's proved that all of a field's surveys have the
   same farmer. Recognizing a repeat survey is only tested.

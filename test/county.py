@@ -3,28 +3,18 @@
 
 The checks use their own geometry, in exact fractions, and the fields that were really walked.
 """
-import csv
-import json
 import math
-import os
 import random
-import subprocess
 import sys
-import time
+from datetime import datetime
 from fractions import Fraction
+
+from program import EAST, NORTH, Walk, run, tracks_of
+from simulation import sides, signed_area
 
 WALKS = int(sys.argv[1]) if len(sys.argv) > 1 else 2000
 MAX_CORNERS = 7
-EAST, NORTH = 111319.5, 110574.3  # meters in a degree at the equator
 rng = random.Random(1)
-
-
-def sides(ring):
-    return list(zip(ring, ring[1:] + ring[:1]))
-
-
-def signed_area(ring):
-    return sum(a[0] * b[1] - a[1] * b[0] for a, b in sides(ring)) / 2
 
 
 def meet(a, b, c, d):
@@ -60,15 +50,14 @@ def record(field, has_gap):
             yield second, x + dx + rng.gauss(0, 0.5) + jump, y + dy + rng.gauss(0, 0.5)
 
 
-def read_list(name):
-    with open(f"out/{name}", encoding="utf-8-sig") as file:
-        return list(csv.DictReader(file))
-
-
-# Every tenth walk has a gap, and every tenth is another farmer's claim to the plot before it.
 true_areas, gaps, disputes = {}, set(), set()
-with open("in.csv", "w") as file:
-    file.write("farmer,walk,time,lat,lon\n")
+
+
+def walks():
+    """Yields the county's walks, and notes what the files should say of each.
+
+    Every tenth walk has a gap, and every tenth is another farmer's claim to the plot before it.
+    """
     for number in range(WALKS):
         farmer, has_gap = f"f{number}", number % 10 == 0
         if number % 10 == 5:
@@ -79,15 +68,14 @@ with open("in.csv", "w") as file:
             gaps.add(farmer)
         else:
             true_areas[farmer] = signed_area(field)
-        for second, x, y in record(field, has_gap):
-            when = time.strftime("%Y-%m-%dT%H:%M:%SZ", time.gmtime(1_767_254_400 + second))
-            file.write(f"{farmer},1,{when},{(north + y) / NORTH:.7f},{36 + (east + x) / EAST:.7f}\n")
+        yield Walk(farmer, 1, datetime(2026, 1, 1, 8), record(field, has_gap), place=(east, north))
 
-command = [os.environ["PROGRAM"], "in.csv", "--out", "out", "--max-corners", str(MAX_CORNERS)]
-subprocess.run(command, check=True)
 
-with open("out/fields.geojson") as file:
-    features = json.load(file, parse_float=Fraction)["features"]
+with tracks_of(walks()) as tracks:
+    results = run(tracks, "--max-corners", MAX_CORNERS)
+
+print(results.summary, end="")
+features = results.features(parse_float=Fraction)
 assert sorted(feature["properties"]["farmer"] for feature in features) == sorted(true_areas)
 
 for feature in features:
@@ -103,5 +91,5 @@ for feature in features:
     assert abs(area / properties["area_m2"] - 1) < 0.001, properties
     assert abs(area / true_areas[properties["farmer"]] - 1) < 0.2, properties
 
-assert {(row["farmer"], row["reason"]) for row in read_list("walk-again.csv")} == {(f, "gap") for f in gaps}
-assert {frozenset([row["farmer_a"], row["farmer_b"]]) for row in read_list("overlaps.csv")} == disputes
+assert {(row["farmer"], row["reason"]) for row in results.rows("walk-again.csv")} == {(f, "gap") for f in gaps}
+assert {frozenset([row["farmer_a"], row["farmer_b"]]) for row in results.rows("overlaps.csv")} == disputes

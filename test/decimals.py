@@ -4,14 +4,13 @@
 The plots lie anywhere around 0 north and 0 east, so their corners have every sign. It prints the
 figures that README.md gives under "Fewer decimals".
 """
-import json
 import math
-import os
 import random
-import subprocess
+from datetime import datetime
 from decimal import ROUND_HALF_UP, Decimal
 
-from visits import EAST, NORTH, bearing, read_list, record, sides, step
+from program import EAST, NORTH, Walk, run, tracks_of
+from simulation import record, sides, turned
 
 PLOTS = 500  # of each shape
 SHAPES = {
@@ -43,15 +42,11 @@ def is_simple(ring):
     return signed_area(ring) != 0 and not any(meet(*edges[i], *edges[j]) for i, j in pairs)
 
 
-def run(decimals):
+def outlines(tracks, decimals):
     """Returns each farmer's properties and corners, and the reason for each who has none."""
-    command = [os.environ["PROGRAM"], "in.csv", "--out", "out", "--decimals", str(decimals)]
-    subprocess.run(command, check=True, stdout=subprocess.DEVNULL)
-    with open("out/fields.geojson") as file:
-        features = json.load(file, parse_float=Decimal)["features"]
-
+    results = run(tracks, "--decimals", decimals)
     fields = {}
-    for feature in features:
+    for feature in results.features(parse_float=Decimal):
         properties, [ring] = feature["properties"], feature["geometry"]["coordinates"]
         corners = [tuple(corner) for corner in ring[:-1]]
         assert all(n.as_tuple().exponent == -decimals for corner in ring for n in corner), feature
@@ -59,24 +54,23 @@ def run(decimals):
         assert is_simple(corners), feature
         assert abs(signed_area(corners) - float(properties["area_m2"])) < 0.07, feature
         fields[properties["farmer"]] = properties, corners
-    return fields, {row["farmer"]: row["reason"] for row in read_list("out/walk-again.csv")}
+    return fields, {row["farmer"]: row["reason"] for row in results.rows("walk-again.csv")}
 
 
-rng = random.Random(1)
-with open("in.csv", "w") as file:
-    file.write("farmer,walk,time,lat,lon\n")
+def walks():
+    rng = random.Random(1)
     for number, (shape, ring) in enumerate(list(SHAPES.items()) * PLOTS):
         origin = [400 * (cell - 25) + rng.uniform(0, 50) for cell in divmod(number, 50)]
-        angle = rng.uniform(0, math.tau)
-        lap = [step(origin, math.hypot(*point), bearing((0, 0), point) + angle) for point in ring + ring[:1]]
-        for s, x, y in record(rng, [lap], 0.5):
-            when = f"2026-03-01T08:{s // 60:02}:{s % 60:02}Z"
-            file.write(f"{shape}:{number},1,{when},{y / NORTH:.7f},{x / EAST:.7f}\n")
+        lap = turned(ring + ring[:1], rng.uniform(0, math.tau), origin)
+        yield Walk(f"{shape}:{number}", 1, datetime(2026, 3, 1, 8), record(rng, [lap], 0.5))
 
-exact, unusable = run(7)
+
+with tracks_of(walks(), meridian=0) as tracks:
+    exact, unusable = outlines(tracks, 7)
+    with_fewer = {decimals: outlines(tracks, decimals) for decimals in [6, 5, 4]}
+
 assert len(exact) > 0.95 * PLOTS * len(SHAPES)
-for decimals in [6, 5, 4]:
-    fields, reasons = run(decimals)
+for decimals, (fields, reasons) in with_fewer.items():
     assert reasons == unusable | {farmer: "needs_decimals" for farmer in exact if farmer not in fields}
 
     changes = {shape: [] for shape in SHAPES}

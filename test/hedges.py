@@ -5,14 +5,14 @@ A thousand plots of about 60 by 50 m share their hedges, and each is walked in M
 README.md gives the figures in the table at the end, and any more mistakes than those is a failure.
 """
 import math
-import os
 import random
-import subprocess
 import sys
 from collections import Counter
 from concurrent.futures import ProcessPoolExecutor
+from datetime import datetime
 
-from visits import EAST, NORTH, bearing, read_list, record, step
+from program import Walk, run, tracks_of
+from simulation import bearing, record, step
 
 COLUMNS, ROWS = 40, 25
 PLOTS = [(column, row) for column in range(COLUMNS) for row in range(ROWS)]
@@ -23,8 +23,8 @@ def name(column, row):
     return f"c{column}r{row}"
 
 
-def to_visit(drift, accuracy, movers):
-    """Returns the rows of to-visit.csv. By June, the movers have pushed their east hedges out 15 m."""
+def walks(drift, movers):
+    """Yields each plot's two walks. By June, the movers have pushed their east hedges out 15 m."""
     rng = random.Random(1)
     posts = {
         (column, row): (60 * column + rng.uniform(-8, 8), 50 * row + rng.uniform(-8, 8))
@@ -32,28 +32,27 @@ def to_visit(drift, accuracy, movers):
         for row in range(ROWS + 1)
     }
 
-    out = f"{drift} {accuracy} {len(movers)}"
-    with open(f"{out}.csv", "w") as file:
-        file.write("farmer,walk,time,lat,lon,accuracy\n")
-        for month in ["03", "06"]:
-            for column, row in PLOTS:
-                ring = [posts[column + east, row + north] for east, north in [(0, 0), (1, 0), (1, 1), (0, 1)]]
-                if month == "06" and (column, row) in movers:
-                    outward = bearing(ring[1], ring[2]) - math.pi / 2
-                    ring[1:3] = [step(post, 15, outward) for post in ring[1:3]]
-                start = rng.randrange(4)
-                for s, x, y in record(rng, [ring[start:] + ring[: start + 1]], drift):
-                    when = f"2026-{month}-01T08:{s // 60:02}:{s % 60:02}Z"
-                    file.write(f"{name(column, row)},{month},{when},{y / NORTH:.7f},{36 + x / EAST:.7f},{accuracy}\n")
+    for month in ["03", "06"]:
+        for column, row in PLOTS:
+            ring = [posts[column + east, row + north] for east, north in [(0, 0), (1, 0), (1, 1), (0, 1)]]
+            if month == "06" and (column, row) in movers:
+                outward = bearing(ring[1], ring[2]) - math.pi / 2
+                ring[1:3] = [step(post, 15, outward) for post in ring[1:3]]
+            start = rng.randrange(4)
+            fixes = record(rng, [ring[start:] + ring[: start + 1]], drift)
+            yield Walk(name(column, row), month, datetime(2026, int(month), 1, 8), fixes)
 
-    subprocess.run([os.environ["PROGRAM"], f"{out}.csv", "--out", out], check=True, stdout=subprocess.DEVNULL)
-    os.remove(f"{out}.csv")
 
-    rows = read_list(f"{out}/to-visit.csv")
+def to_visit(drift, accuracy, movers):
+    """Returns the rows of to-visit.csv."""
+    with tracks_of(walks(drift, movers), accuracy=accuracy) as tracks:
+        results = run(tracks)
+
+    rows = results.rows("to-visit.csv")
     listed = {(row["field"], row["other_field"]) for row in rows}
-    for row in read_list(f"{out}/overlaps.csv"):
+    for row in results.rows("overlaps.csv"):
         assert float(row["depth_m"]) <= 8 or (row["field_a"], row["field_b"]) in listed, row
-    for row in read_list(f"{out}/surveys.csv"):
+    for row in results.rows("surveys.csv"):
         assert row["change"] != "same" or float(row["change_depth_m"]) <= 8, row
     return rows
 

@@ -4,35 +4,14 @@
 Each is recorded exactly, and with drift. The table at the end has how many come out wrong today,
 and any more is a failure. Lower its figures as they improve.
 """
-import json
 import math
-import os
 import random
-import subprocess
-import sys
-from collections import Counter
-from concurrent.futures import ProcessPoolExecutor
+from datetime import datetime
 
-sys.dont_write_bytecode = True
-from visits import EAST, NORTH, Field, bearing, between, length, read_list, record, road, sides, step, with_gap
+from program import EAST, NORTH, Walk, check_mistakes, run, tracks_of
+from simulation import Field, bearing, between, record, road, step, with_gap
 
 WALKS = 300  # of each kind, except that strips are so seldom cut short that they take more
-
-
-class Plot(Field):
-    """A field with these corners, which is turned to any angle and moved to a place."""
-
-    def __init__(self, rng, ring, place=(0, 0)):
-        angle = rng.uniform(0, math.tau)
-        self.ring = [step(place, math.hypot(*point), bearing((0, 0), point) + angle) for point in ring]
-        self.ring = self.ring[:: rng.choice([1, -1])]
-        self.perimeter = length(self.ring + self.ring[:1])
-        self.corners = [length(self.ring[: i + 1]) for i in range(len(ring))]
-        self.area = abs(sum(p[0] * q[1] - p[1] * q[0] for p, q in sides(self.ring))) / 2
-        self.start = rng.choice(self.corners) if rng.random() < 0.5 else rng.uniform(0, self.perimeter)
-
-    def lap(self, short=0):
-        return self.along(0, self.perimeter - short)
 
 
 def rectangle(width, height):
@@ -42,8 +21,8 @@ def rectangle(width, height):
 def two_plots(rng, short):
     """Returns the plots, and a walk around both. The smaller's lap is short by a share of its width."""
     width, height = rng.uniform(20, 60), rng.uniform(18, 30)
-    large = Plot(rng, rectangle(80, 50))
-    small = Plot(rng, rectangle(width, height), step((0, 0), rng.uniform(180, 260), rng.uniform(0, math.tau)))
+    large = Field(rng, rectangle(80, 50))
+    small = Field(rng, rectangle(width, height), step((0, 0), rng.uniform(180, 260), rng.uniform(0, math.tau)))
     first, second = rng.sample([large.lap(), small.lap(short * min(width, height))], 2)
     return [large, small], first + second
 
@@ -69,7 +48,7 @@ def both_redone(rng):
 
 def gap_and_long_way(rng):
     """The way back is along the way in, or up to 6 m beside it. The field is then walked again."""
-    field = Plot(rng, rectangle(80, 50))
+    field = Field(rng, rectangle(80, 50))
     start = field.at(0)
     angle = bearing(between(field.ring[0], field.ring[2], 0.5), start) + rng.uniform(-0.5, 0.5)
     aside = step(start, rng.choice([0, rng.uniform(-6, 6)]), angle + math.pi / 2)
@@ -90,7 +69,7 @@ def with_ways(rng, plot):
 
 def triangle(rng, walk=lambda rng, plot: plot.lap()):
     long, wide = rng.uniform(100, 200), rng.uniform(14, 20)
-    plot = Plot(rng, [(0, 0), (long, rng.uniform(0, wide)), (0, wide)])
+    plot = Field(rng, [(0, 0), (long, rng.uniform(0, wide)), (0, wide)])
 
     def judge(row):
         return "sent back" if "reason" in row else float(row["outline_area_m2"]) < 0.85 * plot.area and "too small"
@@ -104,7 +83,7 @@ def triangle_with_ways(rng):
 
 def strip(rng):
     """It may be refused. It's cut short if one of its corners is over 18 m from any that's exported."""
-    plot = Plot(rng, rectangle(rng.uniform(60, 220), rng.uniform(5, 12)))
+    plot = Field(rng, rectangle(rng.uniform(60, 220), rng.uniform(5, 12)))
 
     def judge(row):
         outline = row.get("outline", plot.ring)
@@ -113,30 +92,31 @@ def strip(rng):
     return [[rng.choice([plot.lap(), with_ways(rng, plot)])]], judge
 
 
+KINDS = {
+    kind.__name__: kind
+    for kind in [second_plot, one_redone, both_redone, gap_and_long_way, triangle, triangle_with_ways, strip]
+}
+
+
 def mistakes(kind, drift):
     """Returns the name and the waypoints of each mistake."""
-    name = kind.__name__
-    rng, noise = random.Random(name), random.Random(1)
-    cases = [kind(rng) for _ in range(3 * WALKS if kind is strip else WALKS)]
-    out = f"{name} {drift}"
-    with open(f"{out}.csv", "w") as file:
-        file.write("farmer,walk,time,lat,lon\n")
-        for number, (walks, _) in enumerate(cases):
-            for day, parts in enumerate(walks, 1):
-                for s, x, y in record(noise, parts, drift if day == 1 else 0):
-                    when = f"2026-01-{day:02}T{s // 3600:02}:{s // 60 % 60:02}:{s % 60:02}Z"
-                    file.write(f"{number},{day},{when},{y / NORTH:.7f},{36 + (number * 1000 + x) / EAST:.7f}\n")
+    rng, noise = random.Random(kind), random.Random(1)
+    cases = [KINDS[kind](rng) for _ in range(3 * WALKS if kind == "strip" else WALKS)]
+    recorded = (
+        Walk(number, day, datetime(2026, 1, day), record(noise, parts, drift if day == 1 else 0), (number * 1000, 0))
+        for number, (walks, _) in enumerate(cases)
+        for day, parts in enumerate(walks, 1)
+    )
+    with tracks_of(recorded) as tracks:
+        results = run(tracks)
 
-    subprocess.run([os.environ["PROGRAM"], f"{out}.csv", "--out", out], check=True, stdout=subprocess.DEVNULL)
-    os.remove(f"{out}.csv")
-    rows = read_list(f"{out}/surveys.csv") + read_list(f"{out}/walk-again.csv")
+    rows = results.rows("surveys.csv") + results.rows("walk-again.csv")
     firsts = {int(row["farmer"]): row for row in rows if row["walk"] == "1"}
-    with open(f"{out}/fields.geojson") as file:
-        for feature in json.load(file)["features"]:
-            number = int(feature["properties"]["farmer"])
-            [ring] = feature["geometry"]["coordinates"]
-            if "reason" not in firsts[number]:
-                firsts[number]["outline"] = [((lon - 36) * EAST - number * 1000, lat * NORTH) for lon, lat in ring]
+    for feature in results.features():
+        number = int(feature["properties"]["farmer"])
+        [ring] = feature["geometry"]["coordinates"]
+        if "reason" not in firsts[number]:
+            firsts[number]["outline"] = [((lon - 36) * EAST - number * 1000, lat * NORTH) for lon, lat in ring]
 
     judged = [(judge(firsts[number]), walks[0]) for number, (walks, judge) in enumerate(cases)]
     return [(mistake, parts) for mistake, parts in judged if mistake]
@@ -145,32 +125,14 @@ def mistakes(kind, drift):
 # For each kind of walk, how many mistakes are made when it's exact, and with 1.5 m of drift.
 # A mistake that isn't named is never made.
 LIMITS = {
-    second_plot: {},
-    one_redone: {},
-    both_redone: {},
-    gap_and_long_way: {"not redone": (0, 1)},
-    triangle: {"sent back": (0, 150), "too small": (0, 12)},
-    triangle_with_ways: {"sent back": (10, 162), "too small": (0, 15)},
-    strip: {},
+    "second_plot": {},
+    "one_redone": {},
+    "both_redone": {},
+    "gap_and_long_way": {"not redone": (0, 1)},
+    "triangle": {"sent back": (0, 150), "too small": (0, 12)},
+    "triangle_with_ways": {"sent back": (10, 162), "too small": (0, 15)},
+    "strip": {},
 }
 
-
-def check(kind):
-    """Returns a report of each mistake that's made too often."""
-    reports = []
-    for column, drift in enumerate([0, 1.5]):
-        made = mistakes(kind, drift)
-        for mistake, count in Counter(name for name, _ in made).items():
-            limit = LIMITS[kind].get(mistake, (0, 0))[column]
-            if count > limit:
-                reports.append(f"{kind.__name__}, with {drift} m of drift: {count} {mistake}, and not {limit}. They include:")
-                for parts in [parts for name, parts in made if name == mistake][:3]:
-                    reports.append(f"    {[[(round(x, 1), round(y, 1)) for x, y in part] for part in parts]}")
-    return reports
-
-
 if __name__ == "__main__":
-    with ProcessPoolExecutor(4) as pool:
-        lines = [line for reports in pool.map(check, LIMITS) for line in reports]
-    print(*lines, sep="\n")
-    sys.exit(1 if lines else 0)
+    check_mistakes(mistakes, LIMITS)
