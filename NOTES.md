@@ -37,9 +37,7 @@ README.md gives. The owner has accepted those.
 These are the rules that neither SPEC.md nor README.md gives.
 
 **Reading and cleaning a track**
-- Farmers and walks are compared exactly, apart from surrounding spaces. So "Amina" and "amina" are
-  two farmers, whose fields are flagged and not merged.
-- A time needs its offset from UTC. Times are reported in UTC.
+- Farmers and walks are compared exactly, apart from surrounding spaces.
 - A row with neither coordinate is skipped, as a lost signal.
 - A jump is a leap of more than 8 m plus 3 m for each second, which is undone within a minute. Its
   fixes are dropped, and what's left may have a gap. In a walk's first or last minute, so are fixes
@@ -81,8 +79,8 @@ These are the rules that neither SPEC.md nor README.md gives.
 - A loop under 8 m wide gives no reason, if the walk goes around a wider plot too. A narrow loop's
   walk is a `gap` if the signal is lost anywhere between that loop's start and end. One that may run
   on is a `gap` too, if the walk goes most of the way around much wider ground.
-- `unfinished` is only given to a walk with no other fault. Failing that too, a lap that doubles back
-  and stops short is reported with the gap from its end to its turn.
+- A lap that doubles back and stops short is reported with the gap from its end to its turn, unless
+  it has another fault. `unfinished` comes before that gap, and after every other fault.
 
 **Redone walks**
 - Only the same farmer's exported outlines can redo a walk, and several may cover a plot together.
@@ -91,15 +89,14 @@ These are the rules that neither SPEC.md nor README.md gives.
   until the ground between the two routes is surveyed too.
 - An `unfinished` walk is redone once its loop is covered, and a `needs_decimals` walk once its
   unrounded outline is.
-- A walk that enclosed nothing, or is `tangled`, stays on the list until it's taken out of the input.
+- A walk that enclosed nothing, or is `tangled`, stays on the list until it's taken out of the
+  input.
 
 **Outlines**
 - Corners are fitted to the walked sides, so they needn't be recorded fixes.
 - The ring runs counterclockwise, and is reversed if rounding turns it over. Its repeated first
   corner doesn't count toward the limit.
 - Only a tip that's sharper than 45 degrees may keep two corners, and they're about 3 m apart.
-- An outline that's anywhere more than twice the tolerance from its circuit is exported, but marked
-  as rough. Walking again wouldn't help, but a higher corner limit or more decimals may.
 - No outline is averaged with another, or trimmed to remove an overlap. No corner is moved from its
   nearest place to save an outline that rounding spoils.
 
