@@ -64,14 +64,22 @@ test "a lap stands if it turns or stops at the crossing, or if another closes it
   expect knot.is_exported(once[..once.size - 1] + [knot.place(180 + knot.angle, 9)])
   expect knot.is_exported([knot.place(180, 9)] + once[1..])
   expect knot.is_exported(once + laps(knot.plot(), 1))
+  knot.expect_two_laps_to_stand()
+}
 
+fn Knot.expect_two_laps_to_stand(self) {
   // Ways at a narrow angle may enclose a wedge of other ground, which makes two circuits.
-  twice = area_of(record(knot.walk(2))) catch NoCircuit { fault: :two_circuits, .. } {
-    expect knot.angle < 30
+  twice = area_of(record(@walk(2))) catch NoCircuit { fault: :two_circuits, .. } {
+    expect @angle < 30
     return
   }
 
-  expect is_within_percent(twice, plane.area(knot.plot()), 5)
+  expect is_within_percent(twice, plane.area(@plot()), 5)
+}
+
+test "two laps may be two circuits, if their ways cross at a narrow angle" {
+  knot = Knot { bearing: 0, angle: 25, is_clockwise: false, side: 70, way_in: 33, way_out: 70 }
+  knot.expect_two_laps_to_stand()
 }
 
 test "a way out that cuts a corner off the lap hasn't closed it" {
