@@ -1,5 +1,5 @@
-// What a loop's size says about it. Every test of whether ground is wide enough, or closed enough,
-// is here. An `opening` is the length of the line that it takes to close the loop.
+// What a loop's size says about it. These are the tests of width and opening that the searches
+// share. An `opening` is the length of the line that it takes to close the loop.
 import ./measures { min_width, widest_path }
 
 pub data Extent { area: F64, perimeter: F64 }
